@@ -1,0 +1,57 @@
+// Numbers are kept in decimal until their unit is known. A prefix then only moves the decimal
+// point, and the number is rounded to a float once. Multiplying by 0.001 would round it three
+// times.
+pub module
+
+import scan
+
+const digits = ascii_set("0123456789")
+
+// The number `mantissa` times ten to the `exponent`. The mantissa may have a sign and a point.
+pub type Numeral { mantissa: Text, exponent: i32 }
+
+// Reads a number such as -1.5e3. The e of "5eV" is left for the unit.
+pub fn Numeral.read(edit input: scan.Scanner) -> Numeral fails scan.ParseError {
+  _ = input.skip_to_token()
+  start = input.offset()
+  _ = input.eat("-") or input.eat("+")
+  whole = input.eat_while(digits)
+  fraction = if input.eat(".") { input.eat_while(digits) } else { "" }
+  if whole.is_empty() and fraction.is_empty() { fail input.error_at(start, "expected a number") }
+  mantissa = input.text_since(start)
+
+  var ahead = copy input
+  if not (ahead.eat("e") or ahead.eat("E")) { return Numeral { mantissa, exponent: 0 } }
+  exponent_start = ahead.offset()
+  _ = ahead.eat("-") or ahead.eat("+")
+  if ahead.eat_while(digits).is_empty() { return Numeral { mantissa, exponent: 0 } }
+
+  input = ahead
+  if input.text_since(exponent_start).to_int() is some(written)
+      and i32.of(written) is some(exponent) {
+    return Numeral { mantissa, exponent }
+  }
+
+  fail input.error_at(start, "this number is out of range")
+}
+
+// Returns the digits that a float prints as, or none if it isn't finite.
+pub fn Numeral.of(number: F64) -> Numeral? {
+  (mantissa, exponent) = try number.decimal_digits()
+  Numeral { mantissa: "{mantissa}", exponent: i32(exponent) }
+}
+
+pub fn Numeral.is_zero(self) -> Bool { not @mantissa.bytes.any(byte => byte is '1'..='9') }
+
+// Returns the float nearest to this number times ten to the `power`, or none if that's too large or
+// too small for a float to hold with all its precision.
+pub fn Numeral.to_float(self, power: Int = 0) -> F64? {
+  if @is_zero() { return 0.0 }
+  number = try "{@mantissa}e{@exponent + power}".to_float()
+  if is_normal(number) { number } else { none }
+}
+
+// Returns whether a float has all its precision, so it hasn't overflowed or underflowed.
+pub fn is_normal(number: F64) -> Bool {
+  number.is_finite() and number.abs() >= F64.smallest_normal()
+}

@@ -1,0 +1,61 @@
+// Units, and conversion between a unit and base units.
+pub module
+
+import ./dimension { Dimension, DimensionError, dimensionless }
+import ./numeral { Numeral, is_normal }
+
+// A reading of x in this unit is x · 10^power_of_ten · factor + zero in base units.
+pub data Unit {
+  dimension: Dimension,
+  power_of_ten: i32 = 0,
+  factor: F64 = 1.0,  // This is for units that aren't decimal, such as the hour.
+  zero: F64 = 0.0,
+}
+
+pub const one: Unit = Unit { dimension: dimensionless }
+
+// A product, a quotient or a power has no zero of its own, since the °C of ppm/°C is a step.
+pub fn Unit.times(self, other: Unit) -> Unit fails DimensionError {
+  Unit {
+    dimension: @dimension.times(other.dimension),
+    power_of_ten: exponent_of(Int(@power_of_ten) + other.power_of_ten),
+    factor: @factor * other.factor,
+  }
+}
+
+pub fn Unit.over(self, other: Unit) -> Unit fails DimensionError {
+  Unit {
+    dimension: @dimension.over(other.dimension),
+    power_of_ten: exponent_of(Int(@power_of_ten) - other.power_of_ten),
+    factor: @factor / other.factor,
+  }
+}
+
+pub fn Unit.power(self, exponent: i32) -> Unit fails DimensionError {
+  Unit {
+    dimension: @dimension.power(F64(exponent)),
+    power_of_ten: exponent_of(Int(@power_of_ten) * exponent),
+    factor: @factor.pow(F64(exponent)),
+  }
+}
+
+fn exponent_of(number: Int) -> i32 { i32.of(number) else fail DimensionError.too_large }
+
+// Converts a reading to base units. Each conversion returns none if a float can't hold its answer.
+pub fn Unit.reading_to_base(self, reading: Numeral) -> F64? { (try @step_to_base(reading)) + @zero }
+
+pub fn Unit.reading_from_base(self, value: F64) -> F64? { @step_from_base(value - @zero) }
+
+// Converts a difference of two readings, such as an uncertainty, which the scale's zero drops out
+// of.
+pub fn Unit.step_to_base(self, step: Numeral) -> F64? {
+  if step.is_zero() { return 0.0 }
+  value = (try step.to_float(@power_of_ten)) * @factor
+  if is_normal(value) { value } else { none }
+}
+
+pub fn Unit.step_from_base(self, value: F64) -> F64? {
+  if value == 0.0 { return 0.0 }
+  scaled = value / @factor
+  if is_normal(scaled) { (try Numeral.of(scaled)).to_float(-Int(@power_of_ten)) } else { none }
+}
