@@ -1,0 +1,77 @@
+import arrays
+import ./dimension { Dimension }
+
+fn parse(text: Str) -> Unit {
+  var input = scan.new(text)
+  parsed = read_unit(edit input)
+  input.expect_end()
+  parsed
+}
+
+fn complaint(text: Str) -> Text {
+  _ = parse(text) catch error { return error.message }
+  "none"
+}
+
+test "each derived unit agrees with its definition" {
+  (symbol, definition) = each(
+    ("Hz", "1/s"),
+    ("N", "kg*m/s^2"),
+    ("Pa", "N/m²"),
+    ("J", "N·m"),
+    ("W", "J/s"),
+    ("C", "A*s"),
+    ("V", "W/A"),
+    ("F", "C/V"),
+    ("Ω", "V/A"),
+    ("S", "ohm^-1"),
+    ("Wb", "V*s"),
+    ("T", "Wb/m^2"),
+    ("H", "Wb/A"),
+    ("lm", "cd*sr"),
+    ("lx", "lm/m/m"),
+    ("L", "dm³"),
+    ("ppm", "µV / V"),
+  )
+  expect parse(symbol) == parse(definition)
+}
+
+test "prefixes are multiplied, divided and raised with their units" {
+  expect parse("mm^2") == Unit { dimension: Dimension(m: 2), power_of_ten: -6 }
+  expect parse("mV/µA") == parse("kΩ")
+  expect parse("(mm*ks)^-2") == parse("1/(m^2*s^2)")
+  expect parse("km/h")
+    == Unit { dimension: Dimension(m: 1, s: -1), power_of_ten: 3, factor: 1.0 / 3600.0 }
+  expect parse("min^2*min").factor == 216_000.0
+}
+
+test "a degree Celsius inside another unit is a kelvin" {
+  expect parse("ppm/°C") == parse("ppm/K")
+  expect parse("°C/W") == parse("K/W")
+  expect parse("°C*s") == parse("K*s")
+  expect parse("/°C") == parse("°C^-1")
+  expect parse("°C").zero == 273.15
+}
+
+test "a dimension's name reads back as that dimension" (exponents: [i32; 7]) {
+  // These are halved, since dividing by a unit to the power of 2^31 takes an exponent too large to
+  // read.
+  dimension = Dimension { exponents: arrays.map(exponents, exponent => exponent / 2) }
+  expect parse(symbols.coherent_unit(dimension)) == Unit { dimension }
+}
+
+test "a unit that's wrong or ambiguous is refused" {
+  expect complaint("mv") == "`mv` isn't a known unit"
+  expect complaint("V/") == "expected a unit"
+  expect complaint("m^x") == "expected a whole exponent"
+  expect complaint("J/kg*K") == "a product after / needs parentheses, as in J/(kg*K)"
+  expect complaint(each("m^3000000000", "Qm^2000000000"))
+    == "this unit has an exponent that's too large"
+  expect complaint("(".repeat(5000)) == "this unit is nested too deeply"
+  expect parse(each("m^0.5", "m V", "(m", "10")) fails scan.ParseError { .. }
+}
+
+test "a stray digit doesn't begin a unit" {
+  expect is_next(scan.new(each(" mV", "1/K", "/K", " %", "°C", "(m)")))
+  expect not is_next(scan.new(each("", " 1", " 1 ± 2", " 000 V", " ± 1")))
+}
