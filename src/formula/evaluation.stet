@@ -1,0 +1,115 @@
+// Evaluates a formula, and differentiates it with dual numbers.
+pub module
+
+import extra/dual { Dual, Elementary }
+import ./syntax { Formula, Function, Operator }
+
+// A formula with the value of each of its steps. Where a step has none, that's a NaN or an
+// infinity.
+pub type Evaluation { pub readonly formula: Formula, pub readonly values: List<F64> }
+
+// The first step that has no finite value, or no finite derivative.
+pub data Undefined { step: Size }
+
+type Sloped = Dual<F64, 1>
+
+// `variables` must have a value for each of the formula's.
+pub fn Evaluation.new(take formula: Formula, variables: Map<Text, F64>) -> Evaluation {
+  var values = List<F64>()
+  for step in formula.steps {
+    values.push(match step.operation {
+      :number(number) => number
+      :variable(name) => variables.get(name) else panic("every variable has a value")
+      :negate(operand) => -values[operand]
+      :binary(operator, left, right) => operate(operator, values[left], values[right])
+      :call(function, argument) => call(function, values[argument])
+    })
+  }
+
+  Evaluation { formula, values }
+}
+
+// Every step is checked, since a later one can hide an infinity, as in 1/(1/0).
+pub fn Evaluation.value(self) -> F64 fails Undefined {
+  if @values.find_where(value => not value.is_finite()) is some(step) { fail Undefined { step } }
+  @values[@values.size - 1]
+}
+
+// Returns the partial derivative with respect to a variable, which is 0 if the formula lacks it.
+pub fn Evaluation.derivative(self, variable: Str) -> F64 fails Undefined {
+  claim if succeeds { result.is_finite() }
+
+  // A step that doesn't depend on the variable is none, and not a dual with a slope of 0. Otherwise
+  // the infinite slope of sqrt(0) would spoil the derivative of x + sqrt(0).
+  var duals = List<Sloped?>()
+  for step in 0..@values.size {
+    sloped = @differentiate(step, variable, duals)
+    if sloped is some(number) and not number.d[0].is_finite() { fail Undefined { step } }
+    duals.push(sloped)
+  }
+
+  if duals[duals.size - 1] is some(last) { last.d[0] } else { 0.0 }
+}
+
+fn Evaluation.differentiate(self, step: Size, variable: Str, earlier: [Sloped?]) -> Sloped? {
+  match @formula.steps[step].operation {
+    :number(_) => none
+    :variable(name) => if name == variable { Dual.variables([@values[step]])[0] } else { none }
+    :negate(operand) => -(try earlier[operand])
+    :call(function, argument) => call(function, try earlier[argument])
+    :binary(operator, left, right) => {
+      if earlier[left] is none and earlier[right] is none { return none }
+      if operator is :power { return @differentiate_power(step, left, right, earlier) }
+      operate(
+        operator,
+        earlier[left] else fixed(@values[left]),
+        earlier[right] else fixed(@values[right]),
+      )
+    }
+  }
+}
+
+// The base's part is worked out with no logarithm, so that x^2 has a derivative at 0 and below.
+fn Evaluation.differentiate_power(
+  self,
+  step: Size,
+  base: Size,
+  exponent: Size,
+  earlier: [Sloped?],
+) -> Sloped {
+  var power = fixed(@values[step])
+  if earlier[base] is some(varying) { power = varying.pow(@values[exponent]) }
+  if earlier[exponent] is some(varying) {
+    power.d[0] += @values[step] * @values[base].ln() * varying.d[0]
+  }
+
+  power
+}
+
+fn fixed(value: F64) -> Sloped { Dual { v: value, d: [0.0] } }
+
+// This treats an exponent as a constant.
+fn operate<T: Elementary>(operator: Operator, left: T, right: T) -> T {
+  match operator {
+    :add => left + right
+    :subtract => left - right
+    :multiply => left * right
+    :divide => left / right
+    :power => left.pow(right.real())
+  }
+}
+
+fn call<T: Elementary>(function: Function, argument: T) -> T {
+  match function {
+    :sqrt => argument.sqrt()
+    :exp => argument.exp()
+    :ln => argument.ln()
+    :log10 => argument.log10()
+    :sin => argument.sin()
+    :cos => argument.cos()
+    :tan => argument.tan()
+    :asin => argument.asin()
+    :acos => argument.acos()
+    :atan => argument.atan()
+  }
+}

@@ -1,0 +1,87 @@
+import math { pi }
+
+fn at(text: Str, x: F64, y: F64 = 0.0) -> Evaluation {
+  Evaluation(syntax.parse(text), Map.of_pairs([("x", x), ("y", y)]))
+}
+
+fn is_close(actual: F64, expected: F64) -> Bool { actual.is_near(expected, 1e-14 * expected.abs()) }
+
+test "values and derivatives match those worked out by hand" {
+  (text, x, value, slope) = each(
+    ("3 - x", 2.0, 1.0, -1.0),
+    ("-x * x + x", 3.0, -6.0, -5.0),
+    ("6 / x", 2.0, 3.0, -1.5),
+    ("x^3", -2.0, -8.0, 12.0),
+    ("x^-2", 2.0, 0.25, -0.25),
+    ("2^x", 3.0, 8.0, 5.545177444479562),
+    ("x^x", 2.0, 4.0, 6.772588722239781),
+    ("sqrt(x)", 4.0, 2.0, 0.25),
+    ("exp(2 * x)", 0.5, 2.718281828459045, 5.43656365691809),
+    ("ln(x)", 2.0, 0.6931471805599453, 0.5),
+    ("log10(x)", 100.0, 2.0, 0.004342944819032518),
+    ("sin(x)", pi / 6.0, 0.5, 0.8660254037844386),
+    ("cos(x)", pi / 6.0, 0.8660254037844386, -0.5),
+    ("tan(x)", pi / 4.0, 1.0, 2.0),
+    ("asin(x)", 0.5, pi / 6.0, 1.1547005383792515),
+    ("acos(x)", 0.5, pi / 3.0, -1.1547005383792515),
+    ("atan(x)", 1.0, pi / 4.0, 0.5),
+  )
+  expect is_close(at(text, x).value(), value)
+  expect is_close(at(text, x).derivative("x"), slope)
+}
+
+test "a correction that reads zero still has a derivative" {
+  expect at("x^2", 0.0).derivative("x") == 0.0
+  expect at("x^1", 0.0).derivative("x") == 1.0
+  expect at("x^0", 0.0).derivative("x") == 0.0
+  expect at("x * y", 0.0, 5.0).derivative("x") == 5.0
+  expect at("x / y", 0.0, 5.0).derivative("y") == 0.0
+  expect at("x", 1.0).derivative("y") == 0.0
+}
+
+test "very large and very small readings don't overflow on the way" {
+  expect is_close(at("x / y", 1e200, 1e200).derivative("y"), -1e-200)
+  expect is_close(at("x / y", 1e-200, 1e-200).derivative("y"), -1e200)
+}
+
+test "a formula with no value names the first step that has none" {
+  expect at("1 / (1 / x)", 0.0).value() fails Undefined { step: 3 }
+  expect at(each("ln(x)", "sqrt(x)", "asin(x)"), -2.0).value() fails Undefined { step: 1 }
+  expect at("x^0.5", -2.0).value() fails Undefined { step: 2 }
+}
+
+test "a corner or a vertical tangent has no derivative, for the variable that causes it" {
+  expect at("x + sqrt(y)", 1.0, 0.0).derivative("x") == 1.0
+  expect at("x + sqrt(y)", 1.0, 0.0).derivative("y") fails Undefined { step: 2 }
+  expect at(each("sqrt(x^2)", "(x^2)^0.5", "x^0.5", "acos(1 - x)", "(-2)^x"), 0.0)
+    .derivative("x") fails Undefined { .. }
+}
+
+// Each of these wraps a formula in one more operation, and is smooth everywhere.
+table Wrapper | before: Str           | after: Str {
+  plus        | "("                   | " + x)"
+  minus       | "(y - "               | ")"
+  times       | "("                   | " * x)"
+  over        | "(y / (2 + "          | "^2))"
+  sine        | "sin("                | ")"
+  root        | "sqrt(1 + "           | "^2)"
+  power       | "((2 + cos(x))^atan(" | "))"
+}
+
+type Quarter = Int where -6 <= it <= 6
+
+test "a derivative matches the slope between two nearby values" (
+  wrappers: [Wrapper; 5],
+  x_quarters: Quarter,
+  y_quarters: Quarter,
+) {
+  var text = "x"
+  for wrapper in wrappers { text = "({wrapper.before}{text}{wrapper.after})" }
+  x = F64(x_quarters) / 4.0
+  y = F64(y_quarters) / 4.0
+  step = 1e-6
+  along_x = (at(text, x + step, y).value() - at(text, x - step, y).value()) / (2.0 * step)
+  along_y = (at(text, x, y + step).value() - at(text, x, y - step).value()) / (2.0 * step)
+  expect at(text, x, y).derivative("x").is_near(along_x, 1e-6)
+  expect at(text, x, y).derivative("y").is_near(along_y, 1e-6)
+}
