@@ -7,3 +7,4 @@ limits src/main.stet
 // The layers. Each only computes, and can't import the command.
 folder src/units restricted
 folder src/formula restricted
+folder src/budget restricted

@@ -1,0 +1,215 @@
+// Reads the metrologist's sheet, which has the model and the readings, and converts it to base
+// units.
+pub module
+
+import scan
+import formula/syntax { Formula }
+import units/dimension { dimensionless }
+import units/notation
+import units/numeral { Numeral, is_normal }
+import units/symbols
+import units/unit { Unit }
+
+pub type Coverage = F64 where it > 0.0 and it.is_finite(), "must be above zero"
+
+pub data Model { output: Text, unit: Unit, written_unit: Text, formula: Formula, line: Int }
+
+// `value` and `uncertainty` are in base units. A constant has no uncertainty.
+pub data Quantity { written: Text, unit: Unit, value: F64, uncertainty: F64?, line: Int }
+
+// The quantities are in the sheet's order, and include each variable of the formula.
+pub type Sheet {
+  pub readonly model: Model,
+  pub readonly quantities: Map<Text, Quantity>,
+  pub readonly coverage: Coverage?,
+}
+
+// A reason why a sheet has no budget.
+pub data Mistake { line: Int? = none, column: Int? = none, message: Text }
+
+const letters = ascii_set("abcdefghijklmnopqrstuvwxyz")
+
+pub fn parse(text: Str) -> Sheet fails Mistake {
+  var draft = Draft {}
+  for index, line in text.trim_prefix("\u{feff}").lines() {
+    var input = scan.new(line.cut('#').0)
+    if input.skip_to_token() is none { continue }
+    draft.read_line(edit input, index + 1) catch error {
+      fail Mistake { line: index + 1, column: error.column, message: error.message }
+    }
+  }
+
+  draft.finish()
+}
+
+type Draft {
+  model: Model? = none,
+  quantities: Map<Text, Quantity> = Map(),
+  coverage: Coverage? = none,
+}
+
+fn Draft.read_line(edit self, edit input: scan.Scanner, line: Int) {
+  start = input.offset()
+  if input.eat_keyword("model", letters) {
+    if @model is not none { fail input.error_at(start, "there's already a model") }
+    @model = read_model(edit input, @read_new_name(edit input), line)
+  } else if input.eat_keyword("input", letters) {
+    name = @read_new_name(edit input)
+    (reading, quantity) = read_reading(edit input, line)
+    @quantities[name] = Quantity { ..quantity, uncertainty: read_uncertainty(edit input, reading) }
+  } else if input.eat_keyword("constant", letters) {
+    name = @read_new_name(edit input)
+    @quantities[name] = read_reading(edit input, line).1
+  } else if input.eat_keyword("coverage", letters) {
+    if @coverage is not none {
+      fail input.error_at(start, "there's already a coverage factor")
+    }
+
+    @coverage = read_coverage(edit input)
+  } else {
+    fail input.error("expected `model`, `input`, `constant` or `coverage`")
+  }
+
+  if input.skip_to_token() is not none { fail input.error("expected the end of the line") }
+}
+
+fn Draft.read_new_name(self, edit input: scan.Scanner) -> Text {
+  start = next_offset(edit input)
+  name = syntax.read_name(edit input) else fail input.error("expected a name")
+  if syntax.is_built_in(name) or @quantities.has(name) or @model?.output == name {
+    fail input.error_at(start, "the name {name} is already taken")
+  }
+
+  name
+}
+
+fn Draft.finish(take self) -> Sheet {
+  model = @model else fail Mistake { message: "the sheet has no model" }
+  for name in model.formula.variables() {
+    if not @quantities.has(name) {
+      fail Mistake { line: model.line, message: "{name} is neither an input nor a constant" }
+    }
+  }
+
+  if @quantities.all((_, quantity) => quantity.uncertainty is none) {
+    fail Mistake { message: "the sheet has no inputs" }
+  }
+
+  Sheet { model, quantities: @quantities, coverage: @coverage }
+}
+
+// Reads "[Ω] = V / I".
+fn read_model(edit input: scan.Scanner, output: Str, line: Int) -> Model {
+  if not input.eat_token("[") {
+    fail input.error("expected the output's unit in brackets, such as [V], or [1] if it has none")
+  }
+
+  unit_start = input.offset()
+  output_unit = notation.read_unit(edit input)
+  written_unit = input.text_since(unit_start).trim()
+  input.expect_token("]")
+  input.expect_token("=")
+
+  start = next_offset(edit input)
+  parsed = syntax.parse(input.eat_until('\n').trim_end()) catch error {
+    fail input.error_at(start + error.offset, error.message)
+  }
+
+  Model { output, unit: output_unit, written_unit, formula: parsed, line }
+}
+
+// A number, and the unit that follows it if there is one.
+type Measure { number: Numeral, written_unit: Unit? }
+
+fn Measure.unit(self) -> Unit { @written_unit else unit.one }
+
+fn read_measure(edit input: scan.Scanner) -> Measure {
+  number = Numeral.read(edit input)
+  var ahead = copy input
+  has_unit = notation.is_next(input) and not ahead.eat_keyword("of", letters)
+  Measure { number, written_unit: if has_unit { notation.read_unit(edit input) } else { none } }
+}
+
+// Reads "= 1.5 mV".
+fn read_reading(edit input: scan.Scanner, line: Int) -> (Measure, Quantity) {
+  input.expect_token("=")
+  start = next_offset(edit input)
+  reading = read_measure(edit input)
+  value = reading.unit().reading_to_base(reading.number)
+    else fail input.error_at(start, "this reading is out of range")
+  written = input.text_since(start).trim()
+  (reading, Quantity { written, unit: reading.unit(), value, uncertainty: none, line })
+}
+
+// Reads "± 2 µV" or "± 5 ppm of reading", and returns it in base units.
+fn read_uncertainty(edit input: scan.Scanner, reading: Measure) -> F64 {
+  claim if succeeds { not (result < 0.0) }
+
+  if not (input.eat_token("±") or input.eat("+-") or input.eat("+/-")) {
+    fail input.error("expected ± or +- and the standard uncertainty")
+  }
+
+  start = next_offset(edit input)
+  stated = read_measure(edit input)
+  is_relative = input.eat_keyword("of", letters)
+  if is_relative and not input.eat_keyword("reading", letters) {
+    fail input.error("expected `of reading`")
+  }
+
+  if unit_mismatch(reading, stated, is_relative) is some(message) {
+    fail input.error_at(start, message)
+  }
+
+  uncertainty = uncertainty_in_base(reading, stated, is_relative)
+    else fail input.error_at(start, "this uncertainty is out of range")
+  if uncertainty < 0.0 {
+    fail input.error_at(start, "an uncertainty can't be negative")
+  }
+
+  uncertainty
+}
+
+fn unit_mismatch(reading: Measure, stated: Measure, is_relative: Bool) -> Text? {
+  dimension = stated.unit().dimension
+  if is_relative {
+    if dimension == dimensionless { return none }
+    return "a share of the reading is in % or ppm, and not in {symbols.coherent_unit(dimension)}"
+  }
+
+  hint = if stated.written_unit is not none and dimension == dimensionless {
+    " (for a relative uncertainty, add `of reading`)"
+  } else {
+    ""
+  }
+
+  // "50 ± 2 %" could mean 50 % ± 2 %, 50 ± 1 or 50 ± 0.02.
+  if (reading.written_unit is none) != (stated.written_unit is none) {
+    return "give a unit to both the reading and its uncertainty, or to neither{hint}"
+  }
+
+  if dimension == reading.unit().dimension { return none }
+  expected = symbols.coherent_unit(reading.unit().dimension)
+  "the uncertainty has dimension {symbols.coherent_unit(dimension)}, but the reading has dimension {expected}{hint}"
+}
+
+// A relative uncertainty is a share of what the instrument shows, so 1 % of 20 °C is 0.2 K.
+fn uncertainty_in_base(reading: Measure, stated: Measure, is_relative: Bool) -> F64? {
+  amount = try stated.unit().step_to_base(stated.number)
+  if not is_relative or amount == 0.0 { return amount }
+  shown = (try reading.unit().step_to_base(reading.number)).abs()
+  if shown == 0.0 or is_normal(amount * shown) { amount * shown } else { none }
+}
+
+fn read_coverage(edit input: scan.Scanner) -> Coverage {
+  start = next_offset(edit input)
+  if Numeral.read(edit input).to_float() is some(number) and Coverage.of(number) is some(factor) {
+    return factor
+  }
+
+  fail input.error_at(start, "the coverage factor must be a finite number above zero")
+}
+
+fn next_offset(edit input: scan.Scanner) -> Size {
+  _ = input.skip_to_token()
+  input.offset()
+}

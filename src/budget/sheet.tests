@@ -1,0 +1,89 @@
+// Returns the value and the uncertainty of an input, in base units.
+fn read(measurement: Str) -> (F64, F64?) {
+  x = parse("model y [1] = x\ninput x = {measurement}").quantities.get("x") else panic("it's there")
+  (x.value, x.uncertainty)
+}
+
+fn complaint(text: Str) -> Text {
+  _ = parse(text) catch mistake {
+    return "{mistake.line else 0}:{mistake.column else 0} {mistake.message}"
+  }
+
+  "none"
+}
+
+test "a sheet's lines come in any order, with comments and Windows line endings" {
+  sheet = parse(
+    "\u{feff}# A shunt\r\ninput V = 1 mV ± 1 µV  # meter\r\n\r\ncoverage 2.58\r\n model R [ mΩ ] = V / I \r\nconstant I = 2 A"
+  )
+  expect sheet.model.output == "R" and sheet.model.written_unit == "mΩ" and sheet.model.line == 5
+  expect sheet.model.formula.text == "V / I"
+  expect sheet.quantities.map((name, quantity) => "{name} {quantity.written}")
+    == ["V 1 mV", "I 2 A"]
+  expect sheet.quantities.get("I")?.uncertainty is none
+  expect sheet.coverage == 2.58
+}
+
+test "a reading and its uncertainty each have their own unit" {
+  expect read("1000.2 mV {each("±", "+-", "+/-")} 15 µV") == (1.0002, some(0.000015))
+  expect read("-3.9ppm/K±0.1ppm/°C") == (-3.9e-6, some(1e-7))
+  expect read("1.5 ± 0") == (1.5, some(0.0))
+  expect read("50 % ± 2 %") == (0.5, some(0.02))
+}
+
+test "an uncertainty in °C isn't moved by 273.15 K" {
+  expect read("20 °C ± {each("0.25 °C", "0.25 K", "250 mK")}") == (293.15, some(0.25))
+}
+
+test "a relative uncertainty is a share of what the instrument shows" {
+  expect read("-4 V ± {each("25 %", "0.25")} of reading") == (-4.0, some(1.0))
+  expect read("20 °C ± 25 % of reading") == (293.15, some(5.0))
+  expect read("50 % ± 50 % of reading") == (0.5, some(0.25))
+}
+
+test "a measurement that's wrong or ambiguous is refused" {
+  (measurement, expected) = each(
+    ("1 V", "1:14 expected ± or +- and the standard uncertainty"),
+    ("1,5 V ± 1 V", "1:12 expected ± or +- and the standard uncertainty"),
+    ("1 ± 0.000 1", "1:21 expected the end of the line"),
+    ("1 V ± -1 mV", "1:17 an uncertainty can't be negative"),
+    ("1 V ± 1 mA", "1:17 the uncertainty has dimension A, but the reading has dimension V"),
+    (
+      "4 ppm/K ± 1 ppm",
+      "1:21 the uncertainty has dimension 1, but the reading has dimension 1/K (for a relative uncertainty, add `of reading`)",
+    ),
+    ("50 % ± 2", "1:18 give a unit to both the reading and its uncertainty, or to neither"),
+    (
+      "50 ± 2 %",
+      "1:16 give a unit to both the reading and its uncertainty, or to neither (for a relative uncertainty, add `of reading`)",
+    ),
+    ("1 V ± 1 mV of reading", "1:17 a share of the reading is in % or ppm, and not in V"),
+    ("1 V ± 1 % of range", "1:24 expected `of reading`"),
+    ("1e308 kV ± 1 V", "1:11 this reading is out of range"),
+    ("1e-200 V ± 1e-200 of reading", "1:22 this uncertainty is out of range"),
+  )
+  expect complaint("input x = {measurement}") == expected
+}
+
+test "a sheet that's incomplete or contradicts itself is refused" {
+  (text, expected) = each(
+    ("", "0:0 the sheet has no model"),
+    ("model y [1] = 2", "0:0 the sheet has no inputs"),
+    ("model y [1] = x + y\ninput x = 1 ± 1", "1:0 y is neither an input nor a constant"),
+    ("model y [1] = x\nmodel z [1] = x", "2:1 there's already a model"),
+    (
+      "model y = x",
+      "1:9 expected the output's unit in brackets, such as [V], or [1] if it has none",
+    ),
+    ("model y [Ω] = α +* x", "1:18 expected a number, a name or `(`"),
+    ("constant x = 1\ninput x = 1 ± 1", "2:7 the name x is already taken"),
+    ("constant x = 1\nmodel x [1] = x", "2:7 the name x is already taken"),
+    ("model x [1] = x\nconstant x = 1", "2:10 the name x is already taken"),
+    ("constant pi = 3", "1:10 the name pi is already taken"),
+    ("constant x = 1 ± 1", "1:16 expected the end of the line"),
+    ("coverage 2\ncoverage 3", "2:1 there's already a coverage factor"),
+    ("coverage 0", "1:10 the coverage factor must be a finite number above zero"),
+    ("x = 1 ± 1", "1:1 expected `model`, `input`, `constant` or `coverage`"),
+  )
+  expect complaint(text) == expected
+}
