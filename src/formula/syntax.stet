@@ -106,7 +106,7 @@ fn Parser.product(edit self) -> Size {
 
 // As in mathematics, -x^2 is -(x^2), and 2^3^2 is 2^(3^2).
 fn Parser.signed(edit self) -> Size {
-  max_depth 1000
+  max_depth 500
 
   start = @next_offset()
   if @input.eat("-") {

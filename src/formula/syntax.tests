@@ -54,6 +54,6 @@ test "a mistake is reported with its column" {
 
 test "a long formula is read, and one that would overflow the stack is refused" {
   expect parse("a" + " + a".repeat(50_000)).steps.size == 100_001
-  expect parse("(".repeat(900) + "a" + ")".repeat(900)).steps.size == 1
+  expect parse("(".repeat(490) + "a" + ")".repeat(490)).steps.size == 1
   expect complaint(each("(", "-", "a^", "ln(").repeat(50_000)).ends_with("nested too deeply")
 }

@@ -31,7 +31,7 @@ pub fn read_unit(edit input: scan.Scanner) -> Unit fails scan.ParseError {
 }
 
 fn product(edit input: scan.Scanner) -> Unit {
-  max_depth 1000
+  max_depth 500
 
   var whole = if input.skip_to_token() == '/' { unit.one } else { factor(edit input) }
   while eat_times(edit input) { whole = whole.times(factor(edit input)) }
