@@ -1,0 +1,121 @@
+// Works out a sheet's budget.
+pub module
+
+import printf
+import formula/evaluation { Evaluation }
+import units/numeral { is_normal }
+import units/unit { Unit }
+import ./coefficients
+import ./sheet { Coverage, Mistake, Quantity, Sheet }
+
+// The significant digits to which uncertainties are listed.
+pub const listed_digits = 6
+
+const default_coverage: Coverage = 2.0
+
+// `uncertainty` and `sensitivity` are in base units, and `contribution` is in the output's unit.
+pub data Row {
+  name: Text,
+  quantity: Quantity,
+  uncertainty: F64,
+  sensitivity: F64,
+  contribution: F64,
+}
+
+// Apart from `base_value`, the numbers are in the output's unit. Each uncertainty is rounded as
+// it's listed before the next is worked out from it, so that the page can be checked by hand.
+pub type Budget {
+  pub readonly rows: List<Row>,
+  pub readonly base_value: F64,
+  pub readonly value: F64,
+  pub readonly combined: F64,
+  pub readonly coverage: Coverage,
+  pub readonly expanded: F64,
+}
+
+// `chosen` is a coverage factor that overrides the sheet's.
+pub fn Budget.new(sheet: Sheet, chosen: Coverage? = none) -> Budget fails Mistake {
+  claim if succeeds { coefficients.check_dimensions(sheet: sheet) returned _ }
+
+  model = sheet.model
+  values = Map.of_pairs(sheet.quantities.map((name, quantity) => (name, quantity.value)))
+  evaluation = Evaluation(model.formula, values)
+  base_value = evaluation.value() catch undefined {
+    message = "{model.formula.quote(undefined.step)} has no finite value at these readings"
+    fail Mistake { line: model.line, message }
+  }
+
+  coefficients.check_dimensions(sheet, evaluation)
+
+  var rows = List<Row>()
+  for name, quantity in sheet.quantities {
+    if quantity.uncertainty is some(uncertainty) {
+      rows.push(row_for(sheet, evaluation, name, quantity, uncertainty))
+    }
+  }
+
+  value = model.unit.reading_from_base(base_value) else fail out_of_range(model.output)
+  combined = as_listed(root_sum_of_squares(rows)) else fail out_of_range("the combined uncertainty")
+  coverage = chosen else sheet.coverage else default_coverage
+  expanded = expand(combined, coverage) else fail out_of_range("the expanded uncertainty")
+  Budget { rows, base_value, value, combined, coverage, expanded }
+}
+
+fn row_for(
+  sheet: Sheet,
+  evaluation: Evaluation,
+  name: Str,
+  quantity: Quantity,
+  uncertainty: F64,
+) -> Row {
+  model = sheet.model
+  sensitivity = evaluation.derivative(name) catch undefined {
+    message = "{name} has no sensitivity coefficient, since {model.formula.quote(undefined.step)} "
+      + "has no finite derivative at these readings"
+    fail Mistake { line: model.line, message }
+  }
+
+  contribution = contribution_in(model.unit, sensitivity, uncertainty)
+    else fail out_of_range("the contribution of {name}")
+  Row { name, quantity, uncertainty, sensitivity, contribution }
+}
+
+fn contribution_in(unit: Unit, sensitivity: F64, uncertainty: F64) -> F64? {
+  as_listed(try unit.step_from_base(try product(sensitivity.abs(), uncertainty)))
+}
+
+fn expand(combined: F64, coverage: Coverage) -> F64? { as_listed(try product(coverage, combined)) }
+
+// Returns none if the product overflows or underflows, so that it isn't listed as zero.
+fn product(left: F64, right: F64) -> F64? {
+  if left == 0.0 or right == 0.0 or is_normal(left * right) { left * right } else { none }
+}
+
+// `hypot` never forms a square, which could overflow or underflow.
+fn root_sum_of_squares(rows: [Row]) -> F64 {
+  var total = 0.0
+  for row in rows { total = total.hypot(row.contribution) }
+  total
+}
+
+// Returns none if the number isn't finite.
+fn as_listed(number: F64) -> F64? {
+  printf.format_double(number, 'e', listed_digits - 1).to_float()
+}
+
+fn out_of_range(what: Str) -> Mistake {
+  Mistake { message: "{what} is too large or too small to work out" }
+}
+
+// Returns a row's part of the combined variance, from 0 to 1, or none if nothing is uncertain.
+pub fn Budget.share(self, row: Row) -> F64? {
+  if @combined == 0.0 { none } else { (row.contribution / @combined).powi(2) }
+}
+
+// Returns the inputs with the largest contribution, which are several if there's a tie.
+pub fn Budget.dominant(self) -> List<Text> {
+  largest = @rows.max_by(row => row.contribution) else panic("a sheet has an input")
+  @rows
+    .filter(row => row.contribution == largest.contribution and row.contribution > 0.0)
+    .map(row => row.name)
+}
