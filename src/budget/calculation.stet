@@ -22,11 +22,10 @@ pub data Row {
   contribution: F64,
 }
 
-// Apart from `base_value`, the numbers are in the output's unit. Each uncertainty is rounded as
+// The numbers are in the output's unit. Each uncertainty is rounded as
 // it's listed before the next is worked out from it, so that the page can be checked by hand.
 pub type Budget {
   pub readonly rows: List<Row>,
-  pub readonly base_value: F64,
   pub readonly value: F64,
   pub readonly combined: F64,
   pub readonly coverage: Coverage,
@@ -58,7 +57,7 @@ pub fn Budget.new(sheet: Sheet, chosen: Coverage? = none) -> Budget fails Mistak
   combined = as_listed(root_sum_of_squares(rows)) else fail out_of_range("the combined uncertainty")
   coverage = chosen else sheet.coverage else default_coverage
   expanded = expand(combined, coverage) else fail out_of_range("the expanded uncertainty")
-  Budget { rows, base_value, value, combined, coverage, expanded }
+  Budget { rows, value, combined, coverage, expanded }
 }
 
 fn row_for(

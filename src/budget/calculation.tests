@@ -33,7 +33,7 @@ test "an input that appears twice is one input" {
 
 test "an output in °C has a zero, and its uncertainty doesn't" {
   budget = budget_of(["model t [°C] = T + c", "input T = 20 °C ± 0.3 °C", "input c = 2 K ± 400 mK"])
-  expect (budget.value, budget.base_value, budget.combined) == (22.0, 295.15, 0.5)
+  expect (budget.value, budget.combined) == (22.0, 0.5)
 }
 
 test "the chosen coverage factor overrides the sheet's, which overrides 2" {

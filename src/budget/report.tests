@@ -1,0 +1,88 @@
+import scan
+import units/notation
+
+fn report_on(lines: [Text]) -> Text {
+  parsed = sheet.parse(lines.join("\n"))
+  render(parsed, Budget(parsed))
+}
+
+// Returns the cells of the line that begins with a label.
+fn cells(report: Str, label: Str) -> List<Text> {
+  line =
+    report.lines().first_where(line => line.starts_with(label)) else panic("no line has {label}")
+  line.split_text("  ").filter(cell => not cell.is_blank()).map(cell => "{cell.trim()}")
+}
+
+fn number_in(cell: Str) -> F64 {
+  cell.cut(' ').0.to_float() else panic("{cell} isn't an amount")
+}
+
+fn to_six_digits(number: F64) -> F64 { number_in(printf.format_double(number, 'e', 5)) }
+
+test "a row has the reading, its base units, and a contribution in the output's unit" {
+  report = report_on(["model R [kΩ] = V / I", "input V = 500 mV ± 3 mV", "input I = 250 µA ± 2 µA"])
+  expect cells(report, "V ")
+    == ["V", "500 mV", "0.5 V", "0.003 V", "4000 Ω/V", "0.012 kΩ", "36.0 %"]
+  expect cells(report, "I ")
+    == ["I", "250 µA", "0.00025 A", "2e-06 A", "-8e+06 Ω/A", "0.016 kΩ", "64.0 %"]
+  expect cells(report, "Value")[1] == "2 kΩ"
+  expect cells(report, "Combined")[1] == "0.02 kΩ"
+  expect cells(report, "Expanded") == ["Expanded uncertainty (k = 2)", "0.04 kΩ"]
+  expect cells(report, "Dominant")[1] == "I"
+  expect not report.contains("Note")
+}
+
+test "a precise value keeps the digits that its uncertainty is about" {
+  report = report_on(["model f [Hz] = x", "input x = 429.2280042298731 THz ± 0.2 Hz"])
+  expect cells(report, "Value")[1] == "429228004229873.1 Hz"
+}
+
+test "a sheet with nothing uncertain has no shares" {
+  report = report_on(["model y [1] = -x", "input x = 0 ± 0"])
+  expect cells(report, "x ") == ["x", "0", "0", "0", "-1", "0", "-"]
+  expect cells(report, "Value")[1] == "0"
+  expect cells(report, "Dominant")[1] == "none"
+}
+
+test "an unused input is listed, and it and each Celsius temperature are pointed out" {
+  report = report_on(["model t [°C] = a", "input a = 3 °C ± 1 K", "input b = 1 m/s ± 1 m/s"])
+  expect cells(report, "b ") == ["b", "1 m/s", "1 m/s", "1 m/s", "0 K/(m/s)", "0 °C", "0.0 %"]
+  expect report.contains("Note: the model doesn't use b.\n")
+  expect report.contains("Note: 0 °C is 273.15 K for t, a.")
+}
+
+test "a coefficient's printed unit is the output's minus the input's" {
+  above = Dimension(m: each(-1, 0, 2), s: each(-2, 0, 1))
+  below = Dimension(m: each(-1, 0, 2), kelvin: each(-1, 0, 1))
+  var printed = scan.new(sensitivity_unit(above, below))
+  found = notation.read_unit(edit printed).dimension
+  printed.expect_end()
+  for base in 0..7 {
+    expect found.exponents[base] == above.exponents[base] - below.exponents[base]
+  }
+}
+
+test "an auditor gets the printed totals from the printed contributions" (
+  first: (i8, u32),
+  rest: List<(i8, u32)>,
+) {
+  inputs = [first] + rest
+  var terms = List<Text>(), lines = List<Text>()
+  for index, (weight, nanovolts) in inputs {
+    terms.push("{weight} * x{index} / 7")
+    lines.push("input x{index} = 1 V ± {nanovolts} nV")
+  }
+
+  report = report_on(lines + ["model y [µV] = {terms.join(" + ")}", "coverage 2.5"])
+  var squares = 0.0
+  for index, (weight, nanovolts) in inputs {
+    listed = number_in(cells(report, "x{index} ")[5])
+    exact = F64(weight).abs() * F64(nanovolts) / 7000.0
+    expect listed.is_near(exact, 5.01e-6 * exact)
+    squares += listed * listed
+  }
+
+  combined = number_in(cells(report, "Combined")[1])
+  expect combined == to_six_digits(squares.sqrt())
+  expect number_in(cells(report, "Expanded")[1]) == to_six_digits(2.5 * combined)
+}
