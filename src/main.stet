@@ -3,7 +3,6 @@
 // Reads a sheet from the named file or from standard input, and prints its uncertainty budget.
 import cli
 import io
-import system
 import budget/calculation { Budget }
 import budget/report
 import budget/sheet { Coverage, Mistake }
@@ -34,7 +33,8 @@ fn describe(mistake: Mistake) -> Text {
 
 // Prints the message on standard error, with any control characters escaped, and returns the code.
 fn report_error(exit_code: u8, message: Str) -> u8 {
-  io.report(exit_code, "budget: {system.unquoted_line(message)}")
+  io.print_error("budget: {message}")
+  exit_code
 }
 
 fn main() -> u8 {

@@ -57,7 +57,8 @@ test "a coefficient that contradicts the model stops the run, and no budget is p
     expect run_command("", input: "model R [Ω] = V * I\ninput V = 1 V ± 1 mV\nconstant I = 1 A")
       == refusal(
         1,
-        "line 1: the sensitivity coefficient of V has dimension A, but R/V has dimension 1/A: the formula has dimension W, but R is in Ω",
+        "line 1: the formula has dimension W, but R is in Ω\n"
+          + "  the sensitivity coefficient of V has dimension A, but R/V has dimension 1/A",
       )
   })
 }

@@ -8,37 +8,41 @@ import ./sheet { Mistake, Sheet }
 
 // Fails if any input's coefficient contradicts the model, or the model contradicts itself.
 pub fn check_dimensions(sheet: Sheet, evaluation: Evaluation) fails Mistake {
-  model = sheet.model
+  line = sheet.model.line
   dimensions = step_dimensions(sheet, evaluation)
-  cause = contradiction(sheet, dimensions)
-  check_coefficients(sheet, dimensions) catch failure {
-    message = match failure {
-      Rejected(rejected) => rejected.describe(model.output, cause)
-      DimensionError(error) => "a sensitivity coefficient {error.message}"
-    }
-
-    fail Mistake { line: model.line, message }
+  rejections = rejected_coefficients(sheet, dimensions) catch error {
+    fail Mistake { line, message: "a sensitivity coefficient {error.message}" }
   }
 
   // A wrong term that has only constants, as in V + 1, is in no coefficient.
-  if cause is some(message) { fail Mistake { line: model.line, message } }
+  var reasons = rejections.map(rejected => rejected.describe(sheet.model.output))
+  if contradiction(sheet, dimensions) is some(cause) { reasons.insert(0, cause) }
+  if not reasons.is_empty() { fail Mistake { line, message: reasons.join("\n  ") } }
 }
 
-fn check_coefficients(sheet: Sheet, dimensions: [Dimension]) {
+// One wrong unit can spoil several coefficients, and any of their inputs may be the one to mend.
+fn rejected_coefficients(sheet: Sheet, dimensions: [Dimension]) -> List<Rejected> {
   terms = coefficient_terms(sheet.model.formula, dimensions)
+  var rejections = List<Rejected>()
   for name, quantity in sheet.quantities {
     if quantity.uncertainty is not none and terms.get(name) is some(found) {
-      accept(name, found, sheet.model.unit.dimension, quantity.unit.dimension)
+      accept(
+        name, found, sheet.model.unit.dimension, quantity.unit.dimension,
+      ) catch Rejected(rejected) {
+        rejections.push(rejected)
+      }
     }
   }
+
+  rejections
 }
 
 type Rejected { input: Text, found: Dimension, required: Dimension }
 
-fn Rejected.describe(self, output: Str, cause: Text?) -> Text {
-  message = "the sensitivity coefficient of {@input} has dimension {coherent_unit(@found)}, but "
-    + "{output}/{@input} has dimension {coherent_unit(@required)}"
-  if cause is some(why) { "{message}: {why}" } else { message }
+// Both dimensions are in base units, so that they can be compared.
+fn Rejected.describe(self, output: Str) -> Text {
+  "the sensitivity coefficient of {@input} has dimension {@found.in_base_units()}, but "
+    + "{output}/{@input} has dimension {@required.in_base_units()}"
 }
 
 spec fn is_quotient(coefficient: Dimension, output: Dimension, input: Dimension) -> Bool {
@@ -160,8 +164,9 @@ fn contradiction(sheet: Sheet, dimensions: [Dimension]) -> Text? {
   for step in model.formula.steps {
     :binary(:add | :subtract, left, right) = step.operation else continue
     if dimensions[left] != dimensions[right] {
-      return "{model.formula.quote(left)} ({coherent_unit(dimensions[left])}) and "
-        + "{model.formula.quote(right)} ({coherent_unit(dimensions[right])}) can't be added or subtracted"
+      return "{model.formula.quote(left)} has dimension {coherent_unit(dimensions[left])}, but "
+        + "{model.formula.quote(right)} has dimension {coherent_unit(dimensions[right])}, so they "
+        + "can't be added or subtracted"
     }
   }
 

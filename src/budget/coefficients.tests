@@ -31,28 +31,31 @@ test "the chain rule gives each coefficient of a power its dimension" {
   expect verdict("P [mW] = {formula}") == "accepted"
 }
 
-test "a formula that contradicts its output names an input and both dimensions" {
-  expect verdict("R [Ω] = V * I")
-    == "the sensitivity coefficient of V has dimension A, but R/V has dimension 1/A: "
-      + "the formula has dimension W, but R is in Ω"
+test "a formula that contradicts its output names each input and both dimensions" {
+  expect verdict("R [Ω] = V * I") == """
+    the formula has dimension W, but R is in Ω
+      the sensitivity coefficient of V has dimension A, but R/V has dimension 1/A
+      the sensitivity coefficient of I has dimension kg·m^2/(s^3·A), but R/I has dimension kg·m^2/(s^3·A^3)
+    """
 }
 
-test "the input in the wrong term of a sum is the one that's named" {
-  expect verdict("U [V] = {each("V + I", "I - V", "V + I * R0 + I")}")
-    .starts_with("the sensitivity coefficient of I has dimension 1, but U/I has dimension Ω: ")
+test "the input in the wrong term of a sum is the only one that's named" {
+  expect verdict("U [V] = {each("V + I", "I - V", "V + I * R0 + I")}").lines()[1..] == [
+    "  the sensitivity coefficient of I has dimension 1, but U/I has dimension kg·m^2/(s^3·A^2)",
+  ]
 }
 
-test "a temperature coefficient in ppm, and not ppm/K, is refused" {
-  expect verdict(
-    "U [V] = V * (1 + alpha * 3 * dT)",
-    "input alpha = 4 ppm ± 1 ppm\nconstant dT = 1 K",
-  )
-    == "the sensitivity coefficient of alpha has dimension kg·m^2·K/(s^3·A), but U/alpha has "
-      + "dimension V: `1` (1) and `alpha * 3 * dT` (K) can't be added or subtracted"
+test "a temperature coefficient in ppm, and not ppm/K, is named even if it's listed last" {
+  expect verdict("J [A] = I * (1 + alpha * T)", "input alpha = 4 ppm ± 1 ppm") == """
+    `1` has dimension 1, but `alpha * T` has dimension K, so they can't be added or subtracted
+      the sensitivity coefficient of T has dimension A, but J/T has dimension A/K
+      the sensitivity coefficient of alpha has dimension A·K, but J/alpha has dimension A
+    """
 }
 
 test "a contradiction that's in no coefficient is refused too" {
-  expect verdict("U [V] = V + R0") == "`V` (V) and `R0` (Ω) can't be added or subtracted"
+  expect verdict("U [V] = V + R0")
+    == "`V` has dimension V, but `R0` has dimension Ω, so they can't be added or subtracted"
   expect verdict("U [V] = R0") == "the formula has dimension Ω, but U is in V"
 }
 
@@ -71,5 +74,5 @@ test "a model is accepted just when each of its terms has the output's dimension
   (amperes, kelvins) = (each(-1..=1), each(-1..=0))
   found = verdict("y [A^{amperes} * K^{kelvins}] = I^{a} * T^{b} - I^{c} / T^{d}")
   expect (found == "accepted") == (a == amperes and c == amperes and b == kelvins and -d == kelvins)
-  expect found == "accepted" or found.starts_with("the sensitivity coefficient of I has")
+  expect found == "accepted" or found.contains("\n  the sensitivity coefficient of I has")
 }
