@@ -7,6 +7,7 @@ import units/numeral { is_normal }
 import units/unit { Unit }
 import ./coefficients
 import ./sheet { Coverage, Mistake, Quantity, Sheet }
+import ./temperatures
 
 // The significant digits to which uncertainties are listed.
 pub const listed_digits = 6
@@ -40,11 +41,12 @@ pub fn Budget.new(sheet: Sheet, chosen: Coverage? = none) -> Budget fails Mistak
   values = Map.of_pairs(sheet.quantities.map((name, quantity) => (name, quantity.value)))
   evaluation = Evaluation(model.formula, values)
   base_value = evaluation.value() catch undefined {
-    message = "{model.formula.quote(undefined.step)} has no finite value at these readings"
+    message = "{model.formula.quote(undefined.step)} is undefined or out of range at these readings"
     fail Mistake { line: model.line, message }
   }
 
   coefficients.check_dimensions(sheet, evaluation)
+  temperatures.check_scales(sheet)
 
   var rows = List<Row>()
   for name, quantity in sheet.quantities {

@@ -36,6 +36,11 @@ test "an output in °C has a zero, and its uncertainty doesn't" {
   expect (budget.value, budget.combined) == (22.0, 0.5)
 }
 
+test "a correction in °C doesn't add 273.15 K to the result" {
+  expect complaint(["model t [°C] = T + c", "input T = 20 °C ± 0.3 °C", "input c = 2 °C ± 0.4 °C"])
+    .starts_with("this sum would be wrong by 273.15 K")
+}
+
 test "the chosen coverage factor overrides the sheet's, which overrides 2" {
   text = "model y [1] = x\ninput x = 1 ± 0.5"
   expect Budget(sheet.parse(text)).expanded == 1.0
@@ -58,7 +63,7 @@ test "contributions combine even if their squares can't be held" {
 
 test "there's no budget where the numbers give out" {
   (formula, measurement, expected) = each(
-    ("1 + 1 / x", "0 ± 1", "`1 / x` has no finite value at these readings"),
+    ("1 + 1 / x", "0 ± 1", "`1 / x` is undefined or out of range at these readings"),
     (
       "sqrt(x)",
       "0 ± 1",
@@ -67,7 +72,8 @@ test "there's no budget where the numbers give out" {
     ("x * 1e200", "1 ± 1e200", "the contribution of x is too large or too small to work out"),
     ("x * 1e-200", "1 ± 1e-200", "the contribution of x is too large or too small to work out"),
     ("x", "1 ± 1e308", "the expanded uncertainty is too large or too small to work out"),
-    ("x * 1e-10", "1e-300 ± 1", "y is too large or too small to work out"),
+    ("x * 1e-10", "1e-300 ± 1", "`x * 1e-10` is undefined or out of range at these readings"),
+    ("x - 3e-308", "4e-308 ± 1", "y is too large or too small to work out"),
   )
   expect complaint(["model y [1] = {formula}", "input x = {measurement}"]) == expected
 }

@@ -75,7 +75,7 @@ fn step_dimensions(sheet: Sheet, evaluation: Evaluation) -> List<Dimension> {
   for at, step in formula.steps {
     varies.push(match step.operation {
       :number(_) => false
-      :variable(name) => sheet.quantities.get(name)?.uncertainty is not none
+      :variable(name) => sheet.quantity(name).uncertainty is not none
       :negate(operand) | :call(_, operand) => varies[operand]
       :binary(_, left, right) => varies[left] or varies[right]
     })
@@ -118,8 +118,7 @@ fn dimension_of(
 ) -> Dimension {
   match operation {
     :number(_) => dimensionless
-    :variable(name) =>
-      (sheet.quantities.get(name) else panic("a sheet has each variable")).unit.dimension
+    :variable(name) => sheet.quantity(name).unit.dimension
     :negate(operand) | :binary(:add | :subtract, operand, _) => earlier[operand]
     :binary(:multiply, left, right) => earlier[left].times(earlier[right])
     :binary(:divide, left, right) => earlier[left].over(earlier[right])

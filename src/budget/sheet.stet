@@ -24,6 +24,11 @@ pub type Sheet {
   pub readonly coverage: Coverage?,
 }
 
+// Returns the quantity for one of the formula's variables.
+pub fn Sheet.quantity(self, variable: Str) -> read Quantity {
+  @quantities.get(variable) else panic("a sheet has each of its formula's variables")
+}
+
 // A reason why a sheet has no budget.
 pub data Mistake { line: Int? = none, column: Int? = none, message: Text }
 
@@ -160,13 +165,13 @@ fn read_uncertainty(edit input: scan.Scanner, reading: Measure) -> F64 {
     fail input.error_at(start, message)
   }
 
-  uncertainty = uncertainty_in_base(reading, stated, is_relative)
-    else fail input.error_at(start, "this uncertainty is out of range")
-  if uncertainty < 0.0 {
+  out_of_range = input.error_at(start, "this uncertainty is out of range")
+  amount = stated.unit().step_to_base(stated.number) else fail out_of_range
+  if amount < 0.0 {
     fail input.error_at(start, "an uncertainty can't be negative")
   }
 
-  uncertainty
+  if is_relative { share_of(reading, amount) else fail out_of_range } else { amount }
 }
 
 fn unit_mismatch(reading: Measure, stated: Measure, is_relative: Bool) -> Text? {
@@ -193,11 +198,11 @@ fn unit_mismatch(reading: Measure, stated: Measure, is_relative: Bool) -> Text? 
 }
 
 // A relative uncertainty is a share of what the instrument shows, so 1 % of 20 °C is 0.2 K.
-fn uncertainty_in_base(reading: Measure, stated: Measure, is_relative: Bool) -> F64? {
-  amount = try stated.unit().step_to_base(stated.number)
-  if not is_relative or amount == 0.0 { return amount }
+fn share_of(reading: Measure, share: F64) -> F64? {
+  claim if result is some(part) and not (share < 0.0) { not (part < 0.0) }
+
   shown = (try reading.unit().step_to_base(reading.number)).abs()
-  if shown == 0.0 or is_normal(amount * shown) { amount * shown } else { none }
+  if shown == 0.0 or share == 0.0 or is_normal(share * shown) { share * shown } else { none }
 }
 
 fn read_coverage(edit input: scan.Scanner) -> Coverage {

@@ -47,6 +47,7 @@ test "a measurement that's wrong or ambiguous is refused" {
     ("1,5 V ± 1 V", "1:12 expected ± or +- and the standard uncertainty"),
     ("1 ± 0.000 1", "1:21 expected the end of the line"),
     ("1 V ± -1 mV", "1:17 an uncertainty can't be negative"),
+    ("0 V ± -1 % of reading", "1:17 an uncertainty can't be negative"),
     ("1 V ± 1 mA", "1:17 the uncertainty has dimension A, but the reading has dimension V"),
     (
       "4 ppm/K ± 1 ppm",

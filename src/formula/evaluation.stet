@@ -21,7 +21,7 @@ pub fn Evaluation.new(take formula: Formula, variables: Map<Text, F64>) -> Evalu
       :number(number) => number
       :variable(name) => variables.get(name) else panic("every variable has a value")
       :negate(operand) => -values[operand]
-      :binary(operator, left, right) => operate(operator, values[left], values[right])
+      :binary(operator, left, right) => combine(operator, values[left], values[right])
       :call(function, argument) => call(function, values[argument])
     })
   }
@@ -84,6 +84,14 @@ fn Evaluation.differentiate_power(
   }
 
   power
+}
+
+// Returns NaN for a product, a quotient or a power that underflows, since a later step could scale
+// its zero back up to a size that matters.
+fn combine(operator: Operator, left: F64, right: F64) -> F64 {
+  value = operate(operator, left, right)
+  can_vanish = operator is :add | :subtract or left == 0.0 or right == 0.0
+  if can_vanish or value.abs() >= F64.smallest_normal() { value } else { F64.nan() }
 }
 
 fn fixed(value: F64) -> Sloped { Dual { v: value, d: [0.0] } }

@@ -50,6 +50,14 @@ test "a formula with no value names the first step that has none" {
   expect at("x^0.5", -2.0).value() fails Undefined { step: 2 }
 }
 
+test "a step that underflows doesn't pass for zero" {
+  expect at(each("x * x / y", "x^2 / y", "x / 1e200 / y"), 1e-200, 1e-300).value() fails Undefined {
+    step: 2,
+  }
+
+  expect at(each("x * y", "y * x", "y / x", "y^x", "x - x"), 1e-200, 0.0).value() == 0.0
+}
+
 test "a corner or a vertical tangent has no derivative, for the variable that causes it" {
   expect at("x + sqrt(y)", 1.0, 0.0).derivative("x") == 1.0
   expect at("x + sqrt(y)", 1.0, 0.0).derivative("y") fails Undefined { step: 2 }
