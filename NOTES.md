@@ -21,3 +21,23 @@
 5. The combined uncertainty is the square root of the sum of the squared contributions in the table,
    and no input is left out of the table.
 6. The 273.15 K between °C and K is added to a temperature, and never to its uncertainty.
+
+## Other rules
+- A formula that only adds and subtracts temperatures is refused if a value in °C would put it 273.15 K
+  out. In other formulas a difference written in °C can't be told from a temperature, so the report
+  notes each °C that it took as a temperature.
+- A relative uncertainty is a share of what the instrument shows, so 1 % of 20 °C is 0.2 K.
+- An input that the formula doesn't use is listed with a coefficient of 0, and a note.
+- Rows are in the sheet's order. Inputs that tie for the largest contribution are all named as dominant.
+- Uncertainties are rounded to six significant digits, and the expanded one is worked out from the
+  rounded combined one. The value is shown to the combined one's last place, if a float has that many.
+- Terms that are added must have one dimension, and a plain number has none. A function other than
+  `sqrt` needs a dimensionless argument, and so does the base of a power whose exponent depends on an
+  input. A root must leave whole exponents, so there's no V/√Hz.
+- Angles are dimensionless, and their base unit is the radian.
+- The chain rule has to hold at each step, so `sqrt(x^4)` at 0 is refused, as `sqrt(x^2)` is.
+- `J/kg*K` is refused as ambiguous. `m/s/s` is `m/s^2`.
+- Numbers are 64-bit floats. A reading, a product, a quotient, a power or a contribution that isn't
+  zero and is outside about 1e-308 to 1e308 is refused. A function's value or a derivative below that
+  range may become 0.
+- A formula or a unit can nest about 500 levels deep.
