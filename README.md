@@ -85,7 +85,7 @@ Proved:
   prefixes, and the conversion of a reading by that power, are only tested.
 
 Checked on every run, and proved not to be skipped: the model's dimensions are checked before there's a
-budget, no standard uncertainty is negative, and no derivative is infinite or NaN.
+budget, an uncertainty that's read isn't negative, and a derivative isn't infinite or NaN.
 
 Only tested:
 - A prefixed reading gives the very same float as that reading written in base units.
