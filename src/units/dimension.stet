@@ -1,8 +1,6 @@
 // A dimension is a list of integer exponents over the SI's base units.
 pub module
 
-import arrays
-
 // The base units, in the order of a dimension's exponents.
 const base_units: List<Text> = ["kg", "m", "s", "A", "K", "mol", "cd"]
 
@@ -34,7 +32,9 @@ data Vector { components: [F64; 7] }
 Vector is vector
 
 fn Dimension.vector(self) -> Vector {
-  Vector { components: arrays.map(@exponents, exponent => F64(exponent)) }
+  var components = [0.0; 7]
+  for base in 0..7 { components[base] = F64(@exponents[base]) }
+  Vector { components }
 }
 
 spec fn is_exponent(component: F64) -> Bool {

@@ -1,4 +1,3 @@
-import arrays
 import ./dimension { Dimension }
 
 fn parse(text: Str) -> Unit {
@@ -56,7 +55,8 @@ test "a degree Celsius inside another unit is a kelvin" {
 test "a dimension's name reads back as that dimension" (exponents: [i32; 7]) {
   // These are halved, since dividing by a unit to the power of 2^31 takes an exponent too large to
   // read.
-  dimension = Dimension { exponents: arrays.map(exponents, exponent => exponent / 2) }
+  var dimension = Dimension { exponents }
+  for edit exponent in dimension.exponents { exponent /= 2 }
   expect parse(symbols.coherent_unit(dimension)) == Unit { dimension }
 }
 
