@@ -13,8 +13,9 @@ pub data Undefined { step: Size }
 
 type Sloped = Dual<F64, 1>
 
-// `variables` must have a value for each of the formula's.
 pub fn Evaluation.new(take formula: Formula, variables: Map<Text, F64>) -> Evaluation {
+  require formula.steps.all(step => step.operation is not :variable(name) or variables.has(name))
+
   var values = List<F64>()
   for step in formula.steps {
     values.push(match step.operation {
