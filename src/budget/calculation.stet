@@ -39,6 +39,8 @@ pub fn Budget.new(sheet: Sheet, chosen: Coverage? = none) -> Budget fails Mistak
 
   model = sheet.model
   values = Map.of_pairs(sheet.quantities.map((name, quantity) => (name, quantity.value)))
+
+  // allow(slow-guard): It is one pass over the formula, and each input takes another anyway.
   evaluation = Evaluation(model.formula, values)
   base_value = evaluation.value() catch undefined {
     message = "{model.formula.quote(undefined.step)} is undefined or out of range at these readings"
