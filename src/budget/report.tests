@@ -37,6 +37,24 @@ test "a precise value keeps the digits that its uncertainty is about" {
   expect cells(report, "Value")[1] == "429228004229873.1 Hz"
 }
 
+test "an instrument with no error has a value of 0" {
+  report = report_on([
+    "model e [mV] = {each("a - b - c", "b + c - a")}",
+    "input a = 10.3 V ± 1 mV",
+    "input b = 10.1 V ± 1 mV",
+    "input c = 0.2 V ± 1 mV",
+  ])
+  expect cells(report, "Value")[1] == "0 mV"
+  expect cells(report, "Combined")[1] == "1.73205 mV"
+}
+
+test "a value below its uncertainty stops at the uncertainty's last place" {
+  report =
+    report_on(["model e [mV] = a - b", "input a = 1 V ± 1 mV", "input b = 1.0000123456 V ± 1 mV"])
+  expect cells(report, "Value")[1] == "-0.01235 mV"
+  expect cells(report, "Combined")[1] == "1.41421 mV"
+}
+
 test "a sheet with nothing uncertain has no shares" {
   report = report_on(["model y [1] = -x", "input x = 0 ± 0"])
   expect cells(report, "x ") == ["x", "0", "0", "0", "-1", "0", "-"]
