@@ -55,6 +55,32 @@ test "a value below its uncertainty stops at the uncertainty's last place" {
   expect cells(report, "Combined")[1] == "1.41421 mV"
 }
 
+type Place = Int where -250 <= it <= 250
+type SixDigits = Int where 100_000 <= it <= 999_999
+type Length = Int where 0 <= it <= 14
+type Excess = Int where 0 <= it <= 18
+
+// The reading is a whole number of steps that are `excess` places past the uncertainty's last. It's
+// often just beside a power of ten, where digits are easily miscounted.
+test "a value of any size is the nearest that has no digit past its uncertainty's sixth" (
+  uncertainty: SixDigits,
+  place: Place,
+  length: Length,
+  offset: i32,
+  excess: Excess,
+) {
+  steps = each(1, -1) * (10.pow(length) + offset)
+  report =
+    report_on(["model y [1] = x", "input x = {steps}e{place - excess} ± {uncertainty}e{place}"])
+
+  per_place = 10.pow(excess)
+  below = steps.floor_div(per_place)
+  nearest = [below, below + 1].filter(whole => 2 * (whole * per_place - steps).abs() <= per_place)
+  printed = cells(report, "Value")[1]
+  expect nearest.any(whole => number_in(printed) == F64.from_decimal(whole, place))
+  expect printed != "-0"
+}
+
 test "a sheet with nothing uncertain has no shares" {
   report = report_on(["model y [1] = -x", "input x = 0 ± 0"])
   expect cells(report, "x ") == ["x", "0", "0", "0", "-1", "0", "-"]
