@@ -21,6 +21,7 @@
 5. The combined uncertainty is the square root of the sum of the squared contributions in the table,
    and no input is left out of the table.
 6. The 273.15 K between °C and K is added to a temperature, and never to its uncertainty.
+7. The value never shows a digit past the combined uncertainty's sixth, unless that uncertainty is 0.
 
 ## Other rules
 - A formula that only adds and subtracts temperatures is refused if a value in °C would put it 273.15 K

@@ -39,7 +39,9 @@ Note: 0 °C is 273.15 K for T, T0. Write a temperature difference in K.
 
 Value, Std uncertainty and Sensitivity are in base units, written as V or Ω where the SI has such a
 name. A contribution is |sensitivity| × uncertainty in the output's unit, and a share is its part of
-the combined variance. Inputs are taken as uncorrelated, and propagation is to first order.
+the combined variance. Inputs are taken as uncorrelated, and propagation is to first order. The output's
+value is rounded at the place of the combined uncertainty's sixth significant digit, and is 0 if nothing
+is left. Beside an uncertainty of 0, it has up to 15 digits.
 
 With alpha in ppm where it should be ppm/K, the run stops:
 
@@ -92,6 +94,7 @@ Only tested:
 - The coefficients match derivatives worked out by hand, and finite differences on generated formulas.
 - The printed combined uncertainty is the root sum of squares of the printed contributions, to six
   digits. The end gauge in the GUM's example H.1 comes out at 32 nm, as it does there.
+- The printed value is the nearest one that has no digit past the combined uncertainty's sixth.
 - Reading sheets, the sizes of units, the handling of °C, and the table's layout.
 
 ## The code

@@ -101,9 +101,13 @@ fn root_sum_of_squares(rows: [Row]) -> F64 {
   total
 }
 
-// Returns none if the number isn't finite.
-fn as_listed(number: F64) -> F64? {
-  printf.format_double(number, 'e', listed_digits - 1).to_float()
+fn as_listed(number: F64) -> F64? { to_digits(number, listed_digits) }
+
+// Rounds to a count of significant digits. Returns none if the number isn't finite.
+internal fn to_digits(number: F64, count: Int) -> F64? {
+  require count > 0
+
+  printf.format_double(number, 'e', count - 1).to_float()
 }
 
 fn out_of_range(what: Str) -> Mistake {

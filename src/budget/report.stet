@@ -5,7 +5,7 @@ import printf
 import unicode
 import units/dimension { Dimension, dimensionless }
 import units/symbols { coherent_unit }
-import ./calculation { Budget, Row, listed_digits }
+import ./calculation { Budget, Row, listed_digits, to_digits }
 import ./sheet { Model, Quantity, Sheet }
 
 // Any decimal with this many digits survives being held in a float.
@@ -56,7 +56,7 @@ fn input_table(model: Model, budget: Budget) -> Text {
 fn summary(model: Model, budget: Budget) -> Text {
   dominant = budget.dominant()
   rows: List<List<Text>> = [
-    ["Value of {model.output}", amount(budget.value, model.written_unit, value_digits(budget))],
+    ["Value of {model.output}", value_amount(budget, model.written_unit)],
     ["Combined standard uncertainty", amount(budget.combined, model.written_unit)],
     ["Expanded uncertainty (k = {budget.coverage})", amount(budget.expanded, model.written_unit)],
     ["Dominant input", if dominant.is_empty() { "none" } else { dominant.join(", ") }],
@@ -83,13 +83,36 @@ fn notes(sheet: Sheet) -> Text {
   text
 }
 
-// The value is shown down to the last listed place of its uncertainty, if a float has that many.
-fn value_digits(budget: Budget) -> Int {
-  if budget.combined == 0.0 or budget.value == 0.0 { return faithful_digits }
-  (digits, _) = budget.value.decimal_digits() else panic("a budget's value is finite")
-  available = max(faithful_digits, "{digits.abs()}".size)
-  extra = budget.value.abs().log10().floor() - budget.combined.log10().floor()
-  listed_digits + extra.to_int_clamped(0, available - listed_digits)
+// The value is shown down to the last listed place of its uncertainty, if a float has that many
+// digits, and never past it.
+fn value_amount(budget: Budget, unit: Str) -> Text {
+  value = budget.value
+  if budget.combined == 0.0 or value == 0.0 { return amount(value, unit, faithful_digits) }
+  last_place = digits_of(budget.combined).first_place - listed_digits + 1
+  held = digits_of(value)
+  wanted = held.first_place - last_place + 1
+  if wanted >= listed_digits {
+    return amount(value, unit, min(wanted, max(faithful_digits, held.count)))
+  }
+
+  // Rounding comes first, since `amount` would write 120 to two digits as 1.2e+02.
+  if wanted > 0 {
+    rounded = to_digits(value, wanted) else panic("a value below its uncertainty stays finite")
+    return amount(rounded, unit)
+  }
+
+  rounds_up = value.abs() >= F64.from_decimal(5, last_place - 1)
+  amount(if rounds_up { F64.from_decimal(1, last_place).copysign(value) } else { 0.0 }, unit)
+}
+
+// How many digits a number has, and the power of ten of the first.
+data Digits { count: Int, first_place: Int }
+
+// This doesn't use `log10`, which is a whole number for floats just below a power of ten too.
+fn digits_of(number: F64) -> Digits {
+  (digits, exponent) = number.decimal_digits() else panic("a budget's numbers are finite")
+  count = "{digits.abs()}".size
+  Digits { count, first_place: exponent + count - 1 }
 }
 
 // Spells the unit as the output's over the input's, since Ω/K says more than its base units do.

@@ -55,6 +55,20 @@ test "a value below its uncertainty stops at the uncertainty's last place" {
   expect cells(report, "Combined")[1] == "1.41421 mV"
 }
 
+test "a rounded value is written like any other number" {
+  (measurement, expected) = each(
+    ("123.4 ± 1e6", "120"),
+    ("0.0000123 ± 1", "1e-05"),
+    ("0.999996 ± 1", "1"),
+    ("-0.000006 ± 1", "-1e-05"),
+    ("-0.000004 ± 1", "0"),
+    ("1e-300 ± 1e300", "0"),
+    ("999999999999998 ± 1e6", "1e+15"),
+    ("1.23456789e-12 ± 0", "1.23456789e-12"),
+  )
+  expect cells(report_on(["model y [1] = x", "input x = {measurement}"]), "Value")[1] == expected
+}
+
 type Place = Int where -250 <= it <= 250
 type SixDigits = Int where 100_000 <= it <= 999_999
 type Length = Int where 0 <= it <= 14
