@@ -4,9 +4,6 @@
 - **What is a coefficient checked against?** The spec doesn't say where the output's dimension comes
   from. If it were worked out from the formula, a wrong formula would agree with itself. So the
   model has to declare the output's unit. Coefficients are always derived, and can't be typed in.
-- **Is `3 °C` a temperature or a difference?** A reading, a constant or an output whose whole unit is
-  °C is a temperature, so that is 276.15 K. In an uncertainty, or in a unit such as ppm/°C, a degree
-  is a step of one kelvin. A difference of temperatures has to be written in K.
 - **Are the "contributions listed in the table" the rounded ones?** They are taken to be, so that an
   auditor who recomputes the combined uncertainty from the page gets the same digits.
 
@@ -20,13 +17,14 @@
    budget is printed.
 5. The combined uncertainty is the square root of the sum of the squared contributions in the table,
    and no input is left out of the table.
-6. The 273.15 K between °C and K is added to a temperature, and never to its uncertainty.
+6. Under either `celsius` line, the 273.15 never enters an input's standard uncertainty.
 7. The value never shows a digit past the combined uncertainty's sixth, unless that uncertainty is 0.
 
 ## Other rules
-- A formula that only adds and subtracts temperatures is refused if a value in °C would put it 273.15 K
-  out. In other formulas a difference written in °C can't be told from a temperature, so the report
-  notes each °C that it took as a temperature.
+- Under `celsius absolute`, a formula that only adds and subtracts temperatures is refused if a value in
+  °C would put it 273.15 K out. In other formulas a difference written in °C can't be told from a
+  temperature. Under `celsius plain`, no sum is refused for its temperatures.
+- A note under the budget names each quantity in °C, even an unused one, and says which zero it was given.
 - A relative uncertainty is a share of what the instrument shows, so 1 % of 20 °C is 0.2 K.
 - An input that the formula doesn't use is listed with a coefficient of 0, and a note.
 - Rows are in the sheet's order. Inputs that tie for the largest contribution are all named as dominant.

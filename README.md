@@ -64,6 +64,7 @@ A sheet is UTF-8 text. Its lines come in any order, and `#` begins a comment.
 | `input NAME = READING ± UNCERTAINTY` | A reading and its standard uncertainty, each with its own unit, or both with none. `+-` will do for `±`. A relative one is written `± 20 ppm of reading`. |
 | `constant NAME = VALUE` | An exact value, which may have a unit. |
 | `coverage FACTOR` | The coverage factor, which is otherwise 2. |
+| `celsius absolute` or `celsius plain` | What a value in °C means. See below. |
 
 **Formulas** have `+ - * / ^`, parentheses, plain numbers, `pi`, and the functions `sqrt exp ln log10
 sin cos tan asin acos atan`.
@@ -73,8 +74,21 @@ sin cos tan asin acos atan`.
   sr L bar`
 - With no prefix: `°C degC % ppm ppb min h ° deg arcmin arcsec`
 
-**A value in °C is a temperature,** so 3 °C is 276.15 K. Write a difference or a correction in K. In an
-uncertainty, or in a unit such as ppm/°C, a degree is simply a kelvin.
+### Values in °C
+No formula shows whether 20 °C is meant as 293.15 K or as 20 degrees, so one line of the sheet says.
+It applies to each reading, constant and output whose whole unit is °C.
+
+- **Choose `celsius absolute`** if the formula needs thermodynamic temperature, as a gas law or a
+  radiation law does, or mixes temperatures in °C with temperatures in K. 20 °C is then 293.15 K. Write
+  each difference or correction in K, the output included. A sum that would be 273.15 K out is refused.
+- **Choose `celsius plain`** if the formula is written for the numbers on the Celsius scale, as a
+  Pt100's polynomial is, or if errors, deviations or corrections are in °C. 20 °C then enters the formula
+  as 20 K, and a result of 0.12 K is 0.12 °C.
+
+The choice covers the whole sheet, and the program can't tell whether it's the right one. If a sheet
+needs both, choose `absolute`, and write in K the values that should have no 273.15 added.
+
+In an uncertainty, or in a unit such as ppm/°C, a degree is simply a kelvin, either way.
 
 ## What's proved and what's tested
 Proved:

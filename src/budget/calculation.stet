@@ -6,7 +6,7 @@ import formula/evaluation { Evaluation }
 import units/numeral { is_normal }
 import units/unit { Unit }
 import ./coefficients
-import ./sheet { Coverage, Mistake, Quantity, Sheet }
+import ./sheet { Celsius, Coverage, Mistake, Quantity, Sheet }
 import ./temperatures
 
 // The significant digits to which uncertainties are listed.
@@ -26,6 +26,7 @@ pub data Row {
 // The numbers are in the output's unit. Each uncertainty is rounded as
 // it's listed before the next is worked out from it, so that the page can be checked by hand.
 pub type Budget {
+  pub readonly celsius: Celsius,
   pub readonly rows: List<Row>,
   pub readonly value: F64,
   pub readonly combined: F64,
@@ -38,17 +39,15 @@ pub fn Budget.new(sheet: Sheet, chosen: Coverage? = none) -> Budget fails Mistak
   claim if succeeds { coefficients.check_dimensions(sheet: sheet) returned _ }
 
   model = sheet.model
-  values = Map.of_pairs(sheet.quantities.map((name, quantity) => (name, quantity.value)))
-
-  // allow(slow-guard): It is one pass over the formula, and each input takes another anyway.
-  evaluation = Evaluation(model.formula, values)
+  celsius = sheet.celsius else :absolute
+  evaluation = evaluate(sheet, celsius)
   base_value = evaluation.value() catch undefined {
     message = "{model.formula.quote(undefined.step)} is undefined or out of range at these readings"
     fail Mistake { line: model.line, message }
   }
 
   coefficients.check_dimensions(sheet, evaluation)
-  temperatures.check_scales(sheet)
+  if celsius is :absolute { temperatures.check_scales(sheet) }
 
   var rows = List<Row>()
   for name, quantity in sheet.quantities {
@@ -57,11 +56,25 @@ pub fn Budget.new(sheet: Sheet, chosen: Coverage? = none) -> Budget fails Mistak
     }
   }
 
-  value = model.unit.reading_from_base(base_value) else fail out_of_range(model.output)
+  value = value_in(model.unit, base_value, celsius) else fail out_of_range(model.output)
   combined = as_listed(root_sum_of_squares(rows)) else fail out_of_range("the combined uncertainty")
   coverage = chosen else sheet.coverage else default_coverage
   expanded = expand(combined, coverage) else fail out_of_range("the expanded uncertainty")
-  Budget { rows, value, combined, coverage, expanded }
+  Budget { celsius, rows, value, combined, coverage, expanded }
+}
+
+fn evaluate(sheet: Sheet, celsius: Celsius) -> Evaluation {
+  values = Map.of_pairs(sheet.quantities.map((name, quantity) => (name, quantity.value(celsius))))
+
+  // allow(slow-guard): It is one pass over the formula, and each input takes another anyway.
+  Evaluation(sheet.model.formula, values)
+}
+
+fn value_in(unit: Unit, base_value: F64, celsius: Celsius) -> F64? {
+  match celsius {
+    :absolute => unit.reading_from_base(base_value)
+    :plain => unit.step_from_base(base_value)
+  }
 }
 
 fn row_for(

@@ -41,6 +41,15 @@ test "a correction in °C doesn't add 273.15 K to the result" {
     .starts_with("this sum would be wrong by 273.15 K")
 }
 
+test "the 273.15 K is in no input's uncertainty, either way" {
+  budget = budget_of([
+    "model t [°C] = T",
+    "input T = 20 °C ± {each("0.25 °C", "250 mK", "1.25 % of reading")}",
+    "celsius {each(Celsius.all).name}",
+  ])
+  expect (budget.value, budget.rows[0].uncertainty, budget.combined) == (20.0, 0.25, 0.25)
+}
+
 test "the chosen coverage factor overrides the sheet's, which overrides 2" {
   text = "model y [1] = x\ninput x = 1 ± 0.5"
   expect Budget(sheet.parse(text)).expanded == 1.0

@@ -9,7 +9,8 @@ const readings = """
 
 fn evaluate(model: Str, more: Str = "") -> (Sheet, Evaluation) {
   parsed = sheet.parse("model {model}\n{readings}\n{more}")
-  values = Map.of_pairs(parsed.quantities.map((name, quantity) => (name, quantity.value)))
+  values =
+    Map.of_pairs(parsed.quantities.map((name, quantity) => (name, quantity.value(:absolute))))
   (parsed, Evaluation(parsed.model.formula, values))
 }
 

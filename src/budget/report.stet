@@ -6,26 +6,26 @@ import unicode
 import units/dimension { Dimension, dimensionless }
 import units/symbols { coherent_unit }
 import ./calculation { Budget, Row, listed_digits, to_digits }
-import ./sheet { Model, Quantity, Sheet }
+import ./sheet { Celsius, Model, Quantity, Sheet }
 
 // Any decimal with this many digits survives being held in a float.
 const faithful_digits = 15
 
 pub fn render(sheet: Sheet, budget: Budget) -> Text {
   sections = [
-    heading(sheet),
+    heading(sheet, budget.celsius),
     input_table(sheet.model, budget),
     summary(sheet.model, budget),
-    notes(sheet),
+    notes(sheet, budget.celsius),
   ]
   sections.filter(section => not section.is_empty()).join("\n")
 }
 
-fn heading(sheet: Sheet) -> Text {
+fn heading(sheet: Sheet, celsius: Celsius) -> Text {
   var text = "Model: {sheet.model.output} = {sheet.model.formula.text}\n"
   for name, quantity in sheet.quantities {
     if quantity.uncertainty is not none { continue }
-    converted = base_value(quantity)
+    converted = base_value(quantity, celsius)
     text.add("Constant: {name} = {quantity.written}")
     text.add(if converted == quantity.written { "\n" } else { " = {converted}\n" })
   }
@@ -42,7 +42,7 @@ fn input_table(model: Model, budget: Budget) -> Text {
     rows.push([
       row.name,
       row.quantity.written,
-      base_value(row.quantity),
+      base_value(row.quantity, budget.celsius),
       amount(row.uncertainty, coherent_unit(dimension)),
       amount(row.sensitivity, sensitivity_unit(model.unit.dimension, dimension)),
       amount(row.contribution, model.written_unit),
@@ -65,19 +65,20 @@ fn summary(model: Model, budget: Budget) -> Text {
 }
 
 // These point out two slips that no check of dimensions can see.
-fn notes(sheet: Sheet) -> Text {
-  var text = "", temperatures = List<Text>()
-  if sheet.model.unit.zero != 0.0 { temperatures.push(sheet.model.output) }
+fn notes(sheet: Sheet, celsius: Celsius) -> Text {
+  var text = ""
   used = sheet.model.formula.variables()
-  for name, quantity in sheet.quantities {
-    if quantity.unit.zero != 0.0 { temperatures.push(name) }
+  for name, _ in sheet.quantities {
     if not used.has(name) { text.add("Note: the model doesn't use {name}.\n") }
   }
 
+  temperatures = sheet.names_in_celsius().join(", ")
   if not temperatures.is_empty() {
-    text.add(
-      "Note: 0 °C is 273.15 K for {temperatures.join(", ")}. Write a temperature difference in K.\n"
-    )
+    text.add(match celsius {
+      :absolute =>
+        "Note: 0 °C is 273.15 K for {temperatures}. Write a temperature difference in K.\n"
+      :plain => "Note: 0 °C is taken as 0 K for {temperatures}.\n"
+    })
   }
 
   text
@@ -131,8 +132,8 @@ fn grouped(unit: Str) -> Text {
   if unit.contains("/") or unit.contains("·") { "({unit})" } else { "{unit}" }
 }
 
-fn base_value(quantity: Quantity) -> Text {
-  amount(quantity.value, coherent_unit(quantity.unit.dimension), faithful_digits)
+fn base_value(quantity: Quantity, celsius: Celsius) -> Text {
+  amount(quantity.value(celsius), coherent_unit(quantity.unit.dimension), faithful_digits)
 }
 
 fn amount(number: F64, unit: Str, digits: Int = listed_digits) -> Text {

@@ -109,6 +109,108 @@ test "an unused input is listed, and it and each Celsius temperature are pointed
   expect report.contains("Note: 0 °C is 273.15 K for t, a.")
 }
 
+test "a thermometer's error in plain °C has no 273.15 K in it" {
+  sheet_text = """
+    model E [°C] = ti - tr + d1 + d2
+    input ti = 20.12 °C ± 0.01 °C
+    input tr = 20.00 °C ± 0.02 °C
+    input d1 = 0 °C ± 0.01 °C
+    input d2 = 0 °C ± 0.01 °C
+    celsius plain
+    """
+  expect report_on([sheet_text]) == """
+    Model: E = ti - tr + d1 + d2
+
+    Input  Reading   Value    Std uncertainty  Sensitivity  Contribution   Share
+    ti     20.12 °C  20.12 K  0.01 K           1 K/K        0.01 °C       14.3 %
+    tr     20.00 °C  20 K     0.02 K           -1 K/K       0.02 °C       57.1 %
+    d1     0 °C      0 K      0.01 K           1 K/K        0.01 °C       14.3 %
+    d2     0 °C      0 K      0.01 K           1 K/K        0.01 °C       14.3 %
+
+    Value of E                     0.12 °C
+    Combined standard uncertainty  0.0264575 °C
+    Expanded uncertainty (k = 2)   0.052915 °C
+    Dominant input                 tr
+
+    Note: 0 °C is taken as 0 K for E, ti, tr, d1, d2.
+
+    """
+}
+
+test "a Pt100's polynomial takes plain °C" {
+  sheet_text = """
+    celsius plain
+    model R [Ω] = R0 * (1 + A * t + B * t^2)
+    constant R0 = 100 Ω
+    constant A = 3.9083e-3 /°C
+    constant B = -5.775e-7 /°C^2
+    input t = 50 °C ± 0.01 °C
+    """
+  expect report_on([sheet_text]) == """
+    Model: R = R0 * (1 + A * t + B * t^2)
+    Constant: R0 = 100 Ω
+    Constant: A = 3.9083e-3 /°C = 0.0039083 1/K
+    Constant: B = -5.775e-7 /°C^2 = -5.775e-07 1/K^2
+
+    Input  Reading  Value  Std uncertainty  Sensitivity   Contribution    Share
+    t      50 °C    50 K   0.01 K           0.385055 Ω/K  0.00385055 Ω  100.0 %
+
+    Value of R                     119.397125 Ω
+    Combined standard uncertainty  0.00385055 Ω
+    Expanded uncertainty (k = 2)   0.0077011 Ω
+    Dominant input                 t
+
+    Note: 0 °C is taken as 0 K for t.
+
+    """
+}
+
+test "a gas law takes absolute °C" {
+  sheet_text = """
+    model rho [kg/m^3] = p / (R * T)
+    celsius absolute
+    constant R = 287.05 J/(kg*K)
+    input p = 1013.25 hPa ± 0.1 hPa
+    input T = 20 °C ± 0.1 °C
+    """
+  expect report_on([sheet_text]) == """
+    Model: rho = p / (R * T)
+    Constant: R = 287.05 J/(kg*K) = 287.05 m^2/(s^2·K)
+
+    Input  Reading      Value      Std uncertainty  Sensitivity              Contribution         Share
+    p      1013.25 hPa  101325 Pa  10 Pa            1.18837e-05 (kg/m^3)/Pa  0.000118837 kg/m^3   7.7 %
+    T      20 °C        293.15 K   0.1 K            -0.00410752 (kg/m^3)/K   0.000410752 kg/m^3  92.3 %
+
+    Value of rho                   1.204118316 kg/m^3
+    Combined standard uncertainty  0.000427597 kg/m^3
+    Expanded uncertainty (k = 2)   0.000855194 kg/m^3
+    Dominant input                 T
+
+    Note: 0 °C is 273.15 K for T. Write a temperature difference in K.
+
+    """
+}
+
+test "a constant in plain °C is listed as that many kelvins" {
+  report = report_on([
+    "model y [K] = t - t0",
+    "input t = 23 °C ± 1 K",
+    "constant t0 = 20 °C",
+    "celsius plain",
+  ])
+  expect report.contains("Constant: t0 = 20 °C = 20 K\n")
+  expect cells(report, "Value")[1] == "3 K"
+}
+
+test "a `celsius` line changes nothing in a sheet with no °C" {
+  lines: List<Text> = [
+    "model y [1] = a * T",
+    "input T = 293 K ± 1 °C",
+    "input a = 2 ppm/°C ± 1 ppm/°C",
+  ]
+  expect report_on(lines + ["celsius {each(Celsius.all).name}"]) == report_on(lines)
+}
+
 test "a coefficient's printed unit is the output's minus the input's" {
   above = Dimension(m: each(-1, 0, 2), s: each(-2, 0, 1))
   below = Dimension(m: each(-1, 0, 2), kelvin: each(-1, 0, 1))

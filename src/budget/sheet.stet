@@ -14,19 +14,49 @@ pub type Coverage = F64 where it > 0.0 and it.is_finite(), "must be above zero"
 
 pub data Model { output: Text, unit: Unit, written_unit: Text, formula: Formula, line: Int }
 
-// `value` and `uncertainty` are in base units. A constant has no uncertainty.
-pub data Quantity { written: Text, unit: Unit, value: F64, uncertainty: F64?, line: Int }
+// Whether 0 °C is 273.15 K, or is taken as 0 K.
+pub type Celsius = absolute | plain
+
+// The numbers are in base units. A constant has no uncertainty. The two values differ only for a
+// quantity in °C, and are private so that nothing can use one without saying which.
+pub type Quantity {
+  pub readonly written: Text,
+  pub readonly unit: Unit,
+  absolute_value: F64,
+  plain_value: F64,
+  pub readonly uncertainty: F64?,
+  pub readonly line: Int,
+}
+
+pub fn Quantity.value(self, celsius: Celsius) -> F64 {
+  match celsius {
+    :absolute => @absolute_value
+    :plain => @plain_value
+  }
+}
 
 // The quantities are in the sheet's order, and include each variable of the formula.
 pub type Sheet {
   pub readonly model: Model,
   pub readonly quantities: Map<Text, Quantity>,
   pub readonly coverage: Coverage?,
+  pub readonly celsius: Celsius?,
 }
 
 // Returns the quantity for one of the formula's variables.
 pub fn Sheet.quantity(self, variable: Str) -> read Quantity {
   @quantities.get(variable) else panic("a sheet has each of its formula's variables")
+}
+
+// Returns the names of the output and the quantities whose whole unit is °C.
+pub fn Sheet.names_in_celsius(self) -> List<Text> {
+  var names = List<Text>()
+  if @model.unit.zero != 0.0 { names.push(@model.output) }
+  for name, quantity in @quantities {
+    if quantity.unit.zero != 0.0 { names.push(name) }
+  }
+
+  names
 }
 
 // A reason why a sheet has no budget.
@@ -51,6 +81,7 @@ type Draft {
   model: Model? = none,
   quantities: Map<Text, Quantity> = Map(),
   coverage: Coverage? = none,
+  celsius: Celsius? = none,
 }
 
 fn Draft.read_line(edit self, edit input: scan.Scanner, line: Int) {
@@ -71,8 +102,14 @@ fn Draft.read_line(edit self, edit input: scan.Scanner, line: Int) {
     }
 
     @coverage = read_coverage(edit input)
+  } else if input.eat_keyword("celsius", letters) {
+    if @celsius is not none {
+      fail input.error_at(start, "there's already a `celsius` line")
+    }
+
+    @celsius = read_celsius(edit input)
   } else {
-    fail input.error("expected `model`, `input`, `constant` or `coverage`")
+    fail input.error("expected `model`, `input`, `constant`, `coverage` or `celsius`")
   }
 
   if input.skip_to_token() is not none { fail input.error("expected the end of the line") }
@@ -100,7 +137,7 @@ fn Draft.finish(take self) -> Sheet {
     fail Mistake { message: "the sheet has no inputs" }
   }
 
-  Sheet { model, quantities: @quantities, coverage: @coverage }
+  Sheet { model, quantities: @quantities, coverage: @coverage, celsius: @celsius }
 }
 
 // Reads "[Ω] = V / I".
@@ -140,10 +177,22 @@ fn read_reading(edit input: scan.Scanner, line: Int) -> (Measure, Quantity) {
   input.expect_token("=")
   start = next_offset(edit input)
   reading = read_measure(edit input)
-  value = reading.unit().reading_to_base(reading.number)
-    else fail input.error_at(start, "this reading is out of range")
+  (some(absolute_value), some(plain_value)) = (
+    reading.unit().reading_to_base(reading.number),
+    reading.unit().step_to_base(reading.number),
+  ) else fail input.error_at(start, "this reading is out of range")
   written = input.text_since(start).trim()
-  (reading, Quantity { written, unit: reading.unit(), value, uncertainty: none, line })
+  (
+    reading,
+    Quantity {
+      written,
+      unit: reading.unit(),
+      absolute_value,
+      plain_value,
+      uncertainty: none,
+      line,
+    },
+  )
 }
 
 // Reads "± 2 µV" or "± 5 ppm of reading", and returns it in base units.
@@ -212,6 +261,12 @@ fn read_coverage(edit input: scan.Scanner) -> Coverage {
   }
 
   fail input.error_at(start, "the coverage factor must be a finite number above zero")
+}
+
+fn read_celsius(edit input: scan.Scanner) -> Celsius {
+  start = next_offset(edit input)
+  Celsius.from_name(input.eat_while(letters))
+    else fail input.error_at(start, "expected `absolute` or `plain`")
 }
 
 fn next_offset(edit input: scan.Scanner) -> Size {

@@ -1,7 +1,7 @@
 // Returns the value and the uncertainty of an input, in base units.
-fn read(measurement: Str) -> (F64, F64?) {
+fn read(measurement: Str, celsius: Celsius = :absolute) -> (F64, F64?) {
   x = parse("model y [1] = x\ninput x = {measurement}").quantities.get("x") else panic("it's there")
-  (x.value, x.uncertainty)
+  (x.value(celsius), x.uncertainty)
 }
 
 fn complaint(text: Str) -> Text {
@@ -33,6 +33,18 @@ test "a reading and its uncertainty each have their own unit" {
 
 test "an uncertainty in °C isn't moved by 273.15 K" {
   expect read("20 °C ± {each("0.25 °C", "0.25 K", "250 mK")}") == (293.15, some(0.25))
+}
+
+test "a plain reading in °C is the very float that it is in K" {
+  expect read("20.12 {each("°C", "degC", "℃")} ± 0.25 °C", :plain) == (20.12, some(0.25))
+  expect read("20 °C ± 25 % of reading", :plain) == (20.0, some(5.0))
+}
+
+test "a sheet may say what °C means, before or after its readings" {
+  rest = "model y [K] = celsius\ninput celsius = 1 °C ± 1 K"
+  expect parse(rest).celsius is none
+  expect parse("celsius plain\n{rest}").celsius == :plain
+  expect parse("{rest}\n  celsius  absolute  # A gas law").celsius == :absolute
 }
 
 test "a relative uncertainty is a share of what the instrument shows" {
@@ -84,7 +96,12 @@ test "a sheet that's incomplete or contradicts itself is refused" {
     ("constant x = 1 ± 1", "1:16 expected the end of the line"),
     ("coverage 2\ncoverage 3", "2:1 there's already a coverage factor"),
     ("coverage 0", "1:10 the coverage factor must be a finite number above zero"),
-    ("x = 1 ± 1", "1:1 expected `model`, `input`, `constant` or `coverage`"),
+    ("celsius plain\ncelsius plain", "2:1 there's already a `celsius` line"),
+    ("celsius absolute\ncelsius plain", "2:1 there's already a `celsius` line"),
+    ("celsius", "1:8 expected `absolute` or `plain`"),
+    ("celsius plainly", "1:9 expected `absolute` or `plain`"),
+    ("celsius plain absolute", "1:15 expected the end of the line"),
+    ("x = 1 ± 1", "1:1 expected `model`, `input`, `constant`, `coverage` or `celsius`"),
   )
   expect complaint(text) == expected
 }
