@@ -98,7 +98,7 @@ fn combine(operator: Operator, left: F64, right: F64) -> F64 {
 fn fixed(value: F64) -> Sloped { Dual { v: value, d: [0.0] } }
 
 // This treats an exponent as a constant.
-fn operate<T: Elementary>(operator: Operator, left: T, right: T) -> T {
+internal fn operate<T: Elementary>(operator: Operator, left: T, right: T) -> T {
   match operator {
     :add => left + right
     :subtract => left - right
@@ -108,7 +108,7 @@ fn operate<T: Elementary>(operator: Operator, left: T, right: T) -> T {
   }
 }
 
-fn call<T: Elementary>(function: Function, argument: T) -> T {
+internal fn call<T: Elementary>(function: Function, argument: T) -> T {
   match function {
     :sqrt => argument.sqrt()
     :exp => argument.exp()
