@@ -63,6 +63,26 @@ test "a coefficient that contradicts the model stops the run, and no budget is p
   })
 }
 
+test "a thermometer's error gets no budget until its sheet says what °C means" with scenarios {
+  thermometer = """
+    model E [°C] = ti - tr + d1 + d2
+    input ti = 20.12 °C ± 0.01 °C
+    input tr = 20.00 °C ± 0.02 °C
+    input d1 = 0 K ± 0.01 K
+    input d2 = 0 K ± 0.01 K
+    """
+  with_tool(() => {
+    expect run_command("", input: thermometer) == refusal(
+      1,
+      "the budget depends on what °C means for E, ti, tr, so add one of these lines to the sheet:\n"
+        + "  celsius absolute  # 0 °C is 273.15 K, as in a gas law\n"
+        + "  celsius plain     # 0 °C is taken as 0 K, as in an error, a deviation or a Pt100's formula",
+    )
+    expect run_command("", input: "{thermometer}\ncelsius plain").stdout
+      .contains("Value of E                     0.12 °C\n")
+  })
+}
+
 test "a sheet that can't be read says why" with scenarios {
   with_tool(() => {
     expect run_command("", input: "\ninput V = 1 mv ± 1 V")

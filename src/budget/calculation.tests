@@ -25,6 +25,20 @@ test "the end gauge of the GUM's example H.1" {
   expect budget.dominant() == ["ls"]
 }
 
+test "the end gauge with a deviation in °C has to say that it's plain" {
+  lines: List<Text> = [
+    "model l [nm] = ls + d - ls * (dalpha * theta + alpha * dtheta)",
+    "input ls = 50.000623 mm ± 25 nm",
+    "input d = 215 nm ± 9.7 nm",
+    "input alpha = 11.5 ppm/°C ± 1.2 ppm/°C",
+    "input theta = -0.1 °C ± 0.41 °C",
+    "input dalpha = 0 ppm/°C ± 0.58 ppm/°C",
+    "input dtheta = 0 K ± 0.029 K",
+  ]
+  expect complaint(lines).starts_with("the budget depends on what °C means for theta, so")
+  expect budget_of(lines + ["celsius plain"]).combined == 31.7106
+}
+
 test "an input that appears twice is one input" {
   budget = budget_of(["model y [V] = x + x - z + z", "input x = 1 V ± 3 mV", "input z = 1 V ± 1 V"])
   expect budget.rows.map(row => row.sensitivity) == [2.0, 0.0]
