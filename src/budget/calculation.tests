@@ -123,3 +123,74 @@ test "swapping an instrument's prefix changes no number" (
   expect prefixed.rows.map(row => (row.sensitivity, row.contribution))
     == plain.rows.map(row => (row.sensitivity, row.contribution))
 }
+
+// A formula is a sum of these. `step` is 1 K, and `gain` is an input that reads 0 ± 0, so that a
+// term can change a coefficient and nothing else.
+table Term          | text: Str {
+  first             | "a"
+  second            | "b"
+  less_third        | "-c"
+  mean              | "(a + b) / 2"
+  difference        | "(a - c)"
+  product           | "a * b / step"
+  square            | "(b - c)^2 / step"
+  gained            | "gain * c"
+  gained_difference | "gain * ((a + b) / 2 - c)"
+}
+
+type Terms = List<Term> where 1 <= it.size <= 4
+data Reading { hundredths: i16, is_celsius: Bool }
+
+// With a zero, in hundredths of a kelvin, the sheet is converted by hand and has no °C left.
+fn drawn_sheet(terms: Terms, readings: [Reading; 3], output: Str, zero: Int? = none) -> List<Text> {
+  var lines: List<Text> = [
+    "model y [{output}] = {terms.map(term => term.text).join(" + ")}",
+    "constant step = 1 K",
+    "input gain = 0 ± 0",
+  ]
+  for index, name in ["a", "b", "c"] {
+    reading = readings[index]
+    written = match (reading.is_celsius, zero) {
+      (false, _) => "{reading.hundredths}e-2 K"
+      (true, none) => "{reading.hundredths}e-2 °C"
+      (true, some(added)) => "{reading.hundredths + added}e-2 K"
+    }
+
+    lines.push("input {name} = {written} ± 0.1 K")
+  }
+
+  lines
+}
+
+fn numbers_of(budget: Budget, output_zero: F64 = 0.0) -> List<F64> {
+  [budget.value - output_zero] + budget.rows.map(row => row.sensitivity)
+}
+
+// With readings in hundredths, a real difference is at least 1e-4.
+fn are_near(left: [F64], right: [F64]) -> Bool {
+  every index in 0..left.size { left[index].is_near(right[index], 1e-7) }
+}
+
+test "no budget depends on a zero for °C that its sheet didn't choose" (
+  terms: Terms,
+  readings: [Reading; 3],
+  is_output_celsius: Bool,
+) {
+  absolute = numbers_of(
+    budget_of(drawn_sheet(terms, readings, "K", 27_315)),
+    if is_output_celsius { 273.15 } else { 0.0 },
+  )
+  plain = numbers_of(budget_of(drawn_sheet(terms, readings, "K", 0)))
+  lines = drawn_sheet(terms, readings, if is_output_celsius { "°C" } else { "K" })
+
+  expect numbers_of(budget_of(lines + ["celsius plain"])) == plain
+  if not complaint(lines + ["celsius absolute"]).starts_with("this sum would be wrong") {
+    expect are_near(numbers_of(budget_of(lines + ["celsius absolute"])), absolute)
+  }
+
+  if are_near(absolute, plain) {
+    expect budget_of(lines) == budget_of(lines + ["celsius absolute"])
+  } else {
+    expect complaint(lines).starts_with("the budget depends on what °C means")
+  }
+}
