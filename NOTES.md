@@ -1,11 +1,9 @@
 # Notes
 
 ## Open questions
-- **What is a coefficient checked against?** The spec doesn't say where the output's dimension comes
-  from. If it were worked out from the formula, a wrong formula would agree with itself. So the
-  model has to declare the output's unit. Coefficients are always derived, and can't be typed in.
-- **Are the "contributions listed in the table" the rounded ones?** They are taken to be, so that an
-  auditor who recomputes the combined uncertainty from the page gets the same digits.
+- **How close is "the same, rounding apart", for a sheet with no `celsius` line?** It is taken to mean
+  the rounding of floats, and not of the printed page. So a real difference is refused even if it's too
+  small to print, or is in the coefficient of an input whose uncertainty is 0.
 
 ## Rules that must always hold
 1. Multiplying two quantities adds their exponents, and dividing subtracts them.
@@ -19,11 +17,18 @@
    and no input is left out of the table.
 6. Under either `celsius` line, the 273.15 never enters an input's standard uncertainty.
 7. The value never shows a digit past the combined uncertainty's sixth, unless that uncertainty is 0.
+8. No budget depends on a zero for °C that its sheet didn't choose.
 
 ## Other rules
+- A coefficient is checked against the unit that the model declares for its output, since a wrong
+  formula would agree with itself. Coefficients are always derived, and can't be typed in.
+- The combined uncertainty comes from the contributions as printed, so that an auditor who recomputes it
+  from the page gets the same digits.
 - Under `celsius absolute`, a formula that only adds and subtracts temperatures is refused if a value in
   °C would put it 273.15 K out. In other formulas a difference written in °C can't be told from a
   temperature. Under `celsius plain`, no sum is refused for its temperatures.
+- A sheet with no `celsius` line that has no budget either way gets the message that it would under
+  `celsius absolute`. If either line would give it a budget, it is asked to choose.
 - A note under the budget names each quantity in °C, even an unused one, and says which zero it was given.
 - A relative uncertainty is a share of what the instrument shows, so 1 % of 20 °C is 0.2 K.
 - An input that the formula doesn't use is listed with a coefficient of 0, and a note.

@@ -84,6 +84,9 @@ It applies to each reading, constant and output whose whole unit is °C.
 - **Choose `celsius plain`** if the formula is written for the numbers on the Celsius scale, as a
   Pt100's polynomial is, or if errors, deviations or corrections are in °C. 20 °C then enters the formula
   as 20 K, and a result of 0.12 K is 0.12 °C.
+- **With neither line,** the sheet is worked out both ways. If they give the same result and the same
+  coefficients, rounding apart, it is printed as for `absolute`, like the resistor above. If they differ,
+  or only one way has a budget, the run stops with exit 1, names the quantities in °C and offers both lines.
 
 The choice covers the whole sheet, and the program can't tell whether it's the right one. If a sheet
 needs both, choose `absolute`, and write in K the values that should have no 273.15 added.
@@ -101,13 +104,16 @@ Proved:
   prefixes, and the conversion of a reading by that power, are only tested.
 
 Checked on every run, and proved not to be skipped: the model's dimensions are checked before there's a
-budget, an uncertainty that's read isn't negative, and a derivative isn't infinite or NaN.
+budget, an uncertainty that's read isn't negative, and a derivative isn't infinite or NaN. A sheet with
+°C and no `celsius` line has a budget only if the comparison of the two ways passed.
 
 Only tested:
 - A prefixed reading gives the very same float as that reading written in base units.
 - The coefficients match derivatives worked out by hand, and finite differences on generated formulas.
 - The printed combined uncertainty is the root sum of squares of the printed contributions, to six
   digits. The end gauge in the GUM's example H.1 comes out at 32 nm, as it does there.
+- That comparison tells a real difference from rounding, and each `celsius` line gives the result and
+  coefficients of the same sheet converted to K by hand.
 - The printed value is the nearest one that has no digit past the combined uncertainty's sixth.
 - Reading sheets, the sizes of units, the handling of °C, and the table's layout.
 

@@ -3,6 +3,7 @@ pub module
 
 import printf
 import formula/evaluation { Evaluation }
+import formula/rounding { Allowance }
 import units/numeral { is_normal }
 import units/unit { Unit }
 import ./coefficients
@@ -34,12 +35,55 @@ pub type Budget {
   pub readonly expanded: F64,
 }
 
-// `chosen` is a coverage factor that overrides the sheet's.
+// `chosen` is a coverage factor that overrides the sheet's. A sheet that doesn't say what °C means
+// has a budget only if that makes no difference.
 pub fn Budget.new(sheet: Sheet, chosen: Coverage? = none) -> Budget fails Mistake {
   claim if succeeds { coefficients.check_dimensions(sheet: sheet) returned _ }
+  claim if succeeds and sheet.celsius is some(celsius) { result.celsius == celsius }
+  claim if succeeds and sheet.celsius is none and not sheet.names_in_celsius().is_empty() {
+    are_alike(sheet: sheet) returned true
+  }
 
+  if sheet.celsius is some(celsius) { return work_out(sheet, celsius, chosen) }
+  if sheet.names_in_celsius().is_empty() { return work_out(sheet, :absolute, chosen) }
+
+  plain: Budget? = work_out(sheet, :plain, chosen) catch _ { none }
+  absolute = work_out(sheet, :absolute, chosen) catch mistake {
+    // A mistake that neither line would mend, such as one in the dimensions, comes first.
+    fail if plain is none { mistake } else { celsius_not_chosen(sheet) }
+  }
+
+  if plain is some(other) and are_alike(sheet, absolute, other) { return absolute }
+  fail celsius_not_chosen(sheet)
+}
+
+// Returns whether the two budgets have the same result and the same coefficients, rounding apart.
+fn are_alike(sheet: Sheet, absolute: Budget, plain: Budget) -> Bool {
+  (first, second) = (evaluate(sheet, :absolute), evaluate(sheet, :plain))
+
+  // allow(slow-guard): It is one pass over the formula, and the allowance takes several anyway.
+  allowance = Allowance(first, second)
+  for index, row in absolute.rows {
+    gap = row.sensitivity - plain.rows[index].sensitivity
+    if not allowance.covers_derivative(row.name, gap) { return false }
+  }
+
+  // The results are compared in base units, as the allowance is.
+  last = first.values.size - 1
+  allowance.covers_value(first.values[last] - sheet.model.unit.zero - second.values[last])
+}
+
+fn celsius_not_chosen(sheet: Sheet) -> Mistake {
+  names = sheet.names_in_celsius().join(", ")
+  message =
+    "the budget depends on what °C means for {names}, so add one of these lines to the sheet:\n"
+      + "  celsius absolute  # 0 °C is 273.15 K, as in a gas law\n"
+      + "  celsius plain     # 0 °C is taken as 0 K, as in an error, a deviation or a Pt100's formula"
+  Mistake { message }
+}
+
+fn work_out(sheet: Sheet, celsius: Celsius, chosen: Coverage?) -> Budget fails Mistake {
   model = sheet.model
-  celsius = sheet.celsius else :absolute
   evaluation = evaluate(sheet, celsius)
   base_value = evaluation.value() catch undefined {
     message = "{model.formula.quote(undefined.step)} is undefined or out of range at these readings"

@@ -51,8 +51,35 @@ test "an output in °C has a zero, and its uncertainty doesn't" {
 }
 
 test "a correction in °C doesn't add 273.15 K to the result" {
-  expect complaint(["model t [°C] = T + c", "input T = 20 °C ± 0.3 °C", "input c = 2 °C ± 0.4 °C"])
-    .starts_with("this sum would be wrong by 273.15 K")
+  lines: List<Text> = [
+    "model t [°C] = T + c",
+    "input T = 20 °C ± 0.3 °C",
+    "input c = 2 °C ± 0.4 °C",
+  ]
+  expect complaint(lines + ["celsius absolute"]).starts_with("this sum would be wrong by 273.15 K")
+  expect complaint(lines).starts_with("the budget depends on what °C means for t, T, c, so")
+  expect budget_of(lines + ["celsius plain"]).value == 22.0
+}
+
+test "a sheet has to choose if only one way has a budget, or the two differ at all" {
+  (model, reading) = each(
+    ("y [1/K] = 1 / t", "0 °C ± 1 K"),
+    ("y [1/K] = 1 / t", "-273.15 °C ± 1 K"),
+    ("y [K] = big + 1e-9 * t", "20 °C ± 1 K"),
+    ("y [K] = t", "20 °C ± 0 K"),
+    ("y [°C] = t", "300 K ± 1 K"),
+  )
+  expect complaint(["model {model}", "input t = {reading}", "constant big = 1e6 K"])
+    .starts_with("the budget depends on what °C means")
+}
+
+test "a mistake that neither `celsius` line would mend comes first" {
+  (model, expected) = each(
+    ("y [V] = t + t", "the formula has dimension K, but y is in V"),
+    ("y [V] = 1 / t", "the formula has dimension 1/K, but y is in V"),
+    ("y [1] = t / (t - t)", "`t / (t - t)` is undefined or out of range at these readings"),
+  )
+  expect complaint(["model {model}", "input t = 0 °C ± 1 K"]).lines()[0] == expected
 }
 
 test "the 273.15 K is in no input's uncertainty, either way" {

@@ -191,6 +191,31 @@ test "a gas law takes absolute °C" {
     """
 }
 
+test "a sheet needn't choose if the two ways differ only by rounding" {
+  sheet_text = """
+    model E [K] = (t1 + t2) / 2 - tr
+    input t1 = 20.1 °C ± 0.02 °C
+    input t2 = 20.3 °C ± 0.02 °C
+    input tr = 20.2 °C ± 0.02 °C
+    """
+  expect report_on([sheet_text]) == """
+    Model: E = (t1 + t2) / 2 - tr
+
+    Input  Reading  Value     Std uncertainty  Sensitivity  Contribution   Share
+    t1     20.1 °C  293.25 K  0.02 K           0.5 K/K      0.01 K        16.7 %
+    t2     20.3 °C  293.45 K  0.02 K           0.5 K/K      0.01 K        16.7 %
+    tr     20.2 °C  293.35 K  0.02 K           -1 K/K       0.02 K        66.7 %
+
+    Value of E                     0 K
+    Combined standard uncertainty  0.0244949 K
+    Expanded uncertainty (k = 2)   0.0489898 K
+    Dominant input                 tr
+
+    Note: 0 °C is 273.15 K for t1, t2, tr. Write a temperature difference in K.
+
+    """
+}
+
 test "a constant in plain °C is listed as that many kelvins" {
   report = report_on([
     "model y [K] = t - t0",
