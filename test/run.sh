@@ -1,5 +1,5 @@
 #!/bin/sh
-# Tests the built program, $PROGRAM, on a very large sheet and a very deep one.
+# Tests the built program, $PROGRAM, on very large sheets and a very deep one.
 set -eu
 
 # Runs a command, saves what it prints in the files out and err, and checks its exit code.
@@ -29,6 +29,22 @@ expect_exit 0 "$PROGRAM" wide
 [ "$(grep -c '^x[0-9]* .* 3e-06 V ' out)" = 10000 ]
 expect_text out 'Value of U                     5000 V'
 expect_text out 'Combined standard uncertainty  0.0003 V'
+
+# The mean of 5,000 temperatures, less a reference, gathers rounding at each step. The zero of °C
+# drops out of it only if the mean is a true one.
+mean_error() {
+  awk -v divisor="$1" 'BEGIN {
+    printf "model E [K] = (t1"
+    for (i = 2; i <= 5000; i++) printf " + t%d", i
+    print ") / " divisor " - reference\nconstant reference = 20.2 degC"
+    for (i = 1; i <= 5000; i++) print "input t" i " = " (i % 2 ? "20.1" : "20.3") " degC +- 1 K"
+  }'
+}
+
+mean_error 5000 | expect_exit 0 "$PROGRAM"
+expect_text out 'Value of E                     0 K'
+mean_error 5000.0001 | expect_exit 1 "$PROGRAM"
+expect_text err 'celsius plain'
 
 nested() {
   awk -v depth="$1" 'BEGIN {
