@@ -80,7 +80,8 @@ It applies to each reading, constant and output whose whole unit is °C.
 
 - **Choose `celsius absolute`** if the formula needs thermodynamic temperature, as a gas law or a
   radiation law does, or mixes temperatures in °C with temperatures in K. 20 °C is then 293.15 K. Write
-  each difference or correction in K, the output included. A sum that would be 273.15 K out is refused.
+  each difference or correction in K, the output included. A sum that must be 273.15 K out is refused,
+  but not every such slip can be seen, since a value in K may be a temperature or a difference.
 - **Choose `celsius plain`** if the formula is written for the numbers on the Celsius scale, as a
   Pt100's polynomial is, or if errors, deviations or corrections are in °C. 20 °C then enters the formula
   as 20 K, and a result of 0.12 K is 0.12 °C.
@@ -112,9 +113,10 @@ Only tested:
 - The coefficients match derivatives worked out by hand, and finite differences on generated formulas.
 - The printed combined uncertainty is the root sum of squares of the printed contributions, to six
   digits. The end gauge in the GUM's example H.1 comes out at 32 nm, as it does there.
-- That comparison tells a real difference from rounding, and each `celsius` line gives the result and
-  coefficients of the same sheet converted to K by hand.
-- The printed value is the nearest one that has no digit past the combined uncertainty's sixth.
+- The comparison of the two ways tells a real difference from rounding, and each `celsius` line gives
+  the result and coefficients of the same sheet converted to K by hand.
+- The printed value is the nearest one that has no digit past the combined uncertainty's sixth, if a
+  float has that many digits.
 - Reading sheets, the sizes of units, the handling of °C, and the table's layout.
 
 ## The code
