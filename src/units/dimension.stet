@@ -58,7 +58,7 @@ fn Vector.dimension(self) -> Dimension {
   Dimension { exponents }
 }
 
-spec fn fits(exponent: Int) -> Bool { -2_147_483_648 <= exponent <= 2_147_483_647 }
+pub spec fn fits(exponent: Int) -> Bool { -2_147_483_648 <= exponent <= 2_147_483_647 }
 
 // Returns the dimension of a product.
 pub fn Dimension.times(self, other: Dimension) -> Dimension fails DimensionError {
@@ -96,7 +96,29 @@ pub fn Dimension.over(self, other: Dimension) -> Dimension fails DimensionError 
 
 // Returns the dimension of a power, which may be a root.
 pub fn Dimension.power(self, exponent: F64) -> Dimension fails DimensionError {
+  claim succeeds == every base in 0..7 { is_exponent(F64(@exponents[base]) * exponent) }
+  claim if succeeds {
+    every base in 0..7 {
+      F64(result.exponents[base]) == F64(@exponents[base]) * exponent
+    }
+  }
+
   (@vector() * exponent).dimension()
+}
+
+// This needs no floats, so its claims are about the exact products.
+pub fn Dimension.whole_power(self, exponent: i32) -> Dimension fails DimensionError {
+  claim succeeds == every base in 0..7 { fits(@exponents[base] * exponent) }
+  claim if succeeds {
+    every base in 0..7 { result.exponents[base] == @exponents[base] * exponent }
+  }
+
+  var exponents = @exponents
+  for base in 0..7 {
+    exponents[base] = i32.of(Int(@exponents[base]) * exponent) else fail DimensionError.too_large
+  }
+
+  Dimension { exponents }
 }
 
 // Spells the dimension in base units, as in "kg·m^2/(s^3·A)". A dimensionless one is "1".

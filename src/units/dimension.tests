@@ -20,6 +20,16 @@ test "an exponent never wraps around" {
   expect Dimension(m: i32.max_value()).times(Dimension(m: 1)) fails :too_large
   expect dimensionless.over(Dimension(cd: i32.min_value())) fails :too_large
   expect ampere.power(1e300) fails :too_large
+  expect volt.whole_power(i32.max_value()) fails :too_large
+}
+
+test "a whole power has one dimension, in a unit or in a formula" (
+  exponents: [i16; 7],
+  power: i16,
+) {
+  var dimension = dimensionless
+  for base in 0..7 { dimension.exponents[base] = exponents[base] }
+  expect dimension.power(F64(power)) == dimension.whole_power(power)
 }
 
 test "a dimension is spelled in base units" {

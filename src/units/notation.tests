@@ -1,4 +1,5 @@
 import ./dimension { Dimension }
+import ./symbols { Prefix }
 
 fn parse(text: Str) -> Unit {
   var input = scan.new(text)
@@ -42,6 +43,37 @@ test "prefixes are multiplied, divided and raised with their units" {
   expect parse("km/h")
     == Unit { dimension: Dimension(m: 1, s: -1), power_of_ten: 3, factor: 1.0 / 3600.0 }
   expect parse("min^2*min").factor == 216_000.0
+}
+
+// Each symbol's exponents of kg, m and s, and its size as a power of ten, from the SI Brochure.
+table Symbol | text: Str | kg: Int | m: Int | s: Int | size: Int {
+  gram       | "g"       | 1       | 0      | 0      | -3
+  meter      | "m"       | 0       | 1      | 0      | 0
+  hertz      | "Hz"      | 0       | 0      | -1     | 0
+  liter      | "L"       | 0       | 3      | 0      | -3
+  bar        | "bar"     | 1       | -1     | -2     | 5
+}
+
+type Power = Int where -3 <= it <= 3
+
+// A layer wraps the unit so far, as in (unit * kg^2)^-1.
+data Layer { prefix: Prefix, symbol: Symbol, inner: Power, divides: Bool, outer: Power }
+type Layers = List<Layer> where it.size <= 5
+
+test "a compound unit has the exponents and the power of ten of its parts" (layers: Layers) {
+  var text = "1", totals = [0, 0, 0, 0]
+  for layer in layers {
+    symbol = layer.symbol
+    (operator, sign) = if layer.divides { ("/", -1) } else { ("*", 1) }
+    text = "({text} {operator} {layer.prefix.symbol}{symbol.text}^{layer.inner})^{layer.outer}"
+    for index, own in [symbol.kg, symbol.m, symbol.s, symbol.size + layer.prefix.power_of_ten] {
+      totals[index] = (totals[index] + sign * own * layer.inner) * layer.outer
+    }
+  }
+
+  [kg, m, s, size] = totals
+  expect parse(text)
+    == Unit { dimension: Dimension(i32(kg), i32(m), i32(s)), power_of_ten: i32(size) }
 }
 
 test "a degree Celsius inside another unit is a kelvin" {

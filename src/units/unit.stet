@@ -1,7 +1,7 @@
 // Units, and conversion between a unit and base units.
 pub module
 
-import ./dimension { Dimension, DimensionError, dimensionless }
+import ./dimension { Dimension, DimensionError, dimensionless, fits }
 import ./numeral { Numeral, is_normal }
 
 // A reading of x in this unit is x · 10^power_of_ten · factor + zero in base units.
@@ -16,6 +16,15 @@ pub const one: Unit = Unit { dimension: dimensionless }
 
 // A product, a quotient or a power has no zero of its own, since the °C of ppm/°C is a step.
 pub fn Unit.times(self, other: Unit) -> Unit fails DimensionError {
+  claim succeeds
+    == (@dimension.times(other.dimension) returns _ and fits(@power_of_ten + other.power_of_ten))
+  claim if succeeds {
+    result.dimension == @dimension.times(other.dimension)
+      and result.power_of_ten == @power_of_ten + other.power_of_ten
+      and identical(result.factor, @factor * other.factor)
+      and result.zero == 0.0
+  }
+
   Unit {
     dimension: @dimension.times(other.dimension),
     power_of_ten: exponent_of(Int(@power_of_ten) + other.power_of_ten),
@@ -24,6 +33,15 @@ pub fn Unit.times(self, other: Unit) -> Unit fails DimensionError {
 }
 
 pub fn Unit.over(self, other: Unit) -> Unit fails DimensionError {
+  claim succeeds
+    == (@dimension.over(other.dimension) returns _ and fits(@power_of_ten - other.power_of_ten))
+  claim if succeeds {
+    result.dimension == @dimension.over(other.dimension)
+      and result.power_of_ten == @power_of_ten - other.power_of_ten
+      and identical(result.factor, @factor / other.factor)
+      and result.zero == 0.0
+  }
+
   Unit {
     dimension: @dimension.over(other.dimension),
     power_of_ten: exponent_of(Int(@power_of_ten) - other.power_of_ten),
@@ -32,8 +50,16 @@ pub fn Unit.over(self, other: Unit) -> Unit fails DimensionError {
 }
 
 pub fn Unit.power(self, exponent: i32) -> Unit fails DimensionError {
+  claim succeeds == (@dimension.whole_power(exponent) returns _ and fits(@power_of_ten * exponent))
+  claim if succeeds {
+    result.dimension == @dimension.whole_power(exponent)
+      and result.power_of_ten == @power_of_ten * exponent
+      and identical(result.factor, @factor.pow(F64(exponent)))
+      and result.zero == 0.0
+  }
+
   Unit {
-    dimension: @dimension.power(F64(exponent)),
+    dimension: @dimension.whole_power(exponent),
     power_of_ten: exponent_of(Int(@power_of_ten) * exponent),
     factor: @factor.pow(F64(exponent)),
   }
