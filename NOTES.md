@@ -44,4 +44,5 @@
 - Numbers are 64-bit floats. A reading, a product, a quotient, a power or a contribution that isn't
   zero and is outside about 1e-308 to 1e308 is refused. A function's value or a derivative below that
   range may become 0.
+- A unit is refused if its size is outside that range, apart from its power of ten, as `h^90` is.
 - A formula or a unit can nest about 500 levels deep.

@@ -103,6 +103,13 @@ test "a unit that's wrong or ambiguous is refused" {
   expect parse(each("m^0.5", "m V", "(m", "10")) fails scan.ParseError { .. }
 }
 
+// A float that small has only a few digits, so 1e300 arcsec^60 once came out wrong in its sixth.
+test "a unit whose size a float can't hold in full is refused" {
+  expect complaint(each("arcsec^60", "arcsec^30*arcsec^30", "arcsec^30/arcsec^-30", "h^90"))
+    == "this unit has an exponent that's too large"
+  expect parse("arcsec^57/arcsec^56").factor.is_near(parse("arcsec").factor, 1e-20)
+}
+
 test "a stray digit doesn't begin a unit" {
   expect is_next(scan.new(each(" mV", "1/K", "/K", " %", "°C", "(m)")))
   expect not is_next(scan.new(each("", " 1", " 1 ± 2", " 000 V", " ± 1")))

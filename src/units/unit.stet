@@ -16,56 +16,63 @@ pub const one: Unit = Unit { dimension: dimensionless }
 
 // A product, a quotient or a power has no zero of its own, since the °C of ppm/°C is a step.
 pub fn Unit.times(self, other: Unit) -> Unit fails DimensionError {
-  claim succeeds
-    == (@dimension.times(other.dimension) returns _ and fits(@power_of_ten + other.power_of_ten))
+  spec power_of_ten = @power_of_ten + other.power_of_ten
+  spec factor = @factor * other.factor
+  claim succeeds == (@dimension.times(other.dimension) returns _ and can_hold(power_of_ten, factor))
   claim if succeeds {
-    result.dimension == @dimension.times(other.dimension)
-      and result.power_of_ten == @power_of_ten + other.power_of_ten
-      and identical(result.factor, @factor * other.factor)
-      and result.zero == 0.0
+    result.is_step(@dimension.times(other.dimension), power_of_ten, factor)
   }
 
-  Unit {
-    dimension: @dimension.times(other.dimension),
-    power_of_ten: exponent_of(Int(@power_of_ten) + other.power_of_ten),
-    factor: @factor * other.factor,
-  }
+  compound(
+    @dimension.times(other.dimension),
+    Int(@power_of_ten) + other.power_of_ten,
+    @factor * other.factor,
+  )
 }
 
 pub fn Unit.over(self, other: Unit) -> Unit fails DimensionError {
-  claim succeeds
-    == (@dimension.over(other.dimension) returns _ and fits(@power_of_ten - other.power_of_ten))
+  spec power_of_ten = @power_of_ten - other.power_of_ten
+  spec factor = @factor / other.factor
+  claim succeeds == (@dimension.over(other.dimension) returns _ and can_hold(power_of_ten, factor))
   claim if succeeds {
-    result.dimension == @dimension.over(other.dimension)
-      and result.power_of_ten == @power_of_ten - other.power_of_ten
-      and identical(result.factor, @factor / other.factor)
-      and result.zero == 0.0
+    result.is_step(@dimension.over(other.dimension), power_of_ten, factor)
   }
 
-  Unit {
-    dimension: @dimension.over(other.dimension),
-    power_of_ten: exponent_of(Int(@power_of_ten) - other.power_of_ten),
-    factor: @factor / other.factor,
-  }
+  compound(
+    @dimension.over(other.dimension),
+    Int(@power_of_ten) - other.power_of_ten,
+    @factor / other.factor,
+  )
 }
 
 pub fn Unit.power(self, exponent: i32) -> Unit fails DimensionError {
-  claim succeeds == (@dimension.whole_power(exponent) returns _ and fits(@power_of_ten * exponent))
+  spec power_of_ten = @power_of_ten * exponent
+  spec factor = @factor.pow(F64(exponent))
+  claim succeeds == (@dimension.whole_power(exponent) returns _ and can_hold(power_of_ten, factor))
   claim if succeeds {
-    result.dimension == @dimension.whole_power(exponent)
-      and result.power_of_ten == @power_of_ten * exponent
-      and identical(result.factor, @factor.pow(F64(exponent)))
-      and result.zero == 0.0
+    result.is_step(@dimension.whole_power(exponent), power_of_ten, factor)
   }
 
-  Unit {
-    dimension: @dimension.whole_power(exponent),
-    power_of_ten: exponent_of(Int(@power_of_ten) * exponent),
-    factor: @factor.pow(F64(exponent)),
-  }
+  compound(
+    @dimension.whole_power(exponent),
+    Int(@power_of_ten) * exponent,
+    @factor.pow(F64(exponent)),
+  )
 }
 
-fn exponent_of(number: Int) -> i32 { i32.of(number) else fail DimensionError.too_large }
+spec fn can_hold(power_of_ten: Int, factor: F64) -> Bool {
+  fits(power_of_ten) and is_normal(factor)
+}
+
+spec fn Unit.is_step(self, dimension: Dimension, power_of_ten: Int, factor: F64) -> Bool {
+  @dimension == dimension and @power_of_ten == power_of_ten and @factor == factor and @zero == 0.0
+}
+
+fn compound(dimension: Dimension, power: Int, factor: F64) -> Unit {
+  power_of_ten = i32.of(power) else fail DimensionError.too_large
+  if not is_normal(factor) { fail DimensionError.too_large }
+  Unit { dimension, power_of_ten, factor }
+}
 
 // Converts a reading to base units. Each conversion returns none if a float can't hold its answer.
 pub fn Unit.reading_to_base(self, reading: Numeral) -> F64? { (try @step_to_base(reading)) + @zero }
