@@ -8,7 +8,7 @@ import scan
 const digits = ascii_set("0123456789")
 
 // The number `mantissa` times ten to the `exponent`. The mantissa may have a sign and a point.
-pub type Numeral { mantissa: Text, exponent: i32 }
+pub type Numeral { pub readonly mantissa: Text, pub readonly exponent: i32 }
 
 // Reads a number such as -1.5e3. The e of "5eV" is left for the unit.
 pub fn Numeral.read(edit input: scan.Scanner) -> Numeral fails scan.ParseError {

@@ -96,8 +96,26 @@ fn Prefix.apply(self, plain: Unit) -> Unit {
   Unit { ..plain, power_of_ten: plain.power_of_ten + @power_of_ten }
 }
 
+spec fn plain_unit(symbol: Str, prefix: Prefix) -> Unit? {
+  prefixable(try symbol.strip_prefix(prefix.symbol))
+}
+
 // Returns the unit for a symbol such as "mV".
 pub fn find(symbol: Str) -> Unit? {
+  spec whole = unprefixable(symbol) else prefixable(symbol)
+  claim if whole is not none { identical(result, whole) }
+  claim if whole is none and result is some(found) {
+    any prefix in Prefix.all {
+      plain_unit(symbol, prefix) is some(plain)
+        and found.power_of_ten == plain.power_of_ten + prefix.power_of_ten
+        and identical(found, Unit { ..plain, power_of_ten: found.power_of_ten })
+    }
+  }
+
+  claim if result is none {
+    every prefix in Prefix.all { plain_unit(symbol, prefix) is none }
+  }
+
   if (unprefixable(symbol) else prefixable(symbol)) is some(found) { return found }
   for prefix in Prefix.all {
     if symbol.strip_prefix(prefix.symbol) is some(rest) and prefixable(rest) is some(plain) {

@@ -13,17 +13,24 @@ fn in_base(reading: Str, symbol: Str) -> F64? { known(symbol).reading_to_base(nu
 // These are written out again from the SI Brochure, in order of size.
 const prefixes = "q r y z a f p n µ m _ k M G T P E Z Y R Q"
 const si_symbols = "m s A K mol cd Hz N Pa J W C V F Ω S Wb T H lm lx rad sr"
+const other_symbols = "g L l bar ohm Ohm \u{2126}"
 
 test "every prefix moves every unit by its power of ten" {
-  symbol = each(si_symbols.words().list())
+  symbol = each("{si_symbols} {other_symbols}".words().list())
   var powers: List<(Text, Int)> = [("c", -2), ("d", -1), ("da", 1), ("h", 2), ("u", -6), ("μ", -6)]
   for place, prefix in prefixes.words().list() {
     powers.push((prefix.replace("_", ""), 3 * place - 30))
   }
 
+  own_power = match symbol {
+    "g" | "L" | "l" => -3
+    "bar" => 5
+    else => 0
+  }
+
   for (prefix, power) in powers {
     expect known("{prefix}{symbol}")
-      == Unit { dimension: known(symbol).dimension, power_of_ten: i32(power) }
+      == Unit { dimension: known(symbol).dimension, power_of_ten: i32(own_power + power) }
   }
 }
 
@@ -35,6 +42,24 @@ test "a prefixed reading is the very float that its base reading is" (
   exponent = Int(places) - 128
   expect in_base("{digits}e{exponent}", "{prefix.symbol}V")
     == F64.from_decimal(digits, exponent + prefix.power_of_ten)
+}
+
+test "a result in a prefixed unit has the digits that it has in the base unit" (
+  digits: i32,
+  places: i8,
+  prefix: Prefix,
+) {
+  expect known("{prefix.symbol}V").reading_from_base(F64.from_decimal(digits, places))
+    == F64.from_decimal(digits, places - prefix.power_of_ten)
+}
+
+test "each base unit has its own place in a dimension" {
+  symbol = each("kg", "m", "s", "A", "K", "mol", "cd")
+  expect known(symbol).dimension.in_base_units() == symbol
+  expect known(each("rad", "sr", "%", "ppm", "ppb", "°", "arcmin", "arcsec")).dimension
+    == dimensionless
+  expect known(each("min", "h")).dimension == known("s").dimension
+  expect known(each("ohm", "Ohm", "\u{2126}")) == known("Ω")
 }
 
 test "conversions that a multiplication would get wrong are exact" {

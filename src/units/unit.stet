@@ -75,20 +75,61 @@ fn compound(dimension: Dimension, power: Int, factor: F64) -> Unit {
 }
 
 // Converts a reading to base units. Each conversion returns none if a float can't hold its answer.
-pub fn Unit.reading_to_base(self, reading: Numeral) -> F64? { (try @step_to_base(reading)) + @zero }
+pub fn Unit.reading_to_base(self, reading: Numeral) -> F64? {
+  claim identical(result, @step_to_base(reading).map(step => step + @zero))
 
-pub fn Unit.reading_from_base(self, value: F64) -> F64? { @step_from_base(value - @zero) }
+  (try @step_to_base(reading)) + @zero
+}
+
+pub fn Unit.reading_from_base(self, value: F64) -> F64? {
+  claim identical(result, @step_from_base(value - @zero))
+
+  @step_from_base(value - @zero)
+}
 
 // Converts a difference of two readings, such as an uncertainty, which the scale's zero drops out
 // of.
 pub fn Unit.step_to_base(self, step: Numeral) -> F64? {
+  // The power of ten joins the number's own exponent, before there's any float to round.
+  claim if step.is_zero() {
+    result == 0.0
+  } else if "{step.mantissa}e{step.exponent + @power_of_ten}".to_float() is some(nearest)
+      and is_normal(nearest)
+      and is_normal(nearest * @factor) {
+    result == nearest * @factor
+  } else {
+    result is none
+  }
+
   if step.is_zero() { return 0.0 }
   value = (try step.to_float(@power_of_ten)) * @factor
   if is_normal(value) { value } else { none }
 }
 
 pub fn Unit.step_from_base(self, value: F64) -> F64? {
+  claim if value == 0.0 { result == 0.0 }
+  claim if value != 0.0 and result is some(step) {
+    Numeral.of(value / @factor) is some(digits) and digits.to_float(-@power_of_ten) == step
+  }
+
   if value == 0.0 { return 0.0 }
   scaled = value / @factor
   if is_normal(scaled) { (try Numeral.of(scaled)).to_float(-Int(@power_of_ten)) } else { none }
+}
+
+// Writing 1.1 mV for 1.1e-3 V, or for 1.1e3 µV, gives the very same float, or none for both.
+pub proof fn only_the_total_power_matters(unit: Unit, number: Numeral, power: i32, moved: Numeral) {
+  require moved.mantissa == number.mantissa
+  require moved.exponent + power == number.exponent + unit.power_of_ten
+
+  spec other = Unit { ..unit, power_of_ten: power }
+  claim identical(other.step_to_base(moved), unit.step_to_base(number))
+  claim identical(other.reading_to_base(moved), unit.reading_to_base(number))
+}
+
+// The 273.15 of °C has no part in an uncertainty, on its way in or out.
+pub proof fn steps_ignore_the_zero(unit: Unit, step: Numeral, value: F64) {
+  spec unshifted = Unit { ..unit, zero: 0.0 }
+  claim identical(unit.step_to_base(step), unshifted.step_to_base(step))
+  claim identical(unit.step_from_base(value), unshifted.step_from_base(value))
 }
