@@ -27,8 +27,15 @@ pub type Quantity {
   pub readonly uncertainty: F64?,
   pub readonly line: Int,
 }
+  claim identical(@absolute_value, @plain_value + @unit.zero)
+  claim if @uncertainty is some(uncertainty) { not (uncertainty < 0.0) }
 
 pub fn Quantity.value(self, celsius: Celsius) -> F64 {
+  claim identical(
+    result,
+    if celsius is :absolute { @plain_value + @unit.zero } else { @plain_value },
+  )
+
   match celsius {
     :absolute => @absolute_value
     :plain => @plain_value
@@ -48,8 +55,14 @@ pub fn Sheet.quantity(self, variable: Str) -> read Quantity {
   @quantities.get(variable) else panic("a sheet has each of its formula's variables")
 }
 
+pub spec fn Sheet.has_celsius(self) -> Bool {
+  @model.unit.zero != 0.0 or any _, quantity in @quantities { quantity.unit.zero != 0.0 }
+}
+
 // Returns the names of the output and the quantities whose whole unit is °C.
 pub fn Sheet.names_in_celsius(self) -> List<Text> {
+  claim result.is_empty() == not @has_celsius()
+
   var names = List<Text>()
   if @model.unit.zero != 0.0 { names.push(@model.output) }
   for name, quantity in @quantities {
@@ -85,6 +98,23 @@ type Draft {
 }
 
 fn Draft.read_line(edit self, edit input: scan.Scanner, line: Int) {
+  // No line replaces or removes an earlier line's quantity.
+  claim every name, quantity in old @quantities { identical(@quantities.get(name), some(quantity)) }
+
+  // What's read is stored under a new name, and only a line with an uncertainty makes an input.
+  claim if succeeds {
+    every read_reading returned found {
+      any name, added in @quantities {
+        not (old @quantities).has(name)
+          and added.has_reading(found.0)
+          and (added.uncertainty is not none) == (read_uncertainty called)
+          and every read_uncertainty returned uncertainty {
+            identical(added.uncertainty, some(uncertainty))
+          }
+      }
+    }
+  }
+
   start = input.offset()
   if input.eat_keyword("model", letters) {
     if @model is not none { fail input.error_at(start, "there's already a model") }
@@ -116,6 +146,8 @@ fn Draft.read_line(edit self, edit input: scan.Scanner, line: Int) {
 }
 
 fn Draft.read_new_name(self, edit input: scan.Scanner) -> Text {
+  claim if succeeds { not @quantities.has(result) }
+
   start = next_offset(edit input)
   name = syntax.read_name(edit input) else fail input.error("expected a name")
   if syntax.is_built_in(name) or @quantities.has(name) or @model?.output == name {
@@ -126,6 +158,10 @@ fn Draft.read_new_name(self, edit input: scan.Scanner) -> Text {
 }
 
 fn Draft.finish(take self) -> Sheet {
+  claim if succeeds {
+    identical(result.quantities, (old self).quantities) and result.celsius == (old self).celsius
+  }
+
   model = @model else fail Mistake { message: "the sheet has no model" }
   for name in model.formula.variables() {
     if not @quantities.has(name) {
@@ -172,8 +208,19 @@ fn read_measure(edit input: scan.Scanner) -> Measure {
   Measure { number, written_unit: if has_unit { notation.read_unit(edit input) } else { none } }
 }
 
+// A measure's size in base units, with no 273.15 in it even if it's in °C.
+spec fn Measure.size(self) -> F64? { Unit { ..@unit(), zero: 0.0 }.step_to_base(@number) }
+
+spec fn Quantity.has_reading(self, reading: Measure) -> Bool {
+  identical(@unit, reading.unit()) and reading.size() == @plain_value
+}
+
 // Reads "= 1.5 mV".
 fn read_reading(edit input: scan.Scanner, line: Int) -> (Measure, Quantity) {
+  claim if succeeds {
+    result.1.has_reading(result.0) and result.1.uncertainty is none
+  }
+
   input.expect_token("=")
   start = next_offset(edit input)
   reading = read_measure(edit input)
@@ -198,6 +245,11 @@ fn read_reading(edit input: scan.Scanner, line: Int) -> (Measure, Quantity) {
 // Reads "± 2 µV" or "± 5 ppm of reading", and returns it in base units.
 fn read_uncertainty(edit input: scan.Scanner, reading: Measure) -> F64 {
   claim if succeeds { not (result < 0.0) }
+  claim if succeeds {
+    any standard_uncertainty(measured, _, _) returned converted {
+      identical(measured, reading) and identical(result, converted)
+    }
+  }
 
   if not (input.eat_token("±") or input.eat("+-") or input.eat("+/-")) {
     fail input.error("expected ± or +- and the standard uncertainty")
@@ -214,13 +266,39 @@ fn read_uncertainty(edit input: scan.Scanner, reading: Measure) -> F64 {
     fail input.error_at(start, message)
   }
 
-  out_of_range = input.error_at(start, "this uncertainty is out of range")
-  amount = stated.unit().step_to_base(stated.number) else fail out_of_range
-  if amount < 0.0 {
-    fail input.error_at(start, "an uncertainty can't be negative")
+  standard_uncertainty(reading, stated, is_relative) catch problem {
+    fail input.error_at(start, problem.message)
+  }
+}
+
+table UncertaintyError | message: Str {
+  out_of_range         | "this uncertainty is out of range"
+  negative             | "an uncertainty can't be negative"
+}
+
+fn standard_uncertainty(reading: Measure, stated: Measure, is_relative: Bool) -> F64
+    fails UncertaintyError {
+  proved require stated.unit().dimension
+    == if is_relative { dimensionless } else { reading.unit().dimension }
+
+  claim if not is_relative {
+    succeeds == (stated.size() is some(amount) and not (amount < 0.0))
   }
 
-  if is_relative { share_of(reading, amount) else fail out_of_range } else { amount }
+  claim if succeeds and not is_relative { stated.size() == result }
+  claim if succeeds and is_relative {
+    stated.size() is some(share)
+      and reading.size() is some(shown)
+      and identical(result, share * shown.abs())
+  }
+
+  amount = stated.unit().step_to_base(stated.number) else fail UncertaintyError.out_of_range
+  if amount < 0.0 { fail UncertaintyError.negative }
+  if is_relative {
+    share_of(reading, amount) else fail UncertaintyError.out_of_range
+  } else {
+    amount
+  }
 }
 
 fn unit_mismatch(reading: Measure, stated: Measure, is_relative: Bool) -> Text? {

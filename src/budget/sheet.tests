@@ -35,6 +35,12 @@ test "an uncertainty in °C isn't moved by 273.15 K" {
   expect read("20 °C ± {each("0.25 °C", "0.25 K", "250 mK")}") == (293.15, some(0.25))
 }
 
+test "any uncertainty in °C is the one that it is in K" (reading: i32, amount: u32, power: i8) {
+  stated = "{amount}e{power} {each("°C", "degC", "mK", "% of reading", "ppm of reading")}"
+  expect read("{reading}e-3 °C ± {stated}", each(Celsius.all)).1
+    == read("{reading}e-3 K ± {stated.replace("°C", "K").replace("degC", "K")}").1
+}
+
 test "a plain reading in °C is the very float that it is in K" {
   expect read("20.12 {each("°C", "degC", "℃")} ± 0.25 °C", :plain) == (20.12, some(0.25))
   expect read("20 °C ± 25 % of reading", :plain) == (20.0, some(5.0))
