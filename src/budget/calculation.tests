@@ -119,6 +119,7 @@ test "there's no budget where the numbers give out" {
       "0 ± 1",
       "x has no sensitivity coefficient, since `sqrt(x)` has no finite derivative at these readings",
     ),
+    ("2^sqrt(-x)", "2 ± 1", "`sqrt(-x)` is undefined or out of range at these readings"),
     ("x * 1e200", "1 ± 1e200", "the contribution of x is too large or too small to work out"),
     ("x * 1e-200", "1 ± 1e-200", "the contribution of x is too large or too small to work out"),
     ("x", "1 ± 1e308", "the expanded uncertainty is too large or too small to work out"),

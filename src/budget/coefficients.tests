@@ -77,3 +77,89 @@ test "a model is accepted just when each of its terms has the output's dimension
   expect (found == "accepted") == (a == amperes and c == amperes and b == kelvins and -d == kelvins)
   expect found == "accepted" or found.contains("\n  the sensitivity coefficient of I has")
 }
+
+type Drawn =
+  | current
+  | other_current
+  | count
+  | negated(Drawn)
+  | sum(Drawn, Drawn)
+  | difference(Drawn, Drawn)
+  | product(Drawn, Drawn)
+  | quotient(Drawn, Drawn)
+  | square(Drawn)
+  | root(Drawn)
+  | raised_to_count(Drawn)
+  | power_of_two(Drawn)
+  | arctangent(Drawn)
+
+const other_current = "input J = 7 mA ± 1 µA"
+
+fn Drawn.text(self) -> Text {
+  match self {
+    :current => "I"
+    :other_current => "J"
+    :count => "n"
+    :negated(inner) => "(-{inner.text()})"
+    :sum(left, right) => "({left.text()} + {right.text()})"
+    :difference(left, right) => "({left.text()} - {right.text()})"
+    :product(left, right) => "({left.text()} * {right.text()})"
+    :quotient(left, right) => "({left.text()} / {right.text()})"
+    :square(inner) => "({inner.text()}^two)"
+    :root(inner) => "sqrt({inner.text()})"
+    :raised_to_count(inner) => "({inner.text()}^(2 * -sqrt(n^2) / 2))"
+    :power_of_two(inner) => "(2^{inner.text()})"
+    :arctangent(inner) => "atan({inner.text()})"
+  }
+}
+
+// Returns the exponent of the ampere, or none if the formula contradicts itself.
+fn Drawn.amperes(self) -> Int? {
+  match self {
+    :current | :other_current => 1
+    :count => 0
+    :negated(inner) => inner.amperes()
+    :sum(left, right) | :difference(left, right) => if left.amperes() == right.amperes() {
+      right.amperes()
+    } else {
+      none
+    }
+    :product(left, right) => (try left.amperes()) + (try right.amperes())
+    :quotient(left, right) => (try left.amperes()) - (try right.amperes())
+    :square(inner) => 2 * (try inner.amperes())
+    :root(inner) => if inner.amperes() is some(power) and power % 2 == 0 { power / 2 } else { none }
+    :raised_to_count(inner) | :power_of_two(inner) | :arctangent(inner) => if inner.amperes() == 0 {
+      0
+    } else {
+      none
+    }
+  }
+}
+
+test "any formula is accepted just when it has its output's dimension" (formula: Drawn) {
+  amperes = each(-2..=2)
+  model = "y [A^{amperes}] = {formula.text()}"
+
+  // A formula with no value, such as 2^sqrt(-n), is refused before its dimensions are checked.
+  _ = evaluate(model, other_current).1.value() catch evaluation.Undefined(_) { return }
+  expect (verdict(model, other_current) == "accepted") == (formula.amperes() == amperes)
+}
+
+// This knows no rule of dimensions. If the ampere were a quarter of its size, a number in A^p would
+// be 4^p times as large.
+test "an accepted coefficient's number changes with the ampere as its dimension says" (
+  formula: Drawn,
+) {
+  amperes = each(-2..=2)
+  if verdict("y [A^{amperes}] = {formula.text()}", other_current) != "accepted" { return }
+  [usual, rescaled] = [1.0, 4.0].map(scale => {
+    values: Map<Text, F64> =
+      Map.of_pairs([("I", 0.5 * scale), ("J", 0.375 * scale), ("n", 2.0), ("two", 2.0)])
+    Evaluation(syntax.parse(formula.text()), values)
+  }) else panic("there are two scales")
+
+  for (name, own) in [("I", 1), ("J", 1), ("n", 0)] {
+    expected = 4.0.powi(amperes - own) * (usual.derivative(name) catch _ { continue })
+    expect rescaled.derivative(name).is_near(expected, 1e-12 * expected.abs())
+  }
+}
