@@ -2,7 +2,7 @@
 pub module
 
 import extra/dual { Dual, Elementary }
-import ./syntax { Formula, Function, Operator }
+import ./syntax { Formula, Function, Operation, Operator }
 
 // A formula with the value of each of its steps. Where a step has none, that's a NaN or an
 // infinity.
@@ -16,8 +16,15 @@ type Sloped = Dual<F64, 1>
 pub fn Evaluation.new(take formula: Formula, variables: Map<Text, F64>) -> Evaluation {
   require formula.steps.all(step => step.operation is not :variable(name) or variables.has(name))
 
+  claim identical(result.formula, old formula) and result.is_at(variables)
+
   var values = List<F64>()
-  for step in formula.steps {
+  for at, step in formula.steps {
+    invariant values.size == at
+    invariant every done in 0..at {
+      is_value(values[done], formula.steps[done].operation, values, variables)
+    }
+
     values.push(match step.operation {
       :number(number) => number
       :variable(name) => variables.get(name) else panic("every variable has a value")
@@ -30,8 +37,35 @@ pub fn Evaluation.new(take formula: Formula, variables: Map<Text, F64>) -> Evalu
   Evaluation { formula, values }
 }
 
+// Whether each step has the value that these variables give it.
+pub spec fn Evaluation.is_at(self, variables: Map<Text, F64>) -> Bool {
+  @values.size == @formula.steps.size and every at, step in @formula.steps {
+    is_value(@values[at], step.operation, @values, variables)
+  }
+}
+
+spec fn is_value(
+  value: F64,
+  operation: Operation,
+  values: [F64],
+  variables: Map<Text, F64>,
+) -> Bool {
+  match operation {
+    :number(number) => identical(value, number)
+    :variable(name) => identical(some(value), variables.get(name))
+    :negate(operand) => operand < values.size and identical(value, -values[operand])
+    :binary(operator, left, right) => max(left, right) < values.size
+      and identical(value, combine(operator, values[left], values[right]))
+    :call(function, argument) =>
+      argument < values.size and identical(value, call(function, values[argument]))
+  }
+}
+
 // Every step is checked, since a later one can hide an infinity, as in 1/(1/0).
 pub fn Evaluation.value(self) -> F64 fails Undefined {
+  claim succeeds == every value in @values { value.is_finite() }
+  claim if succeeds { identical(some(result), @values.last()) }
+
   if @values.find_where(value => not value.is_finite()) is some(step) { fail Undefined { step } }
   @values[@values.size - 1]
 }

@@ -73,6 +73,14 @@ table Wrapper | before: Str           | after: Str {
   over        | "(y / (2 + "          | "^2))"
   sine        | "sin("                | ")"
   root        | "sqrt(1 + "           | "^2)"
+  negated     | "-"                   | ""
+  exponential | "exp(cos("            | "))"
+  logarithm   | "ln(2 + sin("         | "))"
+  decades     | "log10(3 + "          | "^2)"
+  tangent     | "tan(cos("            | "))"
+  arcsine     | "asin(sin("           | ") / 2)"
+  arccosine   | "acos(cos("           | ") / 2)"
+  base        | "((2 + sin("          | "))^y)"
   power       | "((2 + cos(x))^atan(" | "))"
 }
 
