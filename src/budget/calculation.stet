@@ -34,10 +34,39 @@ pub type Budget {
   pub readonly coverage: Coverage,
   pub readonly expanded: F64,
 }
+  claim as_listed(hypotenuse(@rows)) == @combined
+  claim as_listed(@coverage * @combined) == @expanded
+
+// The root of the sum of the squared contributions, taken one right triangle at a time.
+spec fn hypotenuse(rows: [Row]) -> F64 {
+  last = rows.last() else return 0.0
+  hypotenuse(rows[..rows.size - 1]).hypot(last.contribution)
+}
+
+// Each input has one row, in the sheet's order, and nothing else has.
+spec fn Budget.lists_inputs_of(self, sheet: Sheet) -> Bool {
+  @rows.map(row => row.name) == input_names(sheet.quantities.entry_list())
+    and every row in @rows { row.is_from(sheet) }
+}
+
+spec fn input_names(entries: [MapEntry<Text, Quantity>]) -> [Text] {
+  entries.filter(entry => entry.value.uncertainty is not none).map(entry => entry.key)
+}
+
+// The row has the sheet's reading and uncertainty. Its contribution is |sensitivity| × uncertainty,
+// as a step in the output's unit.
+spec fn Row.is_from(self, sheet: Sheet) -> Bool {
+  identical(sheet.quantities.get(@name), some(@quantity))
+    and identical(@quantity.uncertainty, some(@uncertainty))
+    and sheet.model.unit.step_from_base(@sensitivity.abs() * @uncertainty) is some(exact)
+    and as_listed(exact) == @contribution
+}
 
 // `chosen` is a coverage factor that overrides the sheet's. A sheet that doesn't say what °C means
 // has a budget only if that makes no difference.
 pub fn Budget.new(sheet: Sheet, chosen: Coverage? = none) -> Budget fails Mistake {
+  claim if succeeds { result.lists_inputs_of(sheet) }
+  claim if succeeds { result.coverage == (chosen else sheet.coverage else 2.0) }
   claim if succeeds { coefficients.check_dimensions(sheet: sheet) returned _ }
   claim if succeeds and sheet.celsius is some(celsius) { result.celsius == celsius }
   claim if succeeds and sheet.celsius is none and not sheet.names_in_celsius().is_empty() {
@@ -83,6 +112,8 @@ fn celsius_not_chosen(sheet: Sheet) -> Mistake {
 }
 
 fn work_out(sheet: Sheet, celsius: Celsius, chosen: Coverage?) -> Budget fails Mistake {
+  claim if succeeds { result.lists_inputs_of(sheet) }
+
   model = sheet.model
   evaluation = evaluate(sheet, celsius)
   base_value = evaluation.value() catch undefined {
@@ -95,6 +126,10 @@ fn work_out(sheet: Sheet, celsius: Celsius, chosen: Coverage?) -> Budget fails M
 
   var rows = List<Row>()
   for name, quantity in sheet.quantities {
+    invariant rows.map(row => row.name) + input_names(_rest.entry_list())
+      == input_names(sheet.quantities.entry_list())
+    invariant every row in rows { row.is_from(sheet) }
+
     if quantity.uncertainty is some(uncertainty) {
       rows.push(row_for(sheet, evaluation, name, quantity, uncertainty))
     }
@@ -128,6 +163,10 @@ fn row_for(
   quantity: Quantity,
   uncertainty: F64,
 ) -> Row {
+  proved require identical(sheet.quantities.get(name), some(quantity))
+  proved require identical(quantity.uncertainty, some(uncertainty))
+  claim if succeeds { result.name == name and result.is_from(sheet) }
+
   model = sheet.model
   sensitivity = evaluation.derivative(name) catch undefined {
     message = "{name} has no sensitivity coefficient, since {model.formula.quote(undefined.step)} "
@@ -153,6 +192,8 @@ fn product(left: F64, right: F64) -> F64? {
 
 // `hypot` never forms a square, which could overflow or underflow.
 fn root_sum_of_squares(rows: [Row]) -> F64 {
+  claim identical(result, hypotenuse(rows))
+
   var total = 0.0
   for row in rows { total = total.hypot(row.contribution) }
   total

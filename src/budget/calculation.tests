@@ -111,6 +111,43 @@ test "contributions combine even if their squares can't be held" {
   expect budget.combined == F64.from_decimal(5, power)
 }
 
+type Digits = Int where 0 <= it <= 999_999
+type Shift = Int where 0 <= it <= 4
+type Place = Int where -290 <= it <= 290
+type Contributions = List<(Digits, Shift)> where 1 <= it.size <= 50
+
+// The proofs take `hypot` on trust, so this checks the root in whole numbers.
+test "the combined uncertainty is the true root to six digits, at any size" (
+  contributions: Contributions,
+  place: Place,
+) {
+  var names = List<Text>(), lines = List<Text>(), squares: i128 = 0
+  for index, (digits, shift) in contributions {
+    names.push("x{index}")
+    lines.push("input x{index} = 1 ± {digits}e{place + shift}")
+    whole = i128(digits * 10.pow(shift))
+    squares += whole * whole
+  }
+
+  budget = budget_of(lines + ["model y [1] = {names.join(" - ")}"])
+  (digits, exponent) = budget.combined.decimal_digits() else panic("it's finite")
+  expect digits < 1_000_000 and (digits == 0) == (squares == 0)
+  if digits == 0 { return }
+
+  // These count in millionths of 10^place, so that half of the sixth digit is a whole number.
+  root = i128(digits * 10.pow(exponent - place + 6))
+  half = i128(5 * 10.pow(exponent - place + "{digits}".size - 1))
+  expect (root - half) * (root - half)
+    <= squares * 1_000_000_000_000
+    <= (root + half) * (root + half)
+
+  largest = budget.rows.map(row => row.contribution).max() else panic("there's a row")
+  expect budget.combined >= largest
+  expect budget.dominant()
+    == budget.rows.filter(row => row.contribution == largest).map(row => row.name)
+  expect budget.rows.sum(row => budget.share(row) else 0.0).is_near(1.0, 1.1e-5)
+}
+
 test "there's no budget where the numbers give out" {
   (formula, measurement, expected) = each(
     ("1 + 1 / x", "0 ± 1", "`1 / x` is undefined or out of range at these readings"),
