@@ -45,6 +45,8 @@ spec fn hypotenuse(rows: [Row]) -> F64 {
 
 // Each input has one row, in the sheet's order, and nothing else has.
 spec fn Budget.lists_inputs_of(self, sheet: Sheet) -> Bool {
+  opaque
+
   @rows.map(row => row.name) == input_names(sheet.quantities.entry_list())
     and every row in @rows { row.is_from(sheet) }
 }
@@ -62,14 +64,34 @@ spec fn Row.is_from(self, sheet: Sheet) -> Bool {
     and as_listed(exact) == @contribution
 }
 
+// The value and the coefficients are the formula's under this meaning of °C, and the dimensions
+// agree.
+spec fn Budget.is_worked_out(self, sheet: Sheet, celsius: Celsius) -> Bool {
+  opaque
+
+  unit = sheet.model.unit
+  evaluation = evaluate(sheet, celsius)
+  @celsius == celsius
+    and coefficients.dimensions_agree(sheet, evaluation)
+    and evaluation.value() returns base_value
+    and unit.step_from_base(if celsius is :absolute { base_value - unit.zero } else { base_value })
+      == @value
+    and every row in @rows { row.has_slope_in(evaluation) }
+}
+
+spec fn Row.has_slope_in(self, evaluation: Evaluation) -> Bool {
+  evaluation.derivative(@name) returns slope and identical(@sensitivity, slope)
+}
+
 // `chosen` is a coverage factor that overrides the sheet's. A sheet that doesn't say what °C means
 // has a budget only if that makes no difference.
 pub fn Budget.new(sheet: Sheet, chosen: Coverage? = none) -> Budget fails Mistake {
   claim if succeeds { result.lists_inputs_of(sheet) }
+  claim if succeeds { result.is_worked_out(sheet, sheet.celsius else :absolute) }
   claim if succeeds { result.coverage == (chosen else sheet.coverage else 2.0) }
   claim if succeeds { coefficients.check_dimensions(sheet: sheet) returned _ }
   claim if succeeds and sheet.celsius is some(celsius) { result.celsius == celsius }
-  claim if succeeds and sheet.celsius is none and not sheet.names_in_celsius().is_empty() {
+  claim if succeeds and sheet.celsius is none and sheet.has_celsius() {
     are_alike(sheet: sheet) returned true
   }
 
@@ -88,6 +110,18 @@ pub fn Budget.new(sheet: Sheet, chosen: Coverage? = none) -> Budget fails Mistak
 
 // Returns whether the two budgets have the same result and the same coefficients, rounding apart.
 fn are_alike(sheet: Sheet, absolute: Budget, plain: Budget) -> Bool {
+  proved require absolute.lists_inputs_of(sheet) and absolute.is_worked_out(sheet, :absolute)
+  proved require plain.lists_inputs_of(sheet) and plain.is_worked_out(sheet, :plain)
+
+  spec ways = (evaluate(sheet, :absolute), evaluate(sheet, :plain))
+  claim if Allowance(ways.0, ways.1) returns allowed {
+    result
+      == (allowed.covers_value(ways.0.value() - sheet.model.unit.zero - ways.1.value())
+        and every at, row in absolute.rows {
+          allowed.covers_derivative(row.name, row.sensitivity - plain.rows[at].sensitivity)
+        })
+  }
+
   (first, second) = (evaluate(sheet, :absolute), evaluate(sheet, :plain))
 
   // allow(slow-guard): It is one pass over the formula, and the allowance takes several anyway.
@@ -112,7 +146,12 @@ fn celsius_not_chosen(sheet: Sheet) -> Mistake {
 }
 
 fn work_out(sheet: Sheet, celsius: Celsius, chosen: Coverage?) -> Budget fails Mistake {
-  claim if succeeds { result.lists_inputs_of(sheet) }
+  claim if succeeds {
+    result.lists_inputs_of(sheet) and result.is_worked_out(sheet, celsius)
+  }
+
+  claim if succeeds { coefficients.check_dimensions(sheet: sheet) returned _ }
+  claim if succeeds and celsius is :absolute { temperatures.check_scales(sheet) returns _ }
 
   model = sheet.model
   evaluation = evaluate(sheet, celsius)
@@ -128,7 +167,7 @@ fn work_out(sheet: Sheet, celsius: Celsius, chosen: Coverage?) -> Budget fails M
   for name, quantity in sheet.quantities {
     invariant rows.map(row => row.name) + input_names(_rest.entry_list())
       == input_names(sheet.quantities.entry_list())
-    invariant every row in rows { row.is_from(sheet) }
+    invariant every row in rows { row.is_from(sheet) and row.has_slope_in(evaluation) }
 
     if quantity.uncertainty is some(uncertainty) {
       rows.push(row_for(sheet, evaluation, name, quantity, uncertainty))
@@ -143,6 +182,14 @@ fn work_out(sheet: Sheet, celsius: Celsius, chosen: Coverage?) -> Budget fails M
 }
 
 fn evaluate(sheet: Sheet, celsius: Celsius) -> Evaluation {
+  claim identical(result.formula, sheet.model.formula)
+  claim every at, step in sheet.model.formula.steps {
+    if step.operation is :variable(name) {
+      sheet.quantities.get(name) is some(quantity)
+        and identical(result.values.get(at), some(quantity.value(celsius)))
+    }
+  }
+
   values = Map.of_pairs(sheet.quantities.map((name, quantity) => (name, quantity.value(celsius))))
 
   // allow(slow-guard): It is one pass over the formula, and each input takes another anyway.
@@ -165,7 +212,9 @@ fn row_for(
 ) -> Row {
   proved require identical(sheet.quantities.get(name), some(quantity))
   proved require identical(quantity.uncertainty, some(uncertainty))
-  claim if succeeds { result.name == name and result.is_from(sheet) }
+  claim if succeeds {
+    result.name == name and result.is_from(sheet) and result.has_slope_in(evaluation)
+  }
 
   model = sheet.model
   sensitivity = evaluation.derivative(name) catch undefined {

@@ -27,6 +27,7 @@ pub type Quantity {
   pub readonly uncertainty: F64?,
   pub readonly line: Int,
 }
+  claim @plain_value.is_finite()
   claim identical(@absolute_value, @plain_value + @unit.zero)
   claim if @uncertainty is some(uncertainty) { not (uncertainty < 0.0) }
 
@@ -57,6 +58,15 @@ pub fn Sheet.quantity(self, variable: Str) -> read Quantity {
 
 pub spec fn Sheet.has_celsius(self) -> Bool {
   @model.unit.zero != 0.0 or any _, quantity in @quantities { quantity.unit.zero != 0.0 }
+}
+
+// A sheet with no °C needn't be worked out twice, since it has the same readings either way.
+pub proof fn only_celsius_has_two_values(sheet: Sheet) {
+  require not sheet.has_celsius()
+
+  claim every _, quantity in sheet.quantities {
+    quantity.value(:absolute) == quantity.value(:plain)
+  }
 }
 
 // Returns the names of the output and the quantities whose whole unit is °C.
