@@ -84,26 +84,52 @@ fn notes(sheet: Sheet, celsius: Celsius) -> Text {
   text
 }
 
+fn value_amount(budget: Budget, unit: Str) -> Text {
+  figure = value_figure(budget.value, budget.combined)
+  amount(figure.number, unit, figure.digits)
+}
+
+// A number, and the most significant digits to write it with.
+data Figure { number: F64, digits: Int = listed_digits }
+
 // The value is shown down to the last listed place of its uncertainty, if a float has that many
 // digits, and never past it.
-fn value_amount(budget: Budget, unit: Str) -> Text {
-  value = budget.value
-  if budget.combined == 0.0 or value == 0.0 { return amount(value, unit, faithful_digits) }
-  last_place = digits_of(budget.combined).first_place - listed_digits + 1
+fn value_figure(value: F64, combined: F64) -> Figure {
+  claim if combined == 0.0 or value == 0.0 {
+    identical(result.number, value) and result.digits == 15
+  } else {
+    result.stops_at(digits_of(combined).first_place - 5, value)
+  }
+
+  if combined == 0.0 or value == 0.0 { return Figure { number: value, digits: faithful_digits } }
+  last_place = digits_of(combined).first_place - listed_digits + 1
   held = digits_of(value)
   wanted = held.first_place - last_place + 1
   if wanted >= listed_digits {
-    return amount(value, unit, min(wanted, max(faithful_digits, held.count)))
+    return Figure { number: value, digits: min(wanted, max(faithful_digits, held.count)) }
   }
 
   // Rounding comes first, since `amount` would write 120 to two digits as 1.2e+02.
   if wanted > 0 {
     rounded = to_digits(value, wanted) else panic("a value below its uncertainty stays finite")
-    return amount(rounded, unit)
+    return Figure { number: rounded }
   }
 
   rounds_up = value.abs() >= F64.from_decimal(5, last_place - 1)
-  amount(if rounds_up { F64.from_decimal(1, last_place).copysign(value) } else { 0.0 }, unit)
+  Figure { number: if rounds_up { F64.from_decimal(1, last_place).copysign(value) } else { 0.0 } }
+}
+
+// Whether this is the value with no digit below a power of ten, and all those that it has above.
+spec fn Figure.stops_at(self, place: Int, value: F64) -> Bool {
+  held = digits_of(value)
+  room = held.first_place - place + 1
+  if room <= 0 {
+    @number == 0.0 or identical(@number, F64.from_decimal(1, place).copysign(value))
+  } else if identical(@number, value) and @digits <= room {
+    @digits >= min(room, held.count)
+  } else {
+    identical(some(@number), to_digits(value, room)) and room <= @digits <= 15
+  }
 }
 
 // How many digits a number has, and the power of ten of the first.
@@ -111,6 +137,11 @@ data Digits { count: Int, first_place: Int }
 
 // This doesn't use `log10`, which is a whole number for floats just below a power of ten too.
 fn digits_of(number: F64) -> Digits {
+  claim number.decimal_digits() is some((digits, exponent))
+    and result.count >= 1
+    and (digits == 0 or 10.power(result.count - 1) <= digits.abs() < 10.power(result.count))
+    and result.first_place == exponent + result.count - 1
+
   (digits, exponent) = number.decimal_digits() else panic("a budget's numbers are finite")
   count = "{digits.abs()}".size
   Digits { count, first_place: exponent + count - 1 }
