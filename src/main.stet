@@ -20,6 +20,13 @@ data Options {
 Options is cli.Cli { file as "FILE", coverage as "-k --coverage FACTOR" }
 
 fn budget_report(input: [u8], coverage: Coverage?) -> Text {
+  claim if succeeds {
+    input.utf8() is some(written)
+      and sheet.parse(written) returns read_sheet
+      and Budget(read_sheet, coverage) returns budget
+      and result == report.render(read_sheet, budget)
+  }
+
   text = input.utf8() else fail Mistake { message: "the sheet isn't UTF-8 text" }
   parsed = sheet.parse(text)
   report.render(parsed, Budget(parsed, coverage))
@@ -38,6 +45,11 @@ fn report_error(exit_code: u8, message: Str) -> u8 {
 }
 
 fn main() -> u8 {
+  // A sheet that's refused prints no part of a budget, and doesn't exit with 0.
+  claim before io.with_stdout(_) { budget_report returned _ }
+  claim not (budget_report failed _) or result == 1
+  claim never uses Stdout except [io.with_stdout, cli.read, cli.report]
+
   options = cli.read<Options>("budget") catch e { return cli.report(e) }
   input = io.reader_or_stdin(options.file?.path()).read_all() catch e {
     return report_error(2, "{e}")

@@ -34,6 +34,14 @@ fn heading(sheet: Sheet, celsius: Celsius) -> Text {
 }
 
 fn input_table(model: Model, budget: Budget) -> Text {
+  // Below its heading, the table has a line for each row, with that row's contribution.
+  claim any unicode.format_table(lines, _) returned text {
+    result == text and lines.size == budget.rows.size + 1 and every at, row in budget.rows {
+      lines[at + 1].first() == row.name
+        and lines[at + 1].get(5) == amount(row.contribution, model.written_unit)
+    }
+  }
+
   var rows: List<List<Text>> = [
     ["Input", "Reading", "Value", "Std uncertainty", "Sensitivity", "Contribution", "Share"],
   ]
@@ -54,6 +62,14 @@ fn input_table(model: Model, budget: Budget) -> Text {
 }
 
 fn summary(model: Model, budget: Budget) -> Text {
+  claim any unicode.format_table(lines, _) returned text {
+    result == text
+      and lines.size == 4
+      and lines[0].last() == value_amount(budget, model.written_unit)
+      and lines[1].last() == amount(budget.combined, model.written_unit)
+      and lines[2].last() == amount(budget.expanded, model.written_unit)
+  }
+
   dominant = budget.dominant()
   rows: List<List<Text>> = [
     ["Value of {model.output}", value_amount(budget, model.written_unit)],
@@ -85,6 +101,9 @@ fn notes(sheet: Sheet, celsius: Celsius) -> Text {
 }
 
 fn value_amount(budget: Budget, unit: Str) -> Text {
+  spec rounded = value_figure(budget.value, budget.combined)
+  claim result == amount(rounded.number, unit, rounded.digits)
+
   figure = value_figure(budget.value, budget.combined)
   amount(figure.number, unit, figure.digits)
 }

@@ -271,3 +271,57 @@ test "an auditor gets the printed totals from the printed contributions" (
   expect combined == to_six_digits(squares.sqrt())
   expect number_in(cells(report, "Expanded")[1]) == to_six_digits(2.5 * combined)
 }
+
+type Role = input | exact_input | unused_input | constant
+data Entry { role: Role, reading: i32, uncertainty: u16 }
+type Entries = List<Entry> where it.size <= 12
+
+// The names run backward, so that the sheet's order isn't the alphabet's or the formula's.
+fn report_on_sum(entries: Entries, output_unit: Str) -> Text {
+  var lines: List<Text> = ["input z = 1 mK ± 7 µK", "celsius absolute"], terms: List<Text> = ["z"]
+  for index, entry in entries {
+    name = "x{99 - index}"
+    if entry.role is not :unused_input { terms.insert(0, "{name} / 3") }
+    lines.push(match entry.role {
+      :input | :unused_input =>
+        "input {name} = {entry.reading} nK ± {Int(entry.uncertainty) + 1} mK"
+      :exact_input => "input {name} = {entry.reading} nK ± 0 K"
+      :constant => "constant {name} = {entry.reading} nK"
+    })
+  }
+
+  report_on(lines + ["model y [{output_unit}] = {terms.join(" + ")}"])
+}
+
+test "the table has one line for each input, in the sheet's order, and no other" (
+  entries: Entries,
+) {
+  var expected: List<Text> = ["Input", "z"]
+  for index, entry in entries {
+    if entry.role is not :constant { expected.push("x{99 - index}") }
+  }
+
+  table_text = report_on_sum(entries, "K").split_text("\n\n")[1]
+  expect table_text.lines().map(line => "{line.cut(' ').0}") == expected
+}
+
+// Returns the powers of ten of an amount's first and last digits that aren't 0, from its text.
+fn places_in(cell: Str) -> (Int, Int) {
+  (mantissa, power) = cell.cut(' ').0.trim_prefix("-").cut('e')
+  (whole, fraction) = mantissa.cut('.')
+  digits = "{whole}{fraction else ""}"
+  top = whole.size - 1 + ((power else "0").to_int() else panic("{cell} has no exponent"))
+  first = digits.bytes.find_where(digit => digit != '0') else panic("{cell} is 0")
+  last = digits.bytes.find_last_where(digit => digit != '0') else panic("{cell} is 0")
+  (top - first, top - last)
+}
+
+test "the printed value stops at the printed uncertainty's sixth digit, in any unit" (
+  entries: Entries,
+) {
+  report = report_on_sum(entries, each("K", "pK", "MK", "°C", "K*s/min"))
+  value = cells(report, "Value")[1]
+  if number_in(value) != 0.0 {
+    expect places_in(value).1 >= places_in(cells(report, "Combined")[1]).0 - 5
+  }
+}
