@@ -62,6 +62,9 @@ test "a rounded value is written like any other number" {
     ("0.999996 ± 1", "1"),
     ("-0.000006 ± 1", "-1e-05"),
     ("-0.000004 ± 1", "0"),
+    ("0.000005 ± 1", "1e-05"),
+    ("0.00000499999 ± 1", "0"),
+    ("1.2345678901234567 ± 0", "1.23456789012346"),
     ("1e-300 ± 1e300", "0"),
     ("999999999999998 ± 1e6", "1e+15"),
     ("1.23456789e-12 ± 0", "1.23456789e-12"),

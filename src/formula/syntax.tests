@@ -32,6 +32,7 @@ test "operators group as they do in mathematics" {
 
 test "numbers and names" {
   expect grouped("1.5e-3+.5") == "(0.0015 add 0.5)"
+  expect grouped("1.5E+3+2") == "(1500 add 2)"
   expect grouped(each("pi", "π")) == "3.141592653589793"
   expect parse("α * (T_1 - T0) + α*pi").variables().keys() == ["α", "T_1", "T0"]
 }

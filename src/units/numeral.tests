@@ -8,6 +8,7 @@ test "a number ends where its unit begins" {
   expect split(" -1.5e3 V") == (some(-1500.0), " V")
   expect split("+.5mV") == (some(0.5), "mV")
   expect split("2.E-2") == (some(0.02), "")
+  expect split("1.5e+3mV") == (some(1500.0), "mV")
   expect split("5eV") == (some(5.0), "eV")
   expect split("5EHz") == (some(5.0), "EHz")
   expect split(each("", ".", "-", "e5", "nan", "inf")) fails scan.ParseError { .. }

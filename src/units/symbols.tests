@@ -44,6 +44,14 @@ test "a prefixed reading is the very float that its base reading is" (
     == F64.from_decimal(digits, exponent + prefix.power_of_ten)
 }
 
+// The proof covers a change of exponent, as in 1.1e-3 V, and this covers 0.0011 V.
+test "moving the point by hand gives the float that a prefix does" (digits: u64, prefix: Prefix) {
+  zeros = "0".repeat(Int(prefix.power_of_ten).abs())
+  moved = if prefix.power_of_ten > 0 { "0.{digits}" } else { "0.{zeros}{digits}" }
+  written = if prefix.power_of_ten > 0 { "0.{zeros}{digits}" } else { "0.{digits}" }
+  expect in_base(written, "{prefix.symbol}V") == in_base(moved, "V")
+}
+
 test "a result in a prefixed unit has the digits that it has in the base unit" (
   digits: i32,
   places: i8,
