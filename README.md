@@ -95,29 +95,53 @@ needs both, choose `absolute`, and write in K the values that should have no 273
 In an uncertainty, or in a unit such as ppm/°C, a degree is simply a kelvin, either way.
 
 ## What's proved and what's tested
-Proved:
-- Multiplying two dimensions adds their exponents, and dividing subtracts them. Either fails only if an
-  exponent doesn't fit in 32 bits.
-- The check on a coefficient passes exactly when its dimension is the output's minus the input's, and
-  a rejection holds that input's name and both dimensions. Working out the coefficient's dimension from
-  the formula, putting each input through the check, and wording the message are only tested.
-- Applying a prefix adds the prefix's power of ten to the unit's, and changes nothing else. The table of
-  prefixes, and the conversion of a reading by that power, are only tested.
+Each item says what's proved, and then where that proof stops.
 
-Checked on every run, and proved not to be skipped: the model's dimensions are checked before there's a
-budget, an uncertainty that's read isn't negative, and a derivative isn't infinite or NaN. A sheet with
-°C and no `celsius` line has a budget only if the comparison of the two ways passed.
+- **Dimensions.** Multiplying two dimensions adds their exponents, dividing subtracts them, and a unit's
+  power multiplies them. Each fails only if an exponent doesn't fit in 32 bits. In a formula, a power or
+  a root multiplies them as floats, and fails just when a product isn't such a whole number.
+- **Coefficients' dimensions.** There's a budget only if each step of the formula follows those rules,
+  sums add like to like, exponents and functions other than `sqrt` get no dimension, and the whole has
+  the output's dimension. Each input in the formula is also checked, and is rejected exactly when a term
+  of its coefficient isn't the output's dimension minus its own. A rejection holds its name and both
+  dimensions. Only tested: finding each term's dimension by the chain rule, refusing a base with a
+  dimension under an uncertain exponent, the message's words, and the unit printed beside a coefficient.
+- **Prefixes.** A prefix adds its power of ten to its unit's, and products, quotients and powers of units
+  add, subtract and multiply those powers. A reading's power joins its decimal exponent before anything
+  is rounded, so 1.1 mV and 1.1e-3 V are the very same float. Only tested: the tables of units and
+  prefixes, reading a unit or a number from text, that 0.0011 V is that float too, and converting a
+  result to the output's unit.
+- **Rows.** Each input that was read has exactly one row, in the sheet's order, with its own reading and
+  uncertainty, and no line of a sheet replaces an earlier input. A contribution is |sensitivity| ×
+  uncertainty, converted and rounded. The table is given a line for each row, with that contribution.
+  Only tested: that every line of the sheet is read.
+- **Totals.** The combined uncertainty is all the listed contributions joined by Stet's `hypot`, which
+  is √(a² + b²), and then rounded. The expanded one is that times the chosen coverage factor, rounded.
+  Only tested: the rounding to six digits, and that the result is the true root to those digits.
+- **Uncertainties in °C.** An uncertainty is the stated amount, or that share of what the instrument
+  shows. The 273.15 has no part in it, or in converting a contribution to the output's unit.
+- **The meaning of °C.** The value and the coefficients come from the formula at the readings that the
+  sheet's `celsius` line calls for: with the unit's zero added under `absolute`, and without it under
+  `plain`. A sheet with °C and no such line has a budget only if it has one both ways, and their results
+  and all their coefficients are within an allowance for rounding. Only tested: that the allowance tells
+  a real difference from rounding, and which sums are refused under `absolute`.
+- **The value's digits.** Unless the combined uncertainty is 0, the value is rounded to no more digits
+  than reach that uncertainty's sixth. If it's below that place, it becomes 0 or one unit of that place.
+  Only tested: that the text has just those digits, and is the nearest such number.
+- **The command.** A sheet that's refused prints nothing on standard output, and exits with 1.
 
-Only tested:
-- A prefixed reading gives the very same float as that reading written in base units.
-- The coefficients match derivatives worked out by hand, and finite differences on generated formulas.
-- The printed combined uncertainty is the root sum of squares of the printed contributions, to six
-  digits. The end gauge in the GUM's example H.1 comes out at 32 nm, as it does there.
-- The comparison of the two ways tells a real difference from rounding, and each `celsius` line gives
-  the result and coefficients of the same sheet converted to K by hand.
-- The printed value is the nearest one that has no digit past the combined uncertainty's sixth, if a
-  float has that many digits.
-- Reading sheets, the sizes of units, the handling of °C, and the table's layout.
+Checked on every run, and proved not to be skipped: an uncertainty that's read isn't negative, and has
+its reading's dimension (or none, if it's relative). No step of the formula, and no derivative, is
+infinite or NaN.
+
+Only tested, besides the above:
+- The formula is read as it's written, and its operators and functions are the usual ones.
+- The coefficients are the derivatives. They match those worked out by hand, and finite differences on
+  generated formulas.
+- A sound sheet gets a budget. The proofs about a budget would still hold if more sheets were refused.
+  The end gauge in the GUM's example H.1 comes out at 32 nm, as it does there.
+- Each `celsius` line gives the result and coefficients of the same sheet converted to K by hand.
+- The shares, the dominant input, the other columns, and the page's layout.
 
 ## The code
 src/units has dimensions and conversions, and src/formula parses and differentiates formulas. Neither
