@@ -166,6 +166,20 @@ test "there's no budget where the numbers give out" {
   expect complaint(["model y [1] = {formula}", "input x = {measurement}"]) == expected
 }
 
+test "the tangent of a right angle has no budget" {
+  expect complaint(["model y [1] = tan(x)", "input x = 90 ° ± 1 °"])
+    == "`tan(x)` is undefined or out of range at these readings"
+}
+
+test "a phase angle has no coefficients at a power factor of 1" {
+  expect complaint([
+    "model phi [°] = acos(P / (V * I))",
+    "input P = 3.3 W ± 1 mW",
+    "input V = 3 V ± 1 mV",
+    "input I = 1.1 A ± 1 mA",
+  ]).starts_with("P has no sensitivity coefficient")
+}
+
 test "swapping an instrument's prefix changes no number" (
   volts: u32,
   error: u16,
