@@ -180,6 +180,63 @@ test "a phase angle has no coefficients at a power factor of 1" {
   ]).starts_with("P has no sensitivity coefficient")
 }
 
+// Each way that a step can lack a value or a derivative. It does so where `_` is 0.
+table Singular | text: Str           | has_value: Bool {
+  quotient     | "1 / _"             | false
+  inverse      | "_^-2"              | false
+  logarithm    | "ln(_^2)"           | false
+  decades      | "log10(_^2)"        | false
+  tangent      | "tan(3 * pi/2 + _)" | false
+  magnitude    | "sqrt(_^2)"         | true
+  root         | "(_^2)^0.25"        | true
+  arcsine      | "asin(1 - _^2)"     | true
+  arccosine    | "acos(_^2 - 1)"     | true
+  zero_to_zero | "(_^2)^w"           | true
+}
+
+type Balance = difference | product | ratio | temperatures | sine | cosine
+
+// Returns a term and its inputs. It's exactly 0 on paper, unless a reading is `off` in its last
+// digit.
+fn Balance.term(self, a: Int, b: Int, off: Int) -> (Text, List<Text>) {
+  (term, readings): (Text, [Text; 3]) = match self {
+    :difference => ("(a - b - c)", ["{a + b + off}e-3", "{a}e-3", "{b}e-3"])
+    :product => ("(a * b - c)", ["{a}e-2", "{b}e-1", "{a * b + off}e-3"])
+    :ratio => ("ln(a / b / c)", ["{a * b + off}e-3", "{a}e-2", "{b}e-1"])
+    :temperatures => ("((a - b) / c)", ["{a + off - 273_150}e-3 °C", "{a} mK", "{b + 10} K"])
+    :sine => ("sin(a - b)", ["{1800 * b + a + off}e-1 °", "{a}e-1 °", "0"])
+    :cosine => ("cos(a)", ["{10_800 * a + 5400 + off} arcmin", "0", "0"])
+  }
+
+  var lines = List<Text>()
+  for index, name in ["a", "b", "c"] {
+    lines.push("input {name} = {readings[index]} ± 1e-6 of reading")
+  }
+
+  (term, lines)
+}
+
+type Count = Int where 1 <= it <= 999
+
+test "readings on a pole or a corner get no budget, and those a digit away get one" (
+  singular: Singular,
+  balance: Balance,
+  a: Count,
+  b: Count,
+) {
+  off = each(-1, 0, 1)
+  (term, inputs) = balance.term(a, b, off)
+  model = "model y [1] = {singular.text.replace("_", term)}"
+  found = complaint(inputs + [model, "input w = 0 ± 1", "celsius absolute"])
+  if off != 0 {
+    expect found == "none"
+  } else if singular.has_value {
+    expect found.ends_with("has no finite derivative at these readings")
+  } else {
+    expect found.ends_with("is undefined or out of range at these readings")
+  }
+}
+
 test "swapping an instrument's prefix changes no number" (
   volts: u32,
   error: u16,
