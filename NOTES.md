@@ -4,9 +4,9 @@
 - **How close is "the same, rounding apart", for a sheet with no `celsius` line?** It is taken to mean
   the rounding of floats, and not of the printed page. So a real difference is refused even if it's too
   small to print, or is in the coefficient of an input whose uncertainty is 0.
-- **Should rule 4 refuse a reading that's within rounding of a pole, or a derivative that underflows on
-  the way?** Today neither is refused (see Other rules). Refusing every underflow would also refuse a
-  term that's simply negligible, such as `exp(-800)`.
+- **Should rule 4 refuse a derivative that underflows on the way?** Today it isn't refused (see Other
+  rules). Refusing every underflow would also refuse a term that's simply negligible, such as
+  `exp(-800)`.
 
 ## Rules that must always hold
 1. Multiplying two quantities adds their exponents, and dividing subtracts them.
@@ -43,8 +43,9 @@
   input. A root must leave whole exponents, so there's no V/√Hz.
 - Angles are dimensionless, and their base unit is the radian.
 - The chain rule has to hold at each step, so `sqrt(x^4)` at 0 is refused, as `sqrt(x^2)` is.
-- A pole is refused only if the floats land on it. No float is exactly 90°, so `tan` there gets a budget,
-  with an enormous coefficient.
+- A step that's within its rounding of a pole or a corner is taken to be on it, and is refused. So are
+  `tan` at 90°, and `1 / (a - b - c)` or `sqrt(a - b - c)` at 10.3, 10.1 and 0.2. The allowance is about
+  a part in 10^15 of each number on the way.
 - `J/kg*K` is refused as ambiguous. `m/s/s` is `m/s^2`.
 - Numbers are 64-bit floats. A reading, a product, a quotient, a power or a contribution that isn't
   zero and is outside about 1e-308 to 1e308 is refused. A function's value or a derivative below that

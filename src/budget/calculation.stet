@@ -191,9 +191,14 @@ fn evaluate(sheet: Sheet, celsius: Celsius) -> Evaluation {
   }
 
   values = Map.of_pairs(sheet.quantities.map((name, quantity) => (name, quantity.value(celsius))))
+  zeros = Map.of_pairs(
+    sheet.quantities.map(
+      (name, quantity) => (name, quantity.value(celsius) - quantity.value(:plain))
+    )
+  )
 
   // allow(slow-guard): It is one pass over the formula, and each input takes another anyway.
-  Evaluation(sheet.model.formula, values)
+  Evaluation(sheet.model.formula, values, zeros)
 }
 
 fn value_in(unit: Unit, base_value: F64, celsius: Celsius) -> F64? {

@@ -2,18 +2,28 @@
 pub module
 
 import extra/dual { Dual, Elementary }
+import ./poles { is_on_corner, is_on_pole, rounding_errors }
 import ./syntax { Formula, Function, Operation, Operator }
 
 // A formula with the value of each of its steps. Where a step has none, that's a NaN or an
-// infinity.
-pub type Evaluation { pub readonly formula: Formula, pub readonly values: List<F64> }
+// infinity, unless rounding has moved it off the pole.
+pub type Evaluation {
+  pub readonly formula: Formula,
+  pub readonly values: List<F64>,
+  errors: List<F64>,  // How far rounding may have moved each value.
+}
 
 // The first step that has no finite value, or no finite derivative.
 pub data Undefined { step: Size }
 
 type Sloped = Dual<F64, 1>
 
-pub fn Evaluation.new(take formula: Formula, variables: Map<Text, F64>) -> Evaluation {
+// `offsets` has what was added to a variable to make its value, such as the zero of its scale.
+pub fn Evaluation.new(
+  take formula: Formula,
+  variables: Map<Text, F64>,
+  offsets: Map<Text, F64> = Map(),
+) -> Evaluation {
   require formula.steps.all(step => step.operation is not :variable(name) or variables.has(name))
 
   claim identical(result.formula, old formula) and result.is_at(variables)
@@ -34,7 +44,8 @@ pub fn Evaluation.new(take formula: Formula, variables: Map<Text, F64>) -> Evalu
     })
   }
 
-  Evaluation { formula, values }
+  errors = rounding_errors(formula, values, offsets)
+  Evaluation { formula, values, errors }
 }
 
 // Whether each step has the value that these variables give it.
@@ -63,11 +74,18 @@ spec fn is_value(
 
 // Every step is checked, since a later one can hide an infinity, as in 1/(1/0).
 pub fn Evaluation.value(self) -> F64 fails Undefined {
-  claim succeeds == every value in @values { value.is_finite() }
+  claim succeeds == every step, value in @values { value.is_finite() and not @has_pole_at(step) }
   claim if succeeds { identical(some(result), @values.last()) }
 
-  if @values.find_where(value => not value.is_finite()) is some(step) { fail Undefined { step } }
+  for step, value in @values {
+    if not value.is_finite() or @has_pole_at(step) { fail Undefined { step } }
+  }
+
   @values[@values.size - 1]
+}
+
+fn Evaluation.has_pole_at(self, step: Size) -> Bool {
+  is_on_pole(@formula.steps[step].operation, @values, @errors)
 }
 
 // Returns the partial derivative with respect to a variable, which is 0 if the formula lacks it.
@@ -79,11 +97,19 @@ pub fn Evaluation.derivative(self, variable: Str) -> F64 fails Undefined {
   var duals = List<Sloped?>()
   for step in 0..@values.size {
     sloped = @differentiate(step, variable, duals)
-    if sloped is some(number) and not number.d[0].is_finite() { fail Undefined { step } }
+    if sloped is some(number) and (not number.d[0].is_finite() or @has_corner_at(step, duals)) {
+      fail Undefined { step }
+    }
+
     duals.push(sloped)
   }
 
   if duals[duals.size - 1] is some(last) { last.d[0] } else { 0.0 }
+}
+
+fn Evaluation.has_corner_at(self, step: Size, earlier: [Sloped?]) -> Bool {
+  operation = @formula.steps[step].operation
+  is_on_corner(operation, @values, @errors, operand => earlier[operand] is not none)
 }
 
 fn Evaluation.differentiate(self, step: Size, variable: Str, earlier: [Sloped?]) -> Sloped? {
