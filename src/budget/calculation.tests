@@ -180,6 +180,17 @@ test "a phase angle has no coefficients at a power factor of 1" {
   ]).starts_with("P has no sensitivity coefficient")
 }
 
+test "a power law with an uncertain exponent has a budget at its zero" {
+  budget = budget_of([
+    "model y [1] = offset + x^n",
+    "input offset = 1 ± 0.25",
+    "input x = 0 ± 0.01",
+    "input n = 2.2 ± 0.1",
+  ])
+  expect budget.rows.map(row => row.sensitivity) == [1.0, 0.0, 0.0]
+  expect budget.combined == 0.25
+}
+
 // Each way that a step can lack a value or a derivative. It does so where `_` is 0.
 table Singular | text: Str           | has_value: Bool {
   quotient     | "1 / _"             | false
