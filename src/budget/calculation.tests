@@ -213,7 +213,7 @@ fn Balance.term(self, a: Int, b: Int, off: Int) -> (Text, List<Text>) {
   (term, readings): (Text, [Text; 3]) = match self {
     :difference => ("(a - b - c)", ["{a + b + off}e-3", "{a}e-3", "{b}e-3"])
     :product => ("(a * b - c)", ["{a}e-2", "{b}e-1", "{a * b + off}e-3"])
-    :ratio => ("ln(a / b / c)", ["{a * b + off}e-3", "{a}e-2", "{b}e-1"])
+    :ratio => ("ln(a / b / c)", ["{10 * a * b + off}e-4", "{a}e-2", "{b}e-1"])
     :temperatures => ("((a - b) / c)", ["{a + off - 273_150}e-3 °C", "{a} mK", "{b + 10} K"])
     :sine => ("sin(a - b)", ["{1800 * b + a + off}e-1 °", "{a}e-1 °", "0"])
     :cosine => ("cos(a)", ["{10_800 * a + 5400 + off} arcmin", "0", "0"])
