@@ -65,6 +65,23 @@ test "a corner or a vertical tangent has no derivative, for the variable that ca
     .derivative("x") fails Undefined { .. }
 }
 
+// Returns the slope from a point to one that's a step along x, if the formula has both values.
+fn chord(text: Str, x: F64, y: F64, step: F64) -> F64? {
+  rise = (at(text, x + step, y).value() - at(text, x, y).value()) catch _ { return none }
+  rise / step
+}
+
+// These are the points where a rule of differentiation is likeliest to divide by zero or take the
+// logarithm of one.
+test "each operation has a derivative wherever its chords from both sides agree" {
+  operations: List<Text> = ["x + y", "y - x", "x * y", "x / y", "y / x", "x^y", "y^x", "x^x", "-x"]
+  text = each(operations + Function.all.map(function => "{function.name}(x)"))
+  points = [-2.0, -1.0, -0.5, 0.0, 0.5, 1.0, 2.0, 2.5]
+  (x, y) = (each(points), each(points))
+  (some(before), some(after)) = (chord(text, x, y, -1e-7), chord(text, x, y, 1e-7)) else return
+  if before.is_near(after, 1e-4) { expect at(text, x, y).derivative("x").is_near(after, 1e-4) }
+}
+
 // Each of these wraps a formula in one more operation, and is smooth everywhere.
 table Wrapper | before: Str           | after: Str {
   plus        | "("                   | " + x)"
