@@ -140,7 +140,9 @@ fn Evaluation.differentiate_power(
 ) -> Sloped {
   var power = fixed(@values[step])
   if earlier[base] is some(varying) { power = varying.pow(@values[exponent]) }
-  if earlier[exponent] is some(varying) {
+
+  // A power of 0 stays 0 as its exponent moves.
+  if earlier[exponent] is some(varying) and @values[step] != 0.0 {
     power.d[0] += @values[step] * @values[base].ln() * varying.d[0]
   }
 
