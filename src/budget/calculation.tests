@@ -191,6 +191,16 @@ test "a power law with an uncertain exponent has a budget at its zero" {
   expect budget.combined == 0.25
 }
 
+test "a very large reading keeps its uncertainty through a reciprocal" {
+  budget = budget_of(["model y [1] = 1e200 * (1 / x)", "input x = 1e200 ± 1e199"])
+  expect (budget.rows[0].sensitivity.is_near(-1e-200, 1e-214), budget.combined) == (true, 0.1)
+}
+
+test "a coefficient that's too small for a float isn't listed as 0" {
+  expect complaint(["model y [1] = 1 / x", "input x = 1e200 ± 1e199"])
+    == "the sensitivity coefficient of x is too large or too small to work out"
+}
+
 // Each way that a step can lack a value or a derivative. It does so where `_` is 0.
 table Singular | text: Str           | has_value: Bool {
   quotient     | "1 / _"             | false
