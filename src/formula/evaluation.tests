@@ -44,6 +44,43 @@ test "very large and very small readings don't overflow on the way" {
   expect is_close(at("x / y", 1e-200, 1e-200).derivative("y"), -1e200)
 }
 
+// Each of these multiplies the power of x in a formula. `#` is a power of ten.
+table Scaling  | text: Str  | power: F64 {
+  product      | "(_ * #)"  | 1.0
+  quotient     | "(_ / #)"  | 1.0
+  reciprocal   | "(# / _)"  | -1.0
+  inverse      | "(_^-1)"   | -1.0
+  square       | "(_^2)"    | 2.0
+  root         | "sqrt(_)"  | 0.5
+  inverse_root | "(_^-0.5)" | -0.5
+}
+
+type Tens = Int where -30 <= it <= 30
+
+// The derivative of c·x^n is n times its value over x, whatever the sizes on the way.
+test "a product of powers has its derivative at any size, or fails" (
+  scalings: [(Scaling, Tens); 3],
+  tens: Tens,
+) {
+  var text = "x", power = 1.0
+  for (scaling, factor) in scalings {
+    text = scaling.text.replace("#", "1e{10 * factor}").replace("_", text)
+    power *= scaling.power
+  }
+
+  x = F64.from_decimal(1, 10 * tens)
+  evaluation = at(text, x)
+  expected = power * ((evaluation.value() catch _ { return }) / x)
+  is_in_range = expected.is_finite() and expected.abs() >= F64.smallest_normal()
+  found = evaluation.derivative("x") catch _ {
+    // Below 1, a step's derivative can overflow although its value doesn't.
+    expect not is_in_range or evaluation.values.any(value => value / min(x, 1.0) > 1e306)
+    return
+  }
+
+  expect is_in_range and is_close(found, expected)
+}
+
 test "a formula with no value names the first step that has none" {
   expect at("1 / (1 / x)", 0.0).value() fails Undefined { step: 3 }
   expect at(each("ln(x)", "sqrt(x)", "asin(x)"), -2.0).value() fails Undefined { step: 1 }
