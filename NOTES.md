@@ -4,9 +4,10 @@
 - **How close is "the same, rounding apart", for a sheet with no `celsius` line?** It is taken to mean
   the rounding of floats, and not of the printed page. So a real difference is refused even if it's too
   small to print, or is in the coefficient of an input whose uncertainty is 0.
-- **Should rule 4 refuse a derivative that underflows on the way?** Today it isn't refused (see Other
-  rules). Refusing every underflow would also refuse a term that's simply negligible, such as
-  `exp(-800)`.
+- **Should a term that falls below 1e-308 on the way be 0, or be refused?** Today a function's value, or
+  a step's slope, may become 0, which breaks rule 4 if a later step scales it back up. Examples are
+  `x * exp(-800) * 1e300`, and `x * 1e-200 * 1e-200 * 1e300` at 0. Refusing every such term would also
+  refuse a settled `1 - exp(-t / tau)`. Getting both right needs numbers with a wider range.
 
 ## Rules that must always hold
 1. Multiplying two quantities adds their exponents, and dividing subtracts them.
@@ -47,8 +48,9 @@
   `tan` at 90°, and `1 / (a - b - c)` or `sqrt(a - b - c)` at 10.3, 10.1 and 0.2. The allowance is about
   a part in 10^15 of each number on the way.
 - `J/kg*K` is refused as ambiguous. `m/s/s` is `m/s^2`.
-- Numbers are 64-bit floats. A reading, a product, a quotient, a power or a contribution that isn't
-  zero and is outside about 1e-308 to 1e308 is refused. A function's value or a derivative below that
-  range may become 0, even if a later step would scale it back up, as in `1e200 * (1 / x)` at 1e200.
+- Numbers are 64-bit floats. A reading, a product, a quotient, a power, a coefficient or a contribution
+  that isn't zero and is outside about 1e-308 to 1e308 is refused. A term on the way may instead become
+  0 (see Open questions). So `1 - exp(-x)` is refused from about 708 to 745, and has a coefficient of 0
+  above that.
 - A unit is refused if its size is outside that range, apart from its power of ten, as `h^90` is.
 - A formula or a unit can nest about 500 levels deep.

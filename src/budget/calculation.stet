@@ -2,7 +2,7 @@
 pub module
 
 import printf
-import formula/evaluation { Evaluation }
+import formula/evaluation { Evaluation, Undefined }
 import formula/rounding { Allowance }
 import units/numeral { is_normal }
 import units/unit { Unit }
@@ -222,7 +222,8 @@ fn row_for(
   }
 
   model = sheet.model
-  sensitivity = evaluation.derivative(name) catch undefined {
+  sensitivity = evaluation.derivative(name) catch failure {
+    Undefined(undefined) = failure else fail out_of_range("the sensitivity coefficient of {name}")
     message = "{name} has no sensitivity coefficient, since {model.formula.quote(undefined.step)} "
       + "has no finite derivative at these readings"
     fail Mistake { line: model.line, message }

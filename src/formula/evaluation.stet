@@ -10,11 +10,15 @@ import ./syntax { Formula, Function, Operation, Operator }
 pub type Evaluation {
   pub readonly formula: Formula,
   pub readonly values: List<F64>,
+  variables: Map<Text, F64>,
   errors: List<F64>,  // How far rounding may have moved each value.
 }
 
 // The first step that has no finite value, or no finite derivative.
 pub data Undefined { step: Size }
+
+// The derivative isn't 0, but is too small for a float to hold.
+pub data TooSmall {}
 
 type Sloped = Dual<F64, 1>
 
@@ -45,7 +49,7 @@ pub fn Evaluation.new(
   }
 
   errors = rounding_errors(formula, values, offsets)
-  Evaluation { formula, values, errors }
+  Evaluation { formula, values, variables, errors }
 }
 
 // Whether each step has the value that these variables give it.
@@ -89,14 +93,19 @@ fn Evaluation.has_pole_at(self, step: Size) -> Bool {
 }
 
 // Returns the partial derivative with respect to a variable, which is 0 if the formula lacks it.
-pub fn Evaluation.derivative(self, variable: Str) -> F64 fails Undefined {
+pub fn Evaluation.derivative(self, variable: Str) -> F64 fails Undefined | TooSmall {
   claim if succeeds { result.is_finite() }
+
+  // Slopes are taken over a run of about the variable's size, so they're about the size of their
+  // values. Over a run of 1, that of 1 / x at 1e200 would underflow. A power of two rounds nothing.
+  reading = @variables.get(variable) else 0.0
+  run = 1.0.ldexp(max(reading.frexp().1 - 1, 0))
 
   // A step that doesn't depend on the variable is none, and not a dual with a slope of 0. Otherwise
   // the infinite slope of sqrt(0) would spoil the derivative of x + sqrt(0).
   var duals = List<Sloped?>()
   for step in 0..@values.size {
-    sloped = @differentiate(step, variable, duals)
+    sloped = @differentiate(step, variable, run, duals)
     if sloped is some(number) and (not number.d[0].is_finite() or @has_corner_at(step, duals)) {
       fail Undefined { step }
     }
@@ -104,7 +113,10 @@ pub fn Evaluation.derivative(self, variable: Str) -> F64 fails Undefined {
     duals.push(sloped)
   }
 
-  if duals[duals.size - 1] is some(last) { last.d[0] } else { 0.0 }
+  last = duals[duals.size - 1] else return 0.0
+  slope = combine(:divide, last.d[0], run)
+  if not slope.is_finite() { fail TooSmall {} }
+  slope
 }
 
 fn Evaluation.has_corner_at(self, step: Size, earlier: [Sloped?]) -> Bool {
@@ -112,10 +124,16 @@ fn Evaluation.has_corner_at(self, step: Size, earlier: [Sloped?]) -> Bool {
   is_on_corner(operation, @values, @errors, operand => earlier[operand] is not none)
 }
 
-fn Evaluation.differentiate(self, step: Size, variable: Str, earlier: [Sloped?]) -> Sloped? {
+fn Evaluation.differentiate(
+  self,
+  step: Size,
+  variable: Str,
+  run: F64,
+  earlier: [Sloped?],
+) -> Sloped? {
   match @formula.steps[step].operation {
     :number(_) => none
-    :variable(name) => if name == variable { Dual.variables([@values[step]])[0] } else { none }
+    :variable(name) => if name == variable { Dual { v: @values[step], d: [run] } } else { none }
     :negate(operand) => -(try earlier[operand])
     :call(function, argument) => call(function, try earlier[argument])
     :binary(operator, left, right) => {
@@ -139,7 +157,14 @@ fn Evaluation.differentiate_power(
   earlier: [Sloped?],
 ) -> Sloped {
   var power = fixed(@values[step])
-  if earlier[base] is some(varying) { power = varying.pow(@values[exponent]) }
+  if earlier[base] is some(varying) {
+    // `pow` forms the power over its base, which may be out of range. That of a ratio of 1 isn't.
+    power = if varying.v == 0.0 or combine(:divide, power.v, varying.v).is_finite() {
+      varying.pow(@values[exponent])
+    } else {
+      (varying / fixed(varying.v)).pow(@values[exponent]) * power
+    }
+  }
 
   // A power of 0 stays 0 as its exponent moves.
   if earlier[exponent] is some(varying) and @values[step] != 0.0 {
