@@ -24,6 +24,11 @@ test "a sheet's lines come in any order, with comments and Windows line endings"
   expect sheet.coverage == 2.58
 }
 
+test "a comment that ends with a carriage return doesn't hide the next line" {
+  sheet = parse("model y [V] = x\ninput x = 1 V ± 1 mV  # meter\rcoverage 3\n")
+  expect sheet.coverage == 3.0
+}
+
 test "a reading and its uncertainty each have their own unit" {
   expect read("1000.2 mV {each("±", "+-", "+/-")} 15 µV") == (1.0002, some(0.000015))
   expect read("-3.9ppm/K±0.1ppm/°C") == (-3.9e-6, some(1e-7))
