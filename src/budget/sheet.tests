@@ -29,6 +29,37 @@ test "a comment that ends with a carriage return doesn't hide the next line" {
   expect sheet.coverage == 3.0
 }
 
+// These are all of Unicode's mandatory line breaks.
+table LineBreak       | text: Str {
+  lf                  | "\n"
+  cr_lf               | "\r\n"
+  cr                  | "\r"
+  vertical_tab        | "\u{b}"
+  form_feed           | "\u{c}"
+  next_line           | "\u{85}"
+  line_separator      | "\u{2028}"
+  paragraph_separator | "\u{2029}"
+}
+
+test "every line is read and counted, however the one before it ends" (
+  endings: [(Bool, LineBreak); 5],
+) {
+  lines = [
+    "model y [K] = x",
+    "input x = 1 °C ± 1 K",
+    "coverage 3",
+    "celsius plain",
+    "input z = 1 ± 1",
+  ]
+  var text = ""
+  for index, (has_comment, line_break) in endings {
+    text.add("{lines[index]}{if has_comment { " # note" } else { "" }}{line_break.text}")
+  }
+
+  expect parse(text) == parse(lines.join("\n"))
+  expect complaint("{text}coverage 2") == "6:1 there's already a coverage factor"
+}
+
 test "a reading and its uncertainty each have their own unit" {
   expect read("1000.2 mV {each("±", "+-", "+/-")} 15 µV") == (1.0002, some(0.000015))
   expect read("-3.9ppm/K±0.1ppm/°C") == (-3.9e-6, some(1e-7))
