@@ -89,7 +89,7 @@ const letters = ascii_set("abcdefghijklmnopqrstuvwxyz")
 
 pub fn parse(text: Str) -> Sheet fails Mistake {
   var draft = Draft {}
-  for index, line in text.trim_prefix("\u{feff}").lines() {
+  for index, line in with_plain_spacing(text.trim_prefix("\u{feff}")).lines() {
     var input = scan.new(line.cut('#').0)
     if input.skip_to_token() is none { continue }
     draft.read_line(edit input, index + 1) catch error {
@@ -98,6 +98,15 @@ pub fn parse(text: Str) -> Sheet fails Mistake {
   }
 
   draft.finish()
+}
+
+// An editor may show any of these as the end of a line, so a comment mustn't run past one.
+const line_breaks: List<Text> = ["\r\n", "\r", "\u{b}", "\u{c}", "\u{85}", "\u{2028}", "\u{2029}"]
+
+fn with_plain_spacing(text: Str) -> Text {
+  var plain = "{text}"
+  for line_break in line_breaks { plain = plain.replace(line_break, "\n") }
+  plain
 }
 
 type Draft {
