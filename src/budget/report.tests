@@ -32,6 +32,11 @@ test "a row has the reading, its base units, and a contribution in the output's 
   expect not report.contains("Note")
 }
 
+test "a reading that's pasted from a spreadsheet, with tabs, is listed cleanly" {
+  report = report_on(["model y [V] = x", "input\tx\t=\t1.5\tmV\t±\t2\tµV"])
+  expect cells(report, "x ")[1] == "1.5 mV"
+}
+
 test "a precise value keeps the digits that its uncertainty is about" {
   report = report_on(["model f [Hz] = x", "input x = 429.2280042298731 THz ± 0.2 Hz"])
   expect cells(report, "Value")[1] == "429228004229873.1 Hz"
