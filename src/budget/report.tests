@@ -37,6 +37,21 @@ test "a reading that's pasted from a spreadsheet, with tabs, is listed cleanly" 
   expect cells(report, "x ")[1] == "1.5 mV"
 }
 
+test "a tab in place of any space changes nothing on the page" (is_tab: [Bool; 40]) {
+  spaced = """
+    model v [km / h] = d / t
+    input d = 1.5 km ± 2 % of reading
+    input t = 3 N * s / N ± 1 s
+    constant g = 9.8 m / s^2
+    """
+  var tabbed = ""
+  for index, word in spaced.split(' ').list() {
+    tabbed.add("{word}{if is_tab[index] { "\t" } else { " " }}")
+  }
+
+  expect report_on([tabbed]) == report_on([spaced])
+}
+
 test "a precise value keeps the digits that its uncertainty is about" {
   report = report_on(["model f [Hz] = x", "input x = 429.2280042298731 THz ± 0.2 Hz"])
   expect cells(report, "Value")[1] == "429228004229873.1 Hz"
