@@ -47,7 +47,8 @@
 - A step that's within its rounding of a pole or a corner is taken to be on it, and is refused. So are
   `tan` at 90°, and `1 / (a - b - c)` or `sqrt(a - b - c)` at 10.3, 10.1 and 0.2. The allowance is about
   a part in 10^15 of each number on the way.
-- A line, and so a comment, ends at any of Unicode's line breaks, including a lone CR.
+- A line, and so a comment, ends at any of Unicode's line breaks, including a lone CR. A tab is read
+  and printed as a space.
 - `J/kg*K` is refused as ambiguous. `m/s/s` is `m/s^2`.
 - Numbers are 64-bit floats. A reading, a product, a quotient, a power, a coefficient or a contribution
   that isn't zero and is outside about 1e-308 to 1e308 is refused. A term on the way may instead become

@@ -100,11 +100,13 @@ pub fn parse(text: Str) -> Sheet fails Mistake {
   draft.finish()
 }
 
-// An editor may show any of these as the end of a line, so a comment mustn't run past one.
+// An editor may show any of these as the end of a line, so a comment mustn't run past one. CR LF
+// comes first, so that it counts once.
 const line_breaks: List<Text> = ["\r\n", "\r", "\u{b}", "\u{c}", "\u{85}", "\u{2028}", "\u{2029}"]
 
+// Makes each line break an LF, and each tab a space, since parts of a line are printed as written.
 fn with_plain_spacing(text: Str) -> Text {
-  var plain = "{text}"
+  var plain = text.replace("\t", " ")
   for line_break in line_breaks { plain = plain.replace(line_break, "\n") }
   plain
 }
