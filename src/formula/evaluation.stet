@@ -12,6 +12,7 @@ pub type Evaluation {
   pub readonly values: List<F64>,
   variables: Map<Text, F64>,
   errors: List<F64>,  // How far rounding may have moved each value.
+  first_pole: Size?,
 }
 
 // The first step that has no finite value, or no finite derivative.
@@ -49,7 +50,8 @@ pub fn Evaluation.new(
   }
 
   errors = rounding_errors(formula, values, offsets)
-  Evaluation { formula, values, variables, errors }
+  first_pole = formula.steps.find_where(step => is_on_pole(step.operation, values, errors))
+  Evaluation { formula, values, variables, errors, first_pole }
 }
 
 // Whether each step has the value that these variables give it.
@@ -78,18 +80,15 @@ spec fn is_value(
 
 // Every step is checked, since a later one can hide an infinity, as in 1/(1/0).
 pub fn Evaluation.value(self) -> F64 fails Undefined {
-  claim succeeds == every step, value in @values { value.is_finite() and not @has_pole_at(step) }
+  claim succeeds == (@first_pole is none and every value in @values { value.is_finite() })
   claim if succeeds { identical(some(result), @values.last()) }
 
-  for step, value in @values {
-    if not value.is_finite() or @has_pole_at(step) { fail Undefined { step } }
+  if @values.find_where(value => not value.is_finite()) is some(step) {
+    fail Undefined { step: min(step, @first_pole else step) }
   }
 
+  if @first_pole is some(step) { fail Undefined { step } }
   @values[@values.size - 1]
-}
-
-fn Evaluation.has_pole_at(self, step: Size) -> Bool {
-  is_on_pole(@formula.steps[step].operation, @values, @errors)
 }
 
 // Returns the partial derivative with respect to a variable, which is 0 if the formula lacks it.

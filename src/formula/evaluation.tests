@@ -85,6 +85,7 @@ test "a formula with no value names the first step that has none" {
   expect at("1 / (1 / x)", 0.0).value() fails Undefined { step: 3 }
   expect at(each("ln(x)", "sqrt(x)", "asin(x)"), -2.0).value() fails Undefined { step: 1 }
   expect at("x^0.5", -2.0).value() fails Undefined { step: 2 }
+  expect at(each("tan(x) + ln(y)", "ln(y) + tan(x)"), pi / 2.0).value() fails Undefined { step: 1 }
 }
 
 test "a step that underflows doesn't pass for zero" {
