@@ -1,6 +1,20 @@
 # Notes
 
 ## Open questions
+- **Should a bare % or ppm be refused beside a reading in another dimensionless unit?** Today it's an
+  absolute amount, as in `50 % ± 2 %`. So `2 mV/V ± 0.05 %` is a quarter of the reading, and `30 ° ± 2 %`
+  is 0.02 rad, with no warning. Refusing them would catch a forgotten `of reading`, as happens for volts,
+  but would also refuse a deliberate `5 µV/V ± 2 ppm`.
+- **Must every mistake in the dimensions name an input and both dimensions?** Today that happens only if
+  a coefficient's dimension can be worked out, and is wrong. Otherwise the message quotes the step:
+  `sqrt(L / g)` with g in m/s, `exp(t)` with t in s, or `(V + R0) * I` with R0 a constant in Ω. A step
+  with no value, such as `acos(L)` at 2 m, is reported before any of those.
+- **Should a budget be refused, or carry a note, if rounding shows in its digits?** Today neither happens.
+  429228004229873.13 Hz less 429228004229873 Hz prints as 0.125 Hz, even beside an uncertainty of
+  0.001 Hz. The coefficient of `sin` at 90° prints as 6e-17, and 0.1 °C ± 0 K comes back as
+  0.100000000000023 °C.
+- **Should a temperature below absolute zero be refused?** Today -300 °C is -26.85 K under
+  `celsius absolute`.
 - **How close is "the same, rounding apart", for a sheet with no `celsius` line?** It is taken to mean
   the rounding of floats, and not of the printed page. So a real difference is refused even if it's too
   small to print, or is in the coefficient of an input whose uncertainty is 0.
@@ -29,8 +43,10 @@
 - The combined uncertainty comes from the contributions as printed, so that an auditor who recomputes it
   from the page gets the same digits.
 - Under `celsius absolute`, a formula that only adds and subtracts temperatures is refused if a value in
-  °C would put it 273.15 K out. In other formulas a difference written in °C can't be told from a
-  temperature. Under `celsius plain`, no sum is refused for its temperatures.
+  °C would put it 273.15 K out. A value in K is allowed to be a temperature or a difference at each place
+  where it appears, so `a + b - k + k` passes, and a sum with no reading in °C isn't checked. In other
+  formulas a difference written in °C can't be told from a temperature. Under `celsius plain`, no sum is
+  refused for its temperatures.
 - A sheet with no `celsius` line that has no budget either way gets the message that it would under
   `celsius absolute`. If either line would give it a budget, it is asked to choose.
 - A note under the budget names each quantity in °C, even an unused one, and says which zero it was given.
@@ -44,9 +60,9 @@
   input. A root must leave whole exponents, so there's no V/√Hz.
 - Angles are dimensionless, and their base unit is the radian.
 - The chain rule has to hold at each step, so `sqrt(x^4)` at 0 is refused, as `sqrt(x^2)` is.
-- A step that's within its rounding of a pole or a corner is taken to be on it, and is refused. So are
-  `tan` at 90°, and `1 / (a - b - c)` or `sqrt(a - b - c)` at 10.3, 10.1 and 0.2. The allowance is about
-  a part in 10^15 of each number on the way.
+- A step that's within its rounding of a pole or a corner is taken to be on it, and is refused.
+  Examples are `tan` at 90°, and `1 / (a - b - c)` or `sqrt(a - b - c)` at 10.3, 10.1 and 0.2. Rounding is
+  taken as about a part in 10^15 of each number on the way.
 - A line, and so a comment, ends at any of Unicode's line breaks, including a lone CR. A tab is read
   and printed as a space.
 - `J/kg*K` is refused as ambiguous. `m/s/s` is `m/s^2`.

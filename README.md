@@ -53,7 +53,7 @@ budget: line 2: `1` has dimension 1, but `alpha * (T - T0)` has dimension K, so 
 ```
 
 It exits with 0 for a budget, 1 for a mistake in the sheet, 2 for a wrong option or a file that can't
-be read, and 3 if the output can't be written.
+be read, and 3 if the output can't be written. A closed pipe ends it quietly, with 141.
 
 ## The sheet
 A sheet is UTF-8 text. Its lines come in any order, and `#` begins a comment.
@@ -61,7 +61,7 @@ A sheet is UTF-8 text. Its lines come in any order, and `#` begins a comment.
 | Line | Meaning |
 |-|-|
 | `model NAME [UNIT] = FORMULA` | The output, and the unit to report it in. Write `[1]` if it has none. |
-| `input NAME = READING ± UNCERTAINTY` | A reading and its standard uncertainty, each with its own unit, or both with none. `+-` will do for `±`. A relative one is written `± 20 ppm of reading`. |
+| `input NAME = READING ± UNCERTAINTY` | A reading and its standard uncertainty, each with its own unit, or both with none. `+-` will do for `±`. A relative one is written `± 20 ppm of reading`. Without those words, % and ppm are plain numbers, so `2 mV/V ± 0.05 %` is ± 0.5 mV/V. |
 | `constant NAME = VALUE` | An exact value, which may have a unit. |
 | `coverage FACTOR` | The coverage factor, which is otherwise 2. |
 | `celsius absolute` or `celsius plain` | What a value in °C means. See below. |
@@ -80,8 +80,9 @@ It applies to each reading, constant and output whose whole unit is °C.
 
 - **Choose `celsius absolute`** if the formula needs thermodynamic temperature, as a gas law or a
   radiation law does, or mixes temperatures in °C with temperatures in K. 20 °C is then 293.15 K. Write
-  each difference or correction in K, the output included. A sum that must be 273.15 K out is refused,
-  but not every such slip can be seen, since a value in K may be a temperature or a difference.
+  each difference or correction in K, the output included. A sum with too many or too few temperatures
+  in °C is refused, but not every such slip can be seen, since a value in K may be a temperature or a
+  difference.
 - **Choose `celsius plain`** if the formula is written for the numbers on the Celsius scale, as a
   Pt100's polynomial is, or if errors, deviations or corrections are in °C. 20 °C then enters the formula
   as 20 K, and a result of 0.12 K is 0.12 °C.
@@ -104,8 +105,10 @@ Each item says what's proved, and then where that proof stops.
   sums add like to like, exponents and functions other than `sqrt` get no dimension, and the whole has
   the output's dimension. Each input in the formula is also checked, and is rejected exactly when a term
   of its coefficient isn't the output's dimension minus its own. A rejection holds its name and both
-  dimensions. Only tested: finding each term's dimension by the chain rule, refusing a base with a
-  dimension under an uncertain exponent, the message's words, and the unit printed beside a coefficient.
+  dimensions. For that check, a sum whose sides disagree has its left side's dimension, so such a sheet
+  may be refused with no input named. Only tested: finding each term's dimension by the chain rule,
+  refusing a base with a dimension under an uncertain exponent, the message's words, and the unit
+  printed beside a coefficient.
 - **Prefixes.** A prefix adds its power of ten to its unit's, and products, quotients and powers of units
   add, subtract and multiply those powers. A reading's power joins its decimal exponent before anything
   is rounded, so 1.1 mV and 1.1e-3 V are the very same float. Only tested: the tables of units and
@@ -114,17 +117,20 @@ Each item says what's proved, and then where that proof stops.
 - **Rows.** Each input that was read has exactly one row, in the sheet's order, with its own reading and
   uncertainty, and no line of a sheet replaces an earlier input. A contribution is |sensitivity| ×
   uncertainty, converted and rounded. The table is given a line for each row, with that contribution.
-  Only tested: that every line of the sheet is read.
+  Only tested: that every line of the sheet is read, and writing a number as text.
 - **Totals.** The combined uncertainty is all the listed contributions joined by Stet's `hypot`, which
   is √(a² + b²), and then rounded. The expanded one is that times the chosen coverage factor, rounded.
-  Only tested: the rounding to six digits, and that the result is the true root to those digits.
+  Only tested: the rounding to six digits, that the result is the true root to those digits, and taking
+  the factor from `-k` or from the `coverage` line.
 - **Uncertainties in °C.** An uncertainty is the stated amount, or that share of what the instrument
-  shows. The 273.15 has no part in it, or in converting a contribution to the output's unit.
+  shows. The 273.15 has no part in it, or in converting a contribution to the output's unit. Only
+  tested: reading that amount from its line.
 - **The meaning of °C.** The value and the coefficients come from the formula at the readings that the
   sheet's `celsius` line calls for: with the unit's zero added under `absolute`, and without it under
   `plain`. A sheet with °C and no such line has a budget only if it has one both ways, and their results
-  and all their coefficients are within an allowance for rounding. Only tested: that the allowance tells
-  a real difference from rounding, and which sums are refused under `absolute`.
+  and all their coefficients are within an allowance for rounding. Only tested: reading the `celsius`
+  line, that the allowance tells a real difference from rounding, and which sums are refused under
+  `absolute`.
 - **The value's digits.** Unless the combined uncertainty is 0, the value is rounded to no more digits
   than reach that uncertainty's sixth. If it's below that place, it becomes 0 or one unit of that place.
   Only tested: that the text has just those digits, and is the nearest such number.
@@ -137,7 +143,8 @@ infinite or NaN.
 Only tested, besides the above:
 - The formula is read as it's written, and its operators and functions are the usual ones.
 - The coefficients are the derivatives. They match those worked out by hand, and finite differences on
-  generated formulas.
+  generated formulas. A term that falls below 1e-308 on the way may be lost (see NOTES.md).
+- There's no budget on a pole or a corner, such as `tan` at 90°, even if the floats land just beside it.
 - A sound sheet gets a budget. The proofs about a budget would still hold if more sheets were refused.
   The end gauge in the GUM's example H.1 comes out at 32 nm, as it does there.
 - Each `celsius` line gives the result and coefficients of the same sheet converted to K by hand.
