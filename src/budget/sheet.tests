@@ -95,6 +95,12 @@ test "a relative uncertainty is a share of what the instrument shows" {
   expect read("50 % ± 50 % of reading") == (0.5, some(0.25))
 }
 
+test "a forgotten `of reading` is refused" {
+  (reading, ratio) = each(("2 mV/V", "0.05 %"), ("30 °", "2 %"), ("25 ppm", "10 %"))
+  found = complaint("model y [1] = x\ninput x = {reading} ± {ratio}")
+  expect found.starts_with("2:") and found.contains("add `of reading`")
+}
+
 test "a measurement that's wrong or ambiguous is refused" {
   (measurement, expected) = each(
     ("1 V", "1:14 expected ± or +- and the standard uncertainty"),
