@@ -101,6 +101,36 @@ test "a forgotten `of reading` is refused" {
   expect found.starts_with("2:") and found.contains("add `of reading`")
 }
 
+// Ways to write a unit with no dimension, and the %, ppm or ppb that's the whole of it, if any is.
+const pure_units: List<(Text, Text)> = [
+  ("%", "%"),
+  ("( (%) )", "%"),
+  ("ppm", "ppm"),
+  ("(ppm)", "ppm"),
+  ("ppb", "ppb"),
+  ("cV/V", ""),
+  ("µV/V", ""),
+  ("nrad", ""),
+  ("°", ""),
+  ("ppm*K/K", ""),
+  ("(%)*(%)", ""),
+]
+
+test "a bare %, ppm or ppb is an amount only of a reading in that same unit" {
+  (reading_unit, reading_ratio) =
+    each(pure_units + [("", ""), ("V", ""), ("ppm/K", ""), ("°C", "")])
+  (stated_unit, stated_ratio) = each(pure_units)
+  line = "model y [1] = x\ninput x = {each(0, 5)} {reading_unit} ± {each(0, 2)} {stated_unit}"
+
+  expect complaint("{line} of reading") == "none"
+  if stated_ratio != "" and stated_ratio != reading_ratio {
+    expect complaint(line).starts_with("2:")
+    expect complaint(line).ends_with("add `of reading`, or else use the reading's own unit)")
+  } else {
+    expect (complaint(line) == "none") == pure_units.any(entry => entry.0 == reading_unit)
+  }
+}
+
 test "a measurement that's wrong or ambiguous is refused" {
   (measurement, expected) = each(
     ("1 V", "1:14 expected ± or +- and the standard uncertainty"),
