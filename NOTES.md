@@ -1,10 +1,6 @@
 # Notes
 
 ## Open questions
-- **Should a bare % or ppm be refused beside a reading in another dimensionless unit?** Today it's an
-  absolute amount, as in `50 % ± 2 %`. So `2 mV/V ± 0.05 %` is a quarter of the reading, and `30 ° ± 2 %`
-  is 0.02 rad, with no warning. Refusing them would catch a forgotten `of reading`, as happens for volts,
-  but would also refuse a deliberate `5 µV/V ± 2 ppm`.
 - **Must every mistake in the dimensions name an input and both dimensions?** Today that happens only if
   a coefficient's dimension can be worked out, and is wrong. Otherwise the message quotes the step:
   `sqrt(L / g)` with g in m/s, `exp(t)` with t in s, or `(V + R0) * I` with R0 a constant in Ω. A step
@@ -36,6 +32,7 @@
 6. Under either `celsius` line, the 273.15 never enters an input's standard uncertainty.
 7. The value never shows a digit past the combined uncertainty's sixth, unless that uncertainty is 0.
 8. No budget depends on a zero for °C that its sheet didn't choose.
+9. No budget takes a bare %, ppm or ppb as an amount of a reading in another unit.
 
 ## Other rules
 - A coefficient is checked against the unit that the model declares for its output, since a wrong
@@ -51,6 +48,7 @@
   `celsius absolute`. If either line would give it a budget, it is asked to choose.
 - A note under the budget names each quantity in °C, even an unused one, and says which zero it was given.
 - A relative uncertainty is a share of what the instrument shows, so 1 % of 20 °C is 0.2 K.
+- Parentheses around a whole unit change nothing, so `(%)` is a bare %. `ppm/K` and `%^1` aren't bare.
 - An input that the formula doesn't use is listed with a coefficient of 0, and a note.
 - Rows are in the sheet's order. Inputs that tie for the largest contribution are all named as dominant.
 - Uncertainties are rounded to six significant digits, and the expanded one is worked out from the

@@ -61,7 +61,7 @@ A sheet is UTF-8 text. Its lines come in any order, and `#` begins a comment.
 | Line | Meaning |
 |-|-|
 | `model NAME [UNIT] = FORMULA` | The output, and the unit to report it in. Write `[1]` if it has none. |
-| `input NAME = READING ± UNCERTAINTY` | A reading and its standard uncertainty, each with its own unit, or both with none. `+-` will do for `±`. A relative one is written `± 20 ppm of reading`. Without those words, % and ppm are plain numbers, so `2 mV/V ± 0.05 %` is ± 0.5 mV/V. |
+| `input NAME = READING ± UNCERTAINTY` | A reading and its standard uncertainty, each with its own unit, or both with none. `+-` will do for `±`. A relative one is written `± 20 ppm of reading`. Without those words, a bare %, ppm or ppb is accepted only beside a reading in that same unit. So `50 % ± 2 %` is 2 percentage points, and `2 mV/V ± 0.05 %` and `5 µV/V ± 2 ppm` are refused. |
 | `constant NAME = VALUE` | An exact value, which may have a unit. |
 | `coverage FACTOR` | The coverage factor, which is otherwise 2. |
 | `celsius absolute` or `celsius plain` | What a value in °C means. See below. |
@@ -125,6 +125,8 @@ Each item says what's proved, and then where that proof stops.
 - **Uncertainties in °C.** An uncertainty is the stated amount, or that share of what the instrument
   shows. The 273.15 has no part in it, or in converting a contribution to the output's unit. Only
   tested: reading that amount from its line.
+- **Bare ratios.** An uncertainty that was read as a bare %, ppm or ppb is taken as an amount only if its
+  reading was read as that same one. Only tested: telling from the text that a unit is one of those.
 - **The meaning of °C.** The value and the coefficients come from the formula at the readings that the
   sheet's `celsius` line calls for: with the unit's zero added under `absolute`, and without it under
   `plain`. A sheet with °C and no such line has a budget only if it has one both ways, and their results

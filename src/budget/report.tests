@@ -32,6 +32,33 @@ test "a row has the reading, its base units, and a contribution in the output's 
   expect not report.contains("Note")
 }
 
+test "a load cell has a relative uncertainty, and amounts in mV/V and in %" {
+  sheet_text = """
+    model F [N] = F0 * (S + z) / S0 * (1 + d)
+    constant F0 = 1 kN
+    constant S0 = 2 mV/V
+    input S = 2 mV/V ± 0.03 % of reading
+    input z = 0 mV/V ± 1.2 µV/V
+    input d = 0 % ± 0.02 %
+    """
+  expect report_on([sheet_text]) == """
+    Model: F = F0 * (S + z) / S0 * (1 + d)
+    Constant: F0 = 1 kN = 1000 N
+    Constant: S0 = 2 mV/V = 0.002
+
+    Input  Reading  Value  Std uncertainty  Sensitivity  Contribution   Share
+    S      2 mV/V   0.002  6e-07            500000 N     0.3 N         18.4 %
+    z      0 mV/V   0      1.2e-06          500000 N     0.6 N         73.5 %
+    d      0 %      0      0.0002           1000 N       0.2 N          8.2 %
+
+    Value of F                     1000 N
+    Combined standard uncertainty  0.7 N
+    Expanded uncertainty (k = 2)   1.4 N
+    Dominant input                 z
+
+    """
+}
+
 test "a reading that's pasted from a spreadsheet, with tabs, is listed cleanly" {
   report = report_on(["model y [V] = x", "input\tx\t=\t1.5\tmV\t±\t2\tµV"])
   expect cells(report, "x ")[1] == "1.5 mV"

@@ -217,16 +217,23 @@ fn read_model(edit input: scan.Scanner, output: Str, line: Int) -> Model {
   Model { output, unit: output_unit, written_unit, formula: parsed, line }
 }
 
-// A number, and the unit that follows it if there is one.
-type Measure { number: Numeral, written_unit: Unit? }
+// A number, and the unit that follows it if there is one. `bare_ratio` is that unit again if it's
+// written as just %, ppm or ppb, since a Unit can't tell ppm from µV/V.
+type Measure { number: Numeral, written_unit: Unit? = none, bare_ratio: Unit? = none }
 
 fn Measure.unit(self) -> Unit { @written_unit else unit.one }
+
+const around_symbol = ascii_set("() ")
 
 fn read_measure(edit input: scan.Scanner) -> Measure {
   number = Numeral.read(edit input)
   var ahead = copy input
-  has_unit = notation.is_next(input) and not ahead.eat_keyword("of", letters)
-  Measure { number, written_unit: if has_unit { notation.read_unit(edit input) } else { none } }
+  if not notation.is_next(input) or ahead.eat_keyword("of", letters) { return Measure { number } }
+
+  start = input.offset()
+  written_unit = notation.read_unit(edit input)
+  bare_ratio = symbols.ratio(input.text_since(start).trim_chars(around_symbol))
+  Measure { number, written_unit, bare_ratio }
 }
 
 // A measure's size in base units, with no 273.15 in it even if it's in °C.
@@ -301,6 +308,7 @@ fn standard_uncertainty(reading: Measure, stated: Measure, is_relative: Bool) ->
     fails UncertaintyError {
   proved require stated.unit().dimension
     == if is_relative { dimensionless } else { reading.unit().dimension }
+  proved require is_relative or stated.bare_ratio is none or stated.bare_ratio == reading.bare_ratio
 
   claim if not is_relative {
     succeeds == (stated.size() is some(amount) and not (amount < 0.0))
@@ -329,7 +337,11 @@ fn unit_mismatch(reading: Measure, stated: Measure, is_relative: Bool) -> Text? 
     return "a share of the reading is in % or ppm, and not in {symbols.coherent_unit(dimension)}"
   }
 
-  hint = if stated.written_unit is not none and dimension == dimensionless {
+  // A data sheet's "2 mV/V ± 0.05 %" means a share of the reading, and not ± 0.5 mV/V.
+  may_be_share = stated.bare_ratio is not none and stated.bare_ratio != reading.bare_ratio
+  hint = if may_be_share {
+    " (for a relative uncertainty, add `of reading`, or else use the reading's own unit)"
+  } else if stated.written_unit is not none and dimension == dimensionless {
     " (for a relative uncertainty, add `of reading`)"
   } else {
     ""
@@ -340,7 +352,11 @@ fn unit_mismatch(reading: Measure, stated: Measure, is_relative: Bool) -> Text? 
     return "give a unit to both the reading and its uncertainty, or to neither{hint}"
   }
 
-  if dimension == reading.unit().dimension { return none }
+  if dimension == reading.unit().dimension {
+    if not may_be_share { return none }
+    return "a bare %, ppm or ppb is ambiguous beside a reading in another unit{hint}"
+  }
+
   expected = symbols.coherent_unit(reading.unit().dimension)
   "the uncertainty has dimension {symbols.coherent_unit(dimension)}, but the reading has dimension {expected}{hint}"
 }

@@ -65,6 +65,7 @@ test "a reading and its uncertainty each have their own unit" {
   expect read("-3.9ppm/K±0.1ppm/°C") == (-3.9e-6, some(1e-7))
   expect read("1.5 ± 0") == (1.5, some(0.0))
   expect read("50 % ± 2 %") == (0.5, some(0.02))
+  expect read("2 mV/V ± 1 µV/V") == (0.002, some(1e-6))
 }
 
 test "an uncertainty in °C isn't moved by 273.15 K" {
@@ -141,12 +142,20 @@ test "a measurement that's wrong or ambiguous is refused" {
     ("1 V ± 1 mA", "1:17 the uncertainty has dimension A, but the reading has dimension V"),
     (
       "4 ppm/K ± 1 ppm",
-      "1:21 the uncertainty has dimension 1, but the reading has dimension 1/K (for a relative uncertainty, add `of reading`)",
+      "1:21 the uncertainty has dimension 1, but the reading has dimension 1/K (for a relative uncertainty, add `of reading`, or else use the reading's own unit)",
+    ),
+    (
+      "1 V ± 1 µV/V",
+      "1:17 the uncertainty has dimension 1, but the reading has dimension V (for a relative uncertainty, add `of reading`)",
+    ),
+    (
+      "5 µV/V ± 2 ppm",
+      "1:20 a bare %, ppm or ppb is ambiguous beside a reading in another unit (for a relative uncertainty, add `of reading`, or else use the reading's own unit)",
     ),
     ("50 % ± 2", "1:18 give a unit to both the reading and its uncertainty, or to neither"),
     (
       "50 ± 2 %",
-      "1:16 give a unit to both the reading and its uncertainty, or to neither (for a relative uncertainty, add `of reading`)",
+      "1:16 give a unit to both the reading and its uncertainty, or to neither (for a relative uncertainty, add `of reading`, or else use the reading's own unit)",
     ),
     ("1 V ± 1 mV of reading", "1:17 a share of the reading is in % or ppm, and not in V"),
     ("1 V ± 1 % of range", "1:24 expected `of reading`"),

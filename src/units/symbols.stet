@@ -43,19 +43,26 @@ fn prefixable(symbol: Str) -> Unit? {
   }
 }
 
+// Returns the unit for a symbol that may also stand for a share of something.
+pub fn ratio(symbol: Str) -> Unit? {
+  match symbol {
+    "%" => Unit { dimension: dimensionless, power_of_ten: -2 }
+    "ppm" => Unit { dimension: dimensionless, power_of_ten: -6 }
+    "ppb" => Unit { dimension: dimensionless, power_of_ten: -9 }
+    else => none
+  }
+}
+
 // Returns the unit for a symbol that takes no prefix.
 fn unprefixable(symbol: Str) -> Unit? {
   match symbol {
     "°C" | "℃" | "degC" => Unit { dimension: Dimension(kelvin: 1), zero: 273.15 }
-    "%" => Unit { dimension: dimensionless, power_of_ten: -2 }
-    "ppm" => Unit { dimension: dimensionless, power_of_ten: -6 }
-    "ppb" => Unit { dimension: dimensionless, power_of_ten: -9 }
     "min" => Unit { dimension: Dimension(s: 1), factor: 60.0 }
     "h" => Unit { dimension: Dimension(s: 1), factor: 3600.0 }
     "°" | "deg" => Unit { dimension: dimensionless, factor: pi / 180.0 }
     "arcmin" => Unit { dimension: dimensionless, factor: pi / 10_800.0 }
     "arcsec" => Unit { dimension: dimensionless, factor: pi / 648_000.0 }
-    else => none
+    else => ratio(symbol)
   }
 }
 
