@@ -82,6 +82,16 @@ test "a mistake that neither `celsius` line would mend comes first" {
   expect complaint(["model {model}", "input t = 0 °C ± 1 K"]).lines()[0] == expected
 }
 
+test "a gas below absolute zero has no budget" {
+  expect budget_of([
+    "celsius absolute",
+    "model rho [kg/m^3] = p / (R * T)",
+    "constant R = 296.8 J/(kg*K)",
+    "input p = 1013.25 hPa ± 0.1 hPa",
+    "input T = -1958 °C ± 0.1 °C",
+  ]) fails Mistake { line: some(5), message: "T is -1958 °C, which is below absolute zero", .. }
+}
+
 test "the 273.15 K is in no input's uncertainty, either way" {
   budget = budget_of([
     "model t [°C] = T",
