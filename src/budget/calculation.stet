@@ -95,6 +95,13 @@ pub fn Budget.new(sheet: Sheet, chosen: Coverage? = none) -> Budget fails Mistak
     are_alike(sheet: sheet) returned true
   }
 
+  // No budget takes a value in °C for a negative number of kelvins.
+  claim if succeeds and result.celsius is :absolute {
+    every _, quantity in sheet.quantities {
+      quantity.unit.zero == 0.0 or not (quantity.value(:absolute) < 0.0)
+    }
+  }
+
   if sheet.celsius is some(celsius) { return work_out(sheet, celsius, chosen) }
   if sheet.names_in_celsius().is_empty() { return work_out(sheet, :absolute, chosen) }
 

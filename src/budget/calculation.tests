@@ -92,6 +92,30 @@ test "a gas below absolute zero has no budget" {
   ]) fails Mistake { line: some(5), message: "T is -1958 °C, which is below absolute zero", .. }
 }
 
+type Places = Int where 2 <= it <= 12
+
+// The value is some steps of its last place away from -273.15.
+test "just a temperature below -273.15 °C is refused, used or not" (steps: i8, places: Places) {
+  number = "{-27_315 * 10.pow(places - 2) + steps}e-{places}"
+  written = "{number} {each("°C", "degC")}"
+  (kind, uncertainty) = each(("input", " ± 1 K"), ("constant", ""))
+  lines: List<Text> = [
+    "model y [K] = {each("x", "(x + t) / 2 - t / 2")}",
+    "input x = -300 K ± 1 K",
+    "{kind} t = {written}{uncertainty}",
+  ]
+
+  expect budget_of(lines + ["celsius plain"]) succeeds
+  if steps >= 0 {
+    expect budget_of(lines + ["celsius absolute"]) succeeds
+    expect budget_of(lines) succeeds
+  } else {
+    expect budget_of(lines + ["celsius absolute"]) fails Mistake { line: some(3), .. }
+    expect complaint(lines + ["celsius absolute"]) == "t is {written}, which is below absolute zero"
+    expect complaint(lines).starts_with("the budget depends on what °C means for t, so")
+  }
+}
+
 test "the 273.15 K is in no input's uncertainty, either way" {
   budget = budget_of([
     "model t [°C] = T",
