@@ -9,8 +9,6 @@
   429228004229873.13 Hz less 429228004229873 Hz prints as 0.125 Hz, even beside an uncertainty of
   0.001 Hz. The coefficient of `sin` at 90° prints as 6e-17, and 0.1 °C ± 0 K comes back as
   0.100000000000023 °C.
-- **Should a temperature below absolute zero be refused?** Today -300 °C is -26.85 K under
-  `celsius absolute`.
 - **How close is "the same, rounding apart", for a sheet with no `celsius` line?** It is taken to mean
   the rounding of floats, and not of the printed page. So a real difference is refused even if it's too
   small to print, or is in the coefficient of an input whose uncertainty is 0.
@@ -44,6 +42,8 @@
   where it appears, so `a + b - k + k` passes, and a sum with no reading in °C isn't checked. In other
   formulas a difference written in °C can't be told from a temperature. Under `celsius plain`, no sum is
   refused for its temperatures.
+- A value below absolute zero is reported before any mistake in the formula's value or dimensions. It's
+  compared as a float, so one that's within about 3e-14 K of -273.15 °C is taken to be on it.
 - A sheet with no `celsius` line that has no budget either way gets the message that it would under
   `celsius absolute`. If either line would give it a budget, it is asked to choose.
 - A note under the budget names each quantity in °C, even an unused one, and says which zero it was given.

@@ -82,7 +82,8 @@ It applies to each reading, constant and output whose whole unit is °C.
   radiation law does, or mixes temperatures in °C with temperatures in K. 20 °C is then 293.15 K. Write
   each difference or correction in K, the output included. A sum with too many or too few temperatures
   in °C is refused, but not every such slip can be seen, since a value in K may be a temperature or a
-  difference.
+  difference. A reading or a constant below -273.15 °C is refused, even an unused one. Values in K and
+  results may be negative.
 - **Choose `celsius plain`** if the formula is written for the numbers on the Celsius scale, as a
   Pt100's polynomial is, or if errors, deviations or corrections are in °C. 20 °C then enters the formula
   as 20 K, and a result of 0.12 K is 0.12 °C.
@@ -133,6 +134,9 @@ Each item says what's proved, and then where that proof stops.
   and all their coefficients are within an allowance for rounding. Only tested: reading the `celsius`
   line, that the allowance tells a real difference from rounding, and which sums are refused under
   `absolute`.
+- **Absolute zero.** No budget takes a reading or a constant in °C for a negative number of kelvins, and
+  that check refuses nothing else. Only tested: that the limit is -273.15 °C, that it doesn't apply under
+  `plain`, and the message.
 - **The value's digits.** Unless the combined uncertainty is 0, the value is rounded to no more digits
   than reach that uncertainty's sixth. If it's below that place, it becomes 0 or one unit of that place.
   Only tested: that the text has just those digits, and is the nearest such number.

@@ -160,6 +160,9 @@ fn work_out(sheet: Sheet, celsius: Celsius, chosen: Coverage?) -> Budget fails M
   claim if succeeds { coefficients.check_dimensions(sheet: sheet) returned _ }
   claim if succeeds and celsius is :absolute { temperatures.check_scales(sheet) returns _ }
 
+  // This comes first, since such a reading may be why a step has no value.
+  if celsius is :absolute { temperatures.check_absolute_zero(sheet) }
+
   model = sheet.model
   evaluation = evaluate(sheet, celsius)
   base_value = evaluation.value() catch undefined {

@@ -92,6 +92,12 @@ test "a gas below absolute zero has no budget" {
   ]) fails Mistake { line: some(5), message: "T is -1958 °C, which is below absolute zero", .. }
 }
 
+test "a reading below absolute zero is named before the step that it spoils" {
+  lines: List<Text> = ["model y [1] = sqrt(t / t0)", "input t = -300 °C ± 1 K", "constant t0 = 1 K"]
+  expect complaint(lines + [each("celsius absolute", "")])
+    == "t is -300 °C, which is below absolute zero"
+}
+
 type Places = Int where 2 <= it <= 12
 
 // The value is some steps of its last place away from -273.15.
@@ -375,6 +381,12 @@ test "no budget depends on a zero for °C that its sheet didn't choose" (
   lines = drawn_sheet(terms, readings, if is_output_celsius { "°C" } else { "K" })
 
   expect numbers_of(budget_of(lines + ["celsius plain"])) == plain
+  if readings.any(reading => reading.is_celsius and reading.hundredths < -27_315) {
+    expect complaint(lines + ["celsius absolute"]).ends_with("is below absolute zero")
+    expect complaint(lines).starts_with("the budget depends on what °C means")
+    return
+  }
+
   if not complaint(lines + ["celsius absolute"]).starts_with("this sum would be wrong") {
     expect are_near(numbers_of(budget_of(lines + ["celsius absolute"])), absolute)
   }

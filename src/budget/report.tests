@@ -241,6 +241,30 @@ test "a gas law takes absolute °C" {
     """
 }
 
+test "absolute zero itself is a temperature" {
+  sheet_text = """
+    celsius absolute
+    model T [K] = a + d
+    input a = -273.15 °C ± 0.3 K
+    input d = 4.2 K ± 0.4 K
+    """
+  expect report_on([sheet_text]) == """
+    Model: T = a + d
+
+    Input  Reading     Value  Std uncertainty  Sensitivity  Contribution   Share
+    a      -273.15 °C  0 K    0.3 K            1 K/K        0.3 K         36.0 %
+    d      4.2 K       4.2 K  0.4 K            1 K/K        0.4 K         64.0 %
+
+    Value of T                     4.2 K
+    Combined standard uncertainty  0.5 K
+    Expanded uncertainty (k = 2)   1 K
+    Dominant input                 d
+
+    Note: 0 °C is 273.15 K for a. Write a temperature difference in K.
+
+    """
+}
+
 test "a sheet needn't choose if the two ways differ only by rounding" {
   sheet_text = """
     model E [K] = (t1 + t2) / 2 - tr

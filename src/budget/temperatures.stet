@@ -1,5 +1,20 @@
-// Catches a temperature difference that's written in °C, and so would be wrong by 273.15 K.
+// Catches a value in °C that can't be a temperature: one that's below absolute zero, or a
+// difference, which would be wrong by 273.15 K.
 import ./sheet { Mistake, Sheet }
+
+// A value in K isn't checked, since it may be a difference.
+pub fn check_absolute_zero(sheet: Sheet) fails Mistake {
+  claim fails == any _, quantity in sheet.quantities {
+    quantity.unit.zero != 0.0 and quantity.value(:absolute) < 0.0
+  }
+
+  for name, quantity in sheet.quantities {
+    if quantity.unit.zero != 0.0 and quantity.value(:absolute) < 0.0 {
+      message = "{name} is {quantity.written}, which is below absolute zero"
+      fail Mistake { line: quantity.line, message }
+    }
+  }
+}
 
 // Fails if the formula only adds and subtracts temperatures, and can't give the kind of result that
 // the output is. In any other formula, there's no telling what a temperature was meant to be.
