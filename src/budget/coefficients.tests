@@ -69,6 +69,13 @@ test "functions and powers keep their exponents whole" {
   expect verdict("y [1] = I^3e9") == "the unit of `I^3e9` has an exponent that's too large"
 }
 
+test "a pendulum with g in m/s is told what's under its root" {
+  (root, inputs) =
+    (each("sqrt(L / g)", "(L / g)^0.5"), "input L = 1 m ± 1 mm\ninput g = 9.81 m/s ± 0.01 m/s")
+  expect verdict("P [s] = 2 * pi * {root}", inputs)
+    == "the unit of `{root}` has an exponent that isn't a whole number, since `L / g` has dimension s"
+}
+
 // The model tracks just the exponents of A and K, in a sum of two products.
 test "a model is accepted just when each of its terms has the output's dimension" {
   (a, b, c, d) = (each(-1..=1), each(-1..=1), each(-1..=1), each(0..=1))
