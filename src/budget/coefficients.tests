@@ -152,6 +152,21 @@ test "any formula is accepted just when it has its output's dimension" (formula:
   expect (verdict(model, other_current) == "accepted") == (formula.amperes() == amperes)
 }
 
+test "any root that leaves a fraction gives its base's dimension" (formula: Drawn) {
+  (root, degree) = each(("sqrt(_)", 2), ("(_)^0.5", 2), ("(_)^-1.5", 2), ("(_)^(1 / (two + 1))", 3))
+  base = "I * {formula.text()}"
+  amperes = 1 + (formula.amperes() else return)
+  model = "y [A^{amperes / degree}] = {root.replace("_", base)}"
+  _ = evaluate(model, other_current).1.value() catch evaluation.Undefined(_) { return }
+
+  (_, reason) = verdict(model, other_current).cut_text("isn't a whole number")
+  expect (reason is none) == (amperes % degree == 0)
+  if reason is some(words) {
+    expect words
+      == ", since `{base}` has dimension {coherent_unit(Dimension(ampere: i32(amperes)))}"
+  }
+}
+
 // This knows no rule of dimensions. If the ampere were a quarter of its size, a number in A^p would
 // be 4^p times as large.
 test "an accepted coefficient's number changes with the ampere as its dimension says" (
