@@ -1,10 +1,6 @@
 # Notes
 
 ## Open questions
-- **Must every mistake in the dimensions name an input and both dimensions?** Today that happens only if
-  a coefficient's dimension can be worked out, and is wrong. Otherwise the message quotes the step:
-  `sqrt(L / g)` with g in m/s, `exp(t)` with t in s, or `(V + R0) * I` with R0 a constant in Ω. A step
-  with no value, such as `acos(L)` at 2 m, is reported before any of those.
 - **Should a budget be refused, or carry a note, if rounding shows in its digits?** Today neither happens.
   429228004229873.13 Hz less 429228004229873 Hz prints as 0.125 Hz, even beside an uncertainty of
   0.001 Hz. The coefficient of `sin` at 90° prints as 6e-17, and 0.1 °C ± 0 K comes back as
@@ -35,6 +31,10 @@
 ## Other rules
 - A coefficient is checked against the unit that the model declares for its output, since a wrong
   formula would agree with itself. Coefficients are always derived, and can't be typed in.
+- A mistake in the dimensions names an input and both dimensions only if a coefficient's dimension can be
+  worked out, and is wrong. Otherwise the message quotes the step, and gives the dimension at fault:
+  `sqrt(L / g)` with g in m/s, `exp(t)` with t in s, or `(V + R0) * I` with R0 a constant in Ω. A step
+  with no value, such as `acos(L)` at 2 m, is reported before any of those.
 - The combined uncertainty comes from the contributions as printed, so that an auditor who recomputes it
   from the page gets the same digits.
 - Under `celsius absolute`, a formula that only adds and subtracts temperatures is refused if a value in

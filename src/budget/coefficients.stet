@@ -133,10 +133,12 @@ fn step_dimensions(sheet: Sheet, evaluation: Evaluation) -> List<Dimension> {
     }
 
     found = dimension_of(step.operation, sheet, evaluation, dimensions) catch error {
-      fail Mistake {
-        line: sheet.model.line,
-        message: "the unit of {formula.quote(at)} {error.message}",
+      var message = "the unit of {formula.quote(at)} {error.message}"
+      if error is :fractional and step.operation is :call(:sqrt, base) | :binary(:power, base, _) {
+        message.add(", since {formula.quote(base)} has dimension {coherent_unit(dimensions[base])}")
       }
+
+      fail Mistake { line: sheet.model.line, message }
     }
 
     dimensions.push(found)

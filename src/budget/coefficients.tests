@@ -65,7 +65,7 @@ test "functions and powers keep their exponents whole" {
   expect verdict("y [1] = 2^I") == "`2^I` needs `I` to be dimensionless, but it has dimension A"
   expect verdict("y [V^2] = V^n") == "`V^n` needs `V` to be dimensionless, but it has dimension V"
   expect verdict("y [1] = sqrt(I)")
-    == "the unit of `sqrt(I)` has an exponent that isn't a whole number"
+    == "the unit of `sqrt(I)` has an exponent that isn't a whole number, since `I` has dimension A"
   expect verdict("y [1] = I^3e9") == "the unit of `I^3e9` has an exponent that's too large"
 }
 
