@@ -83,6 +83,21 @@ test "a thermometer's error gets no budget until its sheet says what °C means" 
   })
 }
 
+test "an optical frequency gets no value that's 30 uncertainties out" with scenarios {
+  clock = """
+    model f [Hz] = f0 + d
+    constant f0 = 429228004229873 Hz
+    input d = 0.13 Hz ± 0.001 Hz
+    """
+  with_tool(() => {
+    expect run_command("", input: clock) == refusal(
+      1,
+      "the sheet needs more digits than the program holds, since rounding could move f by more than "
+        + "its combined standard uncertainty: budget the offset from a nominal value instead",
+    )
+  })
+}
+
 test "a sheet that can't be read says why" with scenarios {
   with_tool(() => {
     expect run_command("", input: "\ninput V = 1 mv ± 1 V")
