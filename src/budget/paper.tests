@@ -1,0 +1,185 @@
+// Compares the printed value with the value on paper, which is worked out in exact fractions.
+import big { Integer }
+import ./calculation { Budget }
+import ./report
+import ./sheet
+
+data Fraction { above: Integer, below: Integer }
+
+fn whole(number: Int) -> Fraction {
+  Fraction { above: Integer.from_int(number), below: Integer.from_int(1) }
+}
+
+// Reads a number such as -1.5e-03.
+fn decimal(text: Str) -> Fraction {
+  (mantissa, exponent) = text.cut('e')
+  (before, after) = mantissa.cut('.')
+  digits = Integer.parse_decimal("{before}{after else ""}") else panic("{text} has digits")
+  power = ((exponent else "0").to_int() else panic("{text} has a power")) - (after else "").size
+  ten = Integer.from_int(10)
+  Fraction { above: digits.mul(ten.pow(max(power, 0))), below: ten.pow(max(-power, 0)) }
+}
+
+fn Fraction.times(self, other: Fraction) -> Fraction {
+  Fraction { above: @above.mul(other.above), below: @below.mul(other.below) }
+}
+
+fn Fraction.plus(self, other: Fraction) -> Fraction {
+  above = @above.mul(other.below).add(other.above.mul(@below))
+  Fraction { above, below: @below.mul(other.below) }
+}
+
+fn Fraction.minus(self, other: Fraction) -> Fraction { @plus(other.times(whole(-1))) }
+
+fn Fraction.inverse(self) -> Fraction? {
+  if @above.is_zero() { none } else { Fraction { above: @below, below: @above } }
+}
+
+fn Fraction.abs(self) -> Fraction { Fraction { above: @above.abs(), below: @below.abs() } }
+
+fn Fraction.is_within(self, limit: Fraction) -> Bool {
+  @above.mul(limit.below).abs().compare(limit.above.mul(@below).abs()) <= 0
+}
+
+// Returns the number on the summary's line that begins with a label.
+fn printed(page: Str, label: Str) -> Fraction {
+  line = page.lines().first_where(line => line.starts_with(label)) else panic("no line has {label}")
+  decimal((line.cut_text("  ").1 else panic("{line} has a number")).trim().cut(' ').0)
+}
+
+// Tries the sheet with each size of uncertainty in place of its `#`, down to where it's refused.
+fn expect_no_value_beyond_its_uncertainty(lines: [Text], on_paper: Fraction) {
+  for power in reverse -40..=40 {
+    parsed = sheet.parse(lines.join("\n").replace("#", "1e{power}"))
+    page = report.render(parsed, Budget(parsed) catch _ { return })
+    expect printed(page, "Value of").minus(on_paper).is_within(printed(page, "Combined"))
+  }
+}
+
+type Digit = Int where 0 <= it <= 9
+type Zeros = Int where 0 <= it <= 20
+
+// Two of these differ in a digit that a float may not hold.
+data Number { zeros: Zeros, last: Digit, is_whole: Bool, is_constant: Bool }
+
+fn Number.text(self) -> Text {
+  "1{if @is_whole { "" } else { "." }}{"0".repeat(@zeros)}{@last}"
+}
+
+// Each of these leaves a number as it is on paper, where it has a value.
+table Detour | text: Str {
+  root       | "(sqrt(sqrt(_))^4)"
+  power      | "((_^0.2)^5)"
+  exp        | "ln(exp(_))"
+  decades    | "(10^log10(_))"
+  tangent    | "tan(atan(_))"
+  sine       | "sin(asin(_))"
+  cosine     | "cos(acos(_))"
+  turns      | "(_ + sin(1e15 * pi))"
+  negated    | "(-(-_))"
+}
+
+type Drawn =
+  | gap(Number, Digit)
+  | number(Number)
+  | sum(Drawn, Drawn)
+  | difference(Drawn, Drawn)
+  | product(Drawn, Drawn)
+  | quotient(Drawn, Drawn)
+  | square(Drawn)
+  | detour(Detour, Drawn)
+
+// Returns the formula, and adds a line for each of its constants.
+fn Drawn.text(self, edit lines: List<Text>) -> Text {
+  match self {
+    :number(number) => if number.is_constant {
+      lines.push("constant c{lines.size} = {number.text()}")
+      "c{lines.size - 1}"
+    } else {
+      number.text()
+    }
+    :gap(number, last) => gap(number, last).text(edit lines)
+    :sum(left, right) => "({left.text(edit lines)} + {right.text(edit lines)})"
+    :difference(left, right) => "({left.text(edit lines)} - {right.text(edit lines)})"
+    :product(left, right) => "({left.text(edit lines)} * {right.text(edit lines)})"
+    :quotient(left, right) => "({left.text(edit lines)} / {right.text(edit lines)})"
+    :square(inner) => "({inner.text(edit lines)}^2)"
+    :detour(detour, inner) => detour.text.replace("_", inner.text(edit lines))
+  }
+}
+
+fn gap(number: Number, last: Digit) -> Drawn {
+  :difference(:number(number), :number(Number { ..number, last }))
+}
+
+fn Drawn.on_paper(self) -> Fraction? {
+  match self {
+    :number(number) => decimal(number.text())
+    :gap(number, last) => gap(number, last).on_paper()
+    :sum(left, right) => (try left.on_paper()).plus(try right.on_paper())
+    :difference(left, right) => (try left.on_paper()).minus(try right.on_paper())
+    :product(left, right) => (try left.on_paper()).times(try right.on_paper())
+    :quotient(left, right) => (try left.on_paper()).times(try (try right.on_paper()).inverse())
+    :square(inner) => inner.on_paper().map(value => value.times(value))
+    :detour(detour, inner) => {
+      value = try inner.on_paper()
+      has_value = match detour {
+        :root | :power => value.above.sign() * value.below.sign() >= 0
+        :decades => value.above.sign() * value.below.sign() > 0
+        :sine | :cosine => value.is_within(whole(1))
+        else => true
+      }
+
+      if has_value { value } else { none }
+    }
+  }
+}
+
+test "no formula's printed value is further from its value on paper than its uncertainty" (
+  formula: Drawn,
+) {
+  (unit, per_base) = each(("1", 1), ("ppb", 1_000_000_000), ("s/h", 3600))
+  var lines: List<Text> = ["input z = 0 ± #"]
+  model = "model y [{unit}] = z + {formula.text(edit lines)}"
+  on_paper = formula.on_paper() else return
+  expect_no_value_beyond_its_uncertainty(lines + [model], on_paper.times(whole(per_base)))
+}
+
+test "nor is a temperature, which passes through 273.15 K" (number: Number) {
+  reading = "{number.text()}e-3"
+  (output, unit, added) = each(("°C", "°C", "0"), ("K", "°C", "273.15"), ("°C", "K", "-273.15"))
+  expect_no_value_beyond_its_uncertainty(
+    ["celsius absolute", "model y [{output}] = t", "input t = {reading} {unit} ± # K"],
+    decimal(reading).plus(decimal(added)),
+  )
+}
+
+type Power = Int where -50 <= it <= 50
+
+// A minute of arc is 1/60 of a degree and 60 seconds, so each of these units is 1 on paper.
+test "nor is a value in a unit whose own size is rounded" (power: Power) {
+  unit = "(arcmin^2 / (° * arcsec))^{power * 1000}"
+  (output, input) = each((unit, "(1)"), ("(1)", unit))
+  expect_no_value_beyond_its_uncertainty(
+    ["model y [{output}] = x", "input x = 1 {input} ± # of reading"],
+    whole(1),
+  )
+}
+
+// In each, a step's slope, or its operands moved one at a time, would show too little rounding.
+test "nor is one whose rounding hides" {
+  (formula, on_paper) = each(
+    ("9007199254740993 - 9007199254740992", "1"),
+    ("429228004229873.02 - 429228004229873", "0.02"),
+    ("(1e17 + 3 - 1e17) * (1e17 + 5 - 1e17)", "15"),
+    ("sqrt(sqrt(sqrt(10.3 - 10.1 - 0.2)))", "0"),
+    ("(10.3 - 10.1 - 0.2)^0.01", "0"),
+    ("sin(2251799813685248 * pi)", "0"),
+    ("(-1)^9007199254740993", "-1"),
+    ("exp(-400 * ln(10)) * 1e200 * 1e200", "1"),
+  )
+  expect_no_value_beyond_its_uncertainty(
+    ["model y [1] = z + {formula}", "input z = 0 ± #"],
+    decimal(on_paper),
+  )
+}
