@@ -1,10 +1,9 @@
 # Notes
 
 ## Open questions
-- **Should a budget be refused, or carry a note, if rounding shows in its digits?** Today neither happens.
-  429228004229873.13 Hz less 429228004229873 Hz prints as 0.125 Hz, even beside an uncertainty of
-  0.001 Hz. The coefficient of `sin` at 90° prints as 6e-17, and 0.1 °C ± 0 K comes back as
-  0.100000000000023 °C.
+- **Should an uncertainty that's 0 on paper, but not in floats, count as 0?** Today the one that would be
+  printed counts. So `sin(x)` at 90° ± 1°, with no other input, has an uncertainty of 1e-18, and is refused
+  for needing more digits. `cos(x)` at 0° has exactly 0, and keeps its budget.
 - **How close is "the same, rounding apart", for a sheet with no `celsius` line?** It is taken to mean
   the rounding of floats, and not of the printed page. So a real difference is refused even if it's too
   small to print, or is in the coefficient of an input whose uncertainty is 0.
@@ -27,6 +26,8 @@
 7. The value never shows a digit past the combined uncertainty's sixth, unless that uncertainty is 0.
 8. No budget depends on a zero for °C that its sheet didn't choose.
 9. No budget takes a bare %, ppm or ppb as an amount of a reading in another unit.
+10. The printed value is never further from the value on paper than the combined standard uncertainty,
+    unless that is 0.
 
 ## Other rules
 - A coefficient is checked against the unit that the model declares for its output, since a wrong
@@ -61,6 +62,11 @@
 - A step that's within its rounding of a pole or a corner is taken to be on it, and is refused.
   Examples are `tan` at 90°, and `1 / (a - b - c)` or `sqrt(a - b - c)` at 10.3, 10.1 and 0.2. Rounding is
   taken as about a part in 10^15 of each number on the way.
+- For rule 10, each step's rounding is taken at its worst, so a sheet may be refused though its roundings
+  happen to cancel. A whole number of up to 15 digits in the formula is exact, but a constant never is,
+  unless it's 0. A term that became 0 below 1e-308 counts as rounding, so `x + exp(-800) * 1e300` is
+  refused if x is known to 1e-30. This refusal comes after every other.
+- With no `celsius` line, the absolute way is the one that's printed, so only it needs the digits.
 - A line, and so a comment, ends at any of Unicode's line breaks, including a lone CR. A tab is read
   and printed as a space.
 - `J/kg*K` is refused as ambiguous. `m/s/s` is `m/s^2`.

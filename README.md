@@ -43,6 +43,14 @@ the combined variance. Inputs are taken as uncorrelated, and propagation is to f
 value is rounded at the place of the combined uncertainty's sixth significant digit, and is 0 if nothing
 is left. Beside an uncertainty of 0, it has up to 15 digits.
 
+The program holds about 15 digits. It refuses a sheet if rounding could move the printed value by more
+than the combined standard uncertainty, unless that is 0. Rounding is taken as about a part in 10^15 of each
+number on the way, including the conversion to the output's unit and the printing. So the limit is about
+3 parts in 10^15 for a lone reading, and about a part in 10^14 of the largest term for a short formula.
+Adding 273.15 to a value in °C costs about 1e-12 K. 10 MHz known to a part in 10^13 has a budget, but
+429228004229873 Hz + 0.13 Hz ± 0.001 Hz doesn't. For that, budget the offset from a nominal value: make the
+0.13 Hz the output, and leave the large number out of the sheet.
+
 With alpha in ppm where it should be ppm/K, the run stops:
 
 ```
@@ -130,7 +138,7 @@ Each item says what's proved, and then where that proof stops.
   reading was read as that same one. Only tested: telling from the text that a unit is one of those.
 - **The meaning of °C.** The value and the coefficients come from the formula at the readings that the
   sheet's `celsius` line calls for: with the unit's zero added under `absolute`, and without it under
-  `plain`. A sheet with °C and no such line has a budget only if it has one both ways, and their results
+  `plain`. A sheet with °C and no such line has a budget only if it can be worked out both ways, and their results
   and all their coefficients are within an allowance for rounding. Only tested: reading the `celsius`
   line, that the allowance tells a real difference from rounding, and which sums are refused under
   `absolute`.
@@ -144,13 +152,16 @@ Each item says what's proved, and then where that proof stops.
 
 Checked on every run, and proved not to be skipped: an uncertainty that's read isn't negative, and has
 its reading's dimension (or none, if it's relative). No step of the formula, and no derivative, is
-infinite or NaN.
+infinite or NaN. The bound on the value's rounding is no more than the combined uncertainty, unless that
+is 0.
 
 Only tested, besides the above:
 - The formula is read as it's written, and its operators and functions are the usual ones.
 - The coefficients are the derivatives. They match those worked out by hand, and finite differences on
   generated formulas. A term that falls below 1e-308 on the way may be lost (see NOTES.md).
 - There's no budget on a pole or a corner, such as `tan` at 90°, even if the floats land just beside it.
+- That bound is a true one. On generated sheets, the printed value is within its uncertainty of the value
+  in exact fractions.
 - A sound sheet gets a budget. The proofs about a budget would still hold if more sheets were refused.
   The end gauge in the GUM's example H.1 comes out at 32 nm, as it does there.
 - Each `celsius` line gives the result and coefficients of the same sheet converted to K by hand.

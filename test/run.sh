@@ -30,6 +30,10 @@ expect_exit 0 "$PROGRAM" wide
 expect_text out 'Value of U                     5000 V'
 expect_text out 'Combined standard uncertainty  0.0003 V'
 
+# Each of those 10,000 sums is rounded, which is too much beside an uncertainty of 1 nV.
+sed 's/3 uV/10 pV/' wide | expect_exit 1 "$PROGRAM"
+expect_text err 'needs more digits'
+
 # The mean of 5,000 temperatures, less a reference, gathers rounding at each step. The zero of °C
 # drops out of it only if the mean is a true one.
 mean_error() {
@@ -46,13 +50,14 @@ expect_text out 'Value of E                     0 K'
 mean_error 5000.0001 | expect_exit 1 "$PROGRAM"
 expect_text err 'celsius plain'
 
+# Each root halves the uncertainty, which has to stay above the rounding.
 nested() {
   awk -v depth="$1" 'BEGIN {
     printf "model y [1] = "
     for (i = 0; i < depth; i++) printf "sqrt("
     printf "x"
     for (i = 0; i < depth; i++) printf ")"
-    print "\ninput x = 1 +- 1"
+    print "\ninput x = 1 +- 1e150"
   }'
 }
 

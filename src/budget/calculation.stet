@@ -7,6 +7,7 @@ import formula/rounding { Allowance }
 import units/numeral { is_normal }
 import units/unit { Unit }
 import ./coefficients
+import ./precision
 import ./sheet { Celsius, Coverage, Mistake, Quantity, Sheet }
 import ./temperatures
 
@@ -30,6 +31,7 @@ pub type Budget {
   pub readonly celsius: Celsius,
   pub readonly rows: List<Row>,
   pub readonly value: F64,
+  pub readonly value_error: F64,  // How far rounding may have moved the value, once it's printed.
   pub readonly combined: F64,
   pub readonly coverage: Coverage,
   pub readonly expanded: F64,
@@ -95,6 +97,10 @@ pub fn Budget.new(sheet: Sheet, chosen: Coverage? = none) -> Budget fails Mistak
     are_alike(sheet: sheet) returned true
   }
 
+  claim if succeeds {
+    result.combined == 0.0 or result.value_error <= result.combined
+  }
+
   // No budget takes a value in °C for a negative number of kelvins.
   claim if succeeds and result.celsius is :absolute {
     every _, quantity in sheet.quantities {
@@ -102,17 +108,30 @@ pub fn Budget.new(sheet: Sheet, chosen: Coverage? = none) -> Budget fails Mistak
     }
   }
 
-  if sheet.celsius is some(celsius) { return work_out(sheet, celsius, chosen) }
-  if sheet.names_in_celsius().is_empty() { return work_out(sheet, :absolute, chosen) }
+  if sheet.celsius is some(celsius) { return printable(sheet, celsius, chosen) }
+  if sheet.names_in_celsius().is_empty() { return printable(sheet, :absolute, chosen) }
 
-  plain: Budget? = work_out(sheet, :plain, chosen) catch _ { none }
-  absolute = work_out(sheet, :absolute, chosen) catch mistake {
+  absolute = printable(sheet, :absolute, chosen) catch mistake {
     // A mistake that neither line would mend, such as one in the dimensions, comes first.
-    fail if plain is none { mistake } else { celsius_not_chosen(sheet) }
+    _ = printable(sheet, :plain, chosen) catch _ { fail mistake }
+    fail celsius_not_chosen(sheet)
   }
 
-  if plain is some(other) and are_alike(sheet, absolute, other) { return absolute }
-  fail celsius_not_chosen(sheet)
+  // This one's value is only compared, so it needn't be fit to print.
+  plain = work_out(sheet, :plain, chosen) catch _ { fail celsius_not_chosen(sheet) }
+  if not are_alike(sheet, absolute, plain) { fail celsius_not_chosen(sheet) }
+  absolute
+}
+
+// Works out a budget, and fails if rounding could move its value by more than its uncertainty.
+fn printable(sheet: Sheet, celsius: Celsius, chosen: Coverage?) -> Budget fails Mistake {
+  budget = work_out(sheet, celsius, chosen)
+  if budget.combined == 0.0 or budget.value_error <= budget.combined { return budget }
+
+  message = "the sheet needs more digits than the program holds, since rounding could move "
+    + "{sheet.model.output} by more than its combined standard uncertainty: "
+    + "budget the offset from a nominal value instead"
+  fail Mistake { message }
 }
 
 // Returns whether the two budgets have the same result and the same coefficients, rounding apart.
@@ -188,7 +207,8 @@ fn work_out(sheet: Sheet, celsius: Celsius, chosen: Coverage?) -> Budget fails M
   combined = as_listed(root_sum_of_squares(rows)) else fail out_of_range("the combined uncertainty")
   coverage = chosen else sheet.coverage else default_coverage
   expanded = expand(combined, coverage) else fail out_of_range("the expanded uncertainty")
-  Budget { celsius, rows, value, combined, coverage, expanded }
+  value_error = precision.printed_error(sheet, celsius, evaluation, value, combined)
+  Budget { celsius, rows, value, value_error, combined, coverage, expanded }
 }
 
 fn evaluate(sheet: Sheet, celsius: Celsius) -> Evaluation {

@@ -65,7 +65,7 @@ test "a sheet has to choose if only one way has a budget, or the two differ at a
   (model, reading) = each(
     ("y [1/K] = 1 / t", "0 °C ± 1 K"),
     ("y [1/K] = 1 / t", "-273.15 °C ± 1 K"),
-    ("y [K] = big + 1e-9 * t", "20 °C ± 1 K"),
+    ("y [K] = big + 1e-9 * t", "20 °C ± 100 K"),
     ("y [K] = t", "20 °C ± 0 K"),
     ("y [°C] = t", "300 K ± 1 K"),
   )
@@ -147,7 +147,7 @@ test "inputs can tie for the lead, and none leads if nothing is uncertain" {
 
 test "contributions combine even if their squares can't be held" {
   power = each(-200, 200)
-  budget = budget_of(["model y [1] = a + b", "input a = 1 ± 3e{power}", "input b = 1 ± 4e{power}"])
+  budget = budget_of(["model y [1] = a + b", "input a = 0 ± 3e{power}", "input b = 0 ± 4e{power}"])
   expect budget.combined == F64.from_decimal(5, power)
 }
 
@@ -164,7 +164,7 @@ test "the combined uncertainty is the true root to six digits, at any size" (
   var names = List<Text>(), lines = List<Text>(), squares: i128 = 0
   for index, (digits, shift) in contributions {
     names.push("x{index}")
-    lines.push("input x{index} = 1 ± {digits}e{place + shift}")
+    lines.push("input x{index} = 0 ± {digits}e{place + shift}")
     whole = i128(digits * 10.pow(shift))
     squares += whole * whole
   }
@@ -204,6 +204,71 @@ test "there's no budget where the numbers give out" {
     ("x - 3e-308", "4e-308 ± 1", "y is too large or too small to work out"),
   )
   expect complaint(["model y [1] = {formula}", "input x = {measurement}"]) == expected
+}
+
+fn needs_more_digits(lines: [Text]) -> Bool {
+  complaint(lines).starts_with("the sheet needs more digits than the program holds")
+}
+
+type Scale = Int where -100 <= it <= 100
+
+test "a part in 10^14 has a budget at any size, and a part in 10^15 has none" (
+  digits: Count,
+  scale: Scale,
+) {
+  model = each(
+    "y [Hz] = f",
+    "y [MHz] = f * (1 + 1.2e-12)",
+    "y [1/min] = f",
+    "y [ns] = f^-1",
+    "y [1/s^2] = f^2",
+    "y [Hz] = 3 * f / 7 - f",
+    "y [Hz] = sqrt(f * f) * acos(-1)",
+  )
+  sheet_at = ["1e-14", "1e-15", "0"].map(share => {
+    "model {model}\ninput f = {digits}e{scale} kHz ± {share} of reading"
+  })
+
+  expect complaint([sheet_at[0]]) == "none"
+  expect needs_more_digits([sheet_at[1]])
+  expect complaint([sheet_at[2]]) == "none"
+}
+
+test "a small difference has the rounding of the numbers that it came from" {
+  lines: List<Text> = ["model d [Hz] = f - f0", "constant f0 = 429228004229873 Hz"]
+  expect needs_more_digits(lines + ["input f = 429228004229873.13 Hz ± 0.001 Hz"])
+  expect budget_of(lines + ["input f = 429228004229873.13 Hz ± 0 Hz"]).value == 0.125
+}
+
+test "a term that is exactly 0, or has settled, costs no digits" {
+  term =
+    each("0 * big", "zero^0.01", "1e-9 * zero^zero", "1e-9 * (1 - exp(-big))", "1e200 * exp(-800)")
+  expect budget_of([
+    "model y [1] = x + {term}",
+    "input x = 0 ± 1e-20",
+    "constant zero = 0",
+    "constant big = 1e9",
+  ]).combined == 1e-20
+}
+
+test "a sheet is asked to choose if only plain °C has the digits" {
+  lines: List<Text> = ["model t [°C] = a", "input a = 0.1 °C ± 1e-14 K"]
+  expect needs_more_digits(lines + ["celsius absolute"])
+  expect budget_of(lines + ["celsius plain"]).value == 0.1
+  expect complaint(lines).starts_with("the budget depends on what °C means")
+}
+
+// The coefficient is 0 on paper and as an absolute temperature, and is rounding as a plain one.
+test "rounding in the way that isn't printed refuses no sheet" {
+  lines: List<Text> = [
+    "model y [K] = gain * ((a + b) / 2 - c)",
+    "input gain = 1 ± 0.1",
+    "constant a = 0.1 °C",
+    "constant b = 0.2 °C",
+    "constant c = 0.15 °C",
+  ]
+  expect needs_more_digits(lines + ["celsius plain"])
+  expect budget_of(lines).combined == 0.0
 }
 
 test "the tangent of a right angle has no budget" {

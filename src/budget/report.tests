@@ -80,8 +80,29 @@ test "a tab in place of any space changes nothing on the page" (is_tab: [Bool; 4
 }
 
 test "a precise value keeps the digits that its uncertainty is about" {
-  report = report_on(["model f [Hz] = x", "input x = 429.2280042298731 THz ± 0.2 Hz"])
+  report = report_on(["model f [Hz] = x", "input x = 429.2280042298731 THz ± 2 Hz"])
   expect cells(report, "Value")[1] == "429228004229873.1 Hz"
+}
+
+test "10 MHz that's known to a part in 10^13 has a budget" {
+  sheet_text = """
+    model f [MHz] = f0 * (1 + y)
+    constant f0 = 10 MHz
+    input y = 1.2e-12 ± 1e-13
+    """
+  expect report_on([sheet_text]) == """
+    Model: f = f0 * (1 + y)
+    Constant: f0 = 10 MHz = 10000000 1/s
+
+    Input  Reading  Value    Std uncertainty  Sensitivity  Contribution    Share
+    y      1.2e-12  1.2e-12  1e-13            1e+07 1/s    1e-12 MHz     100.0 %
+
+    Value of f                     10.000000000012 MHz
+    Combined standard uncertainty  1e-12 MHz
+    Expanded uncertainty (k = 2)   2e-12 MHz
+    Dominant input                 y
+
+    """
 }
 
 test "an instrument with no error has a value of 0" {

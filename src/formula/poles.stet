@@ -5,8 +5,8 @@ import ./evaluation { call, operate }
 import ./rounding { step_rounding }
 import ./syntax { Formula, Operation }
 
-// Bounds how far rounding has moved each step from its value on paper. A variable that has had an
-// offset added keeps that sum's rounding, however small its value is.
+// Estimates how far rounding has moved each step from its value on paper. A variable that has had
+// an offset added keeps that sum's rounding, however small its value is.
 pub fn rounding_errors(formula: Formula, values: [F64], offsets: Map<Text, F64>) -> List<F64> {
   var errors = List<F64>()
   for at, step in formula.steps {

@@ -9,7 +9,7 @@ import ./evaluation { Evaluation, call, operate }
 import ./syntax { Operation }
 
 // The part of its result by which one step may be out, which is a few units in the last place.
-internal const step_rounding = 4.0 * F64.epsilon()
+pub const step_rounding: F64 = 4.0 * F64.epsilon()
 
 // How far rounding alone can set apart two evaluations' values, and each of their derivatives.
 pub type Allowance { value: F64 = 0.0, derivatives: Map<Text, F64> = Map() }

@@ -40,9 +40,15 @@ test "prefixes are multiplied, divided and raised with their units" {
   expect parse("mm^2") == Unit { dimension: Dimension(m: 2), power_of_ten: -6 }
   expect parse("mV/µA") == parse("kΩ")
   expect parse("(mm*ks)^-2") == parse("1/(m^2*s^2)")
-  expect parse("km/h")
-    == Unit { dimension: Dimension(m: 1, s: -1), power_of_ten: 3, factor: 1.0 / 3600.0 }
+  expect parse("km/h") == Unit {
+    dimension: Dimension(m: 1, s: -1),
+    power_of_ten: 3,
+    factor: 1.0 / 3600.0,
+    factor_terms: 1.0,
+  }
+
   expect parse("min^2*min").factor == 216_000.0
+  expect parse("min^-2*km/h").factor_terms == 3.0
 }
 
 // Each symbol's exponents of kg, m and s, and its size as a power of ten, from the SI Brochure.

@@ -57,13 +57,17 @@ pub fn ratio(symbol: Str) -> Unit? {
 fn unprefixable(symbol: Str) -> Unit? {
   match symbol {
     "°C" | "℃" | "degC" => Unit { dimension: Dimension(kelvin: 1), zero: 273.15 }
-    "min" => Unit { dimension: Dimension(s: 1), factor: 60.0 }
-    "h" => Unit { dimension: Dimension(s: 1), factor: 3600.0 }
-    "°" | "deg" => Unit { dimension: dimensionless, factor: pi / 180.0 }
-    "arcmin" => Unit { dimension: dimensionless, factor: pi / 10_800.0 }
-    "arcsec" => Unit { dimension: dimensionless, factor: pi / 648_000.0 }
+    "min" => scaled(Dimension(s: 1), 60.0)
+    "h" => scaled(Dimension(s: 1), 3600.0)
+    "°" | "deg" => scaled(dimensionless, pi / 180.0)
+    "arcmin" => scaled(dimensionless, pi / 10_800.0)
+    "arcsec" => scaled(dimensionless, pi / 648_000.0)
     else => ratio(symbol)
   }
+}
+
+fn scaled(dimension: Dimension, factor: F64) -> Unit {
+  Unit { dimension, factor, factor_terms: 1.0 }
 }
 
 pub table Prefix | symbol: Str | power_of_ten: i32 {

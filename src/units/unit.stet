@@ -8,7 +8,8 @@ import ./numeral { Numeral, is_normal }
 pub data Unit {
   dimension: Dimension,
   power_of_ten: i32 = 0,
-  factor: F64 = 1.0,  // This is for units that aren't decimal, such as the hour.
+  factor: F64 = 1.0,        // This is for units that aren't decimal, such as the hour.
+  factor_terms: F64 = 0.0,  // How many of those were multiplied, and rounded, to make the factor.
   zero: F64 = 0.0,
 }
 
@@ -27,6 +28,7 @@ pub fn Unit.times(self, other: Unit) -> Unit fails DimensionError {
     @dimension.times(other.dimension),
     Int(@power_of_ten) + other.power_of_ten,
     @factor * other.factor,
+    @factor_terms + other.factor_terms,
   )
 }
 
@@ -42,6 +44,7 @@ pub fn Unit.over(self, other: Unit) -> Unit fails DimensionError {
     @dimension.over(other.dimension),
     Int(@power_of_ten) - other.power_of_ten,
     @factor / other.factor,
+    @factor_terms + other.factor_terms,
   )
 }
 
@@ -57,6 +60,7 @@ pub fn Unit.power(self, exponent: i32) -> Unit fails DimensionError {
     @dimension.whole_power(exponent),
     Int(@power_of_ten) * exponent,
     @factor.pow(F64(exponent)),
+    @factor_terms * F64(exponent).abs(),
   )
 }
 
@@ -68,10 +72,10 @@ spec fn Unit.is_step(self, dimension: Dimension, power_of_ten: Int, factor: F64)
   @dimension == dimension and @power_of_ten == power_of_ten and @factor == factor and @zero == 0.0
 }
 
-fn compound(dimension: Dimension, power: Int, factor: F64) -> Unit {
+fn compound(dimension: Dimension, power: Int, factor: F64, factor_terms: F64) -> Unit {
   power_of_ten = i32.of(power) else fail DimensionError.too_large
   if not is_normal(factor) { fail DimensionError.too_large }
-  Unit { dimension, power_of_ten, factor }
+  Unit { dimension, power_of_ten, factor, factor_terms }
 }
 
 // Converts a reading to base units. Each conversion returns none if a float can't hold its answer.
@@ -115,6 +119,12 @@ pub fn Unit.step_from_base(self, value: F64) -> F64? {
   if value == 0.0 { return 0.0 }
   scaled = value / @factor
   if is_normal(scaled) { (try Numeral.of(scaled)).to_float(-Int(@power_of_ten)) } else { none }
+}
+
+// Converts a bound on a step. One that a float can't hold becomes 0 or an infinity.
+pub fn Unit.bound_from_base(self, bound: F64) -> F64 {
+  (digits, exponent) = (bound / @factor).decimal_digits() else return F64.infinity()
+  F64.from_decimal(digits, exponent - @power_of_ten)
 }
 
 // Writing 1.1 mV for 1.1e-3 V, or for 1.1e3 µV, gives the very same float, or none for both.

@@ -1,0 +1,72 @@
+// Bounds how far rounding may have moved a formula's value from its value on paper.
+//
+// Each step is rounded as it is for finding poles. But that estimate falls short once a step has
+// lost all its digits, as in a product of two differences that both cancel, and this mustn't.
+pub module
+
+import math { pi }
+import ./evaluation { Evaluation, call, operate }
+import ./poles { is_on_pole }
+import ./rounding { step_rounding }
+import ./syntax { Formula }
+
+// `variable_error` bounds the rounding in a variable's value. Returns an infinity if there's no
+// bound.
+pub fn value_error(evaluation: Evaluation, variable_error: fn(Str) -> F64) -> F64 {
+  (formula, values) = (evaluation.formula, evaluation.values)
+  var errors = List<F64>()
+  for at, step in formula.steps {
+    value = values[at]
+
+    // Floats get no finer below their range, so exp(-800) is a 0 that isn't exact.
+    own = step_rounding * max(value.abs(), F64.smallest_normal())
+    error = match step.operation {
+      :number(number) => if is_exact(formula, at, number) { 0.0 } else { own }
+      :variable(name) => variable_error(name)
+      :negate(operand) => errors[operand]
+
+      // An operand that may be out by 1 has turning points between its ends.
+      :call(:sin | :cos | :asin | :acos, argument) if errors[argument] >= 1.0 => own + pi
+      :binary(:power, base, exponent) if values[base] < 0.0 and errors[exponent] >= 1.0 =>
+        F64.infinity()
+
+      :call(function, argument) => {
+        edge = if function is :asin | :acos { 1.0.copysign(values[argument]) } else { 0.0 }
+        own + furthest(values[argument], errors[argument], edge, moved => {
+          (call(function, moved) - value).abs()
+        })
+      }
+      :binary(operator, left, right) => own + furthest(values[left], errors[left], 0.0, first => {
+        furthest(values[right], errors[right], 0.0, second => {
+          (operate(operator, first, second) - value).abs()
+        })
+      })
+    }
+
+    if not error.is_finite() or is_on_pole(step.operation, values, errors) { return F64.infinity() }
+    errors.push(error)
+  }
+
+  errors[errors.size - 1]
+}
+
+// A longer number may only have been rounded to a whole one, as 429228004229873.02 is.
+fn is_exact(formula: Formula, at: Size, number: F64) -> Bool {
+  digits = formula.quote(at).bytes.count(byte => byte.is_digit())
+  number == number.round() and number < 1e15 and digits <= 15
+}
+
+// Returns the greatest distance that an operand gives within its error. `edge` is where the step
+// turns or its domain ends, and an operand with no result doesn't count.
+fn furthest(operand: F64, error: F64, edge: F64, distance_at: fn(F64) -> F64) -> F64 {
+  var greatest = 0.0
+  for moved in [operand - error, operand, operand + error] {
+    greatest = greatest.max_ignoring_nan(distance_at(moved))
+  }
+
+  if (edge - operand).abs() < error {
+    greatest.max_ignoring_nan(distance_at(edge))
+  } else {
+    greatest
+  }
+}
