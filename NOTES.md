@@ -4,13 +4,6 @@
 - **Should an uncertainty that's 0 on paper, but not in floats, count as 0?** Today the one that would be
   printed counts. So `sin(x)` at 90° ± 1°, with no other input, has an uncertainty of 1e-18, and is refused
   for needing more digits. `cos(x)` at 0° has exactly 0, and keeps its budget.
-- **How close is "the same, rounding apart", for a sheet with no `celsius` line?** It is taken to mean
-  the rounding of floats, and not of the printed page. So a real difference is refused even if it's too
-  small to print, or is in the coefficient of an input whose uncertainty is 0.
-- **Should a term that falls below 1e-308 on the way be 0, or be refused?** Today a function's value, or
-  a step's slope, may become 0, which breaks rule 4 if a later step scales it back up. Examples are
-  `x * exp(-800) * 1e300`, and `x * 1e-200 * 1e-200 * 1e300` at 0. Refusing every such term would also
-  refuse a settled `1 - exp(-t / tau)`. Getting both right needs numbers with a wider range.
 
 ## Rules that must always hold
 1. Multiplying two quantities adds their exponents, and dividing subtracts them.
@@ -19,7 +12,7 @@
 3. A prefixed unit converts by exactly its power of ten, so writing 1.1 mV for 0.0011 V never changes
    a budget.
 4. Each sensitivity coefficient is the model's derivative at the readings. Where there is none, no
-   budget is printed.
+   budget is printed. The one exception is that a term below 1e-308 on the way may become 0.
 5. The combined uncertainty is the square root of the sum of the squared contributions in the table,
    and no input is left out of the table.
 6. Under either `celsius` line, the 273.15 never enters an input's standard uncertainty.
@@ -47,6 +40,9 @@
   compared as a float, so one that's within about 3e-14 K of -273.15 °C is taken to be on it.
 - A sheet with no `celsius` line that has no budget either way gets the message that it would under
   `celsius absolute`. If either line would give it a budget, it is asked to choose.
+- "The same, rounding apart" means the rounding of floats, and not of the printed page. So with no `celsius`
+  line, a real difference is refused even if it's too small to print, or is in the coefficient of an input
+  whose uncertainty is 0.
 - A note under the budget names each quantity in °C, even an unused one, and says which zero it was given.
 - A relative uncertainty is a share of what the instrument shows, so 1 % of 20 °C is 0.2 K.
 - Parentheses around a whole unit change nothing, so `(%)` is a bare %. `ppm/K` and `%^1` aren't bare.
@@ -72,7 +68,8 @@
 - `J/kg*K` is refused as ambiguous. `m/s/s` is `m/s^2`.
 - Numbers are 64-bit floats. A reading, a product, a quotient, a power, a coefficient or a contribution
   that isn't zero and is outside about 1e-308 to 1e308 is refused. A term on the way may instead become
-  0 (see Open questions). So `1 - exp(-x)` is refused from about 708 to 745, and has a coefficient of 0
-  above that.
+  0, even if a later step scales it back up, as in `x * exp(-800) * 1e300`. So `1 - exp(-x)` is refused
+  from about 708 to 745, and has a coefficient of 0 above that. If x is the only input, rule 10 refuses it
+  sooner, from about 34 at ± 1.
 - A unit is refused if its size is outside that range, apart from its power of ten, as `h^90` is.
 - A formula or a unit can nest about 500 levels deep.
