@@ -50,6 +50,7 @@
 - Rows are in the sheet's order. Inputs that tie for the largest contribution are all named as dominant.
 - Uncertainties are rounded to six significant digits, and the expanded one is worked out from the
   rounded combined one. The value is shown to the combined one's last place, if a float has that many.
+  A combined uncertainty that no float can tell from a half in its sixth digit may round either way.
 - Terms that are added must have one dimension, and a plain number has none. A function other than
   `sqrt` needs a dimensionless argument, and so does the base of a power whose exponent depends on an
   input. A root must leave whole exponents, so there's no V/√Hz.

@@ -175,8 +175,9 @@ test "the combined uncertainty is the true root to six digits, at any size" (
   if digits == 0 { return }
 
   // These count in millionths of 10^place, so that half of the sixth digit is a whole number.
+  // The root is taken in floats, so it may round either way within a part in 10^14 of a half.
   root = i128(digits * 10.pow(exponent - place + 6))
-  half = i128(5 * 10.pow(exponent - place + "{digits}".size - 1))
+  half = i128(5 * 10.pow(exponent - place + "{digits}".size - 1)) + root / 10.pow(14)
   expect (root - half) * (root - half)
     <= squares * 1_000_000_000_000
     <= (root + half) * (root + half)
@@ -186,6 +187,17 @@ test "the combined uncertainty is the true root to six digits, at any size" (
   expect budget.dominant()
     == budget.rows.filter(row => row.contribution == largest).map(row => row.name)
   expect budget.rows.sum(row => budget.share(row) else 0.0).is_near(1.0, 1.1e-5)
+}
+
+// The true root is 9999985000.000000005, and the nearest float is the half itself.
+test "a root that no float can tell from a half is rounded to even" {
+  budget = budget_of([
+    "model y [1] = a - b - c",
+    "input a = 0 ± 999998e4",
+    "input b = 0 ± 5e3",
+    "input c = 0 ± 999999e1",
+  ])
+  expect budget.combined == 999998e4
 }
 
 test "there's no budget where the numbers give out" {
