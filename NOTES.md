@@ -1,9 +1,7 @@
 # Notes
 
 ## Open questions
-- **Should an uncertainty that's 0 on paper, but not in floats, count as 0?** Today the one that would be
-  printed counts. So `sin(x)` at 90° ± 1°, with no other input, has an uncertainty of 1e-18, and is refused
-  for needing more digits. `cos(x)` at 0° has exactly 0, and keeps its budget.
+None.
 
 ## Rules that must always hold
 1. Multiplying two quantities adds their exponents, and dividing subtracts them.
@@ -14,13 +12,18 @@
 4. Each sensitivity coefficient is the model's derivative at the readings. Where there is none, no
    budget is printed. The one exception is that a term below 1e-308 on the way may become 0.
 5. The combined uncertainty is the square root of the sum of the squared contributions in the table,
-   and no input is left out of the table.
+   and no input is left out of the table. Each source of uncertainty has exactly one row.
 6. Under either `celsius` line, the 273.15 never enters an input's standard uncertainty.
 7. The value never shows a digit past the combined uncertainty's sixth, unless that uncertainty is 0.
 8. No budget depends on a zero for °C that its sheet didn't choose.
 9. No budget takes a bare %, ppm or ppb as an amount of a reading in another unit.
 10. The printed value is never further from the value on paper than the combined standard uncertainty,
     unless that is 0.
+11. The effective degrees of freedom are never fewer than the fewest of any row that contributes.
+12. A sheet with no `source` line, mean, sum of terms, kind, `dof` or coverage probability has no Source,
+    Kind or Dof column, and no line for the effective degrees of freedom.
+13. A mean's reading is the exact mean, as if it were typed. Its uncertainty is right to six digits,
+    however many digits its readings share.
 
 ## Other rules
 - A coefficient is checked against the unit that the model declares for its output, since a wrong
@@ -47,7 +50,18 @@
 - A relative uncertainty is a share of what the instrument shows, so 1 % of 20 °C is 0.2 K.
 - Parentheses around a whole unit change nothing, so `(%)` is a bare %. `ppm/K` and `%^1` aren't bare.
 - An input that the formula doesn't use is listed with a coefficient of 0, and a note.
-- Rows are in the sheet's order. Inputs that tie for the largest contribution are all named as dominant.
+- `source` lines are read after all the others, so a mistake in another line is reported first.
+- A label only has to differ from its input's other labels, so it may be `pi` or a quantity's name.
+- The N of `dof = N` is written in digits alone, so `12.0`, `1e3` and `inf` are refused. A row shows its
+  own N even if that's a million or more.
+- A row contributes if its printed contribution isn't 0. Effective degrees of freedom that are exactly
+  on a half in their sixth digit round up.
+- A source's k and a coverage probability are printed as numbers, like the coverage factor, so `k = 2.00`
+  is listed as `k = 2`.
+- A sheet has one `coverage` line at most, whether it gives a factor or a probability. Without its %,
+  `coverage 95` is a factor of 95. A probability still calls for rule 12's columns if `-k` overrides it.
+- A share `of reading` is a share of the mean, if the input is one. Each of a mean's readings has to be
+  in a float's range, as the mean and its uncertainty do.
 - Uncertainties are rounded to six significant digits, and the expanded one is worked out from the
   rounded combined one. The value is shown to the combined one's last place, if a float has that many.
   A combined uncertainty that no float can tell from a half in its sixth digit may round either way.
@@ -63,6 +77,8 @@
   happen to cancel. A whole number of up to 15 digits in the formula is exact, but a constant never is,
   unless it's 0. A term that became 0 below 1e-308 counts as rounding, so `x + exp(-800) * 1e300` is
   refused if x is known to 1e-30. This refusal comes after every other.
+- Rule 10 goes by the uncertainty that would be printed, even if it's 0 on paper. So `sin(x)` at 90° ± 1°,
+  with no other input, has one of 1e-18, and is refused. `cos(x)` at 0° has exactly 0, and has a budget.
 - With no `celsius` line, the absolute way is the one that's printed, so only it needs the digits.
 - A line, and so a comment, ends at any of Unicode's line breaks, including a lone CR. A tab is read
   and printed as a space.
