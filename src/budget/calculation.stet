@@ -8,7 +8,7 @@ import units/numeral { is_normal }
 import units/unit { Unit }
 import ./coefficients
 import ./precision
-import ./sheet { Celsius, Coverage, Mistake, Quantity, Sheet }
+import ./sheet { Celsius, Coverage, Mistake, Quantity, Sheet, Source }
 import ./temperatures
 
 // The significant digits to which uncertainties are listed.
@@ -16,14 +16,9 @@ pub const listed_digits = 6
 
 const default_coverage: Coverage = 2.0
 
-// `uncertainty` and `sensitivity` are in base units, and `contribution` is in the output's unit.
-pub data Row {
-  name: Text,
-  quantity: Quantity,
-  uncertainty: F64,
-  sensitivity: F64,
-  contribution: F64,
-}
+// One source of the named input. `sensitivity` is in base units, and `contribution` is in the
+// output's unit.
+pub data Row { name: Text, source: Source, sensitivity: F64, contribution: F64 }
 
 // The numbers are in the output's unit. Each uncertainty is rounded as
 // it's listed before the next is worked out from it, so that the page can be checked by hand.
@@ -45,24 +40,23 @@ spec fn hypotenuse(rows: [Row]) -> F64 {
   hypotenuse(rows[..rows.size - 1]).hypot(last.contribution)
 }
 
-// Each input has one row, in the sheet's order, and nothing else has.
-spec fn Budget.lists_inputs_of(self, sheet: Sheet) -> Bool {
+// Each source of each input has one row, in the sheet's order, and nothing else has.
+spec fn Budget.lists_sources_of(self, sheet: Sheet) -> Bool {
   opaque
 
-  @rows.map(row => row.name) == input_names(sheet.quantities.entry_list())
+  identical(listed_sources(@rows), named_sources(sheet.quantities.entry_list()))
     and every row in @rows { row.is_from(sheet) }
 }
 
-spec fn input_names(entries: [MapEntry<Text, Quantity>]) -> [Text] {
-  entries.filter(entry => entry.value.uncertainty is not none).map(entry => entry.key)
+spec fn listed_sources(rows: [Row]) -> [(Text, Source)] { rows.map(row => (row.name, row.source)) }
+
+spec fn named_sources(entries: [MapEntry<Text, Quantity>]) -> [(Text, Source)] {
+  entries.flat_map(entry => entry.value.sources.map(source => (entry.key, source)))
 }
 
-// The row has the sheet's reading and uncertainty. Its contribution is |sensitivity| × uncertainty,
-// as a step in the output's unit.
+// The row's contribution is |sensitivity| × uncertainty, as a step in the output's unit.
 spec fn Row.is_from(self, sheet: Sheet) -> Bool {
-  identical(sheet.quantities.get(@name), some(@quantity))
-    and identical(@quantity.uncertainty, some(@uncertainty))
-    and sheet.model.unit.step_from_base(@sensitivity.abs() * @uncertainty) is some(exact)
+  sheet.model.unit.step_from_base(@sensitivity.abs() * @source.uncertainty) is some(exact)
     and as_listed(exact) == @contribution
 }
 
@@ -88,7 +82,7 @@ spec fn Row.has_slope_in(self, evaluation: Evaluation) -> Bool {
 // `chosen` is a coverage factor that overrides the sheet's. A sheet that doesn't say what °C means
 // has a budget only if that makes no difference.
 pub fn Budget.new(sheet: Sheet, chosen: Coverage? = none) -> Budget fails Mistake {
-  claim if succeeds { result.lists_inputs_of(sheet) }
+  claim if succeeds { result.lists_sources_of(sheet) }
   claim if succeeds { result.is_worked_out(sheet, sheet.celsius else :absolute) }
   claim if succeeds { result.coverage == (chosen else sheet.coverage else 2.0) }
   claim if succeeds { coefficients.check_dimensions(sheet: sheet) returned _ }
@@ -136,8 +130,8 @@ fn printable(sheet: Sheet, celsius: Celsius, chosen: Coverage?) -> Budget fails 
 
 // Returns whether the two budgets have the same result and the same coefficients, rounding apart.
 fn are_alike(sheet: Sheet, absolute: Budget, plain: Budget) -> Bool {
-  proved require absolute.lists_inputs_of(sheet) and absolute.is_worked_out(sheet, :absolute)
-  proved require plain.lists_inputs_of(sheet) and plain.is_worked_out(sheet, :plain)
+  proved require absolute.lists_sources_of(sheet) and absolute.is_worked_out(sheet, :absolute)
+  proved require plain.lists_sources_of(sheet) and plain.is_worked_out(sheet, :plain)
 
   spec ways = (evaluate(sheet, :absolute), evaluate(sheet, :plain))
   claim if Allowance(ways.0, ways.1) returns allowed {
@@ -173,7 +167,7 @@ fn celsius_not_chosen(sheet: Sheet) -> Mistake {
 
 fn work_out(sheet: Sheet, celsius: Celsius, chosen: Coverage?) -> Budget fails Mistake {
   claim if succeeds {
-    result.lists_inputs_of(sheet) and result.is_worked_out(sheet, celsius)
+    result.lists_sources_of(sheet) and result.is_worked_out(sheet, celsius)
   }
 
   claim if succeeds { coefficients.check_dimensions(sheet: sheet) returned _ }
@@ -194,12 +188,14 @@ fn work_out(sheet: Sheet, celsius: Celsius, chosen: Coverage?) -> Budget fails M
 
   var rows = List<Row>()
   for name, quantity in sheet.quantities {
-    invariant rows.map(row => row.name) + input_names(_rest.entry_list())
-      == input_names(sheet.quantities.entry_list())
+    invariant identical(
+      listed_sources(rows) + named_sources(_rest.entry_list()),
+      named_sources(sheet.quantities.entry_list()),
+    )
     invariant every row in rows { row.is_from(sheet) and row.has_slope_in(evaluation) }
 
-    if quantity.uncertainty is some(uncertainty) {
-      rows.push(row_for(sheet, evaluation, name, quantity, uncertainty))
+    if quantity.is_input {
+      rows.append(rows_for(sheet, evaluation, name, quantity.sources))
     }
   }
 
@@ -238,17 +234,10 @@ fn value_in(unit: Unit, base_value: F64, celsius: Celsius) -> F64? {
   }
 }
 
-fn row_for(
-  sheet: Sheet,
-  evaluation: Evaluation,
-  name: Str,
-  quantity: Quantity,
-  uncertainty: F64,
-) -> Row {
-  proved require identical(sheet.quantities.get(name), some(quantity))
-  proved require identical(quantity.uncertainty, some(uncertainty))
+fn rows_for(sheet: Sheet, evaluation: Evaluation, name: Text, sources: [Source]) -> List<Row> {
   claim if succeeds {
-    result.name == name and result.is_from(sheet) and result.has_slope_in(evaluation)
+    identical(listed_sources(result), sources.map(source => (name, source)))
+      and every row in result { row.is_from(sheet) and row.has_slope_in(evaluation) }
   }
 
   model = sheet.model
@@ -259,9 +248,14 @@ fn row_for(
     fail Mistake { line: model.line, message }
   }
 
-  contribution = contribution_in(model.unit, sensitivity, uncertainty)
-    else fail out_of_range("the contribution of {name}")
-  Row { name, quantity, uncertainty, sensitivity, contribution }
+  var rows = List<Row>()
+  for source in sources {
+    contribution = contribution_in(model.unit, sensitivity, source.uncertainty)
+      else fail out_of_range("the contribution of {name}")
+    rows.push(Row { name, source, sensitivity, contribution })
+  }
+
+  rows
 }
 
 fn contribution_in(unit: Unit, sensitivity: F64, uncertainty: F64) -> F64? {

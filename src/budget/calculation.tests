@@ -128,7 +128,7 @@ test "the 273.15 K is in no input's uncertainty, either way" {
     "input T = 20 °C ± {each("0.25 °C", "250 mK", "1.25 % of reading")}",
     "celsius {each(Celsius.all).name}",
   ])
-  expect (budget.value, budget.rows[0].uncertainty, budget.combined) == (20.0, 0.25, 0.25)
+  expect (budget.value, budget.rows[0].source.uncertainty, budget.combined) == (20.0, 0.25, 0.25)
 }
 
 test "the chosen coverage factor overrides the sheet's, which overrides 2" {

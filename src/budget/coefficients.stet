@@ -49,7 +49,7 @@ fn rejected_coefficients(sheet: Sheet, dimensions: [Dimension]) -> List<Rejected
       }
     }
 
-    if quantity.uncertainty is not none and terms.get(name) is some(found) {
+    if quantity.is_input and terms.get(name) is some(found) {
       accept(
         name, found, sheet.model.unit.dimension, quantity.unit.dimension,
       ) catch Rejected(rejected) {
@@ -119,7 +119,7 @@ fn step_dimensions(sheet: Sheet, evaluation: Evaluation) -> List<Dimension> {
 
     varies.push(match step.operation {
       :number(_) => false
-      :variable(name) => sheet.quantity(name).uncertainty is not none
+      :variable(name) => sheet.quantity(name).is_input
       :negate(operand) | :call(_, operand) => varies[operand]
       :binary(_, left, right) => varies[left] or varies[right]
     })
@@ -297,7 +297,7 @@ spec fn is_contradicted(
   name: Str,
   quantity: Quantity,
 ) -> Bool {
-  quantity.uncertainty is not none and terms.get(name) is some(found) and any term in found {
+  quantity.is_input and terms.get(name) is some(found) and any term in found {
     not is_quotient(term, sheet.model.unit.dimension, quantity.unit.dimension)
   }
 }

@@ -14,7 +14,7 @@ const faithful_digits = 15
 pub fn render(sheet: Sheet, budget: Budget) -> Text {
   sections = [
     heading(sheet, budget.celsius),
-    input_table(sheet.model, budget),
+    input_table(sheet, budget),
     summary(sheet.model, budget),
     notes(sheet, budget.celsius),
   ]
@@ -24,7 +24,7 @@ pub fn render(sheet: Sheet, budget: Budget) -> Text {
 fn heading(sheet: Sheet, celsius: Celsius) -> Text {
   var text = "Model: {sheet.model.output} = {sheet.model.formula.text}\n"
   for name, quantity in sheet.quantities {
-    if quantity.uncertainty is not none { continue }
+    if quantity.is_input { continue }
     converted = base_value(quantity, celsius)
     text.add("Constant: {name} = {quantity.written}")
     text.add(if converted == quantity.written { "\n" } else { " = {converted}\n" })
@@ -33,25 +33,29 @@ fn heading(sheet: Sheet, celsius: Celsius) -> Text {
   text
 }
 
-fn input_table(model: Model, budget: Budget) -> Text {
-  // Below its heading, the table has a line for each row, with that row's contribution.
+fn input_table(sheet: Sheet, budget: Budget) -> Text {
+  // Below its heading, the table has a line for each row, with its input's reading and its own
+  // contribution.
   claim any unicode.format_table(lines, _) returned text {
     result == text and lines.size == budget.rows.size + 1 and every at, row in budget.rows {
       lines[at + 1].first() == row.name
-        and lines[at + 1].get(5) == amount(row.contribution, model.written_unit)
+        and lines[at + 1].get(1) == sheet.quantities.get(row.name)?.written
+        and lines[at + 1].get(5) == amount(row.contribution, sheet.model.written_unit)
     }
   }
 
+  model = sheet.model
   var rows: List<List<Text>> = [
     ["Input", "Reading", "Value", "Std uncertainty", "Sensitivity", "Contribution", "Share"],
   ]
   for row in budget.rows {
-    dimension = row.quantity.unit.dimension
+    quantity = sheet.quantity(row.name)
+    dimension = quantity.unit.dimension
     rows.push([
       row.name,
-      row.quantity.written,
-      base_value(row.quantity, budget.celsius),
-      amount(row.uncertainty, coherent_unit(dimension)),
+      quantity.written,
+      base_value(quantity, budget.celsius),
+      amount(row.source.uncertainty, coherent_unit(dimension)),
       amount(row.sensitivity, sensitivity_unit(model.unit.dimension, dimension)),
       amount(row.contribution, model.written_unit),
       if budget.share(row) is some(share) { "{(100.0 * share).to_fixed(1)} %" } else { "-" },

@@ -17,19 +17,23 @@ pub data Model { output: Text, unit: Unit, written_unit: Text, formula: Formula,
 // Whether 0 °C is 273.15 K, or is taken as 0 K.
 pub type Celsius = absolute | plain
 
-// The numbers are in base units. A constant has no uncertainty. The two values differ only for a
+// One independent source of an input's uncertainty, which is a standard one in base units.
+pub type Source { pub readonly uncertainty: F64 }
+  claim not (@uncertainty < 0.0)
+
+// The numbers are in base units. A constant has no sources. The two values differ only for a
 // quantity in °C, and are private so that nothing can use one without saying which.
 pub type Quantity {
   pub readonly written: Text,
   pub readonly unit: Unit,
   absolute_value: F64,
   plain_value: F64,
-  pub readonly uncertainty: F64?,
+  pub readonly is_input: Bool,
+  pub readonly sources: List<Source>,
   pub readonly line: Int,
 }
   claim @plain_value.is_finite()
   claim identical(@absolute_value, @plain_value + @unit.zero)
-  claim if @uncertainty is some(uncertainty) { not (uncertainty < 0.0) }
 
 pub fn Quantity.value(self, celsius: Celsius) -> F64 {
   claim identical(
@@ -51,9 +55,9 @@ pub type Sheet {
   pub readonly celsius: Celsius?,
 }
 
-// Returns the quantity for one of the formula's variables.
+// Returns the quantity for one of the formula's variables, or for a row of the budget.
 pub fn Sheet.quantity(self, variable: Str) -> read Quantity {
-  @quantities.get(variable) else panic("a sheet has each of its formula's variables")
+  @quantities.get(variable) else panic("a sheet has each of its variables and inputs")
 }
 
 pub spec fn Sheet.has_celsius(self) -> Bool {
@@ -128,10 +132,8 @@ fn Draft.read_line(edit self, edit input: scan.Scanner, line: Int) {
       any name, added in @quantities {
         not (old @quantities).has(name)
           and added.has_reading(found.0)
-          and (added.uncertainty is not none) == (read_uncertainty called)
-          and every read_uncertainty returned uncertainty {
-            identical(added.uncertainty, some(uncertainty))
-          }
+          and added.is_input == (read_source called)
+          and every read_source returned source { identical(added.sources, [source]) }
       }
     }
   }
@@ -143,7 +145,8 @@ fn Draft.read_line(edit self, edit input: scan.Scanner, line: Int) {
   } else if input.eat_keyword("input", letters) {
     name = @read_new_name(edit input)
     (reading, quantity) = read_reading(edit input, line)
-    @quantities[name] = Quantity { ..quantity, uncertainty: read_uncertainty(edit input, reading) }
+    sources: List<Source> = [read_source(edit input, reading)]
+    @quantities[name] = Quantity { ..quantity, is_input: true, sources }
   } else if input.eat_keyword("constant", letters) {
     name = @read_new_name(edit input)
     @quantities[name] = read_reading(edit input, line).1
@@ -190,7 +193,7 @@ fn Draft.finish(take self) -> Sheet {
     }
   }
 
-  if @quantities.all((_, quantity) => quantity.uncertainty is none) {
+  if @quantities.all((_, quantity) => not quantity.is_input) {
     fail Mistake { message: "the sheet has no inputs" }
   }
 
@@ -246,7 +249,7 @@ spec fn Quantity.has_reading(self, reading: Measure) -> Bool {
 // Reads "= 1.5 mV".
 fn read_reading(edit input: scan.Scanner, line: Int) -> (Measure, Quantity) {
   claim if succeeds {
-    result.1.has_reading(result.0) and result.1.uncertainty is none
+    result.1.has_reading(result.0) and not result.1.is_input and result.1.sources.is_empty()
   }
 
   input.expect_token("=")
@@ -264,10 +267,15 @@ fn read_reading(edit input: scan.Scanner, line: Int) -> (Measure, Quantity) {
       unit: reading.unit(),
       absolute_value,
       plain_value,
-      uncertainty: none,
+      is_input: false,
+      sources: [],
       line,
     },
   )
+}
+
+fn read_source(edit input: scan.Scanner, reading: Measure) -> Source {
+  Source { uncertainty: read_uncertainty(edit input, reading) }
 }
 
 // Reads "± 2 µV" or "± 5 ppm of reading", and returns it in base units.

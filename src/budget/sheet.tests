@@ -1,7 +1,7 @@
 // Returns the value and the uncertainty of an input, in base units.
 fn read(measurement: Str, celsius: Celsius = :absolute) -> (F64, F64?) {
   x = parse("model y [1] = x\ninput x = {measurement}").quantities.get("x") else panic("it's there")
-  (x.value(celsius), x.uncertainty)
+  (x.value(celsius), x.sources.first()?.uncertainty)
 }
 
 fn complaint(text: Str) -> Text {
@@ -20,7 +20,7 @@ test "a sheet's lines come in any order, with comments and Windows line endings"
   expect sheet.model.formula.text == "V / I"
   expect sheet.quantities.map((name, quantity) => "{name} {quantity.written}")
     == ["V 1 mV", "I 2 A"]
-  expect sheet.quantities.get("I")?.uncertainty is none
+  expect not sheet.quantity("I").is_input and sheet.quantity("I").sources.is_empty()
   expect sheet.coverage == 2.58
 }
 
