@@ -296,10 +296,16 @@ pub fn Budget.share(self, row: Row) -> F64? {
   if @combined == 0.0 { none } else { (row.contribution / @combined).powi(2) }
 }
 
-// Returns the inputs with the largest contribution, which are several if there's a tie.
+// Returns the inputs whose contributions have the largest root sum of squares, to the listed
+// digits. There are several if there's a tie.
 pub fn Budget.dominant(self) -> List<Text> {
-  largest = @rows.max_by(row => row.contribution) else panic("a sheet has an input")
-  @rows
-    .filter(row => row.contribution == largest.contribution and row.contribution > 0.0)
-    .map(row => row.name)
+  var roots = Map<Text, F64>()
+  for row in @rows {
+    edit root = roots.get_or_insert(row.name, 0.0)
+    root = root.hypot(row.contribution)
+  }
+
+  totals = roots.map((name, root) => (name, as_listed(root) else panic("the total is finite")))
+  largest = totals.max_by(total => total.1) else panic("a sheet has an input")
+  totals.filter(total => total.1 == largest.1 and total.1 > 0.0).map(total => total.0)
 }

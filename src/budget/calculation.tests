@@ -474,3 +474,15 @@ test "no budget depends on a zero for °C that its sheet didn't choose" (
     expect complaint(lines).starts_with("the budget depends on what °C means")
   }
 }
+
+test "an input's sources lead together, and tie to six digits" {
+  (other, expected) = each(("4.99999", "a"), ("5", "a b"), ("5.00001", "b"))
+  budget = budget_of([
+    "model y [1] = a + b",
+    "input a = 1 ± 3",
+    "input b = 1 ± {other}",
+    "source a second ± 4",
+    "source a third ± 0.001",
+  ])
+  expect budget.dominant().join(" ") == expected
+}

@@ -38,31 +38,42 @@ fn input_table(sheet: Sheet, budget: Budget) -> Text {
   // contribution.
   claim any unicode.format_table(lines, _) returned text {
     result == text and lines.size == budget.rows.size + 1 and every at, row in budget.rows {
-      lines[at + 1].first() == row.name
-        and lines[at + 1].get(1) == sheet.quantities.get(row.name)?.written
-        and lines[at + 1].get(5) == amount(row.contribution, sheet.model.written_unit)
+      line = lines[at + 1]
+      line.size == (if sheet.is_basic() { 7 } else { 8 })
+        and line[0] == row.name
+        and line[if sheet.is_basic() { 1 } else { 2 }] == sheet.quantity(row.name).written
+        and line[line.size - 2] == amount(row.contribution, sheet.model.written_unit)
     }
   }
 
-  model = sheet.model
-  var rows: List<List<Text>> = [
-    ["Input", "Reading", "Value", "Std uncertainty", "Sensitivity", "Contribution", "Share"],
-  ]
+  (model, is_basic) = (sheet.model, sheet.is_basic())
+  var rows: List<List<Text>> = [shown_cells(is_basic, headings)]
   for row in budget.rows {
     quantity = sheet.quantity(row.name)
     dimension = quantity.unit.dimension
-    rows.push([
+    rows.push(shown_cells(is_basic, [
       row.name,
+      row.source.label else "-",
       quantity.written,
       base_value(quantity, budget.celsius),
       amount(row.source.uncertainty, coherent_unit(dimension)),
       amount(row.sensitivity, sensitivity_unit(model.unit.dimension, dimension)),
       amount(row.contribution, model.written_unit),
       if budget.share(row) is some(share) { "{(100.0 * share).to_fixed(1)} %" } else { "-" },
-    ])
+    ]))
   }
 
-  unicode.format_table(rows, [:left, :left, :left, :left, :left, :left, :right])
+  unicode.format_table(rows, rows[0].map(cell => if cell == "Share" { :right } else { :left }))
+}
+
+const headings: [Text; 8] = [
+  "Input", "Source", "Reading", "Value", "Std uncertainty", "Sensitivity", "Contribution", "Share",
+]
+
+fn shown_cells(is_basic: Bool, cells: [Text; 8]) -> List<Text> {
+  if not is_basic { return copy cells[..] }
+  [input, _source, reading, value, uncertainty, sensitivity, contribution, share] = cells
+  [input, reading, value, uncertainty, sensitivity, contribution, share]
 }
 
 fn summary(model: Model, budget: Budget) -> Text {

@@ -420,3 +420,35 @@ test "the printed value stops at the printed uncertainty's sixth digit, in any u
     expect places_in(value).1 >= places_in(cells(report, "Combined")[1]).0 - 5
   }
 }
+
+type Owner = Int where 0 <= it <= 2
+
+// Each drawn source belongs to one of three inputs, and its line is before or after theirs.
+test "each source has one row, and an auditor gets the combined uncertainty from them" (
+  sources: List<(Owner, Bool, u16)>,
+) {
+  var before = List<Text>(), after = List<Text>()
+  for index, (owner, is_before, millivolts) in sources {
+    line = "source {["c", "b", "a"][owner]} s{index} ± {millivolts} mV"
+    if is_before { before.push(line) } else { after.push(line) }
+  }
+
+  var expected = List<Text>()
+  for name in ["c", "b", "a"] {
+    if name != "b" { expected.push("{name} - 1 mV") }
+    if name == "b" { expected.push("b first 1 mV") }
+    for line in before + after {
+      words = line.words().list()
+      if words[1] == name { expected.push("{name} {words[2]} {words[4]} mV") }
+    }
+  }
+
+  inputs: List<Text> = ["input c = 1 V ± 1 mV", "input b = 2 V", "input a = 3 V ± 1 mV"]
+  report =
+    report_on(["model y [mV] = a - b + c", "source b first ± 1 mV"] + before + inputs + after)
+  rows = report.split_text("\n\n")[1].lines()[1..].map(line => cells(line, ""))
+  expect rows.map(row => "{row[0]} {row[1]} {row[row.size - 2]}") == expected
+
+  squares = rows.sum(row => number_in(row[row.size - 2]).powi(2))
+  expect number_in(cells(report, "Combined")[1]) == to_six_digits(squares.sqrt())
+}

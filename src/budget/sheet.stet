@@ -17,8 +17,9 @@ pub data Model { output: Text, unit: Unit, written_unit: Text, formula: Formula,
 // Whether 0 °C is 273.15 K, or is taken as 0 K.
 pub type Celsius = absolute | plain
 
-// One independent source of an input's uncertainty, which is a standard one in base units.
-pub type Source { pub readonly uncertainty: F64 }
+// One independent source of an input's uncertainty, which is a standard one in base units. The
+// source on an input's own line has no label.
+pub type Source { pub readonly label: Text?, pub readonly uncertainty: F64 }
   claim not (@uncertainty < 0.0)
 
 // The numbers are in base units. A constant has no sources. The two values differ only for a
@@ -28,11 +29,14 @@ pub type Quantity {
   pub readonly unit: Unit,
   absolute_value: F64,
   plain_value: F64,
+  reading: Measure,
   pub readonly is_input: Bool,
   pub readonly sources: List<Source>,
   pub readonly line: Int,
 }
   claim @plain_value.is_finite()
+  claim @is_input or @sources.is_empty()
+  claim identical(@unit, @reading.unit()) and @reading.size() == @plain_value
   claim identical(@absolute_value, @plain_value + @unit.zero)
 
 pub fn Quantity.value(self, celsius: Celsius) -> F64 {
@@ -53,6 +57,14 @@ pub type Sheet {
   pub readonly quantities: Map<Text, Quantity>,
   pub readonly coverage: Coverage?,
   pub readonly celsius: Celsius?,
+}
+  // Rows come from sources, so no input can be left out of the table, and no constant can be in it.
+  claim every _, quantity in @quantities { quantity.is_input == (quantity.sources.size > 0) }
+
+// Whether each input just has a standard uncertainty on its own line. Such a sheet has a shorter
+// page.
+pub fn Sheet.is_basic(self) -> Bool {
+  @quantities.all((_, quantity) => quantity.sources.all(source => source.label is none))
 }
 
 // Returns the quantity for one of the formula's variables, or for a row of the budget.
@@ -92,16 +104,27 @@ pub data Mistake { line: Int? = none, column: Int? = none, message: Text }
 const letters = ascii_set("abcdefghijklmnopqrstuvwxyz")
 
 pub fn parse(text: Str) -> Sheet fails Mistake {
-  var draft = Draft {}
-  for index, line in with_plain_spacing(text.trim_prefix("\u{feff}")).lines() {
+  var draft = Draft {}, source_lines = List<(Int, scan.Scanner)>()
+  plain = with_plain_spacing(text.trim_prefix("\u{feff}"))
+  for index, line in plain.lines() {
     var input = scan.new(line.cut('#').0)
-    if input.skip_to_token() is none { continue }
-    draft.read_line(edit input, index + 1) catch error {
-      fail Mistake { line: index + 1, column: error.column, message: error.message }
+    if input.eat_keyword("source", letters) {
+      source_lines.push((index + 1, input))
+    } else if input.skip_to_token() is not none {
+      draft.read_line(edit input, index + 1) catch error { fail mistake_in(index + 1, error) }
     }
   }
 
+  // A source is read against its input's reading, which may be further down.
+  for edit entry in source_lines {
+    draft.read_source_line(edit entry.1) catch error { fail mistake_in(entry.0, error) }
+  }
+
   draft.finish()
+}
+
+fn mistake_in(line: Int, error: scan.ParseError) -> Mistake {
+  Mistake { line, column: error.column, message: error.message }
 }
 
 // An editor may show any of these as the end of a line, so a comment mustn't run past one. CR LF
@@ -120,21 +143,23 @@ type Draft {
   quantities: Map<Text, Quantity> = Map(),
   coverage: Coverage? = none,
   celsius: Celsius? = none,
+  labels: Set<(Text, Text)> = Set(),  // Each is after its input's name.
 }
 
 fn Draft.read_line(edit self, edit input: scan.Scanner, line: Int) {
   // No line replaces or removes an earlier line's quantity.
   claim every name, quantity in old @quantities { identical(@quantities.get(name), some(quantity)) }
 
-  // What's read is stored under a new name, and only a line with an uncertainty makes an input.
+  // What's read is stored under a new name, and only an `input` line makes an input.
   claim if succeeds {
-    every read_reading returned found {
-      any name, added in @quantities {
-        not (old @quantities).has(name)
-          and added.has_reading(found.0)
-          and added.is_input == (read_source called)
-          and every read_source returned source { identical(added.sources, [source]) }
-      }
+    every read_input returned found {
+      any name, added in @quantities { not (old @quantities).has(name) and identical(added, found) }
+    }
+  }
+
+  claim if succeeds {
+    every read_constant returned found {
+      any name, added in @quantities { not (old @quantities).has(name) and identical(added, found) }
     }
   }
 
@@ -144,12 +169,10 @@ fn Draft.read_line(edit self, edit input: scan.Scanner, line: Int) {
     @model = read_model(edit input, @read_new_name(edit input), line)
   } else if input.eat_keyword("input", letters) {
     name = @read_new_name(edit input)
-    (reading, quantity) = read_reading(edit input, line)
-    sources: List<Source> = [read_source(edit input, reading)]
-    @quantities[name] = Quantity { ..quantity, is_input: true, sources }
+    @quantities[name] = read_input(edit input, line)
   } else if input.eat_keyword("constant", letters) {
     name = @read_new_name(edit input)
-    @quantities[name] = read_reading(edit input, line).1
+    @quantities[name] = read_constant(edit input, line)
   } else if input.eat_keyword("coverage", letters) {
     if @coverage is not none {
       fail input.error_at(start, "there's already a coverage factor")
@@ -163,9 +186,49 @@ fn Draft.read_line(edit self, edit input: scan.Scanner, line: Int) {
 
     @celsius = read_celsius(edit input)
   } else {
-    fail input.error("expected `model`, `input`, `constant`, `coverage` or `celsius`")
+    fail input.error("expected `model`, `input`, `source`, `constant`, `coverage` or `celsius`")
   }
 
+  expect_end_of_line(edit input)
+}
+
+// Reads "V meter ± 2 µV".
+fn Draft.read_source_line(edit self, edit input: scan.Scanner) {
+  // The line adds one source to the end of one input's, and changes no other quantity.
+  claim if succeeds {
+    any read_source(_, reading, _) returned source {
+      any name, before in old @quantities {
+        before.is_input
+          and identical(reading, before.reading)
+          and @quantities.get(name) is some(after)
+          and identical(after.sources, before.sources + [source])
+          and identical(after.reading, before.reading)
+          and every other, quantity in old @quantities {
+            other == name or identical(@quantities.get(other), some(quantity))
+          }
+      }
+    }
+  }
+
+  start = next_offset(edit input)
+  name = syntax.read_name(edit input) else fail input.error("expected an input's name")
+  if @quantities.get(name)?.is_input != true {
+    fail input.error_at(start, "{name} isn't an input, so it can't have a source")
+  }
+
+  label_start = next_offset(edit input)
+  label = syntax.read_name(edit input) else fail input.error("expected a label for the source")
+  if not @labels.add((name, label)) {
+    fail input.error_at(label_start, "{name} already has a source with the label {label}")
+  }
+
+  edit quantity = @quantities.get(name) else panic("it was just found")
+  source = read_source(edit input, quantity.reading, label)
+  quantity.sources.push(source)
+  expect_end_of_line(edit input)
+}
+
+fn expect_end_of_line(edit input: scan.Scanner) {
   if input.skip_to_token() is not none { fail input.error("expected the end of the line") }
 }
 
@@ -184,6 +247,13 @@ fn Draft.read_new_name(self, edit input: scan.Scanner) -> Text {
 fn Draft.finish(take self) -> Sheet {
   claim if succeeds {
     identical(result.quantities, (old self).quantities) and result.celsius == (old self).celsius
+  }
+
+  for name, quantity in @quantities {
+    if quantity.is_input and quantity.sources.is_empty() {
+      message = "{name} has no source of uncertainty: add ± and an amount, or a `source` line"
+      fail Mistake { line: quantity.line, message }
+    }
   }
 
   model = @model else fail Mistake { message: "the sheet has no model" }
@@ -242,14 +312,28 @@ fn read_measure(edit input: scan.Scanner) -> Measure {
 // A measure's size in base units, with no 273.15 in it even if it's in °C.
 spec fn Measure.size(self) -> F64? { Unit { ..@unit(), zero: 0.0 }.step_to_base(@number) }
 
-spec fn Quantity.has_reading(self, reading: Measure) -> Bool {
-  identical(@unit, reading.unit()) and reading.size() == @plain_value
+// Reads "= 1.5 mV ± 2 µV". The uncertainty may be left to `source` lines.
+fn read_input(edit input: scan.Scanner, line: Int) -> Quantity {
+  claim if succeeds {
+    result.is_input and every read_source(_, reading, _) returned source {
+      identical(reading, result.reading) and identical(result.sources, [source])
+    }
+  }
+
+  var quantity = read_constant(edit input, line)
+  quantity.is_input = true
+  if input.skip_to_token() is not none {
+    source = read_source(edit input, quantity.reading, none)
+    quantity.sources.push(source)
+  }
+
+  quantity
 }
 
 // Reads "= 1.5 mV".
-fn read_reading(edit input: scan.Scanner, line: Int) -> (Measure, Quantity) {
+fn read_constant(edit input: scan.Scanner, line: Int) -> Quantity {
   claim if succeeds {
-    result.1.has_reading(result.0) and not result.1.is_input and result.1.sources.is_empty()
+    not result.is_input and any read_measure returned reading { identical(result.reading, reading) }
   }
 
   input.expect_token("=")
@@ -259,36 +343,34 @@ fn read_reading(edit input: scan.Scanner, line: Int) -> (Measure, Quantity) {
     reading.unit().reading_to_base(reading.number),
     reading.unit().step_to_base(reading.number),
   ) else fail input.error_at(start, "this reading is out of range")
-  written = input.text_since(start).trim()
-  (
+  Quantity {
+    written: input.text_since(start).trim(),
+    unit: reading.unit(),
+    absolute_value,
+    plain_value,
     reading,
-    Quantity {
-      written,
-      unit: reading.unit(),
-      absolute_value,
-      plain_value,
-      is_input: false,
-      sources: [],
-      line,
-    },
-  )
+    is_input: false,
+    sources: [],
+    line,
+  }
 }
 
-fn read_source(edit input: scan.Scanner, reading: Measure) -> Source {
-  Source { uncertainty: read_uncertainty(edit input, reading) }
+// Reads "± 2 µV".
+fn read_source(edit input: scan.Scanner, reading: Measure, label: Text?) -> Source {
+  if not (input.eat_token("±") or input.eat("+-") or input.eat("+/-")) {
+    fail input.error("expected ± or +- and the standard uncertainty")
+  }
+
+  Source { label, uncertainty: read_uncertainty(edit input, reading) }
 }
 
-// Reads "± 2 µV" or "± 5 ppm of reading", and returns it in base units.
+// Reads "2 µV" or "5 ppm of reading", and returns it in base units.
 fn read_uncertainty(edit input: scan.Scanner, reading: Measure) -> F64 {
   claim if succeeds { not (result < 0.0) }
   claim if succeeds {
     any standard_uncertainty(measured, _, _) returned converted {
       identical(measured, reading) and identical(result, converted)
     }
-  }
-
-  if not (input.eat_token("±") or input.eat("+-") or input.eat("+/-")) {
-    fail input.error("expected ± or +- and the standard uncertainty")
   }
 
   start = next_offset(edit input)

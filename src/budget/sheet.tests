@@ -134,7 +134,7 @@ test "a bare %, ppm or ppb is an amount only of a reading in that same unit" {
 
 test "a measurement that's wrong or ambiguous is refused" {
   (measurement, expected) = each(
-    ("1 V", "1:14 expected ± or +- and the standard uncertainty"),
+    ("1 V", "1:0 x has no source of uncertainty: add ± and an amount, or a `source` line"),
     ("1,5 V ± 1 V", "1:12 expected ± or +- and the standard uncertainty"),
     ("1 ± 0.000 1", "1:21 expected the end of the line"),
     ("1 V ± -1 mV", "1:17 an uncertainty can't be negative"),
@@ -188,7 +188,38 @@ test "a sheet that's incomplete or contradicts itself is refused" {
     ("celsius", "1:8 expected `absolute` or `plain`"),
     ("celsius plainly", "1:9 expected `absolute` or `plain`"),
     ("celsius plain absolute", "1:15 expected the end of the line"),
-    ("x = 1 ± 1", "1:1 expected `model`, `input`, `constant`, `coverage` or `celsius`"),
+    ("x = 1 ± 1", "1:1 expected `model`, `input`, `source`, `constant`, `coverage` or `celsius`"),
   )
   expect complaint(text) == expected
+}
+
+test "a source line may come before or after its input, whose own source is first" {
+  sheet = parse("""
+    source x drift ± 25 % of reading
+    model y [V] = x + z
+    input x = 2 V ± 1 mV
+    source z drift +- 4 mV  # Another input may use the label.
+    input z = 1 V
+    source x pi ± 3 mV
+    """)
+  expect sheet.quantity("x").sources.map(source => (source.label else "-", source.uncertainty))
+    == [("-", 0.001), ("drift", 0.5), ("pi", 0.003)]
+  expect sheet.quantity("z").sources.map(source => source.uncertainty) == [0.004]
+}
+
+test "a source line that's wrong is refused" {
+  (rest, expected) = each(
+    ("c a ± 1 V", "2:8 c isn't an input, so it can't have a source"),
+    ("y a ± 1 V", "2:8 y isn't an input, so it can't have a source"),
+    ("w a ± 1 V", "2:8 w isn't an input, so it can't have a source"),
+    ("", "2:8 expected an input's name"),
+    ("x ± 1 V", "2:10 expected a label for the source"),
+    ("x 2nd ± 1 V", "2:10 expected a label for the source"),
+    ("x meter ± 1 V", "5:10 x already has a source with the label meter"),
+    ("x a ± 1 V 2", "2:18 expected the end of the line"),
+    ("x a ± 1 A", "2:14 the uncertainty has dimension A, but the reading has dimension V"),
+  )
+  expect complaint(
+    "model y [V] = x\nsource {rest}\ninput x = 1 V\nconstant c = 1 V\nsource x meter ± 1 V"
+  ) == expected
 }
