@@ -6,7 +6,7 @@ import unicode
 import units/dimension { Dimension, dimensionless }
 import units/symbols { coherent_unit }
 import ./calculation { Budget, Row, listed_digits, to_digits }
-import ./sheet { Celsius, Model, Quantity, Sheet }
+import ./sheet { Celsius, Model, Quantity, Sheet, kind_name }
 
 // Any decimal with this many digits survives being held in a float.
 const faithful_digits = 15
@@ -39,7 +39,7 @@ fn input_table(sheet: Sheet, budget: Budget) -> Text {
   claim any unicode.format_table(lines, _) returned text {
     result == text and lines.size == budget.rows.size + 1 and every at, row in budget.rows {
       line = lines[at + 1]
-      line.size == (if sheet.is_basic() { 7 } else { 8 })
+      line.size == (if sheet.is_basic() { 7 } else { 9 })
         and line[0] == row.name
         and line[if sheet.is_basic() { 1 } else { 2 }] == sheet.quantity(row.name).written
         and line[line.size - 2] == amount(row.contribution, sheet.model.written_unit)
@@ -57,6 +57,7 @@ fn input_table(sheet: Sheet, budget: Budget) -> Text {
       quantity.written,
       base_value(quantity, budget.celsius),
       amount(row.source.uncertainty, coherent_unit(dimension)),
+      kind_name(row.source.kind),
       amount(row.sensitivity, sensitivity_unit(model.unit.dimension, dimension)),
       amount(row.contribution, model.written_unit),
       if budget.share(row) is some(share) { "{(100.0 * share).to_fixed(1)} %" } else { "-" },
@@ -66,13 +67,14 @@ fn input_table(sheet: Sheet, budget: Budget) -> Text {
   unicode.format_table(rows, rows[0].map(cell => if cell == "Share" { :right } else { :left }))
 }
 
-const headings: [Text; 8] = [
-  "Input", "Source", "Reading", "Value", "Std uncertainty", "Sensitivity", "Contribution", "Share",
+const headings: [Text; 9] = [
+  "Input", "Source", "Reading", "Value", "Std uncertainty", "Kind", "Sensitivity", "Contribution",
+  "Share",
 ]
 
-fn shown_cells(is_basic: Bool, cells: [Text; 8]) -> List<Text> {
+fn shown_cells(is_basic: Bool, cells: [Text; 9]) -> List<Text> {
   if not is_basic { return copy cells[..] }
-  [input, _source, reading, value, uncertainty, sensitivity, contribution, share] = cells
+  [input, _source, reading, value, uncertainty, _kind, sensitivity, contribution, share] = cells
   [input, reading, value, uncertainty, sensitivity, contribution, share]
 }
 

@@ -452,3 +452,14 @@ test "each source has one row, and an auditor gets the combined uncertainty from
   squares = rows.sum(row => number_in(row[row.size - 2]).powi(2))
   expect number_in(cells(report, "Combined")[1]) == to_six_digits(squares.sqrt())
 }
+
+test "anything new on a sheet, however little it changes, gives the longer page" {
+  (rest, label, kind) = each(
+    ("\nsource x meter ± 3 mV", "meter", "standard"),
+    ("± 1 mV + 2 mV", "-", "standard"),
+    ("± 3 mV, k = 1", "-", "k = 1"),
+  )
+  report = report_on(["model y [V] = x", "input x = 1 V {rest}"])
+  expect cells(report, "x ")
+    == ["x", label, "1 V", "1 V", "0.003 V", kind, "1 V/V", "0.003 V", "100.0 %"]
+}

@@ -2,6 +2,8 @@
 // units.
 pub module
 
+part sources
+
 import scan
 import formula/syntax { Formula }
 import units/dimension { dimensionless }
@@ -16,11 +18,6 @@ pub data Model { output: Text, unit: Unit, written_unit: Text, formula: Formula,
 
 // Whether 0 °C is 273.15 K, or is taken as 0 K.
 pub type Celsius = absolute | plain
-
-// One independent source of an input's uncertainty, which is a standard one in base units. The
-// source on an input's own line has no label.
-pub type Source { pub readonly label: Text?, pub readonly uncertainty: F64 }
-  claim not (@uncertainty < 0.0)
 
 // The numbers are in base units. A constant has no sources. The two values differ only for a
 // quantity in °C, and are private so that nothing can use one without saying which.
@@ -64,7 +61,7 @@ pub type Sheet {
 // Whether each input just has a standard uncertainty on its own line. Such a sheet has a shorter
 // page.
 pub fn Sheet.is_basic(self) -> Bool {
-  @quantities.all((_, quantity) => quantity.sources.all(source => source.label is none))
+  @quantities.all((_, quantity) => quantity.sources.all(source => source.is_basic()))
 }
 
 // Returns the quantity for one of the formula's variables, or for a row of the budget.
@@ -353,15 +350,6 @@ fn read_constant(edit input: scan.Scanner, line: Int) -> Quantity {
     sources: [],
     line,
   }
-}
-
-// Reads "± 2 µV".
-fn read_source(edit input: scan.Scanner, reading: Measure, label: Text?) -> Source {
-  if not (input.eat_token("±") or input.eat("+-") or input.eat("+/-")) {
-    fail input.error("expected ± or +- and the standard uncertainty")
-  }
-
-  Source { label, uncertainty: read_uncertainty(edit input, reading) }
 }
 
 // Reads "2 µV" or "5 ppm of reading", and returns it in base units.

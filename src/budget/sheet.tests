@@ -159,6 +159,19 @@ test "a measurement that's wrong or ambiguous is refused" {
     ),
     ("1 V ± 1 mV of reading", "1:17 a share of the reading is in % or ppm, and not in V"),
     ("1 V ± 1 % of range", "1:24 expected `of reading`"),
+    ("1 V resolution 1 V", "1:15 expected ± or +- and the standard uncertainty"),
+    ("1 ± 1 +", "1:18 expected a number"),
+    ("1 ± 2 + -1", "1:19 an uncertainty can't be negative"),
+    ("1 ± 1e308 + 1e308", "1:15 this uncertainty is out of range"),
+    ("1 ± 1e-300, k = 1e300", "1:15 this uncertainty is out of range"),
+    ("1 ± 1e300, k = 1e-300", "1:15 this uncertainty is out of range"),
+    ("1 ± 1, k = 0", "1:22 the coverage factor must be a finite number above zero"),
+    ("1 ± 1, k = -2", "1:22 the coverage factor must be a finite number above zero"),
+    ("1 ± 1, k = 95 %", "1:25 expected the end of the line"),
+    ("1 ± 1, k = 2, rectangular", "1:23 expected the end of the line"),
+    ("1 ± 1, rectangular + 1", "1:30 expected the end of the line"),
+    ("1 ± 1, normal", "1:18 expected `k =`, `rectangular`, `triangular` or `u-shaped`"),
+    ("1 ± 0,5", "1:17 expected `k =`, `rectangular`, `triangular` or `u-shaped`"),
     ("1e308 kV ± 1 V", "1:11 this reading is out of range"),
     ("1e-200 V ± 1e-200 of reading", "1:22 this uncertainty is out of range"),
   )
@@ -216,10 +229,42 @@ test "a source line that's wrong is refused" {
     ("x ± 1 V", "2:10 expected a label for the source"),
     ("x 2nd ± 1 V", "2:10 expected a label for the source"),
     ("x meter ± 1 V", "5:10 x already has a source with the label meter"),
+    ("x a 1 V", "2:12 expected ±, +- or `resolution`, and an amount"),
+    ("x resolution 1 V", "2:21 expected ±, +- or `resolution`, and an amount"),
+    ("x a resolution 1 V, rectangular", "2:26 expected the end of the line"),
+    ("x a resolution -1 V", "2:23 an uncertainty can't be negative"),
     ("x a ± 1 V 2", "2:18 expected the end of the line"),
     ("x a ± 1 A", "2:14 the uncertainty has dimension A, but the reading has dimension V"),
   )
   expect complaint(
     "model y [V] = x\nsource {rest}\ninput x = 1 V\nconstant c = 1 V\nsource x meter ± 1 V"
   ) == expected
+}
+
+test "each kind divides the sum of its terms" {
+  (before, after, name, squared_divisor) = each(
+    ("±", "", "standard", 1.0),
+    ("+-", ",k=2.50", "k = 2.5", 6.25),
+    ("±", ", rectangular", "rectangular", 3.0),
+    ("±", ", triangular", "triangular", 6.0),
+    ("+/-", " , u-shaped", "u-shaped", 2.0),
+    ("resolution", "", "resolution", 12.0),
+  )
+  amount = each("6 K", "25 % of reading + 1 °C", "2e+3 mK+1K + 0.15 of reading")
+  sheet = parse("model y [K] = x\ninput x = 20 °C\nsource x a {before} {amount}{after}")
+  source = sheet.quantity("x").sources[0]
+  expect kind_name(source.kind) == name
+  expect (source.uncertainty.powi(2) * squared_divisor).is_near(36.0, 1e-13)
+}
+
+// Returns the message for a sheet, without its line and column.
+fn message_for(lines: Str) -> Text { complaint("model y [1] = x\n{lines}").cut(' ').1 else "none" }
+
+test "a term is refused wherever it stands, just if it would be as the whole uncertainty" {
+  reading = each("2 mV/V", "5 %", "5", "20 °C")
+  term = each("1 µV/V", "0.05 %", "1 ppm of reading", "1", "-1 K", "1 K", "1 K of reading")
+  sum = each("{term} + 1 % of reading", "1 % of reading + {term}")
+  expect message_for(
+    "input x = {reading}{each(" ±", "\nsource x a ±", "\nsource x a resolution")} {sum}"
+  ) == message_for("input x = {reading} ± {term}")
 }

@@ -1,0 +1,98 @@
+// Reads a source of uncertainty as a certificate or a data sheet states it.
+part of sheet
+
+pub type Kind = standard | expanded(Coverage) | rectangular | triangular | u_shaped | resolution
+
+pub table kind_name(kind: Kind) -> Text {
+  :standard    => "standard"
+  :expanded(k) => "k = {k}"
+  :rectangular => "rectangular"
+  :triangular  => "triangular"
+  :u_shaped    => "u-shaped"
+  :resolution  => "resolution"
+}
+
+// A limit is a half-width, but a resolution is the display's whole step.
+table divisor(kind: Kind) -> F64 {
+  :standard    => 1.0
+  :expanded(k) => k
+  :rectangular => 3.0.sqrt()
+  :triangular  => 6.0.sqrt()
+  :u_shaped    => 2.0.sqrt()
+  :resolution  => 12.0.sqrt()
+}
+
+// One independent source of an input's uncertainty. The numbers are in base units.
+pub type Source {
+  pub readonly label: Text?,  // The source on an input's own line has none.
+  terms: List<F64>,
+  pub readonly kind: Kind,
+  pub readonly uncertainty: F64,  // This is the standard uncertainty.
+}
+  claim identical(@uncertainty, @terms.sum() / divisor(@kind))
+  claim @uncertainty == 0.0 or is_normal(@uncertainty)
+  claim every term in @terms { not (term < 0.0) }
+
+fn Source.is_basic(self) -> Bool { @label is none and @terms.size == 1 and @kind is :standard }
+
+// Reads "± 8 ppm of reading + 2 µV, rectangular", or with a label, "resolution 0.01 mV".
+fn read_source(edit input: scan.Scanner, reading: Measure, label: Text?) -> Source {
+  claim if succeeds {
+    any read_terms(_, measured) returned terms {
+      identical(measured, reading) and identical(result.terms, terms)
+    }
+  }
+
+  is_resolution = label is not none and input.eat_keyword("resolution", letters)
+  if not (is_resolution or input.eat_token("±") or input.eat("+-") or input.eat("+/-")) {
+    fail input.error(
+      if label is none {
+        "expected ± or +- and the standard uncertainty"
+      } else {
+        "expected ±, +- or `resolution`, and an amount"
+      }
+    )
+  }
+
+  start = next_offset(edit input)
+  terms = read_terms(edit input, reading)
+  kind: Kind = if is_resolution { :resolution } else { read_kind(edit input) }
+  amount = terms.sum()
+  uncertainty = amount / divisor(kind)
+  if amount != 0.0 and not is_normal(uncertainty) {
+    fail input.error_at(start, UncertaintyError.out_of_range.message)
+  }
+
+  Source { label, terms, kind, uncertainty }
+}
+
+fn read_terms(edit input: scan.Scanner, reading: Measure) -> List<F64> {
+  claim if succeeds {
+    every term in result {
+      any read_uncertainty(_, measured) returned converted {
+        identical(measured, reading) and identical(term, converted)
+      }
+    }
+  }
+
+  var terms = List<F64>()
+  loop {
+    terms.push(read_uncertainty(edit input, reading))
+    if not input.eat_token("+") { return terms }
+  }
+}
+
+// Reads ", k = 2" or ", rectangular", if there's one.
+fn read_kind(edit input: scan.Scanner) -> Kind {
+  if not input.eat_token(",") { return :standard }
+  if input.eat_keyword("k", letters) {
+    input.expect_token("=")
+    return :expanded(read_coverage(edit input))
+  }
+
+  for kind in [Kind.rectangular, :triangular, :u_shaped] {
+    if input.eat_keyword(kind_name(kind), letters) { return kind }
+  }
+
+  fail input.error("expected `k =`, `rectangular`, `triangular` or `u-shaped`")
+}
