@@ -7,6 +7,7 @@ import formula/rounding { Allowance }
 import units/numeral { is_normal }
 import units/unit { Unit }
 import ./coefficients
+import ./freedom { effective_freedom }
 import ./precision
 import ./sheet { Celsius, Coverage, Mistake, Quantity, Sheet, Source }
 import ./temperatures
@@ -28,11 +29,17 @@ pub type Budget {
   pub readonly value: F64,
   pub readonly value_error: F64,  // How far rounding may have moved the value, once it's printed.
   pub readonly combined: F64,
+  pub readonly freedom: Int?,  // The effective degrees of freedom, or none if they're infinite.
   pub readonly coverage: Coverage,
   pub readonly expanded: F64,
 }
   claim as_listed(hypotenuse(@rows)) == @combined
   claim as_listed(@coverage * @combined) == @expanded
+  claim if @freedom is some(effective) {
+    any row in @rows {
+      row.contribution != 0.0 and row.source.freedom is some(own) and own.value() <= effective
+    }
+  }
 
 // The root of the sum of the squared contributions, taken one right triangle at a time.
 spec fn hypotenuse(rows: [Row]) -> F64 {
@@ -201,10 +208,11 @@ fn work_out(sheet: Sheet, celsius: Celsius, chosen: Coverage?) -> Budget fails M
 
   value = value_in(model.unit, base_value, celsius) else fail out_of_range(model.output)
   combined = as_listed(root_sum_of_squares(rows)) else fail out_of_range("the combined uncertainty")
+  freedom = effective_freedom(rows)
   coverage = chosen else sheet.coverage else default_coverage
   expanded = expand(combined, coverage) else fail out_of_range("the expanded uncertainty")
   value_error = precision.printed_error(sheet, celsius, evaluation, value, combined)
-  Budget { celsius, rows, value, value_error, combined, coverage, expanded }
+  Budget { celsius, rows, value, value_error, combined, freedom, coverage, expanded }
 }
 
 fn evaluate(sheet: Sheet, celsius: Celsius) -> Evaluation {

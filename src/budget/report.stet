@@ -15,7 +15,7 @@ pub fn render(sheet: Sheet, budget: Budget) -> Text {
   sections = [
     heading(sheet, budget.celsius),
     input_table(sheet, budget),
-    summary(sheet.model, budget),
+    summary(sheet, budget),
     notes(sheet, budget.celsius),
   ]
   sections.filter(section => not section.is_empty()).join("\n")
@@ -39,7 +39,7 @@ fn input_table(sheet: Sheet, budget: Budget) -> Text {
   claim any unicode.format_table(lines, _) returned text {
     result == text and lines.size == budget.rows.size + 1 and every at, row in budget.rows {
       line = lines[at + 1]
-      line.size == (if sheet.is_basic() { 7 } else { 9 })
+      line.size == (if sheet.is_basic() { 7 } else { 10 })
         and line[0] == row.name
         and line[if sheet.is_basic() { 1 } else { 2 }] == sheet.quantity(row.name).written
         and line[line.size - 2] == amount(row.contribution, sheet.model.written_unit)
@@ -58,6 +58,7 @@ fn input_table(sheet: Sheet, budget: Budget) -> Text {
       base_value(quantity, budget.celsius),
       amount(row.source.uncertainty, coherent_unit(dimension)),
       kind_name(row.source.kind),
+      if row.source.freedom is some(freedom) { freedom.decimal() } else { "inf" },
       amount(row.sensitivity, sensitivity_unit(model.unit.dimension, dimension)),
       amount(row.contribution, model.written_unit),
       if budget.share(row) is some(share) { "{(100.0 * share).to_fixed(1)} %" } else { "-" },
@@ -67,34 +68,47 @@ fn input_table(sheet: Sheet, budget: Budget) -> Text {
   unicode.format_table(rows, rows[0].map(cell => if cell == "Share" { :right } else { :left }))
 }
 
-const headings: [Text; 9] = [
-  "Input", "Source", "Reading", "Value", "Std uncertainty", "Kind", "Sensitivity", "Contribution",
-  "Share",
+const headings: [Text; 10] = [
+  "Input", "Source", "Reading", "Value", "Std uncertainty", "Kind", "Dof", "Sensitivity",
+  "Contribution", "Share",
 ]
 
-fn shown_cells(is_basic: Bool, cells: [Text; 9]) -> List<Text> {
+fn shown_cells(is_basic: Bool, cells: [Text; 10]) -> List<Text> {
   if not is_basic { return copy cells[..] }
-  [input, _source, reading, value, uncertainty, _kind, sensitivity, contribution, share] = cells
+  [input, _source, reading, value, uncertainty, _kind, _dof, sensitivity, contribution, share] =
+    cells
   [input, reading, value, uncertainty, sensitivity, contribution, share]
 }
 
-fn summary(model: Model, budget: Budget) -> Text {
+fn summary(sheet: Sheet, budget: Budget) -> Text {
   claim any unicode.format_table(lines, _) returned text {
     result == text
-      and lines.size == 4
-      and lines[0].last() == value_amount(budget, model.written_unit)
-      and lines[1].last() == amount(budget.combined, model.written_unit)
-      and lines[2].last() == amount(budget.expanded, model.written_unit)
+      and lines.size == (if sheet.is_basic() { 4 } else { 5 })
+      and lines[0].last() == value_amount(budget, sheet.model.written_unit)
+      and lines[1].last() == amount(budget.combined, sheet.model.written_unit)
+      and (sheet.is_basic() or lines[2].last() == effective_text(budget))
+      and lines[lines.size - 2].last() == amount(budget.expanded, sheet.model.written_unit)
+  }
+
+  model = sheet.model
+  var rows: List<List<Text>> = [
+    ["Value of {model.output}", value_amount(budget, model.written_unit)],
+    ["Combined standard uncertainty", amount(budget.combined, model.written_unit)],
+  ]
+  if not sheet.is_basic() {
+    rows.push(["Effective degrees of freedom", effective_text(budget)])
   }
 
   dominant = budget.dominant()
-  rows: List<List<Text>> = [
-    ["Value of {model.output}", value_amount(budget, model.written_unit)],
-    ["Combined standard uncertainty", amount(budget.combined, model.written_unit)],
+  rows.append([
     ["Expanded uncertainty (k = {budget.coverage})", amount(budget.expanded, model.written_unit)],
     ["Dominant input", if dominant.is_empty() { "none" } else { dominant.join(", ") }],
-  ]
+  ])
   unicode.format_table(rows, [])
+}
+
+fn effective_text(budget: Budget) -> Text {
+  if budget.freedom is some(freedom) { "{freedom}" } else { "inf" }
 }
 
 // These point out two slips that no check of dimensions can see.

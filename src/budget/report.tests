@@ -454,12 +454,14 @@ test "each source has one row, and an auditor gets the combined uncertainty from
 }
 
 test "anything new on a sheet, however little it changes, gives the longer page" {
-  (rest, label, kind) = each(
-    ("\nsource x meter ± 3 mV", "meter", "standard"),
-    ("± 1 mV + 2 mV", "-", "standard"),
-    ("± 3 mV, k = 1", "-", "k = 1"),
+  (rest, label, kind, freedom) = each(
+    ("\nsource x meter ± 3 mV", "meter", "standard", "inf"),
+    ("± 1 mV + 2 mV", "-", "standard", "inf"),
+    ("± 3 mV, k = 1", "-", "k = 1", "inf"),
+    ("± 3 mV, dof = 7", "-", "standard", "7"),
   )
   report = report_on(["model y [V] = x", "input x = 1 V {rest}"])
   expect cells(report, "x ")
-    == ["x", label, "1 V", "1 V", "0.003 V", kind, "1 V/V", "0.003 V", "100.0 %"]
+    == ["x", label, "1 V", "1 V", "0.003 V", kind, freedom, "1 V/V", "0.003 V", "100.0 %"]
+  expect cells(report, "Effective") == ["Effective degrees of freedom", freedom]
 }

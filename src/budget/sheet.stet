@@ -4,6 +4,7 @@ pub module
 
 part sources
 
+import big { Nat }
 import scan
 import formula/syntax { Formula }
 import units/dimension { dimensionless }

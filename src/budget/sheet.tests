@@ -168,10 +168,11 @@ test "a measurement that's wrong or ambiguous is refused" {
     ("1 ± 1, k = 0", "1:22 the coverage factor must be a finite number above zero"),
     ("1 ± 1, k = -2", "1:22 the coverage factor must be a finite number above zero"),
     ("1 ± 1, k = 95 %", "1:25 expected the end of the line"),
-    ("1 ± 1, k = 2, rectangular", "1:23 expected the end of the line"),
+    ("1 ± 1, k = 2, rectangular", "1:25 expected `dof =`"),
+    ("1 ± 1, dof = 2, k = 2", "1:25 expected the end of the line"),
     ("1 ± 1, rectangular + 1", "1:30 expected the end of the line"),
-    ("1 ± 1, normal", "1:18 expected `k =`, `rectangular`, `triangular` or `u-shaped`"),
-    ("1 ± 0,5", "1:17 expected `k =`, `rectangular`, `triangular` or `u-shaped`"),
+    ("1 ± 1, normal", "1:18 expected `k =`, `rectangular`, `triangular`, `u-shaped` or `dof =`"),
+    ("1 ± 0,5", "1:17 expected `k =`, `rectangular`, `triangular`, `u-shaped` or `dof =`"),
     ("1e308 kV ± 1 V", "1:11 this reading is out of range"),
     ("1e-200 V ± 1e-200 of reading", "1:22 this uncertainty is out of range"),
   )
@@ -231,7 +232,7 @@ test "a source line that's wrong is refused" {
     ("x meter ± 1 V", "5:10 x already has a source with the label meter"),
     ("x a 1 V", "2:12 expected ±, +- or `resolution`, and an amount"),
     ("x resolution 1 V", "2:21 expected ±, +- or `resolution`, and an amount"),
-    ("x a resolution 1 V, rectangular", "2:26 expected the end of the line"),
+    ("x a resolution 1 V, rectangular", "2:28 expected `dof =`"),
     ("x a resolution -1 V", "2:23 an uncertainty can't be negative"),
     ("x a ± 1 V 2", "2:18 expected the end of the line"),
     ("x a ± 1 A", "2:14 the uncertainty has dimension A, but the reading has dimension V"),
@@ -267,4 +268,21 @@ test "a term is refused wherever it stands, just if it would be as the whole unc
   expect message_for(
     "input x = {reading}{each(" ±", "\nsource x a ±", "\nsource x a resolution")} {sum}"
   ) == message_for("input x = {reading} ± {term}")
+}
+
+test "any source may end with its degrees of freedom" {
+  stated = each("± 1", "± 1 + 1", "± 1, k = 2", "± 1, u-shaped", "resolution 1")
+  (ending, expected) = each(
+    ("", "inf"),
+    (", dof = 1", "1"),
+    (",dof=012 # Twelve", "12"),
+    (", dof = 100000000000000000000", "100000000000000000000"),
+  )
+  sheet = parse("model y [1] = x\ninput x = 1\nsource x a {stated}{ending}")
+  expect (sheet.quantity("x").sources[0].freedom?.decimal() else "inf") == expected
+}
+
+test "degrees of freedom are a whole number from 1" {
+  expect complaint("input x = 1 ± 1, dof = {each("0", "-1", "2.5", "1e3", "inf", "")}")
+    == "1:24 the degrees of freedom must be a whole number from 1, in digits"
 }

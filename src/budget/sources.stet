@@ -22,18 +22,24 @@ table divisor(kind: Kind) -> F64 {
   :resolution  => 12.0.sqrt()
 }
 
+// A finite number of degrees of freedom. Where one is optional, none stands for infinity.
+pub type Freedom = Nat where not it.is_zero()
+
 // One independent source of an input's uncertainty. The numbers are in base units.
 pub type Source {
   pub readonly label: Text?,  // The source on an input's own line has none.
   terms: List<F64>,
   pub readonly kind: Kind,
+  pub readonly freedom: Freedom?,
   pub readonly uncertainty: F64,  // This is the standard uncertainty.
 }
   claim identical(@uncertainty, @terms.sum() / divisor(@kind))
   claim @uncertainty == 0.0 or is_normal(@uncertainty)
   claim every term in @terms { not (term < 0.0) }
 
-fn Source.is_basic(self) -> Bool { @label is none and @terms.size == 1 and @kind is :standard }
+fn Source.is_basic(self) -> Bool {
+  @label is none and @terms.size == 1 and @kind is :standard and @freedom is none
+}
 
 // Reads "± 8 ppm of reading + 2 µV, rectangular", or with a label, "resolution 0.01 mV".
 fn read_source(edit input: scan.Scanner, reading: Measure, label: Text?) -> Source {
@@ -63,7 +69,7 @@ fn read_source(edit input: scan.Scanner, reading: Measure, label: Text?) -> Sour
     fail input.error_at(start, UncertaintyError.out_of_range.message)
   }
 
-  Source { label, terms, kind, uncertainty }
+  Source { label, terms, kind, freedom: read_freedom(edit input), uncertainty }
 }
 
 fn read_terms(edit input: scan.Scanner, reading: Measure) -> List<F64> {
@@ -84,7 +90,9 @@ fn read_terms(edit input: scan.Scanner, reading: Measure) -> List<F64> {
 
 // Reads ", k = 2" or ", rectangular", if there's one.
 fn read_kind(edit input: scan.Scanner) -> Kind {
-  if not input.eat_token(",") { return :standard }
+  var ahead = copy input
+  if not ahead.eat_token(",") or ahead.eat_keyword("dof", letters) { return :standard }
+  input = ahead
   if input.eat_keyword("k", letters) {
     input.expect_token("=")
     return :expanded(read_coverage(edit input))
@@ -94,5 +102,21 @@ fn read_kind(edit input: scan.Scanner) -> Kind {
     if input.eat_keyword(kind_name(kind), letters) { return kind }
   }
 
-  fail input.error("expected `k =`, `rectangular`, `triangular` or `u-shaped`")
+  fail input.error("expected `k =`, `rectangular`, `triangular`, `u-shaped` or `dof =`")
+}
+
+const after_count = ascii_set(" ,")
+
+// Reads ", dof = 12", if it's there.
+fn read_freedom(edit input: scan.Scanner) -> Freedom? {
+  if not input.eat_token(",") { return none }
+  if not input.eat_keyword("dof", letters) { fail input.error("expected `dof =`") }
+  input.expect_token("=")
+  start = next_offset(edit input)
+  written = input.eat_until_one_of(after_count)
+  if Nat.parse_decimal(written, written.size) is some(number) and not number.is_zero() {
+    return number
+  }
+
+  fail input.error_at(start, "the degrees of freedom must be a whole number from 1, in digits")
 }

@@ -1,0 +1,69 @@
+// Works out the effective degrees of freedom, (Σc²)² / Σ(c⁴/dof), by Welch and Satterthwaite's
+// formula. It's done in whole numbers, so no power overflows and only the answer is rounded.
+import big { Nat }
+import ./calculation { Row, listed_digits }
+import ./sheet { Freedom }
+
+// From here up, the effective degrees of freedom count as infinite.
+const million = 1_000_000
+
+// Returns none for infinity.
+pub fn effective_freedom(rows: [Row]) -> Int? {
+  // They're never fewer than the fewest of any row that contributes.
+  claim if result is some(effective) {
+    any row in rows {
+      row.contribution != 0.0 and row.source.freedom is some(own) and own.value() <= effective
+    }
+  }
+
+  place = try rows.map(row => digits_of(row.contribution).1).min()
+  var squares = Nat.zero(), weighted = Fraction { above: Nat.zero(), below: Nat.from_u64(1) }
+  for row in rows {
+    if row.contribution == 0.0 { continue }
+    square = in_units_of(place, row.contribution).pow(2)
+    squares = squares.add(square)
+    if row.source.freedom is some(freedom) { weighted = weighted.plus(square.mul(square), freedom) }
+  }
+
+  rounded_down(squares.mul(squares).mul(weighted.below), weighted.above)
+}
+
+fn digits_of(contribution: F64) -> (Int, Int) {
+  contribution.decimal_digits() else panic("a contribution is finite")
+}
+
+// Returns a contribution as it's printed, as a count of a power of ten.
+fn in_units_of(place: Int, contribution: F64) -> Nat {
+  (digits, exponent) = digits_of(contribution)
+  Nat.from_u64(u64(digits)).mul(Nat.from_u64(10).pow(exponent - place))
+}
+
+data Fraction { above: Nat, below: Nat }
+
+// The denominator only grows if it has to, since many rows may have the same degrees of freedom.
+fn Fraction.plus(self, above: Nat, below: Freedom) -> Fraction {
+  division = @below.div_rem(below) else panic("degrees of freedom aren't 0")
+  if division.remainder.is_zero() {
+    Fraction { above: @above.add(above.mul(division.quotient)), below: @below }
+  } else {
+    Fraction { above: @above.mul(below).add(above.mul(@below)), below: @below.mul(below) }
+  }
+}
+
+// Rounds a quotient to six digits, and then down to a whole number. Returns none from a million up,
+// or if the denominator is 0.
+fn rounded_down(above: Nat, below: Nat) -> Int? {
+  claim if result is some(whole) {
+    below.value() > 0 and above.value() / below.value() <= whole < 1_000_000
+  }
+
+  division = try above.div_rem(below)
+  floor = try division.quotient.to_u64()
+  if floor >= million { return none }
+
+  // The fraction carries only if it's within half of the sixth digit's place of 1.
+  halves = Nat.from_u64(2 * u64(10).pow(listed_digits - "{floor}".size))
+  carries = division.remainder.mul(halves).add(below).compare(below.mul(halves)) >= 0
+  whole = Int(floor) + if carries { 1 } else { 0 }
+  if whole < million { whole } else { none }
+}
