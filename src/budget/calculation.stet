@@ -105,7 +105,9 @@ pub fn Budget.new(sheet: Sheet, chosen: Coverage? = none) -> Budget fails Mistak
   // No budget takes a value in °C for a negative number of kelvins.
   claim if succeeds and result.celsius is :absolute {
     every _, quantity in sheet.quantities {
-      quantity.unit.zero == 0.0 or not (quantity.value(:absolute) < 0.0)
+      quantity.unit.zero == 0.0
+        or (not (quantity.value(:absolute) < 0.0)
+          and every reading in quantity.absolute_repeats { not (reading < 0.0) })
     }
   }
 

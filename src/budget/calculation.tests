@@ -98,6 +98,21 @@ test "a reading below absolute zero is named before the step that it spoils" {
     == "t is -300 °C, which is below absolute zero"
 }
 
+test "each of a mean's readings has to be above absolute zero" {
+  lines: List<Text> = ["model T [K] = t", "input t = mean(-195.8 -295.8 -195.7) °C"]
+  expect budget_of(lines + ["celsius absolute"]) fails Mistake {
+    line: some(2),
+    message: "reading 2 of t is below absolute zero",
+    ..,
+  }
+
+  expect complaint(lines).starts_with("the budget depends on what °C means for t, so")
+  expect budget_of(lines + ["celsius plain"]).value == -229.1
+
+  reading = each("mean(-273.15 -273.15) °C", "mean(-300 300) K")
+  expect budget_of(["model T [K] = t", "input t = {reading}", "celsius absolute"]).value == 0.0
+}
+
 type Places = Int where 2 <= it <= 12
 
 // The value is some steps of its last place away from -273.15.

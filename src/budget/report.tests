@@ -453,6 +453,12 @@ test "each source has one row, and an auditor gets the combined uncertainty from
   expect number_in(cells(report, "Combined")[1]) == to_six_digits(squares.sqrt())
 }
 
+test "a mean alone gives the longer page" {
+  report = report_on(["model y [V] = x", "input x = mean(1.1 1.3) V"])
+  expect cells(report, "x ")
+    == ["x", "-", "mean of 2", "1.2 V", "0.1 V", "mean", "1", "1 V/V", "0.1 V", "100.0 %"]
+}
+
 test "anything new on a sheet, however little it changes, gives the longer page" {
   (rest, label, kind, freedom) = each(
     ("\nsource x meter ± 3 mV", "meter", "standard", "inf"),

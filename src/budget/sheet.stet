@@ -12,6 +12,7 @@ import units/notation
 import units/numeral { Numeral, is_normal }
 import units/symbols
 import units/unit { Unit }
+import ./repeats
 
 pub type Coverage = F64 where it > 0.0 and it.is_finite(), "must be above zero"
 
@@ -28,6 +29,7 @@ pub type Quantity {
   absolute_value: F64,
   plain_value: F64,
   reading: Measure,
+  pub readonly absolute_repeats: List<F64>,  // A mean's readings, with the unit's zero added.
   pub readonly is_input: Bool,
   pub readonly sources: List<Source>,
   pub readonly line: Int,
@@ -167,9 +169,11 @@ fn Draft.read_line(edit self, edit input: scan.Scanner, line: Int) {
     @model = read_model(edit input, @read_new_name(edit input), line)
   } else if input.eat_keyword("input", letters) {
     name = @read_new_name(edit input)
+    input.expect_token("=")
     @quantities[name] = read_input(edit input, line)
   } else if input.eat_keyword("constant", letters) {
     name = @read_new_name(edit input)
+    input.expect_token("=")
     @quantities[name] = read_constant(edit input, line)
   } else if input.eat_keyword("coverage", letters) {
     if @coverage is not none {
@@ -298,6 +302,10 @@ const around_symbol = ascii_set("() ")
 
 fn read_measure(edit input: scan.Scanner) -> Measure {
   number = Numeral.read(edit input)
+  read_unit_of(edit input, number)
+}
+
+fn read_unit_of(edit input: scan.Scanner, number: Numeral) -> Measure {
   var ahead = copy input
   if not notation.is_next(input) or ahead.eat_keyword("of", letters) { return Measure { number } }
 
@@ -310,7 +318,7 @@ fn read_measure(edit input: scan.Scanner) -> Measure {
 // A measure's size in base units, with no 273.15 in it even if it's in °C.
 spec fn Measure.size(self) -> F64? { Unit { ..@unit(), zero: 0.0 }.step_to_base(@number) }
 
-// Reads "= 1.5 mV ± 2 µV". The uncertainty may be left to `source` lines.
+// Reads "1.5 mV ± 2 µV", or a mean. The uncertainty may be left to `source` lines.
 fn read_input(edit input: scan.Scanner, line: Int) -> Quantity {
   claim if succeeds {
     result.is_input and every read_source(_, reading, _) returned source {
@@ -318,6 +326,7 @@ fn read_input(edit input: scan.Scanner, line: Int) -> Quantity {
     }
   }
 
+  if input.eat_keyword("mean", letters) { return read_mean(edit input, line) }
   var quantity = read_constant(edit input, line)
   quantity.is_input = true
   if input.skip_to_token() is not none {
@@ -328,25 +337,26 @@ fn read_input(edit input: scan.Scanner, line: Int) -> Quantity {
   quantity
 }
 
-// Reads "= 1.5 mV".
+// Reads "1.5 mV".
 fn read_constant(edit input: scan.Scanner, line: Int) -> Quantity {
   claim if succeeds {
     not result.is_input and any read_measure returned reading { identical(result.reading, reading) }
   }
 
-  input.expect_token("=")
   start = next_offset(edit input)
   reading = read_measure(edit input)
-  (some(absolute_value), some(plain_value)) = (
-    reading.unit().reading_to_base(reading.number),
-    reading.unit().step_to_base(reading.number),
-  ) else fail input.error_at(start, "this reading is out of range")
+  constant_at(reading, input.text_since(start).trim(), line)
+    else fail input.error_at(start, "this reading is out of range")
+}
+
+fn constant_at(reading: Measure, written: Str, line: Int) -> Quantity? {
   Quantity {
-    written: input.text_since(start).trim(),
+    written,
     unit: reading.unit(),
-    absolute_value,
-    plain_value,
+    absolute_value: try reading.unit().reading_to_base(reading.number),
+    plain_value: try reading.unit().step_to_base(reading.number),
     reading,
+    absolute_repeats: [],
     is_input: false,
     sources: [],
     line,

@@ -286,3 +286,70 @@ test "degrees of freedom are a whole number from 1" {
   expect complaint("input x = 1 ± 1, dof = {each("0", "-1", "2.5", "1e3", "inf", "")}")
     == "1:24 the degrees of freedom must be a whole number from 1, in digits"
 }
+
+test "a mean is the very float that it would be if it were typed" {
+  (readings, typed) = each(
+    ("0.1 0.2 0.3", "0.2"),
+    (" +.5  2. -1e-1 0e-2000000000 ", "0.6"),
+    ("1e300 1e-300 -1e300 3e-300", "1e-300"),
+    ("0.1 -0.1", "0"),
+    ("0 0", "0"),
+    ("-1 -1 -2", "-1.33333333333333333333333333"),
+    // These are on a half between two floats, and a hair above it.
+    ("9007199254740992 9007199254740994", "9007199254740993"),
+    ("27021597764222979 1e-100 0", "9007199254740993.0001"),
+  )
+  unit = each("", "mV", "°C", "h")
+  celsius = each(Celsius.all)
+  expect read("mean({readings}) {unit}", celsius).0 == read("{typed} {unit} ± 0 {unit}", celsius).0
+}
+
+type Steps = List<i16> where 2 <= it.size <= 30
+type Shared = Int where 0 <= it <= 33
+type Place = Int where -250 <= it <= 250
+
+// The model only sees the steps, which are small enough for floats.
+test "a mean's uncertainty is s/√n, however many digits its readings share" (
+  steps: Steps,
+  shared: Shared,
+  place: Place,
+) {
+  nominal = each(1, -1) * i128(10.pow(shared / 2)) * i128(10.pow(shared - shared / 2))
+  readings = steps.map(step => "{nominal + step}e{place}")
+  sheet = parse("model y [1] = x\ninput x = mean({readings.join(" ")}) {each("kV", "K*km/m")}")
+  source = sheet.quantity("x").sources[0]
+
+  count = F64(steps.size)
+  center = steps.sum(step => F64(step)) / count
+  deviation = (steps.sum(step => (F64(step) - center).powi(2)) / (count - 1.0)).sqrt()
+  expected = deviation / count.sqrt() * F64.from_decimal(1, place + 3)
+  expect source.uncertainty.is_near(expected, 1e-10 * expected)
+  expect source.freedom?.to_u64() == u64(steps.size - 1)
+}
+
+test "a mean's other sources go by the mean and its unit" {
+  sheet = parse("model y [1] = x\ninput x = mean(40 60) %\nsource x a ± 2 % + 50 % of reading")
+  expect sheet.quantity("x").sources.map(source => source.uncertainty) == [0.1, 0.27]
+  expect message_for("input x = mean(40 60) ppm\nsource x a ± 2 %").starts_with("a bare %")
+}
+
+test "a mean that's wrong is refused" {
+  after = "expected the end of the line, since a mean's other sources go on `source` lines"
+  (measurement, expected) = each(
+    ("mean()", "1:15 a mean needs two readings or more"),
+    ("mean(1)", "1:15 a mean needs two readings or more"),
+    ("mean 1 2", "1:16 expected `(`"),
+    ("mean(1 2", "1:19 expected a space or `)`"),
+    ("mean(1, 2)", "1:17 expected a space or `)`"),
+    ("mean(1-2)", "1:17 expected a space or `)`"),
+    ("mean(1.2.3)", "1:19 expected a space or `)`"),
+    ("mean(1 V 2 V)", "1:18 expected a number"),
+    ("mean(1 2) V ± 1 V", "1:23 {after}"),
+    ("mean(1 2), dof = 5", "1:20 {after}"),
+    ("mean(1 1e-2000000000)", "1:15 reading 2 is out of range"),
+    ("mean(3e-308 -2.9e-308)", "1:15 this mean or its uncertainty is out of range"),
+    ("mean(3e-308 2.9e-308)", "1:15 this mean or its uncertainty is out of range"),
+  )
+  expect complaint("input x = {measurement}") == expected
+  expect complaint("constant c = mean(1 2)") == "1:14 expected a number"
+}

@@ -1,7 +1,14 @@
-// Reads a source of uncertainty as a certificate or a data sheet states it.
+// Reads a source of uncertainty as a certificate, a data sheet or repeated readings give it.
 part of sheet
 
-pub type Kind = standard | expanded(Coverage) | rectangular | triangular | u_shaped | resolution
+pub type Kind =
+  | standard
+  | expanded(Coverage)
+  | rectangular
+  | triangular
+  | u_shaped
+  | resolution
+  | mean
 
 pub table kind_name(kind: Kind) -> Text {
   :standard    => "standard"
@@ -10,6 +17,7 @@ pub table kind_name(kind: Kind) -> Text {
   :triangular  => "triangular"
   :u_shaped    => "u-shaped"
   :resolution  => "resolution"
+  :mean        => "mean"
 }
 
 // A limit is a half-width, but a resolution is the display's whole step.
@@ -20,6 +28,7 @@ table divisor(kind: Kind) -> F64 {
   :triangular  => 6.0.sqrt()
   :u_shaped    => 2.0.sqrt()
   :resolution  => 12.0.sqrt()
+  :mean        => 1.0
 }
 
 // A finite number of degrees of freedom. Where one is optional, none stands for infinity.
@@ -119,4 +128,60 @@ fn read_freedom(edit input: scan.Scanner) -> Freedom? {
   }
 
   fail input.error_at(start, "the degrees of freedom must be a whole number from 1, in digits")
+}
+
+// Reads the "(1.1 1.3) mV" of a mean, which gives both an input's reading and its first source.
+fn read_mean(edit input: scan.Scanner, line: Int) -> Quantity {
+  start = next_offset(edit input)
+  readings = read_repeats(edit input)
+  first = read_unit_of(edit input, readings[0])
+  if input.skip_to_token() is not none {
+    fail input.error(
+      "expected the end of the line, since a mean's other sources go on `source` lines"
+    )
+  }
+
+  var absolute_repeats = List<F64>()
+  for index, reading in readings {
+    absolute_repeats.push(
+      first.unit().reading_to_base(reading)
+        else fail input.error_at(start, "reading {index + 1} is out of range")
+    )
+  }
+
+  if repeats.average(readings) is some(average)
+      and constant_at(Measure { ..first, number: average.mean }, "mean of {readings.size}", line)
+        is some(quantity)
+      and first.unit().step_to_base(average.uncertainty) is some(scatter) {
+    source = mean_source(scatter, readings.size)
+    return Quantity { ..quantity, absolute_repeats, is_input: true, sources: [source] }
+  }
+
+  fail input.error_at(start, "this mean or its uncertainty is out of range")
+}
+
+fn mean_source(uncertainty: F64, count: Size) -> Source {
+  require uncertainty == 0.0 or (uncertainty > 0.0 and is_normal(uncertainty))
+  require count >= 2
+
+  freedom = Nat.from_u64(u64(count - 1))
+  Source { label: none, terms: [uncertainty], kind: :mean, freedom, uncertainty }
+}
+
+fn read_repeats(edit input: scan.Scanner) -> List<Numeral> {
+  start = next_offset(edit input)
+  input.expect_token("(")
+  var readings = List<Numeral>()
+  while not input.eat_token(")") {
+    readings.push(Numeral.read(edit input))
+
+    // Without a space, "1.2.3" and "1-2" would each be two readings.
+    if input.peek() is not some(' ' | ')') { fail input.error("expected a space or `)`") }
+  }
+
+  if readings.size < 2 {
+    fail input.error_at(start, "a mean needs two readings or more")
+  }
+
+  readings
 }

@@ -5,11 +5,19 @@ import ./sheet { Mistake, Sheet }
 // A value in K isn't checked, since it may be a difference.
 pub fn check_absolute_zero(sheet: Sheet) fails Mistake {
   claim fails == any _, quantity in sheet.quantities {
-    quantity.unit.zero != 0.0 and quantity.value(:absolute) < 0.0
+    quantity.unit.zero != 0.0
+      and (quantity.value(:absolute) < 0.0
+        or any reading in quantity.absolute_repeats { reading < 0.0 })
   }
 
   for name, quantity in sheet.quantities {
-    if quantity.unit.zero != 0.0 and quantity.value(:absolute) < 0.0 {
+    if quantity.unit.zero == 0.0 { continue }
+    if quantity.absolute_repeats.find_where(reading => reading < 0.0) is some(index) {
+      message = "reading {index + 1} of {name} is below absolute zero"
+      fail Mistake { line: quantity.line, message }
+    }
+
+    if quantity.value(:absolute) < 0.0 {
       message = "{name} is {quantity.written}, which is below absolute zero"
       fail Mistake { line: quantity.line, message }
     }

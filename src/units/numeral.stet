@@ -3,6 +3,7 @@
 // times.
 pub module
 
+import big { Integer }
 import scan
 
 const digits = ascii_set("0123456789")
@@ -39,6 +40,20 @@ pub fn Numeral.read(edit input: scan.Scanner) -> Numeral fails scan.ParseError {
 pub fn Numeral.of(number: F64) -> Numeral? {
   (mantissa, exponent) = try number.decimal_digits()
   Numeral { mantissa: "{mantissa}", exponent: i32(exponent) }
+}
+
+// Returns a whole number times a power of ten, or none if the power is out of range.
+pub fn Numeral.from_parts(whole: Integer, power: Int) -> Numeral? {
+  Numeral { mantissa: whole.decimal(), exponent: try i32.of(power) }
+}
+
+// Returns the number exactly, as a whole number and the power of ten to multiply it by.
+pub fn Numeral.parts(self) -> (Integer, Int) {
+  (before, after) = @mantissa.cut('.')
+  fraction = after else ""
+  whole = Integer.parse_decimal("{before}{fraction}", @mantissa.size)
+    else panic("a mantissa is a sign, digits and a point")
+  (whole, @exponent - fraction.size)
 }
 
 pub fn Numeral.is_zero(self) -> Bool { not @mantissa.bytes.any(byte => byte is '1'..='9') }
