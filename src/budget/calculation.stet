@@ -9,7 +9,8 @@ import units/unit { Unit }
 import ./coefficients
 import ./freedom { effective_freedom }
 import ./precision
-import ./sheet { Celsius, Coverage, Mistake, Quantity, Sheet, Source }
+import ./sheet { Celsius, Coverage, Mistake, Percent, Quantity, Sheet, Source }
+import ./student
 import ./temperatures
 
 // The significant digits to which uncertainties are listed.
@@ -30,6 +31,7 @@ pub type Budget {
   pub readonly value_error: F64,  // How far rounding may have moved the value, once it's printed.
   pub readonly combined: F64,
   pub readonly freedom: Int?,  // The effective degrees of freedom, or none if they're infinite.
+  pub readonly probability: Percent?,  // This is none unless it set the coverage factor.
   pub readonly coverage: Coverage,
   pub readonly expanded: F64,
 }
@@ -86,12 +88,22 @@ spec fn Row.has_slope_in(self, evaluation: Evaluation) -> Bool {
   evaluation.derivative(@name) returns slope and identical(@sensitivity, slope)
 }
 
+spec fn Budget.has_coverage_of(self, sheet: Sheet, chosen: Coverage?) -> Bool {
+  match (chosen, sheet.coverage) {
+    (some(factor), _) | (none, some(:factor(factor))) =>
+      @coverage == factor and @probability is none
+    (none, some(:probability(percent))) =>
+      @probability == percent and @coverage == student.factor(percent, @freedom)
+    (none, none) => @coverage == 2.0 and @probability is none
+  }
+}
+
 // `chosen` is a coverage factor that overrides the sheet's. A sheet that doesn't say what °C means
 // has a budget only if that makes no difference.
 pub fn Budget.new(sheet: Sheet, chosen: Coverage? = none) -> Budget fails Mistake {
   claim if succeeds { result.lists_sources_of(sheet) }
   claim if succeeds { result.is_worked_out(sheet, sheet.celsius else :absolute) }
-  claim if succeeds { result.coverage == (chosen else sheet.coverage else 2.0) }
+  claim if succeeds { result.has_coverage_of(sheet, chosen) }
   claim if succeeds { coefficients.check_dimensions(sheet: sheet) returned _ }
   claim if succeeds and sheet.celsius is some(celsius) { result.celsius == celsius }
   claim if succeeds and sheet.celsius is none and sheet.has_celsius() {
@@ -211,10 +223,19 @@ fn work_out(sheet: Sheet, celsius: Celsius, chosen: Coverage?) -> Budget fails M
   value = value_in(model.unit, base_value, celsius) else fail out_of_range(model.output)
   combined = as_listed(root_sum_of_squares(rows)) else fail out_of_range("the combined uncertainty")
   freedom = effective_freedom(rows)
-  coverage = chosen else sheet.coverage else default_coverage
+  (probability, coverage) = coverage_for(sheet, chosen, freedom)
   expanded = expand(combined, coverage) else fail out_of_range("the expanded uncertainty")
   value_error = precision.printed_error(sheet, celsius, evaluation, value, combined)
-  Budget { celsius, rows, value, value_error, combined, freedom, coverage, expanded }
+  Budget { celsius, rows, value, value_error, combined, freedom, probability, coverage, expanded }
+}
+
+fn coverage_for(sheet: Sheet, chosen: Coverage?, freedom: Int?) -> (Percent?, Coverage) {
+  if chosen is some(factor) { return (none, factor) }
+  match sheet.coverage {
+    some(:factor(factor)) => (none, factor)
+    some(:probability(percent)) => (percent, student.factor(percent, freedom))
+    none => (none, default_coverage)
+  }
 }
 
 fn evaluate(sheet: Sheet, celsius: Celsius) -> Evaluation {

@@ -153,6 +153,13 @@ test "the chosen coverage factor overrides the sheet's, which overrides 2" {
   expect Budget(sheet.parse("{text}\ncoverage 3"), 1.0).expanded == 0.5
 }
 
+test "a coverage probability sets the factor, unless one is chosen" {
+  (percent, factor) = each((50.0, 0.74), (95.0, 2.78), (99.99, 15.54))
+  parsed = sheet.parse("model y [1] = x\ninput x = 1 ± 1, dof = 4\ncoverage {percent} %")
+  expect (Budget(parsed).probability, Budget(parsed).expanded) == (some(percent), factor)
+  expect Budget(parsed, 3.0).probability is none and Budget(parsed, 3.0).expanded == 3.0
+}
+
 test "inputs can tie for the lead, and none leads if nothing is uncertain" {
   tied = budget_of(["model y [1] = a - b", "input a = 1 ± 2", "input b = 1 ± 2"])
   expect tied.dominant() == ["a", "b"]

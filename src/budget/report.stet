@@ -83,7 +83,8 @@ fn shown_cells(is_basic: Bool, cells: [Text; 10]) -> List<Text> {
 fn summary(sheet: Sheet, budget: Budget) -> Text {
   claim any unicode.format_table(lines, _) returned text {
     result == text
-      and lines.size == (if sheet.is_basic() { 4 } else { 5 })
+      and lines.size
+        == (if sheet.is_basic() { 4 } else { 5 }) + (if budget.probability is none { 0 } else { 1 })
       and lines[0].last() == value_amount(budget, sheet.model.written_unit)
       and lines[1].last() == amount(budget.combined, sheet.model.written_unit)
       and (sheet.is_basic() or lines[2].last() == effective_text(budget))
@@ -98,6 +99,8 @@ fn summary(sheet: Sheet, budget: Budget) -> Text {
   if not sheet.is_basic() {
     rows.push(["Effective degrees of freedom", effective_text(budget)])
   }
+
+  if budget.probability is some(percent) { rows.push(["Coverage probability", "{percent} %"]) }
 
   dominant = budget.dominant()
   rows.append([

@@ -464,6 +464,7 @@ test "anything new on a sheet, however little it changes, gives the longer page"
     ("\nsource x meter ± 3 mV", "meter", "standard", "inf"),
     ("± 1 mV + 2 mV", "-", "standard", "inf"),
     ("± 3 mV, k = 1", "-", "k = 1", "inf"),
+    ("± 3 mV\ncoverage 95 %", "-", "standard", "inf"),
     ("± 3 mV, dof = 7", "-", "standard", "7"),
   )
   report = report_on(["model y [V] = x", "input x = 1 V {rest}"])

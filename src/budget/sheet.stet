@@ -16,6 +16,11 @@ import ./repeats
 
 pub type Coverage = F64 where it > 0.0 and it.is_finite(), "must be above zero"
 
+pub type Percent = F64 where 50.0 <= it <= 99.99
+
+// What a `coverage` line asks for.
+pub type Request = factor(Coverage) | probability(Percent)
+
 pub data Model { output: Text, unit: Unit, written_unit: Text, formula: Formula, line: Int }
 
 // Whether 0 °C is 273.15 K, or is taken as 0 K.
@@ -55,16 +60,17 @@ pub fn Quantity.value(self, celsius: Celsius) -> F64 {
 pub type Sheet {
   pub readonly model: Model,
   pub readonly quantities: Map<Text, Quantity>,
-  pub readonly coverage: Coverage?,
+  pub readonly coverage: Request?,
   pub readonly celsius: Celsius?,
 }
   // Rows come from sources, so no input can be left out of the table, and no constant can be in it.
   claim every _, quantity in @quantities { quantity.is_input == (quantity.sources.size > 0) }
 
-// Whether each input just has a standard uncertainty on its own line. Such a sheet has a shorter
-// page.
+// Whether each input just has a standard uncertainty on its own line, and there's no coverage
+// probability. Such a sheet has a shorter page.
 pub fn Sheet.is_basic(self) -> Bool {
-  @quantities.all((_, quantity) => quantity.sources.all(source => source.is_basic()))
+  @coverage is not some(:probability(_))
+    and @quantities.all((_, quantity) => quantity.sources.all(source => source.is_basic()))
 }
 
 // Returns the quantity for one of the formula's variables, or for a row of the budget.
@@ -141,7 +147,7 @@ fn with_plain_spacing(text: Str) -> Text {
 type Draft {
   model: Model? = none,
   quantities: Map<Text, Quantity> = Map(),
-  coverage: Coverage? = none,
+  coverage: Request? = none,
   celsius: Celsius? = none,
   labels: Set<(Text, Text)> = Set(),  // Each is after its input's name.
 }
@@ -180,7 +186,7 @@ fn Draft.read_line(edit self, edit input: scan.Scanner, line: Int) {
       fail input.error_at(start, "there's already a coverage factor")
     }
 
-    @coverage = read_coverage(edit input)
+    @coverage = read_request(edit input)
   } else if input.eat_keyword("celsius", letters) {
     if @celsius is not none {
       fail input.error_at(start, "there's already a `celsius` line")
@@ -456,6 +462,21 @@ fn share_of(reading: Measure, share: F64) -> F64? {
 
   shown = (try reading.unit().step_to_base(reading.number)).abs()
   if shown == 0.0 or share == 0.0 or is_normal(share * shown) { share * shown } else { none }
+}
+
+// Reads "2" or "95 %".
+fn read_request(edit input: scan.Scanner) -> Request {
+  start = next_offset(edit input)
+  var ahead = copy input
+  number = Numeral.read(edit ahead).to_float()
+  if not ahead.eat_token("%") { return :factor(read_coverage(edit input)) }
+
+  input = ahead
+  if number is some(written) and Percent.of(written) is some(percent) {
+    return :probability(percent)
+  }
+
+  fail input.error_at(start, "the coverage probability must be from 50 % to 99.99 %")
 }
 
 fn read_coverage(edit input: scan.Scanner) -> Coverage {

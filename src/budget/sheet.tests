@@ -21,12 +21,12 @@ test "a sheet's lines come in any order, with comments and Windows line endings"
   expect sheet.quantities.map((name, quantity) => "{name} {quantity.written}")
     == ["V 1 mV", "I 2 A"]
   expect not sheet.quantity("I").is_input and sheet.quantity("I").sources.is_empty()
-  expect sheet.coverage == 2.58
+  expect sheet.coverage == :factor(2.58)
 }
 
 test "a comment that ends with a carriage return doesn't hide the next line" {
   sheet = parse("model y [V] = x\ninput x = 1 V ± 1 mV  # meter\rcoverage 3\n")
-  expect sheet.coverage == 3.0
+  expect sheet.coverage == :factor(3.0)
 }
 
 // These are all of Unicode's mandatory line breaks.
@@ -196,6 +196,11 @@ test "a sheet that's incomplete or contradicts itself is refused" {
     ("constant pi = 3", "1:10 the name pi is already taken"),
     ("constant x = 1 ± 1", "1:16 expected the end of the line"),
     ("coverage 2\ncoverage 3", "2:1 there's already a coverage factor"),
+    ("coverage 95 %\ncoverage 2", "2:1 there's already a coverage factor"),
+    ("coverage 49.99 %", "1:10 the coverage probability must be from 50 % to 99.99 %"),
+    ("coverage 99.991%", "1:10 the coverage probability must be from 50 % to 99.99 %"),
+    ("coverage 1e999 %", "1:10 the coverage probability must be from 50 % to 99.99 %"),
+    ("coverage 95 ppm", "1:13 expected the end of the line"),
     ("coverage 0", "1:10 the coverage factor must be a finite number above zero"),
     ("celsius plain\ncelsius plain", "2:1 there's already a `celsius` line"),
     ("celsius absolute\ncelsius plain", "2:1 there's already a `celsius` line"),
