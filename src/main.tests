@@ -3,6 +3,7 @@ import tasks
 import server/scenarios { CommandResult, run_command, start_command }
 
 const resistance: [u8] = embed "../examples/resistance.txt"
+const certificates: [u8] = embed "../examples/certificates.txt"
 
 // The numbers were checked against the model's derivatives, worked out by hand.
 const resistance_budget = """
@@ -48,6 +49,89 @@ test "the coverage factor can be chosen on the command line" with scenarios {
     expect run_command("sheet -k 3").stdout
       .contains("Expanded uncertainty (k = 3)   0.00778305 Ω\n")
     expect run_command("sheet -k 0") == refusal(2, "--coverage: must be above zero (see --help)")
+  })
+}
+
+test "a sheet may give its uncertainties as the lab was handed them" with scenarios {
+  expected = """
+    Model: R = V / I
+
+    Input  Source   Reading     Value        Std uncertainty  Kind         Dof  Sensitivity  Contribution    Share
+    V      -        mean of 4   1.00042 V    7.07107e-06 V    mean         3    99.979 Ω/V   0.000706958 Ω  39.1 %
+    V      meter    mean of 4   1.00042 V    5.77544e-06 V    rectangular  inf  99.979 Ω/V   0.000577423 Ω  26.1 %
+    V      display  mean of 4   1.00042 V    2.88675e-06 V    resolution   inf  99.979 Ω/V   0.000288615 Ω   6.5 %
+    I      -        10.0021 mA  0.0100021 A  6.00126e-08 A    k = 2        12   -10000 Ω/A   0.000600126 Ω  28.2 %
+
+    Value of R                       100.02099559 Ω
+    Combined standard uncertainty    0.00112989 Ω
+    Effective degrees of freedom     17
+    Coverage probability             95 %
+    Expanded uncertainty (k = 2.11)  0.00238407 Ω
+    Dominant input                   V
+
+    """
+  with_tool(() => {
+    expect run_command("", input: certificates) == CommandResult { stdout: expected }
+  })
+}
+
+test "-k overrides a coverage probability" with scenarios {
+  means = """
+    model y [1] = a - b + c
+    input a = mean(1.1 1.3)
+    input b = mean(0.1 0.3)
+    input c = mean(0.1 0.1 0.1)
+    coverage 95 %
+    """
+  expected = """
+    Model: y = a - b + c
+
+    Input  Source  Reading    Value  Std uncertainty  Kind  Dof  Sensitivity  Contribution   Share
+    a      -       mean of 2  1.2    0.1              mean  1    1            0.1           50.0 %
+    b      -       mean of 2  0.2    0.1              mean  1    -1           0.1           50.0 %
+    c      -       mean of 3  0.1    0                mean  2    1            0              0.0 %
+
+    Value of y                     1.1
+    Combined standard uncertainty  0.141421
+    Effective degrees of freedom   2
+    Expanded uncertainty (k = 3)   0.424263
+    Dominant input                 a, b
+
+    """
+  with_tool(() => {
+    expect run_command("-k 3", input: means) == CommandResult { stdout: expected }
+  })
+}
+
+test "a source that breaks a rule stops the run, and its line is given" with scenarios {
+  load_cell = """
+    model F [N] = F0 * S / S0
+    constant F0 = 1 kN
+    constant S0 = 2 mV/V
+    input S = 2 mV/V
+    source S amplifier ± 1 µV/V + 0.05 %, rectangular
+    """
+  heater = """
+    model P [W] = V^2 / R
+    input V = 10 V ± 2 mV, k = 2
+    constant R = 100 Ω
+    source R drift ± 5 ppm of reading, rectangular
+    """
+  nitrogen = """
+    celsius absolute
+    model T [K] = t
+    input t = mean(-195.8 -295.8 -195.7) °C
+    """
+  with_tool(() => {
+    expect run_command("", input: load_cell) == refusal(
+      1,
+      "line 5, column 31: a bare %, ppm or ppb is ambiguous beside a reading in another unit "
+        + "(for a relative uncertainty, add `of reading`, or else use the reading's own unit)",
+    )
+    expect run_command("", input: heater)
+      == refusal(1, "line 4, column 8: R isn't an input, so it can't have a source")
+    expect run_command("", input: nitrogen)
+      == refusal(1, "line 3: reading 2 of t is below absolute zero")
   })
 }
 
@@ -118,7 +202,8 @@ test "a reader that goes away ends the tool with 141" with scenarios {
 
 // Each edit replaces a byte, or removes it.
 test "a damaged sheet doesn't crash or hang the program" (edits: [(u16, u8?); 2]) {
-  var input = copy resistance
+  original = each(resistance, certificates)
+  var input = copy original
   for (position, new_byte) in edits {
     index = Int(position) % input.size
     if new_byte is some(byte) { input[index] = byte } else { _ = input.remove(index) }

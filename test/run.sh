@@ -64,3 +64,22 @@ nested() {
 nested 499 | expect_exit 0 "$PROGRAM"
 nested 1000000 | expect_exit 1 "$PROGRAM"
 expect_text err 'nested too deeply'
+
+# 200,000 readings from a counter, whose s/√n is 1 µHz / √199999. One has 100,000 more digits.
+awk 'BEGIN {
+  printf "model f [Hz] = r\ncoverage 95 %%\ninput r = mean(10000000.000001"
+  for (i = 0; i < 100000; i++) printf "0"
+  for (i = 2; i <= 200000; i++) printf (i % 2 ? " 10000000.000001" : " 10000000.000003")
+  print ") Hz\nsource r timebase ± 1 µHz"
+}' | expect_exit 0 "$PROGRAM"
+expect_text out 'mean of 200000  10000000.000002 1/s  2.23607e-09 1/s'
+
+# 90,000 equal sources of one input combine to 300 times one of them, and their freedom adds up.
+awk 'BEGIN {
+  print "model U [V] = x\ninput x = 1 V\ncoverage 99.99 %"
+  for (i = 1; i <= 90000; i++) print "source x s" i " +- 2 uV, k = 2, dof = 11"
+}' | expect_exit 0 "$PROGRAM"
+[ "$(grep -c '^x  *s[0-9]* .* 1e-06 V ' out)" = 90000 ]
+expect_text out 'Combined standard uncertainty    0.0003 V'
+expect_text out 'Effective degrees of freedom     990000'
+expect_text out 'Expanded uncertainty (k = 3.89)  0.001167 V'

@@ -472,3 +472,96 @@ test "anything new on a sheet, however little it changes, gives the longer page"
     == ["x", label, "1 V", "1 V", "0.003 V", kind, freedom, "1 V/V", "0.003 V", "100.0 %"]
   expect cells(report, "Effective") == ["Effective degrees of freedom", freedom]
 }
+
+test "the GUM's end gauge has 16 degrees of freedom, and k = 2.92" {
+  sheet_text = """
+    model l [nm] = ls + d - ls * (dalpha * theta + alpha * dtheta)
+    input ls = 50.000623 mm ± 75 nm, k = 3, dof = 18
+    input d = 215 nm
+    source d repeats ± 5.8 nm, dof = 24
+    source d random ± 10 nm, k = 2.57, dof = 5
+    source d systematic ± 20 nm, k = 3, dof = 8
+    input alpha = 11.5 ppm/K ± 2 ppm/K, rectangular
+    input theta = -0.1 K
+    source theta bed ± 0.2 K
+    source theta cycle ± 0.5 K, u-shaped
+    input dalpha = 0 ppm/K ± 1 ppm/K, rectangular, dof = 50
+    input dtheta = 0 K ± 0.05 K, rectangular, dof = 2
+    coverage 99 %
+    """
+  expect report_on([sheet_text]) == """
+    Model: l = ls + d - ls * (dalpha * theta + alpha * dtheta)
+
+    Input   Source      Reading       Value          Std uncertainty  Kind         Dof  Sensitivity       Contribution   Share
+    ls      -           50.000623 mm  0.050000623 m  2.5e-08 m        k = 3        18   1 m/m             25 nm         62.4 %
+    d       repeats     215 nm        2.15e-07 m     5.8e-09 m        standard     24   1 m/m             5.8 nm         3.4 %
+    d       random      215 nm        2.15e-07 m     3.89105e-09 m    k = 2.57     5    1 m/m             3.89105 nm     1.5 %
+    d       systematic  215 nm        2.15e-07 m     6.66667e-09 m    k = 3        8    1 m/m             6.66667 nm     4.4 %
+    alpha   -           11.5 ppm/K    1.15e-05 1/K   1.1547e-06 1/K   rectangular  inf  0 m·K             0 nm           0.0 %
+    theta   bed         -0.1 K        -0.1 K         0.2 K            standard     inf  0 m/K             0 nm           0.0 %
+    theta   cycle       -0.1 K        -0.1 K         0.353553 K       u-shaped     inf  0 m/K             0 nm           0.0 %
+    dalpha  -           0 ppm/K       0 1/K          5.7735e-07 1/K   rectangular  50   0.00500006 m·K    2.88679 nm     0.8 %
+    dtheta  -           0 K           0 K            0.0288675 K      rectangular  2    -5.75007e-07 m/K  16.599 nm     27.5 %
+
+    Value of l                       50000838 nm
+    Combined standard uncertainty    31.6557 nm
+    Effective degrees of freedom     16
+    Coverage probability             99 %
+    Expanded uncertainty (k = 2.92)  92.4346 nm
+    Dominant input                   ls
+
+    """
+}
+
+test "a thermometer has a mean in °C, and sources above and below it" {
+  sheet_text = """
+    celsius absolute
+    source ti bath ± 0.03 K, triangular
+    model E [K] = ti - tr
+    input ti = mean(20.11 20.13 20.12 20.15 20.14) °C
+    input tr = 20.00 °C ± 0.036 °C, k = 2
+    coverage 95.45 %
+    source ti drift ± 0.1 % of reading, u-shaped
+    """
+  expect report_on([sheet_text]) == """
+    Model: E = ti - tr
+
+    Input  Source  Reading    Value     Std uncertainty  Kind        Dof  Sensitivity  Contribution   Share
+    ti     -       mean of 5  293.28 K  0.00707107 K     mean        4    1 K/K        0.00707107 K   6.9 %
+    ti     bath    mean of 5  293.28 K  0.0122474 K      triangular  inf  1 K/K        0.0122474 K   20.6 %
+    ti     drift   mean of 5  293.28 K  0.0142341 K      u-shaped    inf  1 K/K        0.0142341 K   27.9 %
+    tr     -       20.00 °C   293.15 K  0.018 K          k = 2       inf  -1 K/K       0.018 K       44.6 %
+
+    Value of E                     0.13 K
+    Combined standard uncertainty  0.0269557 K
+    Effective degrees of freedom   844
+    Coverage probability           95.45 %
+    Expanded uncertainty (k = 2)   0.0539114 K
+    Dominant input                 ti
+
+    Note: 0 °C is 273.15 K for ti, tr. Write a temperature difference in K.
+
+    """
+}
+
+test "a counter's readings agree to twelve digits" {
+  sheet_text = """
+    model f [Hz] = r
+    input r = mean(10000000.00001 10000000.00004 10000000.00002 10000000.00005 10000000.00003) Hz
+    coverage 95 %
+    """
+  expect report_on([sheet_text]) == """
+    Model: f = r
+
+    Input  Source  Reading    Value               Std uncertainty  Kind  Dof  Sensitivity  Contribution      Share
+    r      -       mean of 5  10000000.00003 1/s  7.07107e-06 1/s  mean  4    1 (1/s)·s    7.07107e-06 Hz  100.0 %
+
+    Value of f                       10000000.00003 Hz
+    Combined standard uncertainty    7.07107e-06 Hz
+    Effective degrees of freedom     4
+    Coverage probability             95 %
+    Expanded uncertainty (k = 2.78)  1.96576e-05 Hz
+    Dominant input                   r
+
+    """
+}
