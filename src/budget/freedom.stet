@@ -18,14 +18,87 @@ pub fn effective_freedom(rows: [Row]) -> Int? {
 
   place = try rows.map(row => digits_of(row.contribution).1).min()
   var squares = Nat.zero(), weighted = Fraction { above: Nat.zero(), below: Nat.from_u64(1) }
+  spec var fewest = 0  // This stays 0 until a row with finite degrees of freedom contributes.
   for row in rows {
+    invariant weighted.below.value() > 0 and fewest >= 0
+    invariant is_at_least(fewest, squares.value(), weighted.above.value(), weighted.below.value())
+    invariant if fewest == 0 { weighted.above.value() == 0 } else { has_contributor(rows, fewest) }
+
     if row.contribution == 0.0 { continue }
     square = in_units_of(place, row.contribution).pow(2)
+    proof more_squares(
+      fewest,
+      squares.value(),
+      square.value(),
+      weighted.above.value(),
+      weighted.below.value(),
+    )
+    if row.source.freedom is some(freedom) {
+      spec before = weighted
+      weighted = weighted.plus(square.mul(square), freedom)
+      spec least = if fewest == 0 { freedom.value() } else { min(fewest, freedom.value()) }
+      proof one_more_row(
+        fewest,
+        least,
+        freedom.value(),
+        squares.value(),
+        square.value(),
+        before.above.value(),
+        before.below.value(),
+      )
+      proof same_fraction(
+        least,
+        squares.value() + square.value(),
+        before.above.value() * freedom.value()
+          + square.value() * square.value() * before.below.value(),
+        before.below.value() * freedom.value(),
+        weighted.above.value(),
+        weighted.below.value(),
+      )
+      spec fewest = least
+    }
+
     squares = squares.add(square)
-    if row.source.freedom is some(freedom) { weighted = weighted.plus(square.mul(square), freedom) }
   }
 
   rounded_down(squares.mul(squares).mul(weighted.below), weighted.above)
+}
+
+spec fn has_contributor(rows: [Row], freedom: Int) -> Bool {
+  any row in rows {
+    row.contribution != 0.0 and row.source.freedom is some(own) and own.value() == freedom
+  }
+}
+
+// Whether squares² / (above / below) is no less than `freedom`.
+spec fn is_at_least(freedom: Int, squares: Int, above: Int, below: Int) -> Bool {
+  freedom * above <= squares * squares * below
+}
+
+proof fn more_squares(fewest: Int, squares: Int, square: Int, above: Int, below: Int) {
+  require squares >= 0, square >= 0, below > 0, is_at_least(fewest, squares, above, below)
+  claim is_at_least(fewest, squares + square, above, below)
+}
+
+proof fn one_more_row(
+  fewest: Int,
+  least: Int,
+  own: Int,
+  squares: Int,
+  square: Int,
+  above: Int,
+  below: Int,
+) {
+  require squares >= 0, square >= 0, above >= 0, below > 0, 0 < least <= own
+  require above == 0 or least <= fewest
+  require is_at_least(fewest, squares, above, below)
+  claim is_at_least(least, squares + square, above * own + square * square * below, below * own)
+}
+
+proof fn same_fraction(freedom: Int, squares: Int, above: Int, below: Int, top: Int, bottom: Int) {
+  require below > 0, bottom > 0, top * below == above * bottom
+  require is_at_least(freedom, squares, above, below)
+  claim is_at_least(freedom, squares, top, bottom)
 }
 
 fn digits_of(contribution: F64) -> (Int, Int) {
@@ -42,6 +115,12 @@ data Fraction { above: Nat, below: Nat }
 
 // The denominator only grows if it has to, since many rows may have the same degrees of freedom.
 fn Fraction.plus(self, above: Nat, below: Freedom) -> Fraction {
+  claim if @below.value() > 0 {
+    result.below.value() > 0
+      and result.above.value() * (@below.value() * below.value())
+        == (@above.value() * below.value() + above.value() * @below.value()) * result.below.value()
+  }
+
   division = @below.div_rem(below) else panic("degrees of freedom aren't 0")
   if division.remainder.is_zero() {
     Fraction { above: @above.add(above.mul(division.quotient)), below: @below }

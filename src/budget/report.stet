@@ -37,35 +37,49 @@ fn input_table(sheet: Sheet, budget: Budget) -> Text {
   // Below its heading, the table has a line for each row, with its input's reading and its own
   // contribution.
   claim any unicode.format_table(lines, _) returned text {
-    result == text and lines.size == budget.rows.size + 1 and every at, row in budget.rows {
-      line = lines[at + 1]
-      line.size == (if sheet.is_basic() { 7 } else { 10 })
-        and line[0] == row.name
-        and line[if sheet.is_basic() { 1 } else { 2 }] == sheet.quantity(row.name).written
-        and line[line.size - 2] == amount(row.contribution, sheet.model.written_unit)
-    }
+    result == text
+      and lines.size == budget.rows.size + 1
+      and every at, row in budget.rows { is_line_for(lines[at + 1], sheet, row) }
   }
 
-  (model, is_basic) = (sheet.model, sheet.is_basic())
+  is_basic = sheet.is_basic()
   var rows: List<List<Text>> = [shown_cells(is_basic, headings)]
-  for row in budget.rows {
-    quantity = sheet.quantity(row.name)
-    dimension = quantity.unit.dimension
-    rows.push(shown_cells(is_basic, [
-      row.name,
-      row.source.label else "-",
-      quantity.written,
-      base_value(quantity, budget.celsius),
-      amount(row.source.uncertainty, coherent_unit(dimension)),
-      kind_name(row.source.kind),
-      if row.source.freedom is some(freedom) { freedom.decimal() } else { "inf" },
-      amount(row.sensitivity, sensitivity_unit(model.unit.dimension, dimension)),
-      amount(row.contribution, model.written_unit),
-      if budget.share(row) is some(share) { "{(100.0 * share).to_fixed(1)} %" } else { "-" },
-    ]))
+  for done, row in budget.rows {
+    invariant rows.size == done + 1
+    invariant every at in 0..done { is_line_for(rows[at + 1], sheet, budget.rows[at]) }
+
+    rows.push(shown_cells(is_basic, cells_of(sheet, budget, row)))
   }
 
   unicode.format_table(rows, rows[0].map(cell => if cell == "Share" { :right } else { :left }))
+}
+
+spec fn is_line_for(line: [Text], sheet: Sheet, row: Row) -> Bool {
+  line.size == (if sheet.is_basic() { 7 } else { 10 })
+    and line[0] == row.name
+    and line[if sheet.is_basic() { 1 } else { 2 }] == sheet.quantities.get(row.name)?.written
+    and line[line.size - 2] == amount(row.contribution, sheet.model.written_unit)
+}
+
+fn cells_of(sheet: Sheet, budget: Budget, row: Row) -> [Text; 10] {
+  claim result[0] == row.name
+    and result[2] == sheet.quantities.get(row.name)?.written
+    and result[8] == amount(row.contribution, sheet.model.written_unit)
+
+  (model, quantity) = (sheet.model, sheet.quantity(row.name))
+  dimension = quantity.unit.dimension
+  [
+    row.name,
+    row.source.label else "-",
+    quantity.written,
+    base_value(quantity, budget.celsius),
+    amount(row.source.uncertainty, coherent_unit(dimension)),
+    kind_name(row.source.kind),
+    if row.source.freedom is some(freedom) { freedom.decimal() } else { "inf" },
+    amount(row.sensitivity, sensitivity_unit(model.unit.dimension, dimension)),
+    amount(row.contribution, model.written_unit),
+    if budget.share(row) is some(share) { "{(100.0 * share).to_fixed(1)} %" } else { "-" },
+  ]
 }
 
 const headings: [Text; 10] = [

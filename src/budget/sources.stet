@@ -42,8 +42,9 @@ pub type Source {
   pub readonly freedom: Freedom?,
   pub readonly uncertainty: F64,  // This is the standard uncertainty.
 }
-  claim identical(@uncertainty, @terms.sum() / divisor(@kind))
+  claim @uncertainty == @terms.sum() / divisor(@kind)
   claim @uncertainty == 0.0 or is_normal(@uncertainty)
+  claim not (@uncertainty < 0.0)
   claim every term in @terms { not (term < 0.0) }
 
 fn Source.is_basic(self) -> Bool {
@@ -73,6 +74,8 @@ fn read_source(edit input: scan.Scanner, reading: Measure, label: Text?) -> Sour
   terms = read_terms(edit input, reading)
   kind: Kind = if is_resolution { :resolution } else { read_kind(edit input) }
   amount = terms.sum()
+  proof sum_is_not_negative(terms)
+  prove divisor(kind) > 0.0
   uncertainty = amount / divisor(kind)
   if amount != 0.0 and not is_normal(uncertainty) {
     fail input.error_at(start, UncertaintyError.out_of_range.message)
@@ -81,7 +84,19 @@ fn read_source(edit input: scan.Scanner, reading: Measure, label: Text?) -> Sour
   Source { label, terms, kind, freedom: read_freedom(edit input), uncertainty }
 }
 
+proof fn sum_is_not_negative(terms: [F64]) {
+  require every term in terms { not (term < 0.0) }
+
+  claim not (terms.sum() < 0.0)
+
+  if terms.size > 0 { sum_is_not_negative(terms[..terms.size - 1]) }
+}
+
 fn read_terms(edit input: scan.Scanner, reading: Measure) -> List<F64> {
+  claim if succeeds {
+    every term in result { not (term < 0.0) }
+  }
+
   claim if succeeds {
     every term in result {
       any read_uncertainty(_, measured) returned converted {
@@ -132,6 +147,20 @@ fn read_freedom(edit input: scan.Scanner) -> Freedom? {
 
 // Reads the "(1.1 1.3) mV" of a mean, which gives both an input's reading and its first source.
 fn read_mean(edit input: scan.Scanner, line: Int) -> Quantity {
+  // Each reading is kept for the rule on absolute zero, and n of them give n - 1 degrees of
+  // freedom.
+  claim if succeeds {
+    any read_repeats returned typed {
+      result.absolute_repeats.size == typed.size
+        and (every at, reading in typed {
+          identical(result.unit.reading_to_base(reading), some(result.absolute_repeats[at]))
+        })
+        and result.sources.size == 1
+        and result.sources[0].freedom is some(freedom)
+        and freedom.value() == typed.size - 1
+    }
+  }
+
   start = next_offset(edit input)
   readings = read_repeats(edit input)
   first = read_unit_of(edit input, readings[0])
