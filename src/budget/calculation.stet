@@ -330,13 +330,17 @@ pub fn Budget.share(self, row: Row) -> F64? {
 // Returns the inputs whose contributions have the largest root sum of squares, to the listed
 // digits. There are several if there's a tie.
 pub fn Budget.dominant(self) -> List<Text> {
-  var roots = Map<Text, F64>()
-  for row in @rows {
-    edit root = roots.get_or_insert(row.name, 0.0)
-    root = root.hypot(row.contribution)
+  var totals = List<(Str, F64)>()
+  for own in @rows.chunks_by(row => row.name[..]) {
+    total = if own.size == 1 {
+      own[0].contribution
+    } else {
+      as_listed(root_sum_of_squares(own)) else panic("it's no more than the combined uncertainty")
+    }
+
+    totals.push((own[0].name, total))
   }
 
-  totals = roots.map((name, root) => (name, as_listed(root) else panic("the total is finite")))
   largest = totals.max_by(total => total.1) else panic("a sheet has an input")
-  totals.filter(total => total.1 == largest.1 and total.1 > 0.0).map(total => total.0)
+  totals.filter(total => total.1 == largest.1 and total.1 > 0.0).map(total => "{total.0}")
 }

@@ -16,6 +16,7 @@ pub fn effective_freedom(rows: [Row]) -> Int? {
     }
   }
 
+  if rows.all(row => row.source.freedom is none) { return none }
   place = try rows.map(row => digits_of(row.contribution).1).min()
   var squares = Nat.zero(), weighted = Fraction { above: Nat.zero(), below: Nat.from_u64(1) }
   spec var fewest = 0  // This stays 0 until a row with finite degrees of freedom contributes.
