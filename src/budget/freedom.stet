@@ -22,41 +22,17 @@ pub fn effective_freedom(rows: [Row]) -> Int? {
   spec var fewest = 0  // This stays 0 until a row with finite degrees of freedom contributes.
   for row in rows {
     invariant weighted.below.value() > 0 and fewest >= 0
-    invariant is_at_least(fewest, squares.value(), weighted.above.value(), weighted.below.value())
+    invariant is_at_least(fewest, squares.value(), weighted)
     invariant if fewest == 0 { weighted.above.value() == 0 } else { has_contributor(rows, fewest) }
 
     if row.contribution == 0.0 { continue }
     square = in_units_of(place, row.contribution).pow(2)
-    proof more_squares(
-      fewest,
-      squares.value(),
-      square.value(),
-      weighted.above.value(),
-      weighted.below.value(),
-    )
+    proof more_squares(fewest, squares.value(), square.value(), weighted)
     if row.source.freedom is some(freedom) {
       spec before = weighted
       weighted = weighted.plus(square.mul(square), freedom)
-      spec least = if fewest == 0 { freedom.value() } else { min(fewest, freedom.value()) }
-      proof one_more_row(
-        fewest,
-        least,
-        freedom.value(),
-        squares.value(),
-        square.value(),
-        before.above.value(),
-        before.below.value(),
-      )
-      proof same_fraction(
-        least,
-        squares.value() + square.value(),
-        before.above.value() * freedom.value()
-          + square.value() * square.value() * before.below.value(),
-        before.below.value() * freedom.value(),
-        weighted.above.value(),
-        weighted.below.value(),
-      )
-      spec fewest = least
+      proof one_more_row(fewest, freedom.value(), squares.value(), square.value(), before, weighted)
+      spec fewest = fewer(fewest, freedom.value())
     }
 
     squares = squares.add(square)
@@ -71,35 +47,46 @@ spec fn has_contributor(rows: [Row], freedom: Int) -> Bool {
   }
 }
 
-// Whether squares² / (above / below) is no less than `freedom`.
-spec fn is_at_least(freedom: Int, squares: Int, above: Int, below: Int) -> Bool {
-  freedom * above <= squares * squares * below
+spec fn fewer(fewest: Int, own: Int) -> Int {
+  if fewest == 0 { own } else { min(fewest, own) }
 }
 
-proof fn more_squares(fewest: Int, squares: Int, square: Int, above: Int, below: Int) {
-  require squares >= 0, square >= 0, below > 0, is_at_least(fewest, squares, above, below)
-  claim is_at_least(fewest, squares + square, above, below)
+// Whether squares² / weighted is no less than `freedom`.
+spec fn is_at_least(freedom: Int, squares: Int, weighted: Fraction) -> Bool {
+  freedom * weighted.above.value() <= squares * squares * weighted.below.value()
 }
 
+proof fn more_squares(fewest: Int, squares: Int, square: Int, weighted: Fraction) {
+  require squares >= 0, square >= 0, is_at_least(fewest, squares, weighted)
+
+  claim is_at_least(fewest, squares + square, weighted)
+}
+
+// A row adds c⁴/dof to the denominator, and at least c⁴ to the numerator.
 proof fn one_more_row(
   fewest: Int,
-  least: Int,
   own: Int,
   squares: Int,
   square: Int,
-  above: Int,
-  below: Int,
+  before: Fraction,
+  after: Fraction,
 ) {
-  require squares >= 0, square >= 0, above >= 0, below > 0, 0 < least <= own
-  require above == 0 or least <= fewest
-  require is_at_least(fewest, squares, above, below)
-  claim is_at_least(least, squares + square, above * own + square * square * below, below * own)
+  require squares >= 0, square >= 0, own > 0, fewest >= 0, before.below.value() > 0
+  require fewest > 0 or before.above.value() == 0
+  require is_at_least(fewest, squares, before), after.is_sum(before, square * square, own)
+
+  claim is_at_least(fewer(fewest, own), squares + square, after)
+
+  spec above = before.above.value() * own + square * square * before.below.value()
+  spec below = before.below.value() * own
+  same_fraction(fewer(fewest, own), squares + square, above, below, after)
 }
 
-proof fn same_fraction(freedom: Int, squares: Int, above: Int, below: Int, top: Int, bottom: Int) {
-  require below > 0, bottom > 0, top * below == above * bottom
-  require is_at_least(freedom, squares, above, below)
-  claim is_at_least(freedom, squares, top, bottom)
+proof fn same_fraction(freedom: Int, squares: Int, above: Int, below: Int, other: Fraction) {
+  require below > 0, other.above.value() * below == above * other.below.value()
+  require freedom * above <= squares * squares * below
+
+  claim is_at_least(freedom, squares, other)
 }
 
 fn digits_of(contribution: F64) -> (Int, Int) {
@@ -114,13 +101,15 @@ fn in_units_of(place: Int, contribution: F64) -> Nat {
 
 data Fraction { above: Nat, below: Nat }
 
+spec fn Fraction.is_sum(self, first: Fraction, above: Int, below: Int) -> Bool {
+  @below.value() > 0
+    and @above.value() * (first.below.value() * below)
+      == (first.above.value() * below + above * first.below.value()) * @below.value()
+}
+
 // The denominator only grows if it has to, since many rows may have the same degrees of freedom.
 fn Fraction.plus(self, above: Nat, below: Freedom) -> Fraction {
-  claim if @below.value() > 0 {
-    result.below.value() > 0
-      and result.above.value() * (@below.value() * below.value())
-        == (@above.value() * below.value() + above.value() * @below.value()) * result.below.value()
-  }
+  claim if @below.value() > 0 { result.is_sum(self, above.value(), below.value()) }
 
   division = @below.div_rem(below) else panic("degrees of freedom aren't 0")
   if division.remainder.is_zero() {
