@@ -1,11 +1,12 @@
 # budget
 
-Prints the uncertainty budget of a measurement. You write the model as a formula, and each reading and
-standard uncertainty in the units that the instruments show. It converts them to base units, derives
-each sensitivity coefficient, and refuses a coefficient whose units contradict the model.
+Prints the uncertainty budget of a measurement. You write the model as a formula, each reading in the
+units that the instruments show, and each uncertainty as a certificate, a data sheet or repeated readings
+give it. It converts them to base units, derives each sensitivity coefficient, and refuses a coefficient
+whose units contradict the model.
 
 Build it with `stet release -o out/budget`. It reads a file, or standard input if none is named.
-`-k 3` overrides the sheet's coverage factor.
+`-k 3` overrides the sheet's coverage factor or probability.
 
 ```
 $ cat examples/resistance.txt
@@ -39,7 +40,7 @@ Note: 0 °C is 273.15 K for T, T0. Write a temperature difference in K.
 
 Value, Std uncertainty and Sensitivity are in base units, written as V or Ω where the SI has such a
 name. A contribution is |sensitivity| × uncertainty in the output's unit, and a share is its part of
-the combined variance. Inputs are taken as uncorrelated, and propagation is to first order. The output's
+the combined variance. Sources are taken as uncorrelated, and propagation is to first order. The output's
 value is rounded at the place of the combined uncertainty's sixth significant digit, and is 0 if nothing
 is left. Beside an uncertainty of 0, it has up to 15 digits.
 
@@ -69,9 +70,12 @@ A sheet is UTF-8 text. Its lines come in any order, and `#` begins a comment.
 | Line | Meaning |
 |-|-|
 | `model NAME [UNIT] = FORMULA` | The output, and the unit to report it in. Write `[1]` if it has none. |
-| `input NAME = READING ± UNCERTAINTY` | A reading and its standard uncertainty, each with its own unit, or both with none. `+-` will do for `±`. A relative one is written `± 20 ppm of reading`. Without those words, a bare %, ppm or ppb is accepted only beside a reading in that same unit. So `50 % ± 2 %` is 2 percentage points, and `2 mV/V ± 0.05 %` and `5 µV/V ± 2 ppm` are refused. |
+| `input NAME = READING ± UNCERTAINTY` | A reading and its uncertainty, each with its own unit, or both with none. The `±` part may be left to `source` lines. `+-` will do for `±`. A relative one is written `± 20 ppm of reading`. Without those words, a bare %, ppm or ppb is accepted only beside a reading in that same unit. So `50 % ± 2 %` is 2 percentage points, and `2 mV/V ± 0.05 %` and `5 µV/V ± 2 ppm` are refused. |
+| `input NAME = mean(READING READING …) UNIT` | Two or more readings, whose exact mean is the input's reading. Their scatter is its first source. |
+| `source INPUT LABEL ± UNCERTAINTY` | Another source of that input's uncertainty. See below. |
 | `constant NAME = VALUE` | An exact value, which may have a unit. |
 | `coverage FACTOR` | The coverage factor, which is otherwise 2. |
+| `coverage P %` | A coverage probability from 50 to 99.99, in place of a factor. |
 | `celsius absolute` or `celsius plain` | What a value in °C means. See below. |
 
 **Formulas** have `+ - * / ^`, parentheses, plain numbers, `pi`, and the functions `sqrt exp ln log10
@@ -82,6 +86,55 @@ sin cos tan asin acos atan`.
   sr L bar`
 - With no prefix: `°C degC % ppm ppb min h ° deg arcmin arcsec`
 
+### Sources of uncertainty
+```
+$ cat examples/certificates.txt
+model R [Ω] = V / I
+input V = mean(1000.41 1000.44 1000.42 1000.41) mV
+source V meter ± 8 ppm of reading + 2 µV, rectangular
+source V display resolution 0.01 mV
+input I = 10.0021 mA ± 12 ppm of reading, k = 2, dof = 12
+coverage 95 %
+$ out/budget examples/certificates.txt
+Model: R = V / I
+
+Input  Source   Reading     Value        Std uncertainty  Kind         Dof  Sensitivity  Contribution    Share
+V      -        mean of 4   1.00042 V    7.07107e-06 V    mean         3    99.979 Ω/V   0.000706958 Ω  39.1 %
+V      meter    mean of 4   1.00042 V    5.77544e-06 V    rectangular  inf  99.979 Ω/V   0.000577423 Ω  26.1 %
+V      display  mean of 4   1.00042 V    2.88675e-06 V    resolution   inf  99.979 Ω/V   0.000288615 Ω   6.5 %
+I      -        10.0021 mA  0.0100021 A  6.00126e-08 A    k = 2        12   -10000 Ω/A   0.000600126 Ω  28.2 %
+
+Value of R                       100.02099559 Ω
+Combined standard uncertainty    0.00112989 Ω
+Effective degrees of freedom     17
+Coverage probability             95 %
+Expanded uncertainty (k = 2.11)  0.00238407 Ω
+Dominant input                   V
+```
+
+An input needs at least one source, on its own line or on a `source` line anywhere in the sheet. Each of
+its `source` lines has a different label, which is a name. An amount is one or more terms joined by `+`.
+Each obeys the rules above for an uncertainty, and they're simply added.
+
+| Written | Meaning | Divisor |
+|-|-|-|
+| `± AMOUNT` | A standard uncertainty | 1 |
+| `± AMOUNT, k = F` | An expanded uncertainty | F |
+| `± AMOUNT, rectangular` | The half-width of a limit | √3 |
+| `± AMOUNT, triangular` | The same | √6 |
+| `± AMOUNT, u-shaped` | The same | √2 |
+| `resolution AMOUNT` | A display's step, on a `source` line only | √12 |
+
+Any of these may end with `, dof = N`, and otherwise has infinite degrees of freedom. A mean of n readings
+has an uncertainty of s/√n, where s is their sample standard deviation, and n − 1 degrees of freedom.
+
+The effective degrees of freedom are (Σc²)² / Σ(c⁴/dof) over the contributions as printed, rounded to six
+digits and then down to a whole number. They're `inf` from a million up, or if the denominator is 0.
+`coverage P %` makes k Student's two-sided t for them, rounded to two decimals. The dominant input is the
+one whose contributions have the largest root sum of squares, to six digits.
+
+A sheet that uses nothing from this section gets the shorter page that's shown at the top.
+
 ### Values in °C
 No formula shows whether 20 °C is meant as 293.15 K or as 20 degrees, so one line of the sheet says.
 It applies to each reading, constant and output whose whole unit is °C.
@@ -90,8 +143,8 @@ It applies to each reading, constant and output whose whole unit is °C.
   radiation law does, or mixes temperatures in °C with temperatures in K. 20 °C is then 293.15 K. Write
   each difference or correction in K, the output included. A sum with too many or too few temperatures
   in °C is refused, but not every such slip can be seen, since a value in K may be a temperature or a
-  difference. A reading or a constant below -273.15 °C is refused, even an unused one. Values in K and
-  results may be negative.
+  difference. A reading or a constant below -273.15 °C is refused, even an unused one or one of a mean's.
+  Values in K and results may be negative.
 - **Choose `celsius plain`** if the formula is written for the numbers on the Celsius scale, as a
   Pt100's polynomial is, or if errors, deviations or corrections are in °C. 20 °C then enters the formula
   as 20 K, and a result of 0.12 K is 0.12 °C.
@@ -123,15 +176,26 @@ Each item says what's proved, and then where that proof stops.
   is rounded, so 1.1 mV and 1.1e-3 V are the very same float. Only tested: the tables of units and
   prefixes, reading a unit or a number from text, that 0.0011 V is that float too, and converting a
   result to the output's unit.
-- **Rows.** Each input that was read has exactly one row, in the sheet's order, with its own reading and
-  uncertainty, and no line of a sheet replaces an earlier input. A contribution is |sensitivity| ×
-  uncertainty, converted and rounded. The table is given a line for each row, with that contribution.
-  Only tested: that every line of the sheet is read, and writing a number as text.
+- **Rows.** Each source that was read has exactly one row, with its own uncertainty, and every input has
+  a source. Inputs are in the sheet's order. A `source` line adds one source to the end of one input's,
+  and no line replaces an earlier input. A contribution is |sensitivity| × uncertainty, converted and
+  rounded. The table is given a line for each row, with its input's reading and that contribution. Only
+  tested: that every line of the sheet is read, that a source goes to the input that its line names, and
+  writing a number as text.
+- **Sources.** A source's standard uncertainty is the sum of its terms over its kind's divisor, and isn't
+  negative. Each term after a `±` or a `resolution` went through the checks on an uncertainty, against
+  its own input's reading. Only tested: the divisors, that no term is dropped, reading the kind and the
+  degrees of freedom, and refusing a label that's used twice.
+- **Means.** A mean of n readings is one source, with n − 1 degrees of freedom. Only tested: that the
+  reading is the exact mean, and that the uncertainty is s/√n, for readings that share up to 28 digits.
+- **Effective degrees of freedom.** They're never fewer than the fewest of any row that contributes.
+  Only tested: that they're the formula's, rounded as above, and when they're `inf`.
 - **Totals.** The combined uncertainty is all the listed contributions joined by Stet's `hypot`, which
   is √(a² + b²), and then rounded. The expanded one is that times the chosen coverage factor, rounded.
-  Only tested: the rounding to six digits, that the result is the true root to those digits, and taking
-  the factor from `-k` or from the `coverage` line.
-- **Uncertainties in °C.** An uncertainty is the stated amount, or that share of what the instrument
+  If a probability sets the factor, it's worked out for the budget's effective degrees of freedom. Only
+  tested: the rounding to six digits, that the result is the true root to those digits, reading `-k` and
+  the `coverage` line, and that the factor is Student's t, against tables and numerical integration.
+- **Uncertainties in °C.** Each term is the stated amount, or that share of what the instrument
   shows. The 273.15 has no part in it, or in converting a contribution to the output's unit. Only
   tested: reading that amount from its line.
 - **Bare ratios.** An uncertainty that was read as a bare %, ppm or ppb is taken as an amount only if its
@@ -142,9 +206,9 @@ Each item says what's proved, and then where that proof stops.
   and all their coefficients are within an allowance for rounding. Only tested: reading the `celsius`
   line, that the allowance tells a real difference from rounding, and which sums are refused under
   `absolute`.
-- **Absolute zero.** No budget takes a reading or a constant in °C for a negative number of kelvins, and
-  that check refuses nothing else. Only tested: that the limit is -273.15 °C, that it doesn't apply under
-  `plain`, and the message.
+- **Absolute zero.** No budget takes a reading, any of a mean's readings or a constant in °C for a
+  negative number of kelvins, and that check refuses nothing else. Only tested: that the limit is
+  -273.15 °C, that it doesn't apply under `plain`, and the message.
 - **The value's digits.** Unless the combined uncertainty is 0, the value is rounded to no more digits
   than reach that uncertainty's sixth. If it's below that place, it becomes 0 or one unit of that place.
   Only tested: that the text has just those digits, and is the nearest such number.
@@ -165,7 +229,7 @@ Only tested, besides the above:
 - A sound sheet gets a budget. The proofs about a budget would still hold if more sheets were refused.
   The end gauge in the GUM's example H.1 comes out at 32 nm, as it does there.
 - Each `celsius` line gives the result and coefficients of the same sheet converted to K by hand.
-- The shares, the dominant input, the other columns, and the page's layout.
+- The shares, the dominant input, the other columns, which sheets get the shorter page, and the layout.
 
 ## The code
 src/units has dimensions and conversions, and src/formula parses and differentiates formulas. Neither
