@@ -274,6 +274,11 @@ test "a small difference has the rounding of the numbers that it came from" {
   expect budget_of(lines + ["input f = 429228004229873.13 Hz ± 0 Hz"]).value == 0.125
 }
 
+test "an uncertainty that's 0 on paper, but not in floats, still needs the digits" {
+  expect needs_more_digits(["model y [1] = sin(x)", "input x = 90 ° ± 1 °"])
+  expect budget_of(["model y [1] = cos(x)", "input x = 0 ° ± 1 °"]).combined == 0.0
+}
+
 test "a term that is exactly 0, or has settled, costs no digits" {
   term =
     each("0 * big", "zero^0.01", "1e-9 * zero^zero", "1e-9 * (1 - exp(-big))", "1e200 * exp(-800)")
