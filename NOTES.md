@@ -1,7 +1,12 @@
 # Notes
 
 ## Open questions
-None.
+1. Should a `digits` line be let off rule 10? Its rounding can move the value by more than the combined
+   uncertainty. With `digits 1`, 1.249 V ± 0.046 V has an expanded uncertainty of 0.1 V, and would be stated
+   as 1.2 V, which is 0.049 V out. The ticket doesn't name rule 10, so such a sheet is refused. It can only
+   come of rounding with `digits 1` and a k above 1.8, or `digits 2` and a k above 19.8.
+2. Should it be let off rule 7? With a k below 0.0001, the expanded uncertainty can end past the combined
+   one's sixth digit, and the value would have to as well. Such a sheet is refused too.
 
 ## Rules that must always hold
 1. Multiplying two quantities adds their exponents, and dividing subtracts them.
@@ -24,6 +29,9 @@ None.
     Kind or Dof column, and no line for the effective degrees of freedom.
 13. A mean's reading is the exact mean, as if it were typed. Its uncertainty is right to six digits,
     however many digits its readings share.
+14. A `digits` line never makes the expanded uncertainty smaller.
+15. With a `digits` line, the value and the expanded uncertainty end at the same decimal place, unless
+    that uncertainty is 0.
 
 ## Other rules
 - A coefficient is checked against the unit that the model declares for its output, since a wrong
@@ -58,8 +66,10 @@ None.
   on a half in their sixth digit round up.
 - A source's k and a coverage probability are printed as numbers, like the coverage factor, so `k = 2.00`
   is listed as `k = 2`.
-- A sheet has one `coverage` line at most, whether it gives a factor or a probability. Without its %,
-  `coverage 95` is a factor of 95. A probability still calls for rule 12's columns if `-k` overrides it.
+- A sheet has one `coverage` line at most, whether it gives a factor or a probability. If `-k` overrides it, a
+  factor of 50 or more is still refused, and a probability still calls for rule 12's columns.
+- The number after `digits` is written as just `1` or `2`, so `02`, `+2` and `2.0` are refused.
+- Under a `digits` line, a value that rounds to zero at the tens or above is written `0`.
 - A share `of reading` is a share of the mean, if the input is one. Each of a mean's readings has to be
   in a float's range, as the mean and its uncertainty do.
 - Uncertainties are rounded to six significant digits, and the expanded one is worked out from the
@@ -76,7 +86,11 @@ None.
 - For rule 10, each step's rounding is taken at its worst, so a sheet may be refused though its roundings
   happen to cancel. A whole number of up to 15 digits in the formula is exact, but a constant never is,
   unless it's 0. A term that became 0 below 1e-308 counts as rounding, so `x + exp(-800) * 1e300` is
-  refused if x is known to 1e-30. This refusal comes after every other.
+  refused if x is known to 1e-30. This refusal comes after every other, but those for a `digits` line's
+  rounding.
+- Under a `digits` line, rule 10 lets the value move by exactly the combined uncertainty, so 2.5 ± 0.5 is
+  stated as 3 ± 1. A value that's within its floats' rounding of that limit is taken to be on it, if that
+  rounding is at most 5 millionths of the uncertainty. More rounding than that is taken at its worst.
 - Rule 10 goes by the uncertainty that would be printed, even if it's 0 on paper. So `sin(x)` at 90° ± 1°,
   with no other input, has one of 1e-18, and is refused. `cos(x)` at 0° has exactly 0, and has a budget.
 - With no `celsius` line, the absolute way is the one that's printed, so only it needs the digits.
