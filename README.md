@@ -74,7 +74,7 @@ A sheet is UTF-8 text. Its lines come in any order, and `#` begins a comment.
 | `input NAME = mean(READING READING …) UNIT` | Two or more readings, whose exact mean is the input's reading. Their scatter is its first source. |
 | `source INPUT LABEL ± UNCERTAINTY` | Another source of that input's uncertainty. See below. |
 | `constant NAME = VALUE` | An exact value, which may have a unit. |
-| `coverage FACTOR` | The coverage factor, which is otherwise 2. |
+| `coverage FACTOR` | The coverage factor, which is otherwise 2. One of 50 or more is refused, as a probability whose % was forgotten. `-k` and a source's `k =` take any factor. |
 | `coverage P %` | A coverage probability from 50 to 99.99, in place of a factor. |
 | `celsius absolute` or `celsius plain` | What a value in °C means. See below. |
 

@@ -103,6 +103,18 @@ test "-k overrides a coverage probability" with scenarios {
   })
 }
 
+test "a forgotten % is refused on a `coverage` line, but -k takes any factor" with scenarios {
+  voltage = "model y [V] = x\ninput x = 1 V ± 1 mV\n"
+  with_tool(() => {
+    expect run_command(each("", "-k 2"), input: "{voltage}coverage 95\n") == refusal(
+      1,
+      "line 3, column 10: a coverage factor must be below 50: a probability needs its %",
+    )
+    expect run_command("-k 95", input: voltage).stdout
+      .contains("Expanded uncertainty (k = 95)  0.095 V\n")
+  })
+}
+
 test "a source that breaks a rule stops the run, and its line is given" with scenarios {
   load_cell = """
     model F [N] = F0 * S / S0

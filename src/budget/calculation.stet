@@ -90,8 +90,8 @@ spec fn Row.has_slope_in(self, evaluation: Evaluation) -> Bool {
 
 spec fn Budget.has_coverage_of(self, sheet: Sheet, chosen: Coverage?) -> Bool {
   match (chosen, sheet.coverage) {
-    (some(factor), _) | (none, some(:factor(factor))) =>
-      @coverage == factor and @probability is none
+    (some(factor), _) => @coverage == factor and @probability is none
+    (none, some(:factor(factor))) => @coverage == factor and @probability is none
     (none, some(:probability(percent))) =>
       @probability == percent and @coverage == student.factor(percent, @freedom)
     (none, none) => @coverage == 2.0 and @probability is none

@@ -18,8 +18,11 @@ pub type Coverage = F64 where it > 0.0 and it.is_finite(), "must be above zero"
 
 pub type Percent = F64 where 50.0 <= it <= 99.99
 
+// On a `coverage` line, a larger number is likely to be a probability whose % was forgotten.
+pub type LineFactor = Coverage where it < 50.0
+
 // What a `coverage` line asks for.
-pub type Request = factor(Coverage) | probability(Percent)
+pub type Request = factor(LineFactor) | probability(Percent)
 
 pub data Model { output: Text, unit: Unit, written_unit: Text, formula: Formula, line: Int }
 
@@ -469,7 +472,7 @@ fn read_request(edit input: scan.Scanner) -> Request {
   start = next_offset(edit input)
   var ahead = copy input
   number = Numeral.read(edit ahead).to_float()
-  if not ahead.eat_token("%") { return :factor(read_coverage(edit input)) }
+  if not ahead.eat_token("%") { return :factor(read_line_factor(edit input)) }
 
   input = ahead
   if number is some(written) and Percent.of(written) is some(percent) {
@@ -477,6 +480,14 @@ fn read_request(edit input: scan.Scanner) -> Request {
   }
 
   fail input.error_at(start, "the coverage probability must be from 50 % to 99.99 %")
+}
+
+fn read_line_factor(edit input: scan.Scanner) -> LineFactor {
+  start = next_offset(edit input)
+  factor = read_coverage(edit input)
+  expect_end_of_line(edit input)  // In `95 ppm`, the mistake is the unit.
+  LineFactor.of(factor)
+    else fail input.error_at(start, "a coverage factor must be below 50: a probability needs its %")
 }
 
 fn read_coverage(edit input: scan.Scanner) -> Coverage {

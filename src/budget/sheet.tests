@@ -212,6 +212,15 @@ test "a sheet that's incomplete or contradicts itself is refused" {
   expect complaint(text) == expected
 }
 
+test "a `coverage` line's factor is below 50, but a source's needn't be" {
+  expect complaint("coverage {each("50", "95", "99.99", "+5e1", "1000")}")
+    == "1:10 a coverage factor must be below 50: a probability needs its %"
+
+  sheet = parse("model y [1] = x\ninput x = 1 ± 190, k = 95\ncoverage 49.99")
+  expect sheet.coverage == :factor(49.99)
+  expect sheet.quantity("x").sources[0].uncertainty == 2.0
+}
+
 test "a source line may come before or after its input, whose own source is first" {
   sheet = parse("""
     source x drift ± 25 % of reading
