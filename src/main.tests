@@ -115,6 +115,169 @@ test "a forgotten % is refused on a `coverage` line, but -k takes any factor" wi
   })
 }
 
+test "a `digits` line rounds two amounts on the longer page" with scenarios {
+  input = """
+    model R [Ω] = V / I
+    input V = mean(1000.41 1000.44 1000.42 1000.41) mV
+    source V meter ± 8 ppm of reading + 2 µV, rectangular
+    source V display resolution 0.01 mV
+    input I = 10.0021 mA ± 12 ppm of reading, k = 2, dof = 12
+    coverage 95 %
+    digits 2
+    """
+  expected = """
+    Model: R = V / I
+
+    Input  Source   Reading     Value        Std uncertainty  Kind         Dof  Sensitivity  Contribution    Share
+    V      -        mean of 4   1.00042 V    7.07107e-06 V    mean         3    99.979 Ω/V   0.000706958 Ω  39.1 %
+    V      meter    mean of 4   1.00042 V    5.77544e-06 V    rectangular  inf  99.979 Ω/V   0.000577423 Ω  26.1 %
+    V      display  mean of 4   1.00042 V    2.88675e-06 V    resolution   inf  99.979 Ω/V   0.000288615 Ω   6.5 %
+    I      -        10.0021 mA  0.0100021 A  6.00126e-08 A    k = 2        12   -10000 Ω/A   0.000600126 Ω  28.2 %
+
+    Value of R                       100.0210 Ω
+    Combined standard uncertainty    0.00112989 Ω
+    Effective degrees of freedom     17
+    Coverage probability             95 %
+    Expanded uncertainty (k = 2.11)  0.0024 Ω
+    Dominant input                   V
+
+    """
+  with_tool(() => {
+    expect run_command("", input: input) == CommandResult { stdout: expected }
+  })
+}
+
+test "a `digits` line doesn't call for the longer page" with scenarios {
+  input = """
+    model R [Ω] = V / I
+    input V = 1000.42 mV ± 12 µV
+    input I = 10.0021 mA ± 20 ppm of reading
+    digits 1
+    """
+  expected = """
+    Model: R = V / I
+
+    Input  Reading     Value        Std uncertainty  Sensitivity  Contribution   Share
+    V      1000.42 mV  1.00042 V    1.2e-05 V        99.979 Ω/V   0.00119975 Ω  26.5 %
+    I      10.0021 mA  0.0100021 A  2.00042e-07 A    -10000 Ω/A   0.00200042 Ω  73.5 %
+
+    Value of R                     100.021 Ω
+    Combined standard uncertainty  0.00233261 Ω
+    Expanded uncertainty (k = 2)   0.005 Ω
+    Dominant input                 I
+
+    """
+  with_tool(() => {
+    expect run_command("", input: input) == CommandResult { stdout: expected }
+  })
+}
+
+test "a carry moves the place of both amounts" with scenarios {
+  input = """
+    model e [°C] = t - ref
+    celsius plain
+    input t = 99.786 °C ± 0.0498 °C
+    constant ref = 100.021 °C
+    digits 2
+    """
+  expected = """
+    Model: e = t - ref
+    Constant: ref = 100.021 °C = 100.021 K
+
+    Input  Reading    Value     Std uncertainty  Sensitivity  Contribution    Share
+    t      99.786 °C  99.786 K  0.0498 K         1 K/K        0.0498 °C     100.0 %
+
+    Value of e                     -0.24 °C
+    Combined standard uncertainty  0.0498 °C
+    Expanded uncertainty (k = 2)   0.10 °C
+    Dominant input                 t
+
+    Note: 0 °C is taken as 0 K for e, t, ref.
+
+    """
+  with_tool(() => {
+    expect run_command("", input: input) == CommandResult { stdout: expected }
+  })
+}
+
+test "a `digits` line rounds what -k gives" with scenarios {
+  input = """
+    model p [Pa] = x
+    input x = 101.325 kPa ± 40 Pa
+    digits 2
+    """
+  expected = """
+    Model: p = x
+
+    Input  Reading      Value      Std uncertainty  Sensitivity  Contribution    Share
+    x      101.325 kPa  101325 Pa  40 Pa            1 Pa/Pa      40 Pa         100.0 %
+
+    Value of p                     101330 Pa
+    Combined standard uncertainty  40 Pa
+    Expanded uncertainty (k = 3)   120 Pa
+    Dominant input                 x
+
+    """
+  with_tool(() => {
+    expect run_command("-k 3", input: input) == CommandResult { stdout: expected }
+  })
+}
+
+test "a small difference is stated with no exponent or minus sign" with scenarios {
+  input = """
+    model e [mm] = a - b
+    input a = 50.0008377 mm ± 30 nm
+    input b = 50.000838 mm ± 10 nm
+    digits 2
+    """
+  expected = """
+    Model: e = a - b
+
+    Input  Reading        Value           Std uncertainty  Sensitivity  Contribution   Share
+    a      50.0008377 mm  0.0500008377 m  3e-08 m          1 m/m        3e-05 mm      90.0 %
+    b      50.000838 mm   0.050000838 m   1e-08 m          -1 m/m       1e-05 mm      10.0 %
+
+    Value of e                     0.000000 mm
+    Combined standard uncertainty  3.16228e-05 mm
+    Expanded uncertainty (k = 2)   0.000064 mm
+    Dominant input                 a
+
+    """
+  with_tool(() => {
+    expect run_command("", input: input) == CommandResult { stdout: expected }
+  })
+}
+
+test "an exact result isn't rounded" with scenarios {
+  input = """
+    model m [g] = x
+    input x = 10.00025 g ± 0 g
+    digits 1
+    """
+  expected = """
+    Model: m = x
+
+    Input  Reading     Value          Std uncertainty  Sensitivity  Contribution  Share
+    x      10.00025 g  0.01000025 kg  0 kg             1 kg/kg      0 g               -
+
+    Value of m                     10.00025 g
+    Combined standard uncertainty  0 g
+    Expanded uncertainty (k = 2)   0 g
+    Dominant input                 none
+
+    """
+  with_tool(() => {
+    expect run_command("", input: input) == CommandResult { stdout: expected }
+  })
+}
+
+test "a `digits` line that's wrong stops the run, and its line is given" with scenarios {
+  with_tool(() => {
+    expect run_command("", input: "model y [V] = x\ninput x = 1 V ± 1 mV\ndigits 3\n")
+      == refusal(1, "line 3, column 8: expected `1` or `2`")
+  })
+}
+
 test "a source that breaks a rule stops the run, and its line is given" with scenarios {
   load_cell = """
     model F [N] = F0 * S / S0

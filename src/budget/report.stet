@@ -6,6 +6,7 @@ import unicode
 import units/dimension { Dimension, dimensionless }
 import units/symbols { coherent_unit }
 import ./calculation { Budget, Row, listed_digits, to_digits }
+import ./certificate { Statement }
 import ./sheet { Celsius, Model, Quantity, Sheet, kind_name }
 
 // Any decimal with this many digits survives being held in a float.
@@ -99,15 +100,16 @@ fn summary(sheet: Sheet, budget: Budget) -> Text {
     result == text
       and lines.size
         == (if sheet.is_basic() { 4 } else { 5 }) + (if budget.probability is none { 0 } else { 1 })
-      and lines[0].last() == value_amount(budget, sheet.model.written_unit)
+      and lines[0].last() == result_amounts(sheet, budget).0
       and lines[1].last() == amount(budget.combined, sheet.model.written_unit)
       and (sheet.is_basic() or lines[2].last() == effective_text(budget))
-      and lines[lines.size - 2].last() == amount(budget.expanded, sheet.model.written_unit)
+      and lines[lines.size - 2].last() == result_amounts(sheet, budget).1
   }
 
   model = sheet.model
+  (value, expanded) = result_amounts(sheet, budget)
   var rows: List<List<Text>> = [
-    ["Value of {model.output}", value_amount(budget, model.written_unit)],
+    ["Value of {model.output}", value],
     ["Combined standard uncertainty", amount(budget.combined, model.written_unit)],
   ]
   if not sheet.is_basic() {
@@ -118,7 +120,7 @@ fn summary(sheet: Sheet, budget: Budget) -> Text {
 
   dominant = budget.dominant()
   rows.append([
-    ["Expanded uncertainty (k = {budget.coverage})", amount(budget.expanded, model.written_unit)],
+    ["Expanded uncertainty (k = {budget.coverage})", expanded],
     ["Dominant input", if dominant.is_empty() { "none" } else { dominant.join(", ") }],
   ])
   unicode.format_table(rows, [])
@@ -146,6 +148,22 @@ fn notes(sheet: Sheet, celsius: Celsius) -> Text {
   }
 
   text
+}
+
+// Returns the amounts for the value and the expanded uncertainty.
+fn result_amounts(sheet: Sheet, budget: Budget) -> (Text, Text) {
+  spec written = sheet.model.written_unit
+  claim if sheet.digits is none or budget.expanded == 0.0 {
+    result == (value_amount(budget, written), amount(budget.expanded, written))
+  }
+
+  unit = sheet.model.written_unit
+  if sheet.digits is some(request) and budget.expanded != 0.0 {
+    stated = Statement(request, budget, value_amount(budget, no_unit))
+    return (with_unit(stated.value_text(), unit), with_unit(stated.expanded_text(), unit))
+  }
+
+  (value_amount(budget, unit), amount(budget.expanded, unit))
 }
 
 fn value_amount(budget: Budget, unit: Str) -> Text {
@@ -236,5 +254,11 @@ fn base_value(quantity: Quantity, celsius: Celsius) -> Text {
 
 fn amount(number: F64, unit: Str, digits: Int = listed_digits) -> Text {
   text = if number == 0.0 { "0" } else { printf.format_double(number, 'g', digits) }  // Never -0.
-  if unit == "1" { text } else { "{text} {unit}" }
+  with_unit(text, unit)
+}
+
+const no_unit = "1"
+
+fn with_unit(number: Str, unit: Str) -> Text {
+  if unit == no_unit { "{number}" } else { "{number} {unit}" }
 }

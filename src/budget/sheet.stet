@@ -24,6 +24,11 @@ pub type LineFactor = Coverage where it < 50.0
 // What a `coverage` line asks for.
 pub type Request = factor(LineFactor) | probability(Percent)
 
+pub type DigitCount = Int where 1 <= it <= 2
+
+// Asks for the expanded uncertainty to `count` significant digits.
+pub data DigitsLine { count: DigitCount, line: Int }
+
 pub data Model { output: Text, unit: Unit, written_unit: Text, formula: Formula, line: Int }
 
 // Whether 0 °C is 273.15 K, or is taken as 0 K.
@@ -65,6 +70,7 @@ pub type Sheet {
   pub readonly quantities: Map<Text, Quantity>,
   pub readonly coverage: Request?,
   pub readonly celsius: Celsius?,
+  pub readonly digits: DigitsLine?,
 }
   // Rows come from sources, so no input can be left out of the table, and no constant can be in it.
   claim every _, quantity in @quantities { quantity.is_input == (quantity.sources.size > 0) }
@@ -152,6 +158,7 @@ type Draft {
   quantities: Map<Text, Quantity> = Map(),
   coverage: Request? = none,
   celsius: Celsius? = none,
+  digits: DigitsLine? = none,
   labels: Set<(Text, Text)> = Set(),  // Each is after its input's name.
 }
 
@@ -196,8 +203,16 @@ fn Draft.read_line(edit self, edit input: scan.Scanner, line: Int) {
     }
 
     @celsius = read_celsius(edit input)
+  } else if input.eat_keyword("digits", letters) {
+    if @digits is not none {
+      fail input.error_at(start, "there's already a `digits` line")
+    }
+
+    @digits = DigitsLine { count: read_digit_count(edit input), line }
   } else {
-    fail input.error("expected `model`, `input`, `source`, `constant`, `coverage` or `celsius`")
+    fail input.error(
+      "expected `model`, `input`, `source`, `constant`, `coverage`, `celsius` or `digits`"
+    )
   }
 
   expect_end_of_line(edit input)
@@ -278,7 +293,7 @@ fn Draft.finish(take self) -> Sheet {
     fail Mistake { message: "the sheet has no inputs" }
   }
 
-  Sheet { model, quantities: @quantities, coverage: @coverage, celsius: @celsius }
+  Sheet { model, quantities: @quantities, coverage: @coverage, celsius: @celsius, digits: @digits }
 }
 
 // Reads "[Ω] = V / I".
@@ -503,6 +518,15 @@ fn read_celsius(edit input: scan.Scanner) -> Celsius {
   start = next_offset(edit input)
   Celsius.from_name(input.eat_while(letters))
     else fail input.error_at(start, "expected `absolute` or `plain`")
+}
+
+fn read_digit_count(edit input: scan.Scanner) -> DigitCount {
+  start = next_offset(edit input)
+  match input.eat_until(' ') {
+    "1" => 1
+    "2" => 2
+    else => fail input.error_at(start, "expected `1` or `2`")
+  }
 }
 
 fn next_offset(edit input: scan.Scanner) -> Size {

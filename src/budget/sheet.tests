@@ -207,7 +207,13 @@ test "a sheet that's incomplete or contradicts itself is refused" {
     ("celsius", "1:8 expected `absolute` or `plain`"),
     ("celsius plainly", "1:9 expected `absolute` or `plain`"),
     ("celsius plain absolute", "1:15 expected the end of the line"),
-    ("x = 1 ± 1", "1:1 expected `model`, `input`, `source`, `constant`, `coverage` or `celsius`"),
+    ("digits 2\ndigits 2", "2:1 there's already a `digits` line"),
+    ("digits", "1:7 expected `1` or `2`"),
+    ("digits 1 2", "1:10 expected the end of the line"),
+    (
+      "x = 1 ± 1",
+      "1:1 expected `model`, `input`, `source`, `constant`, `coverage`, `celsius` or `digits`",
+    ),
   )
   expect complaint(text) == expected
 }
@@ -219,6 +225,14 @@ test "a `coverage` line's factor is below 50, but a source's needn't be" {
   sheet = parse("model y [1] = x\ninput x = 1 ± 190, k = 95\ncoverage 49.99")
   expect sheet.coverage == :factor(49.99)
   expect sheet.quantity("x").sources[0].uncertainty == 2.0
+}
+
+test "a `digits` line takes just 1 or 2" {
+  count = each(1, 2)
+  sheet = parse("model y [1] = digits\n digits\t{count}# up\ninput digits = 1 ± 1")
+  expect sheet.digits == DigitsLine { count, line: 2 }
+  expect complaint("digits {each("0", "3", "12", "02", "+2", "-1", "2.0", "1e0", "two")}")
+    == "1:8 expected `1` or `2`"
 }
 
 test "a source line may come before or after its input, whose own source is first" {

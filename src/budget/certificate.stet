@@ -1,0 +1,67 @@
+// Rounds the result as a certificate states it. It's done in decimal, since the float for a number
+// that's printed as 0.235 is just below the half.
+import big { Integer }
+import scan
+import units/numeral { Numeral }
+import ./calculation { Budget }
+import ./sheet { DigitCount, DigitsLine }
+
+// Both amounts are counts of ten to the `place`, so they end at the same decimal place.
+pub type Statement {
+  pub readonly value: Integer,
+  pub readonly expanded: Int,
+  pub readonly place: Int,
+}
+
+// `printed_value` is the number that the page would have without the line.
+pub fn Statement.new(request: DigitsLine, budget: Budget, printed_value: Str) -> Statement {
+  (expanded, place) = rounded_up(decimal_of(budget.expanded), request.count)
+  Statement { value: nearest_at(place, read_decimal(printed_value)), expanded, place }
+}
+
+pub fn Statement.value_text(self) -> Text { plain_decimal(@value, @place) }
+
+pub fn Statement.expanded_text(self) -> Text { plain_decimal(Integer.from_int(@expanded), @place) }
+
+// Returns the digits that a float prints as, and the power of ten to multiply them by.
+fn decimal_of(number: F64) -> (Int, Int) {
+  number.decimal_digits() else panic("a budget's numbers are finite")
+}
+
+fn read_decimal(printed: Str) -> (Integer, Int) {
+  var input = scan.new(printed)
+  (Numeral.read(edit input) catch _ { panic("a printed number can be read") }).parts()
+}
+
+// Rounds up to exactly `count` digits. They're dropped one at a time, so that a carry, as from 996
+// to 100, drops one more.
+fn rounded_up(number: (Int, Int), count: DigitCount) -> (Int, Int) {
+  require number.0 > 0
+
+  var digits = number.0, place = number.1
+  while digits >= 10.pow(count) {
+    digits = digits.ceil_div(10)
+    place += 1
+  }
+
+  if digits < 10.pow(count - 1) { (digits * 10, place - 1) } else { (digits, place) }
+}
+
+// Returns the nearest count of ten to the `place`. A half goes away from zero.
+fn nearest_at(place: Int, number: (Integer, Int)) -> Integer {
+  (digits, power) = number
+  ten = Integer.from_int(10)
+  digits.mul(ten.pow(max(power - place, 0))).div_rounded(ten.pow(max(place - power, 0)), :half_up)
+    else panic("a power of ten isn't 0")
+}
+
+// Writes a count of ten to the `place`, down to that place or to the units, with no exponent.
+fn plain_decimal(count: Integer, place: Int) -> Text {
+  if place >= 0 {
+    return if count.is_zero() { "0" } else { count.decimal() + "0".repeat(place) }
+  }
+
+  digits = count.magnitude.decimal().pad_start(1 - place, '0')
+  point = digits.size + place
+  "{if count.negative { "-" } else { "" }}{digits[..point]}.{digits[point..]}"
+}
