@@ -24,7 +24,8 @@ fn budget_report(input: [u8], coverage: Coverage?) -> Text {
     input.utf8() is some(written)
       and sheet.parse(written) returns read_sheet
       and Budget(read_sheet, coverage) returns budget
-      and result == report.render(read_sheet, budget)
+      and report.render(read_sheet, budget) returns page
+      and result == page
   }
 
   text = input.utf8() else fail Mistake { message: "the sheet isn't UTF-8 text" }

@@ -278,6 +278,19 @@ test "a `digits` line that's wrong stops the run, and its line is given" with sc
   })
 }
 
+test "a value that its rounding would put beyond its uncertainty gets no budget" with scenarios {
+  voltage = "model y [V] = x\ninput x = 1.249 V ± 0.046 V\n"
+  with_tool(() => {
+    expect run_command("", input: "{voltage}digits 1") == refusal(
+      1,
+      "line 3: rounding the value to 1.2 could move it by more than its combined standard "
+        + "uncertainty: try `digits 2`, or leave out this line",
+    )
+    expect run_command("", input: "{voltage}digits 2").stdout
+      .contains("Value of y                     1.249 V\n")
+  })
+}
+
 test "a source that breaks a rule stops the run, and its line is given" with scenarios {
   load_cell = """
     model F [N] = F0 * S / S0

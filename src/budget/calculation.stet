@@ -28,7 +28,8 @@ pub type Budget {
   pub readonly celsius: Celsius,
   pub readonly rows: List<Row>,
   pub readonly value: F64,
-  pub readonly value_error: F64,  // How far rounding may have moved the value, once it's printed.
+  pub readonly float_error: F64,  // How far the floats' rounding may have moved the value.
+  pub readonly value_error: F64,  // The same, once it's printed with no `digits` line.
   pub readonly combined: F64,
   pub readonly freedom: Int?,  // The effective degrees of freedom, or none if they're infinite.
   pub readonly probability: Percent?,  // This is none unless it set the coverage factor.
@@ -225,8 +226,20 @@ fn work_out(sheet: Sheet, celsius: Celsius, chosen: Coverage?) -> Budget fails M
   freedom = effective_freedom(rows)
   (probability, coverage) = coverage_for(sheet, chosen, freedom)
   expanded = expand(combined, coverage) else fail out_of_range("the expanded uncertainty")
-  value_error = precision.printed_error(sheet, celsius, evaluation, value, combined)
-  Budget { celsius, rows, value, value_error, combined, freedom, probability, coverage, expanded }
+  float_error = precision.float_error(sheet, celsius, evaluation, value)
+  value_error = float_error + precision.listing_error(combined)
+  Budget {
+    celsius,
+    rows,
+    value,
+    float_error,
+    value_error,
+    combined,
+    freedom,
+    probability,
+    coverage,
+    expanded,
+  }
 }
 
 fn coverage_for(sheet: Sheet, chosen: Coverage?, freedom: Int?) -> (Percent?, Coverage) {

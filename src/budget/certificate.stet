@@ -4,7 +4,9 @@ import big { Integer }
 import scan
 import units/numeral { Numeral }
 import ./calculation { Budget }
-import ./sheet { DigitCount, DigitsLine }
+import ./precision
+import ./report { last_listed_place }
+import ./sheet { DigitCount, DigitsLine, Mistake }
 
 // Both amounts are counts of ten to the `place`, so they end at the same decimal place.
 pub type Statement {
@@ -14,9 +16,45 @@ pub type Statement {
 }
 
 // `printed_value` is the number that the page would have without the line.
-pub fn Statement.new(request: DigitsLine, budget: Budget, printed_value: Str) -> Statement {
+pub fn Statement.new(request: DigitsLine, budget: Budget, printed_value: Str) -> Statement
+    fails Mistake {
   (expanded, place) = rounded_up(decimal_of(budget.expanded), request.count)
-  Statement { value: nearest_at(place, read_decimal(printed_value)), expanded, place }
+  if place < last_listed_place(budget.combined) {
+    message = "the coverage factor is so small that the value would end past the combined standard "
+      + "uncertainty's sixth digit: raise the factor, or leave out the `digits` line"
+    fail Mistake { line: request.line, message }
+  }
+
+  stated = Statement { value: nearest_at(place, read_decimal(printed_value)), expanded, place }
+  if not stays_within_uncertainty(stated.distance_from(budget.value), budget) {
+    advice = if request.count == 1 { "try `digits 2`, or leave out" } else { "leave out" }
+    message = "rounding the value to {stated.value_text()} could move it by more than its combined "
+      + "standard uncertainty: {advice} this line"
+    fail Mistake { line: request.line, message }
+  }
+
+  stated
+}
+
+// Whether a number that's this far from the budget's value is within the combined uncertainty of
+// the value on paper. It may be exactly that far, as 3 is from 2.5 ± 0.5, so floats' rounding
+// that's too small to list doesn't count against it.
+fn stays_within_uncertainty(distance: F64, budget: Budget) -> Bool {
+  if budget.float_error <= precision.listing_error(budget.combined) {
+    distance - budget.float_error <= budget.combined
+  } else {
+    distance + budget.float_error <= budget.combined
+  }
+}
+
+// The subtraction is in decimal, since a value may be rounded to more than a float can hold.
+fn Statement.distance_from(self, number: F64) -> F64 {
+  (digits, power) = decimal_of(number)
+  finest = min(power, @place)
+  gap = nearest_at(finest, (@value, @place))
+    .sub(nearest_at(finest, (Integer.from_int(digits), power)))
+  "{gap.abs()}e{finest}".to_float()
+    else panic("it's about half of a place that a float has, or less")
 }
 
 pub fn Statement.value_text(self) -> Text { plain_decimal(@value, @place) }

@@ -67,3 +67,78 @@ test "beside an expanded uncertainty of 0, the line changes nothing" {
   input = "input x = {each("10.00025", "-1.5e-20", "0")} ± 0"
   expect amounts("{input}\ndigits {each(1, 2)}") == amounts(input)
 }
+
+fn refusal(measurement: Str, count: Int, factor: F64) -> Text {
+  stated(measurement, count, factor) catch mistake { mistake.message }
+}
+
+test "the value may move by its whole combined uncertainty, and no further" {
+  expect stated("2.5 ± 0.5", 1, 2.0) == "3 ± 1"
+  expect stated("-1000.005 ± 0.005", 1, 2.0) == "-1000.01 ± 0.01"
+  expect stated("1.246 ± 0.046", 1, 2.0) == "1.2 ± 0.1"
+  expect stated("101 ± 1", 2, 100.0) == "100 ± 100"
+
+  // The first is printed as 2.5 without the line.
+  expect refusal(each("2.4999999 ± 0.5", "2.5 ± 0.499999"), 1, 2.0)
+    .starts_with("rounding the value to 3 could move it")
+  expect refusal("101.1 ± 1", 2, 100.0)
+    == "rounding the value to 100 could move it by more than "
+      + "its combined standard uncertainty: leave out this line"
+}
+
+test "the floats' rounding adds to the line's, if it's large enough to list" {
+  expect stated("100000000000000.1 ± 0.5", 1, 2.0) == "100000000000000 ± 1"
+
+  // This has the same float as a half, which would go up to a number that's 0.501 away.
+  expect refusal("100000000000000.499 ± 0.5", 1, 2.0).starts_with("rounding the value")
+}
+
+test "the value may end at the combined uncertainty's sixth digit, and no further" {
+  expect stated("1.23456789 ± 1", 1, 0.00001) == "1.23457 ± 0.00001"
+  expect refusal("1.23456789 ± 1", 2, 0.00001).starts_with("the coverage factor is so small")
+  expect refusal("0 ± 1", 1, 0.000009).starts_with("the coverage factor is so small")
+}
+
+// Returns a plain decimal as a count of 10^-12.
+fn in_trillionths(amount: Str) -> Int {
+  (whole, fraction) = amount.cut('.')
+  "{whole}{(fraction else "").pad_end(12, '0')}".to_int() else panic("{amount} is a plain decimal")
+}
+
+fn decimals_in(amount: Str) -> Int { (amount.cut('.').1 else "").size }
+
+type Mantissa = Int where 1 <= it <= 999
+type Power = Int where 6 <= it <= 11
+
+// Each number here is a count of 10^-12, and has so few digits that the page shows them all.
+test "a drawn result is stated as a search finds it, or refused if that's too far out" (
+  reading: i16,
+  mantissa: Mantissa,
+  power: Power,
+  count: DigitCount,
+) {
+  factor = each(1, 2, 3, 13, 64)
+  (value, combined) = (Int(reading) * 10.pow(power - 1), mantissa * 10.pow(power))
+
+  // This is the first number with that many digits that's no less than the expanded uncertainty.
+  var step = 1, steps = 10.pow(count - 1)
+  while steps * step < factor * combined {
+    steps += 1
+    if steps == 10.pow(count) {
+      step *= 10
+      steps /= 10
+    }
+  }
+
+  nearest = value.sign() * ((2 * value.abs() + step) / (2 * step)) * step
+  lines = "input x = {value}e-12 ± {combined}e-12\ndigits {count}"
+  if (nearest - value).abs() > combined {
+    expect amounts(lines, F64(factor)) fails Mistake { line: some(3), .. }
+    return
+  }
+
+  (value_text, expanded_text) = amounts(lines, F64(factor))
+  expect (in_trillionths(value_text), in_trillionths(expanded_text)) == (nearest, steps * step)
+  decimals = max(13 - "{step}".size, 0)
+  expect (decimals_in(value_text), decimals_in(expanded_text)) == (decimals, decimals)
+}

@@ -50,10 +50,20 @@ fn printed(page: Str, label: Str) -> Fraction {
 // Tries the sheet with each size of uncertainty in place of its `#`, down to where it's refused.
 fn expect_no_value_beyond_its_uncertainty(lines: [Text], on_paper: Fraction) {
   for power in reverse -40..=40 {
-    parsed = sheet.parse(lines.join("\n").replace("#", "1e{power}"))
+    text = lines.join("\n").replace("#", "1e{power}")
+    parsed = sheet.parse(text)
     page = report.render(parsed, Budget(parsed) catch _ { return })
-    expect printed(page, "Value of").minus(on_paper).is_within(printed(page, "Combined"))
+    expect is_within_uncertainty(page, on_paper)
+
+    // With this factor, a `digits` line may move the value by half of the uncertainty.
+    rounded = sheet.parse("{text}\ndigits 1")
+    stated = report.render(rounded, Budget(rounded, 1.0)) catch _ { continue }
+    expect is_within_uncertainty(stated, on_paper)
   }
+}
+
+fn is_within_uncertainty(page: Str, on_paper: Fraction) -> Bool {
+  printed(page, "Value of").minus(on_paper).is_within(printed(page, "Combined"))
 }
 
 type Digit = Int where 0 <= it <= 9

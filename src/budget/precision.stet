@@ -6,14 +6,8 @@ import units/unit { Unit }
 import ./calculation { listed_digits }
 import ./sheet { Celsius, Sheet }
 
-// `value`, `combined` and the result are in the output's unit.
-pub fn printed_error(
-  sheet: Sheet,
-  celsius: Celsius,
-  evaluation: Evaluation,
-  value: F64,
-  combined: F64,
-) -> F64 {
+// Bounds the part that comes from floats. `value` and the result are in the output's unit.
+pub fn float_error(sheet: Sheet, celsius: Celsius, evaluation: Evaluation, value: F64) -> F64 {
   in_formula = drift.value_error(evaluation, name => {
     quantity = sheet.quantity(name)
     conversion_error(quantity.unit, quantity.value(celsius), celsius)
@@ -23,9 +17,12 @@ pub fn printed_error(
   base_value = evaluation.values[evaluation.values.size - 1]
   converted = unit.bound_from_base(in_formula + conversion_error(unit, base_value, celsius))
 
-  // The value is printed to the place of the uncertainty's last listed digit, or to a float's last.
-  converted + step_rounding * value.abs() + F64.from_decimal(5, -listed_digits) * combined
+  // Even with all of a float's digits, the value is rounded as it's written in decimal.
+  converted + step_rounding * value.abs()
 }
+
+// Bounds the part that comes from printing the value to the uncertainty's last listed place.
+pub fn listing_error(combined: F64) -> F64 { F64.from_decimal(5, -listed_digits) * combined }
 
 // Bounds, in base units, the rounding in a conversion to or from a unit.
 fn conversion_error(unit: Unit, base_value: F64, celsius: Celsius) -> F64 {

@@ -7,12 +7,13 @@ import units/dimension { Dimension, dimensionless }
 import units/symbols { coherent_unit }
 import ./calculation { Budget, Row, listed_digits, to_digits }
 import ./certificate { Statement }
-import ./sheet { Celsius, Model, Quantity, Sheet, kind_name }
+import ./sheet { Celsius, Mistake, Model, Quantity, Sheet, kind_name }
 
 // Any decimal with this many digits survives being held in a float.
 const faithful_digits = 15
 
-pub fn render(sheet: Sheet, budget: Budget) -> Text {
+// Fails if the result can't be rounded as the sheet's `digits` line asks.
+pub fn render(sheet: Sheet, budget: Budget) -> Text fails Mistake {
   sections = [
     heading(sheet, budget.celsius),
     input_table(sheet, budget),
@@ -96,14 +97,18 @@ fn shown_cells(is_basic: Bool, cells: [Text; 10]) -> List<Text> {
 }
 
 fn summary(sheet: Sheet, budget: Budget) -> Text {
-  claim any unicode.format_table(lines, _) returned text {
-    result == text
-      and lines.size
-        == (if sheet.is_basic() { 4 } else { 5 }) + (if budget.probability is none { 0 } else { 1 })
-      and lines[0].last() == result_amounts(sheet, budget).0
-      and lines[1].last() == amount(budget.combined, sheet.model.written_unit)
-      and (sheet.is_basic() or lines[2].last() == effective_text(budget))
-      and lines[lines.size - 2].last() == result_amounts(sheet, budget).1
+  claim if succeeds {
+    any unicode.format_table(lines, _) returned text {
+      result == text
+        and result_amounts(sheet, budget) returns amounts
+        and lines.size
+          == (if sheet.is_basic() { 4 } else { 5 })
+            + (if budget.probability is none { 0 } else { 1 })
+        and lines[0].last() == amounts.0
+        and lines[1].last() == amount(budget.combined, sheet.model.written_unit)
+        and (sheet.is_basic() or lines[2].last() == effective_text(budget))
+        and lines[lines.size - 2].last() == amounts.1
+    }
   }
 
   model = sheet.model
@@ -154,7 +159,7 @@ fn notes(sheet: Sheet, celsius: Celsius) -> Text {
 fn result_amounts(sheet: Sheet, budget: Budget) -> (Text, Text) {
   spec written = sheet.model.written_unit
   claim if sheet.digits is none or budget.expanded == 0.0 {
-    result == (value_amount(budget, written), amount(budget.expanded, written))
+    succeeds and result == (value_amount(budget, written), amount(budget.expanded, written))
   }
 
   unit = sheet.model.written_unit
@@ -187,7 +192,7 @@ fn value_figure(value: F64, combined: F64) -> Figure {
   }
 
   if combined == 0.0 or value == 0.0 { return Figure { number: value, digits: faithful_digits } }
-  last_place = digits_of(combined).first_place - listed_digits + 1
+  last_place = last_listed_place(combined)
   held = digits_of(value)
   wanted = held.first_place - last_place + 1
   if wanted >= listed_digits {
@@ -202,6 +207,10 @@ fn value_figure(value: F64, combined: F64) -> Figure {
 
   rounds_up = value.abs() >= F64.from_decimal(5, last_place - 1)
   Figure { number: if rounds_up { F64.from_decimal(1, last_place).copysign(value) } else { 0.0 } }
+}
+
+internal fn last_listed_place(uncertainty: F64) -> Int {
+  digits_of(uncertainty).first_place - listed_digits + 1
 }
 
 // Whether this is the value with no digit below a power of ten, and all those that it has above.
