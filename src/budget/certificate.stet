@@ -18,6 +18,21 @@ pub type Statement {
 // `printed_value` is the number that the page would have without the line.
 pub fn Statement.new(request: DigitsLine, budget: Budget, printed_value: Str) -> Statement
     fails Mistake {
+  claim if succeeds {
+    budget.expanded.decimal_digits() is some((digits, power))
+      and is_rounded_up((result.expanded, result.place), (digits, power), request.count)
+  }
+
+  claim if succeeds {
+    read_decimal(printed_value) is (digits, power)
+      and is_nearest(result.value.value(), result.place, digits.value(), power)
+  }
+
+  claim if succeeds { result.place >= last_listed_place(budget.combined) }
+  claim if succeeds {
+    stays_within_uncertainty(result.distance_from(budget.value), budget)
+  }
+
   (expanded, place) = rounded_up(decimal_of(budget.expanded), request.count)
   if place < last_listed_place(budget.combined) {
     message = "the coverage factor is so small that the value would end past the combined standard "
@@ -57,6 +72,28 @@ fn Statement.distance_from(self, number: F64) -> F64 {
     else panic("it's about half of a place that a float has, or less")
 }
 
+// Each pair is a number's digits, and the power of ten to multiply them by. A negative power of ten
+// is 1 in a claim, so only the coarser side is scaled.
+spec fn is_below(left: (Int, Int), right: (Int, Int)) -> Bool {
+  left.0 * 10.power(left.1 - right.1) < right.0 * 10.power(right.1 - left.1)
+}
+
+// Whether `rounded` is the least number with `count` digits that's no less than `number`.
+spec fn is_rounded_up(rounded: (Int, Int), number: (Int, Int), count: Int) -> Bool {
+  (digits, place) = rounded
+  (lowest, highest) = (10.power(count - 1), 10.power(count) - 1)
+  previous = if digits == lowest { (highest, place - 1) } else { (digits - 1, place) }
+  lowest <= digits <= highest and not is_below(rounded, number) and is_below(previous, number)
+}
+
+// Whether `count` × 10^`place` is the nearest such number to `digits` × 10^`power`, or the further
+// from zero of two that are as near.
+spec fn is_nearest(count: Int, place: Int, digits: Int, power: Int) -> Bool {
+  step = big.power(10, place - power)
+  excess = count * step - digits * big.power(10, power - place)
+  -step < 2 * (if digits < 0 { -excess } else { excess }) <= step
+}
+
 pub fn Statement.value_text(self) -> Text { plain_decimal(@value, @place) }
 
 pub fn Statement.expanded_text(self) -> Text { plain_decimal(Integer.from_int(@expanded), @place) }
@@ -76,8 +113,16 @@ fn read_decimal(printed: Str) -> (Integer, Int) {
 fn rounded_up(number: (Int, Int), count: DigitCount) -> (Int, Int) {
   require number.0 > 0
 
+  claim is_rounded_up(result, number, count)
+
   var digits = number.0, place = number.1
   while digits >= 10.pow(count) {
+    invariant not is_below((digits, place), number) and is_below((digits - 1, place), number)
+    invariant (digits, place) == number
+      or (place > number.1
+        and digits >= 10.power(count - 1)
+        and is_below((10.power(count) - 1, place - 1), number))
+
     digits = digits.ceil_div(10)
     place += 1
   }
@@ -87,6 +132,8 @@ fn rounded_up(number: (Int, Int), count: DigitCount) -> (Int, Int) {
 
 // Returns the nearest count of ten to the `place`. A half goes away from zero.
 fn nearest_at(place: Int, number: (Integer, Int)) -> Integer {
+  claim is_nearest(result.value(), place, number.0.value(), number.1)
+
   (digits, power) = number
   ten = Integer.from_int(10)
   digits.mul(ten.pow(max(power - place, 0))).div_rounded(ten.pow(max(place - power, 0)), :half_up)
@@ -95,6 +142,12 @@ fn nearest_at(place: Int, number: (Integer, Int)) -> Integer {
 
 // Writes a count of ten to the `place`, down to that place or to the units, with no exponent.
 fn plain_decimal(count: Integer, place: Int) -> Text {
+  claim if place >= 0 {
+    not result.has('.')
+  } else {
+    result.size > -place and result[result.size + place - 1] == '.'
+  }
+
   if place >= 0 {
     return if count.is_zero() { "0" } else { count.decimal() + "0".repeat(place) }
   }

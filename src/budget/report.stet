@@ -160,6 +160,11 @@ fn result_amounts(sheet: Sheet, budget: Budget) -> (Text, Text) {
   spec written = sheet.model.written_unit
   claim if sheet.digits is none or budget.expanded == 0.0 {
     succeeds and result == (value_amount(budget, written), amount(budget.expanded, written))
+  } else if succeeds {
+    sheet.digits is some(asked)
+      and Statement(asked, budget, value_amount(budget, no_unit)) returns statement
+      and result.0 == with_unit(statement.value_text(), written)
+      and result.1 == with_unit(statement.expanded_text(), written)
   }
 
   unit = sheet.model.written_unit
