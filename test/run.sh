@@ -30,6 +30,10 @@ expect_exit 0 "$PROGRAM" wide
 expect_text out 'Value of U                     5000 V'
 expect_text out 'Combined standard uncertainty  0.0003 V'
 
+{ cat wide; echo 'digits 2'; } | expect_exit 0 "$PROGRAM"
+expect_text out 'Value of U                     5000.00000 V'
+expect_text out 'Expanded uncertainty (k = 2)   0.00060 V'
+
 # Each of those 10,000 sums is rounded, which is too much beside an uncertainty of 1 nV.
 sed 's/3 uV/10 pV/' wide | expect_exit 1 "$PROGRAM"
 expect_text err 'needs more digits'
