@@ -3,10 +3,14 @@
 ## Open questions
 1. Should a `digits` line be let off rule 10? Its rounding can move the value by more than the combined
    uncertainty. With `digits 1`, 1.249 V ± 0.046 V has an expanded uncertainty of 0.1 V, and would be stated
-   as 1.2 V, which is 0.049 V out. The ticket doesn't name rule 10, so such a sheet is refused. It can only
-   come of rounding with `digits 1` and a k above 1.8, or `digits 2` and a k above 19.8.
+   as 1.2 V, which is 0.049 V out. The ticket doesn't name rule 10, so such a sheet is refused. Unless the sheet
+   is near the limit of a float's digits, that takes `digits 1` and a k above 1.8, or `digits 2` and a k
+   above 19.8.
 2. Should it be let off rule 7? With a k below 0.0001, the expanded uncertainty can end past the combined
    one's sixth digit, and the value would have to as well. Such a sheet is refused too.
+3. Is it right to state 2.5 ± 0.5 as 3 ± 1? That's exactly on rule 10's limit, so it's allowed. But floats
+   can't tell it from 2.49999999999999999, which is just past the limit and is allowed too. The other choice
+   is to refuse both.
 
 ## Rules that must always hold
 1. Multiplying two quantities adds their exponents, and dividing subtracts them.

@@ -42,7 +42,7 @@ Value, Std uncertainty and Sensitivity are in base units, written as V or Ω whe
 name. A contribution is |sensitivity| × uncertainty in the output's unit, and a share is its part of
 the combined variance. Sources are taken as uncorrelated, and propagation is to first order. The output's
 value is rounded at the place of the combined uncertainty's sixth significant digit, and is 0 if nothing
-is left. Beside an uncertainty of 0, it has up to 15 digits.
+is left. Beside an uncertainty of 0, it has up to 15 digits. A `digits` line rounds it for a certificate.
 
 The program holds about 15 digits. It refuses a sheet if rounding could move the printed value by more
 than the combined standard uncertainty, unless that is 0. Rounding is taken as about a part in 10^15 of each
@@ -76,6 +76,7 @@ A sheet is UTF-8 text. Its lines come in any order, and `#` begins a comment.
 | `constant NAME = VALUE` | An exact value, which may have a unit. |
 | `coverage FACTOR` | The coverage factor, which is otherwise 2. One of 50 or more is refused, as a probability whose % was forgotten. `-k` and a source's `k =` take any factor. |
 | `coverage P %` | A coverage probability from 50 to 99.99, in place of a factor. |
+| `digits 1` or `digits 2` | Rounds the result as a certificate states it. See below. |
 | `celsius absolute` or `celsius plain` | What a value in °C means. See below. |
 
 **Formulas** have `+ - * / ^`, parentheses, plain numbers, `pi`, and the functions `sqrt exp ln log10
@@ -134,6 +135,24 @@ digits and then down to a whole number. They're `inf` from a million up, or if t
 one whose contributions have the largest root sum of squares, to six digits.
 
 A sheet that uses nothing from this section gets the shorter page that's shown at the top.
+
+### Rounding for a certificate
+With `digits 2` added, the sheet above has these two lines, and the rest of its page is the same:
+
+```
+Value of R                       100.0210 Ω
+Expanded uncertainty (k = 2.11)  0.0024 Ω
+```
+
+Each starts from the number that's printed without the line. The expanded uncertainty is rounded up to that
+many significant digits, so 0.0996 becomes 0.10. The value is rounded to the place of the last of them, to
+the nearest, with a half going away from zero. Both are plain decimals that keep their trailing zeros, and
+a zero has no minus sign. If the expanded uncertainty is 0, the line changes nothing.
+
+The sheet is refused, with exit 1, if the rounded value could be further from the value on paper than the
+combined standard uncertainty. With `digits 1`, 1.249 V ± 0.046 V would be stated as 1.2 V ± 0.1 V, so it
+needs `digits 2`. It's also refused if k is so small (below 0.0001) that the value would end past the
+combined uncertainty's sixth digit.
 
 ### Values in °C
 No formula shows whether 20 °C is meant as 293.15 K or as 20 degrees, so one line of the sheet says.
@@ -211,13 +230,19 @@ Each item says what's proved, and then where that proof stops.
   -273.15 °C, that it doesn't apply under `plain`, and the message.
 - **The value's digits.** Unless the combined uncertainty is 0, the value is rounded to no more digits
   than reach that uncertainty's sixth. If it's below that place, it becomes 0 or one unit of that place.
-  Only tested: that the text has just those digits, and is the nearest such number.
+  Only tested: that the text has just those digits, and is the nearest such number. A `digits` line starts
+  from that text.
+- **The `digits` line.** The expanded uncertainty becomes the least number with that many digits that's no
+  smaller than it was. The value becomes the nearest number that ends at the same place, with a half going
+  away from zero. With no such line, or an expanded uncertainty of 0, neither is changed. Only tested:
+  reading the line, reading the value back from its text, and writing the two numbers as text.
 - **The command.** A sheet that's refused prints nothing on standard output, and exits with 1.
 
 Checked on every run, and proved not to be skipped: an uncertainty that's read isn't negative, and has
 its reading's dimension (or none, if it's relative). No step of the formula, and no derivative, is
 infinite or NaN. The bound on the value's rounding is no more than the combined uncertainty, unless that
-is 0.
+is 0. Under a `digits` line, the value ends no later than that uncertainty's sixth digit, and has moved by
+no more than that uncertainty, as far as floats can tell (see NOTES.md).
 
 Only tested, besides the above:
 - The formula is read as it's written, and its operators and functions are the usual ones.
@@ -226,6 +251,8 @@ Only tested, besides the above:
 - There's no budget on a pole or a corner, such as `tan` at 90°, even if the floats land just beside it.
 - That bound is a true one. On generated sheets, the printed value is within its uncertainty of the value
   in exact fractions.
+- A `digits` line is refused for its rounding just when it has to be, on generated sheets of a few digits.
+  A `coverage` line's factor is refused from 50 up.
 - A sound sheet gets a budget. The proofs about a budget would still hold if more sheets were refused.
   The end gauge in the GUM's example H.1 comes out at 32 nm, as it does there.
 - Each `celsius` line gives the result and coefficients of the same sheet converted to K by hand.
