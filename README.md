@@ -177,86 +177,80 @@ needs both, choose `absolute`, and write in K the values that should have no 273
 In an uncertainty, or in a unit such as ppm/°C, a degree is simply a kelvin, either way.
 
 ## What's proved and what's tested
-Each item says what's proved, and then where that proof stops.
+### Where the proofs stop
+The proofs cover the work between reading a sheet and writing its page. These gaps apply to every rule below.
 
-- **Dimensions.** Multiplying two dimensions adds their exponents, dividing subtracts them, and a unit's
-  power multiplies them. Each fails only if an exponent doesn't fit in 32 bits. In a formula, a power or
-  a root multiplies them as floats, and fails just when a product isn't such a whole number.
-- **Coefficients' dimensions.** There's a budget only if each step of the formula follows those rules,
-  sums add like to like, exponents and functions other than `sqrt` get no dimension, and the whole has
-  the output's dimension. Each input in the formula is also checked, and is rejected exactly when a term
-  of its coefficient isn't the output's dimension minus its own. A rejection holds its name and both
-  dimensions. For that check, a sum whose sides disagree has its left side's dimension, so such a sheet
-  may be refused with no input named. Only tested: finding each term's dimension by the chain rule,
-  refusing a base with a dimension under an uncertain exponent, the message's words, and the unit
-  printed beside a coefficient.
-- **Prefixes.** A prefix adds its power of ten to its unit's, and products, quotients and powers of units
-  add, subtract and multiply those powers. A reading's power joins its decimal exponent before anything
-  is rounded, so 1.1 mV and 1.1e-3 V are the very same float. Only tested: the tables of units and
-  prefixes, reading a unit or a number from text, that 0.0011 V is that float too, and converting a
-  result to the output's unit.
-- **Rows.** Each source that was read has exactly one row, with its own uncertainty, and every input has
-  a source. Inputs are in the sheet's order. A `source` line adds one source to the end of one input's,
-  and no line replaces an earlier input. A contribution is |sensitivity| × uncertainty, converted and
-  rounded. The table is given a line for each row, with its input's reading and that contribution. Only
-  tested: that every line of the sheet is read, that a source goes to the input that its line names, and
-  writing a number as text.
+- **Reading is only tested.** That covers `-k` and every line, number, unit and formula, the tables of units
+  and prefixes, and giving each source to the input that its line names.
+- **Writing is only tested.** That covers converting to the output's unit, rounding to six digits, writing
+  numbers, units and messages, and putting the page together.
+- **That the coefficients are the derivatives is only tested,** against ones worked out by hand and against
+  finite differences. Nothing checks their rounding. If the formula subtracts nearly equal numbers, or adds
+  ones of very different sizes, a coefficient can have wrong digits. The uncertainty can then be too small, or
+  even 0, with no warning (see REVIEWS.md). A term below 1e-308 may be lost too (see NOTES.md).
+- **That a sound sheet gets a budget is only tested.** The proofs about a budget would still hold if more
+  sheets were refused. The end gauge in the GUM's example H.1 comes out at 32 nm, as it does there.
+
+### Proved
+- **Dimensions.** Multiplying adds their exponents, dividing subtracts them, and a power or a root multiplies
+  them. Each fails only if an exponent comes out too large for 32 bits, or as a fraction. In a formula, a
+  power's exponents are multiplied as floats.
+- **The formula's units.** There's a budget only if each step follows those rules, sums add like to like,
+  exponents and functions other than `sqrt` are given no dimension, and the whole has the output's dimension.
+  Only tested: refusing an uncertain power of something that has a dimension.
+- **The coefficients' units.** There's no budget if the dimension found for a coefficient isn't the output's
+  minus the input's, and that check rejects just the inputs for which it isn't. Only tested: finding that
+  dimension, and that the message names the input and both dimensions. A mistake in a sum, a function or a
+  power may be refused with no input named.
+- **Prefixes.** A prefix converts by exactly its power of ten, in a compound unit too. So 1.1 mV and 1.1e-3 V
+  become the very same number. Only tested: that 0.0011 V does too.
+- **Rows.** Every input has a source, and each source that was read has exactly one row. The row shows its
+  input's reading and its contribution, which is |sensitivity| × the source's uncertainty, converted and
+  rounded. No line of the sheet replaces an earlier input or source.
 - **Sources.** A source's standard uncertainty is the sum of its terms over its kind's divisor, and isn't
-  negative. Each term after a `±` or a `resolution` went through the checks on an uncertainty, against
-  its own input's reading. Only tested: the divisors, that no term is dropped, reading the kind and the
-  degrees of freedom, and refusing a label that's used twice.
-- **Means.** A mean of n readings is one source, with n − 1 degrees of freedom. Only tested: that the
-  reading is the exact mean, and that the uncertainty is s/√n, for readings that share up to 28 digits.
-- **Effective degrees of freedom.** They're never fewer than the fewest of any row that contributes.
-  Only tested: that they're the formula's, rounded as above, and when they're `inf`.
-- **Totals.** The combined uncertainty is all the listed contributions joined by Stet's `hypot`, which
-  is √(a² + b²), and then rounded. The expanded one is that times the chosen coverage factor, rounded.
-  If a probability sets the factor, it's worked out for the budget's effective degrees of freedom. Only
-  tested: the rounding to six digits, that the result is the true root to those digits, reading `-k` and
-  the `coverage` line, and that the factor is Student's t, against tables and numerical integration.
-- **Uncertainties in °C.** Each term is the stated amount, or that share of what the instrument
-  shows. The 273.15 has no part in it, or in converting a contribution to the output's unit. Only
-  tested: reading that amount from its line.
-- **Bare ratios.** An uncertainty that was read as a bare %, ppm or ppb is taken as an amount only if its
-  reading was read as that same one. Only tested: telling from the text that a unit is one of those.
-- **The meaning of °C.** The value and the coefficients come from the formula at the readings that the
-  sheet's `celsius` line calls for: with the unit's zero added under `absolute`, and without it under
-  `plain`. A sheet with °C and no such line has a budget only if it can be worked out both ways, and their results
-  and all their coefficients are within an allowance for rounding. Only tested: reading the `celsius`
-  line, that the allowance tells a real difference from rounding, and which sums are refused under
-  `absolute`.
-- **Absolute zero.** No budget takes a reading, any of a mean's readings or a constant in °C for a
-  negative number of kelvins, and that check refuses nothing else. Only tested: that the limit is
-  -273.15 °C, that it doesn't apply under `plain`, and the message.
-- **The value's digits.** Unless the combined uncertainty is 0, the value is rounded to no more digits
-  than reach that uncertainty's sixth. If it's below that place, it becomes 0 or one unit of that place.
-  Only tested: that the text has just those digits, and is the nearest such number. A `digits` line starts
-  from that text.
-- **The `digits` line.** The expanded uncertainty becomes the least number with that many digits that's no
-  smaller than it was. The value becomes the nearest number that ends at the same place, with a half going
-  away from zero. With no such line, or an expanded uncertainty of 0, neither is changed. Only tested:
-  reading the line, reading the value back from its text, and writing the two numbers as text.
+  negative. Each term is the stated amount, or that share of what the instrument shows. The 273.15 of °C has
+  no part in a term, or in converting a contribution. Only tested: the divisors, and refusing a repeated label.
+- **Bare %, ppm and ppb.** One of these is taken as an amount only beside a reading in that same unit.
+- **Means.** A mean of n readings is one source, with n − 1 degrees of freedom. Only tested: that the reading
+  is the exact mean, and that the uncertainty is s/√n, for readings that share up to 28 digits.
+- **Totals.** The combined uncertainty is the root sum of squares of all the listed contributions, as floats
+  work it out, and then rounded. The expanded one is that times the chosen coverage factor, rounded. A
+  probability's factor is worked out for the budget's effective degrees of freedom. Only tested: that the
+  root is right to six digits, and that the factor is Student's t.
+- **Effective degrees of freedom.** They're never fewer than the fewest of any row that contributes. Only
+  tested: that they follow the formula above, and when they're `inf`.
+- **The meaning of °C.** The formula is worked out with the zero added to each value in °C under
+  `celsius absolute`, and without it under `celsius plain`. A sheet with °C and neither line has a budget only
+  if both ways give the same result and coefficients, within an allowance for rounding. Only tested: that the
+  zero is 273.15, that the allowance hides no real difference, and which sums `absolute` refuses.
+- **Absolute zero.** Unless the sheet says `celsius plain`, there's no budget if a reading or a constant in °C
+  is below absolute zero, even one of a mean's readings. That check refuses nothing else. Only tested: that
+  `plain` skips it.
+- **The value's digits.** The value is rounded so that it has no digit past the combined uncertainty's sixth,
+  unless that uncertainty is 0. Only tested: that it's rounded to the nearest.
+- **The `digits` line.** The expanded uncertainty is rounded up to that many digits, so the line never makes
+  it smaller. The value is rounded to the nearest at the same place, with a half going away from zero. With no
+  such line, or an expanded uncertainty of 0, neither is changed.
 - **The command.** A sheet that's refused prints nothing on standard output, and exits with 1.
 
-Checked on every run, and proved not to be skipped: an uncertainty that's read isn't negative, and has
-its reading's dimension (or none, if it's relative). No step of the formula, and no derivative, is
-infinite or NaN. The bound on the value's rounding is no more than the combined uncertainty, unless that
-is 0. Under a `digits` line, the value ends no later than that uncertainty's sixth digit, and has moved by
-no more than that uncertainty, as far as floats can tell (see NOTES.md).
+### Checked on every run
+It's proved that no budget skips these checks.
 
-Only tested, besides the above:
-- The formula is read as it's written, and its operators and functions are the usual ones.
-- The coefficients are the derivatives. They match those worked out by hand, and finite differences on
-  generated formulas. A term that falls below 1e-308 on the way may be lost (see NOTES.md).
+- Each stated uncertainty has its reading's dimension, or none if it's relative, and isn't negative.
+- No step of the formula, and no coefficient, is infinite or NaN.
+- The program's bound on the value's rounding is no more than the combined uncertainty, unless that is 0.
+  Only tested, against exact fractions: that the rounding really is within that bound.
+- A `digits` line doesn't take the value past the combined uncertainty's sixth digit, or move it by more than
+  that uncertainty, as far as floats can tell (see NOTES.md). Only tested, on sheets of a few digits: that
+  this check refuses just the sheets that it has to.
+
+### Also only tested
+- The formula's operators and functions are the usual ones.
 - There's no budget on a pole or a corner, such as `tan` at 90°, even if the floats land just beside it.
-- That bound is a true one. On generated sheets, the printed value is within its uncertainty of the value
-  in exact fractions.
-- A `digits` line is refused for its rounding just when it has to be, on generated sheets of a few digits.
-  A `coverage` line's factor is refused from 50 up.
-- A sound sheet gets a budget. The proofs about a budget would still hold if more sheets were refused.
-  The end gauge in the GUM's example H.1 comes out at 32 nm, as it does there.
+- A `coverage` line's factor is refused from 50 up.
 - Each `celsius` line gives the result and coefficients of the same sheet converted to K by hand.
-- The shares, the dominant input, the other columns, which sheets get the shorter page, and the layout.
+- The shares, the dominant input, the table's other columns, the order of its rows, and which sheets get the
+  shorter page.
 
 ## The code
 src/units has dimensions and conversions, and src/formula parses and differentiates formulas. Neither
