@@ -115,6 +115,18 @@ test "a forgotten % is refused on a `coverage` line, but -k takes any factor" wi
   })
 }
 
+test "a probability written as 0.95 is refused, but -k takes that factor" with scenarios {
+  voltage = "model y [V] = x\ninput x = 1 V ± 1 mV\n"
+  with_tool(() => {
+    expect run_command(each("", "-k 2"), input: "{voltage}coverage 0.95\n") == refusal(
+      1,
+      "line 3, column 10: a coverage factor must be at least 1: a probability is written as `95 %`",
+    )
+    expect run_command("-k 0.95", input: voltage).stdout
+      .contains("Expanded uncertainty (k = 0.95)  0.00095 V\n")
+  })
+}
+
 test "a `digits` line rounds two amounts on the longer page" with scenarios {
   input = """
     model R [Ω] = V / I
