@@ -243,6 +243,9 @@ fn work_out(sheet: Sheet, celsius: Celsius, chosen: Coverage?) -> Budget fails M
 }
 
 fn coverage_for(sheet: Sheet, chosen: Coverage?, freedom: Int?) -> (Percent?, Coverage) {
+  // A sheet can't shrink its uncertainty, unless it asks for a low probability with a %.
+  claim if chosen is none and result.0 is none { result.1 >= 1.0 }
+
   if chosen is some(factor) { return (none, factor) }
   match sheet.coverage {
     some(:factor(factor)) => (none, factor)
