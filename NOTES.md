@@ -71,7 +71,7 @@
 - A source's k and a coverage probability are printed as numbers, like the coverage factor, so `k = 2.00`
   is listed as `k = 2`.
 - A sheet has one `coverage` line at most, whether it gives a factor or a probability. If `-k` overrides it, a
-  factor of 50 or more is still refused, and a probability still calls for rule 12's columns.
+  factor below 1 or of 50 or more is still refused, and a probability still calls for rule 12's columns.
 - The number after `digits` is written as just `1` or `2`, so `02`, `+2` and `2.0` are refused.
 - Under a `digits` line, a value that rounds to zero at the tens or above is written `0`.
 - A share `of reading` is a share of the mean, if the input is one. Each of a mean's readings has to be

@@ -74,7 +74,7 @@ A sheet is UTF-8 text. Its lines come in any order, and `#` begins a comment.
 | `input NAME = mean(READING READING …) UNIT` | Two or more readings, whose exact mean is the input's reading. Their scatter is its first source. |
 | `source INPUT LABEL ± UNCERTAINTY` | Another source of that input's uncertainty. See below. |
 | `constant NAME = VALUE` | An exact value, which may have a unit. |
-| `coverage FACTOR` | The coverage factor, which is otherwise 2. One of 50 or more is refused, as a probability whose % was forgotten. `-k` and a source's `k =` take any factor. |
+| `coverage FACTOR` | The coverage factor, which is otherwise 2. One below 1, or of 50 or more, is refused, since it's likely to be a probability that should be written as `95 %`. `-k` and a source's `k =` take any factor. |
 | `coverage P %` | A coverage probability from 50 to 99.99, in place of a factor. |
 | `digits 1` or `digits 2` | Rounds the result as a certificate states it. See below. |
 | `celsius absolute` or `celsius plain` | What a value in °C means. See below. |
@@ -247,7 +247,7 @@ It's proved that no budget skips these checks.
 ### Also only tested
 - The formula's operators and functions are the usual ones.
 - There's no budget on a pole or a corner, such as `tan` at 90°, even if the floats land just beside it.
-- A `coverage` line's factor is refused from 50 up.
+- A `coverage` line's factor is refused below 1, and from 50 up.
 - Each `celsius` line gives the result and coefficients of the same sheet converted to K by hand.
 - The shares, the dominant input, the table's other columns, the order of its rows, and which sheets get the
   shorter page.

@@ -18,8 +18,8 @@ pub type Coverage = F64 where it > 0.0 and it.is_finite(), "must be above zero"
 
 pub type Percent = F64 where 50.0 <= it <= 99.99
 
-// On a `coverage` line, a larger number is likely to be a probability whose % was forgotten.
-pub type LineFactor = Coverage where it < 50.0
+// On a `coverage` line, any other number is likely to be a probability, as 0.95 and 95 are.
+pub type LineFactor = Coverage where 1.0 <= it < 50.0
 
 // What a `coverage` line asks for.
 pub type Request = factor(LineFactor) | probability(Percent)
@@ -499,11 +499,19 @@ fn read_request(edit input: scan.Scanner) -> Request {
 
 fn read_line_factor(edit input: scan.Scanner) -> LineFactor {
   start = next_offset(edit input)
-  factor = read_coverage(edit input)
+  number = Numeral.read(edit input)
   expect_end_of_line(edit input)  // In `95 ppm`, the mistake is the unit.
+  if number.is_below_one() {
+    message = "a coverage factor must be at least 1: a probability is written as `95 %`"
+    fail input.error_at(start, message)
+  }
+
+  factor = number.to_float() else fail input.error_at(start, not_a_factor)
   LineFactor.of(factor)
     else fail input.error_at(start, "a coverage factor must be below 50: a probability needs its %")
 }
+
+const not_a_factor = "the coverage factor must be a finite number above zero"
 
 fn read_coverage(edit input: scan.Scanner) -> Coverage {
   start = next_offset(edit input)
@@ -511,7 +519,7 @@ fn read_coverage(edit input: scan.Scanner) -> Coverage {
     return factor
   }
 
-  fail input.error_at(start, "the coverage factor must be a finite number above zero")
+  fail input.error_at(start, not_a_factor)
 }
 
 fn read_celsius(edit input: scan.Scanner) -> Celsius {

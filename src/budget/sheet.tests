@@ -201,7 +201,7 @@ test "a sheet that's incomplete or contradicts itself is refused" {
     ("coverage 99.991%", "1:10 the coverage probability must be from 50 % to 99.99 %"),
     ("coverage 1e999 %", "1:10 the coverage probability must be from 50 % to 99.99 %"),
     ("coverage 95 ppm", "1:13 expected the end of the line"),
-    ("coverage 0", "1:10 the coverage factor must be a finite number above zero"),
+    ("coverage 1e999", "1:10 the coverage factor must be a finite number above zero"),
     ("celsius plain\ncelsius plain", "2:1 there's already a `celsius` line"),
     ("celsius absolute\ncelsius plain", "2:1 there's already a `celsius` line"),
     ("celsius", "1:8 expected `absolute` or `plain`"),
@@ -224,6 +224,17 @@ test "a `coverage` line's factor is below 50, but a source's needn't be" {
 
   sheet = parse("model y [1] = x\ninput x = 1 ± 190, k = 95\ncoverage 49.99")
   expect sheet.coverage == :factor(49.99)
+  expect sheet.quantity("x").sources[0].uncertainty == 2.0
+}
+
+test "a `coverage` line's factor is at least 1, but a source's needn't be" {
+  factor = each("0.95", ".6827", "95e-2", "0.99999999999999999", "1e-999", "0", "0e9", "-2")
+  expect complaint("coverage {factor}")
+    == "1:10 a coverage factor must be at least 1: a probability is written as `95 %`"
+
+  one = each("1", "+1.0", "0.01e2", "100e-2")
+  sheet = parse("model y [1] = x\ninput x = 1 ± 1, k = 0.5\ncoverage {one}")
+  expect sheet.coverage == :factor(1.0)
   expect sheet.quantity("x").sources[0].uncertainty == 2.0
 }
 

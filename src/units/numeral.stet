@@ -58,6 +58,12 @@ pub fn Numeral.parts(self) -> (Integer, Int) {
 
 pub fn Numeral.is_zero(self) -> Bool { not @mantissa.bytes.any(byte => byte is '1'..='9') }
 
+// This goes by the digits, since the float for 0.99999999999999999 is 1.
+pub fn Numeral.is_below_one(self) -> Bool {
+  (whole, power) = @parts()
+  whole.sign() <= 0 or whole.decimal().size + power <= 0
+}
+
 // Returns the float nearest to this number times ten to the `power`, or none if that's too large or
 // too small for a float to hold with all its precision.
 pub fn Numeral.to_float(self, power: Int = 0) -> F64? {
