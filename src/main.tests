@@ -184,6 +184,32 @@ test "a `digits` line doesn't call for the longer page" with scenarios {
   })
 }
 
+test "a `digits` line adds no step for a sixth digit" with scenarios {
+  input = """
+    model y [V] = x
+    input x = 10 V ± 0.4 V, k = 1.96
+    coverage 95 %
+    digits 1
+    """
+  expected = """
+    Model: y = x
+
+    Input  Source  Reading  Value  Std uncertainty  Kind      Dof  Sensitivity  Contribution    Share
+    x      -       10 V     10 V   0.204082 V       k = 1.96  inf  1 V/V        0.204082 V    100.0 %
+
+    Value of y                       10.0 V
+    Combined standard uncertainty    0.204082 V
+    Effective degrees of freedom     inf
+    Coverage probability             95 %
+    Expanded uncertainty (k = 1.96)  0.4 V
+    Dominant input                   x
+
+    """
+  with_tool(() => {
+    expect run_command("", input: input) == CommandResult { stdout: expected }
+  })
+}
+
 test "a carry moves the place of both amounts" with scenarios {
   input = """
     model e [°C] = t - ref
