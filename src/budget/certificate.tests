@@ -142,3 +142,15 @@ test "a drawn result is stated as a search finds it, or refused if that's too fa
   decimals = max(13 - "{step}".size, 0)
   expect (decimals_in(value_text), decimals_in(expanded_text)) == (decimals, decimals)
 }
+
+type Hundredths = Int where 100 <= it <= 4999
+
+test "an amount that's restated at the k that it was given with stays as it is" (
+  hundredths: Hundredths,
+  power: Power,
+) {
+  (digits, factor) = (each(1..=99), F64(hundredths) / 100.0)
+  given = digits * 10.pow(power)
+  lines = "input x = 0 ± {given}e-12, k = {factor}\ndigits {"{digits}".size}"
+  expect in_trillionths(amounts(lines, factor).1) == given
+}
