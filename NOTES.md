@@ -33,7 +33,7 @@
     Kind or Dof column, and no line for the effective degrees of freedom.
 13. A mean's reading is the exact mean, as if it were typed. Its uncertainty is right to six digits,
     however many digits its readings share.
-14. A `digits` line never makes the expanded uncertainty smaller.
+14. A `digits` line never makes the expanded uncertainty smaller by more than 0.05 %.
 15. With a `digits` line, the value and the expanded uncertainty end at the same decimal place, unless
     that uncertainty is 0.
 

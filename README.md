@@ -144,10 +144,11 @@ Value of R                       100.0210 Ω
 Expanded uncertainty (k = 2.11)  0.0024 Ω
 ```
 
-Each starts from the number that's printed without the line. The expanded uncertainty is rounded up to that
-many significant digits, so 0.0996 becomes 0.10. The value is rounded to the place of the last of them, to
-the nearest, with a half going away from zero. Both are plain decimals that keep their trailing zeros, and
-a zero has no minus sign. If the expanded uncertainty is 0, the line changes nothing.
+Each starts from the number that's printed without the line. The expanded uncertainty is first rounded to
+four significant digits, to the nearest, with a half going up. It's then rounded up to the digits that the line
+asks for, so 0.0996 becomes 0.10, 0.120049 becomes 0.12, and 0.12005 becomes 0.13. The value is rounded to the
+place of the last of them, to the nearest, with a half going away from zero. Both are plain decimals that keep
+their trailing zeros, and a zero has no minus sign. If the expanded uncertainty is 0, the line changes nothing.
 
 The sheet is refused, with exit 1, if the rounded value could be further from the value on paper than the
 combined standard uncertainty. With `digits 1`, 1.249 V ± 0.046 V would be stated as 1.2 V ± 0.1 V, so it
@@ -228,9 +229,9 @@ The proofs cover the work between reading a sheet and writing its page. These ga
   `plain` skips it.
 - **The value's digits.** The value is rounded so that it has no digit past the combined uncertainty's sixth,
   unless that uncertainty is 0. Only tested: that it's rounded to the nearest.
-- **The `digits` line.** The expanded uncertainty is rounded up to that many digits, so the line never makes
-  it smaller. The value is rounded to the nearest at the same place, with a half going away from zero. With no
-  such line, or an expanded uncertainty of 0, neither is changed.
+- **The `digits` line.** The expanded uncertainty is rounded to the nearest at four digits, and then up to that
+  many, so the line never makes it smaller by more than 0.05 %. The value is rounded to the nearest at the same
+  place, with a half going away from zero. With no such line, or an expanded uncertainty of 0, neither is changed.
 - **The command.** A sheet that's refused prints nothing on standard output, and exits with 1.
 
 ### Checked on every run

@@ -1,12 +1,16 @@
-// Rounds the result as a certificate states it. It's done in decimal, since the float for a number
-// that's printed as 0.235 is just below the half.
+// Rounds the result as a certificate states it.
 import big { Integer }
 import scan
 import units/numeral { Numeral }
 import ./calculation { Budget }
+import ./decimals { decimal_of, is_nearest_with, nearest_with }
 import ./precision
 import ./report { last_listed_place }
 import ./sheet { DigitCount, DigitsLine, Mistake }
+
+// Only this many digits of the expanded uncertainty are rounded up, so that the rounding in its
+// sixth can't add a whole step.
+const trusted_digits = 4
 
 // Both amounts are counts of ten to the `place`, so they end at the same decimal place.
 pub type Statement {
@@ -20,7 +24,16 @@ pub fn Statement.new(request: DigitsLine, budget: Budget, printed_value: Str) ->
     fails Mistake {
   claim if succeeds {
     budget.expanded.decimal_digits() is some((digits, power))
-      and is_rounded_up((result.expanded, result.place), (digits, power), request.count)
+      and any nearest_with returned trimmed {
+        is_nearest_with(4, trimmed, digits, power)
+          and is_rounded_up((result.expanded, result.place), trimmed, request.count)
+      }
+  }
+
+  // The expanded uncertainty never loses more than 0.05 %.
+  claim if succeeds {
+    budget.expanded.decimal_digits() is some((digits, power))
+      and not is_below((10_000 * result.expanded, result.place), (9995 * digits, power))
   }
 
   claim if succeeds {
@@ -33,7 +46,10 @@ pub fn Statement.new(request: DigitsLine, budget: Budget, printed_value: Str) ->
     stays_within_uncertainty(result.distance_from(budget.value), budget)
   }
 
-  (expanded, place) = rounded_up(decimal_of(budget.expanded), request.count)
+  (digits, power) = decimal_of(budget.expanded)
+  trusted = nearest_with(trusted_digits, digits, power)
+  (expanded, place) = rounded_up(trusted, request.count)
+  proof loses_little((expanded, place), trusted, digits, power)
   if place < last_listed_place(budget.combined) {
     message = "the coverage factor is so small that the value would end past the combined standard "
       + "uncertainty's sixth digit: raise the factor, or leave out the `digits` line"
@@ -86,6 +102,30 @@ spec fn is_rounded_up(rounded: (Int, Int), number: (Int, Int), count: Int) -> Bo
   lowest <= digits <= highest and not is_below(rounded, number) and is_below(previous, number)
 }
 
+// Half of a fourth digit is at most 0.05 %.
+proof fn loses_little(stated: (Int, Int), trusted: (Int, Int), digits: Int, power: Int) {
+  require digits >= 0, is_nearest_with(4, trusted, digits, power), not is_below(stated, trusted)
+
+  claim not is_below((10_000 * stated.0, stated.1), (9995 * digits, power))
+
+  spec finest = min(stated.1, power)
+  compare_at(finest, stated, trusted)
+  compare_at(finest, (10_000 * stated.0, stated.1), (9995 * digits, power))
+  power_of_sum(10, trusted.1 - power, power - finest)
+  prove 10_000 * trusted.0 * 10.power(trusted.1 - power) >= 9995 * digits
+}
+
+proof fn compare_at(place: Int, left: (Int, Int), right: (Int, Int)) {
+  require place <= left.1, place <= right.1
+
+  claim is_below(left, right)
+    == (left.0 * 10.power(left.1 - place) < right.0 * 10.power(right.1 - place))
+
+  spec finer = min(left.1, right.1)
+  power_of_sum(10, left.1 - finer, finer - place)
+  power_of_sum(10, right.1 - finer, finer - place)
+}
+
 // Whether `count` × 10^`place` is the nearest such number to `digits` × 10^`power`, or the further
 // from zero of two that are as near.
 spec fn is_nearest(count: Int, place: Int, digits: Int, power: Int) -> Bool {
@@ -97,11 +137,6 @@ spec fn is_nearest(count: Int, place: Int, digits: Int, power: Int) -> Bool {
 pub fn Statement.value_text(self) -> Text { plain_decimal(@value, @place) }
 
 pub fn Statement.expanded_text(self) -> Text { plain_decimal(Integer.from_int(@expanded), @place) }
-
-// Returns the digits that a float prints as, and the power of ten to multiply them by.
-fn decimal_of(number: F64) -> (Int, Int) {
-  number.decimal_digits() else panic("a budget's numbers are finite")
-}
 
 fn read_decimal(printed: Str) -> (Integer, Int) {
   var input = scan.new(printed)

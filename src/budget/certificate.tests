@@ -24,8 +24,14 @@ test "the expanded uncertainty is rounded up, and keeps its trailing zeros" {
     ("0.099", "0.0 ± 0.1", "0.000 ± 0.099"),
     ("0.07", "0.00 ± 0.07", "0.000 ± 0.070"),
     ("1", "0 ± 1", "0.0 ± 1.0"),
-    ("1.00001", "0 ± 2", "0.0 ± 1.1"),
-    ("1.000001", "0 ± 1", "0.0 ± 1.0"),  // This is printed as 1 without the line.
+    ("0.400001", "0.0 ± 0.4", "0.00 ± 0.40"),
+    ("0.120049", "0.0 ± 0.2", "0.00 ± 0.12"),
+    ("0.12005", "0.0 ± 0.2", "0.00 ± 0.13"),
+    ("1.00001", "0 ± 1", "0.0 ± 1.0"),
+    ("1.000001", "0 ± 1", "0.0 ± 1.0"),
+    ("1.00049", "0 ± 1", "0.0 ± 1.0"),
+    ("1.000499999", "0 ± 2", "0.0 ± 1.1"),  // This is printed as 1.0005 without the line.
+    ("9.90049", "0 ± 10", "0.0 ± 9.9"),
     ("9.99999", "0 ± 10", "0 ± 10"),
     ("120", "0 ± 200", "0 ± 120"),
   )
@@ -120,9 +126,12 @@ test "a drawn result is stated as a search finds it, or refused if that's too fa
   factor = each(1, 2, 3, 13, 64)
   (value, combined) = (Int(reading) * 10.pow(power - 1), mantissa * 10.pow(power))
 
+  fourth_place = 10.pow("{factor * combined}".size - 4)
+  expanded = (factor * combined + fourth_place / 2) / fourth_place * fourth_place
+
   // This is the first number with that many digits that's no less than the expanded uncertainty.
   var step = 1, steps = 10.pow(count - 1)
-  while steps * step < factor * combined {
+  while steps * step < expanded {
     steps += 1
     if steps == 10.pow(count) {
       step *= 10
