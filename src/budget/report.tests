@@ -565,3 +565,15 @@ test "a counter's readings agree to twelve digits" {
 
     """
 }
+
+test "a half in the expanded uncertainty goes up, whatever the output's prefix" {
+  (unit, expected) = each(("V", "0.120001 V"), ("mV", "120.001 mV"))
+  report = report_on(["model y [{unit}] = x", "input x = 10 V ± 48.0002 mV", "coverage 2.5"])
+  expect cells(report, "Expanded")[1] == expected
+}
+
+test "a half in the value goes the same way in V and in mV" {
+  inputs: List<Text> = ["input a = 4.860425 V ± 0.00043 V", "input g = 3.891 ± 0.0009"]
+  expect cells(report_on(inputs + ["model y [V] = a * g"]), "Value")[1] == "18.91191368 V"
+  expect cells(report_on(inputs + ["model y [mV] = a * g"]), "Value")[1] == "18911.91368 mV"
+}
