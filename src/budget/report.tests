@@ -1,5 +1,6 @@
 import scan
 import units/notation
+import units/symbols { Prefix }
 
 fn report_on(lines: [Text]) -> Text {
   parsed = sheet.parse(lines.join("\n"))
@@ -576,4 +577,76 @@ test "a half in the value goes the same way in V and in mV" {
   inputs: List<Text> = ["input a = 4.860425 V ± 0.00043 V", "input g = 3.891 ± 0.0009"]
   expect cells(report_on(inputs + ["model y [V] = a * g"]), "Value")[1] == "18.91191368 V"
   expect cells(report_on(inputs + ["model y [mV] = a * g"]), "Value")[1] == "18911.91368 mV"
+}
+
+// Returns an amount's sign and digits, and the power of ten of the first once its point is moved.
+fn figure_in(cell: Str, shift: Int = 0) -> (Text, Int) {
+  number = cell.cut(' ').0
+  if number_in(number) == 0.0 { return ("0", 0) }
+  digits = number.cut('e').0.replace(".", "").trim_prefix("-").trim_chars("0")
+  ("{if number.starts_with("-") { "-" } else { "" }}{digits}", places_in(cell).0 + shift)
+}
+
+// Returns each number on the page that's in the output's unit or comes from one that is, with its
+// point moved, and the dominant input. If the sheet is refused, there are none.
+fn figures_on(lines: [Text], shift: Int) -> List<(Text, Int)> {
+  report = report_on(lines) catch _ { return [] }
+  var figures =
+    ["Value", "Combined", "Expanded"].map(label => { figure_in(cells(report, label)[1], shift) })
+
+  for row in report.split_text("\n\n")[1].lines()[1..].map(line => cells(line, "")) {
+    figures.append([figure_in(row[row.size - 2], shift), (row[row.size - 1], 0)])
+  }
+
+  figures + [(cells(report, "Dominant")[1], 0)]
+}
+
+type Fineness = Int where 0 <= it <= 14
+
+// The numbers are short and end in 5, so that the results are often on a half.
+test "the output's prefix only moves the decimal point" (
+  readings: [i32; 2],
+  amounts: [SixDigits; 2],
+  fineness: Fineness,
+  prefix: Prefix,
+) {
+  power = Int(prefix.power_of_ten)
+  (plain, prefixed, shift, unit) = each(
+    ("V", "{prefix.symbol}V", power, "V"),
+    ("%", "ppm", -4, "V/V"),
+    ("m/h", "{prefix.symbol}m/h", power, "m/s"),
+  )
+  formula = each("a", "a * g", "a / g")
+  lines: List<Text> = [
+    "input a = {readings[0]}5e-4 {unit} ± {amounts[0]}5e-{fineness + 4} {unit}",
+    "input g = {readings[1]}5e-3 ± {amounts[1]}5e-{fineness + 8}",
+    each("coverage 2.5", "digits 2"),
+  ]
+  expect figures_on(lines + ["model y [{prefixed}] = {formula}"], shift)
+    == figures_on(lines + ["model y [{plain}] = {formula}"], 0)
+}
+
+// The first sheet's shares are 12.25 % and so on, and the second one's root is 1000005.
+test "nor does it move a share or a root that's on a half" (prefix: Prefix, place: Length) {
+  amounts = each("35 35 85 15 5 5 5 5", "293400 955995").words().list()
+  var lines: List<Text> = ["input x = 0 V"]
+  for at, amount in amounts { lines.push("source x s{at} ± {amount}e-{place} V") }
+  expect figures_on(lines + ["model y [{prefix.symbol}V] = x"], prefix.power_of_ten)
+    == figures_on(lines + ["model y [V] = x"], 0)
+}
+
+type Hundredths = Int where 100 <= it <= 4999
+
+test "the expanded uncertainty is exactly k times the printed combined one, and a half goes up" (
+  combined: SixDigits,
+  hundredths: Hundredths,
+  place: Place,
+) {
+  factor = each(250, 300, hundredths)
+  report =
+    report_on(["model y [1] = x", "input x = 0 ± {combined}e{place}", "coverage {factor}e-2"])
+  exact = combined * factor
+  step = 10.pow("{exact}".size - 6)
+  expect figure_in(cells(report, "Expanded")[1])
+    == figure_in("{(exact + step / 2) / step * step}e{place - 2}")
 }
