@@ -17,7 +17,7 @@
 2. No budget is printed with a coefficient whose dimension isn't the output's minus the input's. The
    run stops, and names the input and both dimensions.
 3. A prefixed unit converts by exactly its power of ten, so writing 1.1 mV for 0.0011 V never changes
-   a budget.
+   a budget. The output's prefix never changes a digit, and only moves the decimal point.
 4. Each sensitivity coefficient is the model's derivative at the readings. Where there is none, no
    budget is printed. The one exception is that a term below 1e-308 on the way may become 0.
 5. The combined uncertainty is the square root of the sum of the squared contributions in the table,
@@ -76,9 +76,8 @@
 - Under a `digits` line, a value that rounds to zero at the tens or above is written `0`.
 - A share `of reading` is a share of the mean, if the input is one. Each of a mean's readings has to be
   in a float's range, as the mean and its uncertainty do.
-- Uncertainties are rounded to six significant digits, and the expanded one is worked out from the
-  rounded combined one. The value is shown to the combined one's last place, if a float has that many.
-  A combined uncertainty that no float can tell from a half in its sixth digit may round either way.
+- The value is shown to the combined uncertainty's last place, if a float has that many. A value, a
+  contribution, a share or a combined uncertainty that no float can tell from a half may round either way.
 - Terms that are added must have one dimension, and a plain number has none. A function other than
   `sqrt` needs a dimensionless argument, and so does the base of a power whose exponent depends on an
   input. A root must leave whole exponents, so there's no V/√Hz.
@@ -106,5 +105,7 @@
   0, even if a later step scales it back up, as in `x * exp(-800) * 1e300`. So `1 - exp(-x)` is refused
   from about 708 to 745, and has a coefficient of 0 above that. If x is the only input, rule 10 refuses it
   sooner, from about 34 at ± 1.
+- The totals have to be in that range without the output's power of ten, so in V if it's in kV. The value and
+  the contributions have to be in it both with and without.
 - A unit is refused if its size is outside that range, apart from its power of ten, as `h^90` is.
 - A formula or a unit can nest about 500 levels deep.

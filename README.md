@@ -44,6 +44,10 @@ the combined variance. Sources are taken as uncorrelated, and propagation is to 
 value is rounded at the place of the combined uncertainty's sixth significant digit, and is 0 if nothing
 is left. Beside an uncertainty of 0, it has up to 15 digits. A `digits` line rounds it for a certificate.
 
+Uncertainties are listed to six significant digits. The expanded one is exactly k times the printed combined
+one, with a half in its sixth digit going up. Changing the output's unit by a power of ten, as from V to mV or
+from % to ppm, only moves the decimal point.
+
 The program holds about 15 digits. It refuses a sheet if rounding could move the printed value by more
 than the combined standard uncertainty, unless that is 0. Rounding is taken as about a part in 10^15 of each
 number on the way, including the conversion to the output's unit and the printing. So the limit is about
@@ -204,7 +208,8 @@ The proofs cover the work between reading a sheet and writing its page. These ga
   dimension, and that the message names the input and both dimensions. A mistake in a sum, a function or a
   power may be refused with no input named.
 - **Prefixes.** A prefix converts by exactly its power of ten, in a compound unit too. So 1.1 mV and 1.1e-3 V
-  become the very same number. Only tested: that 0.0011 V does too.
+  become the very same number. The value and the contributions are worked out without the output's power of
+  ten. Only tested: that 0.0011 V becomes that number too, and that the output's prefix changes no digit.
 - **Rows.** Every input has a source, and each source that was read has exactly one row. The row shows its
   input's reading and its contribution, which is |sensitivity| × the source's uncertainty, converted and
   rounded. No line of the sheet replaces an earlier input or source.
@@ -215,9 +220,10 @@ The proofs cover the work between reading a sheet and writing its page. These ga
 - **Means.** A mean of n readings is one source, with n − 1 degrees of freedom. Only tested: that the reading
   is the exact mean, and that the uncertainty is s/√n, for readings that share up to 28 digits.
 - **Totals.** The combined uncertainty is the root sum of squares of all the listed contributions, as floats
-  work it out, and then rounded. The expanded one is that times the chosen coverage factor, rounded. A
-  probability's factor is worked out for the budget's effective degrees of freedom. Only tested: that the
-  root is right to six digits, and that the factor is Student's t.
+  work it out, and then rounded. The expanded one is exactly that times the chosen coverage factor, rounded to
+  six digits with a half going up. A `coverage` line's factor is never below 1, and a probability's is worked
+  out for the budget's effective degrees of freedom. Only tested: that the root is right to six digits, and
+  that a probability's factor is Student's t.
 - **Effective degrees of freedom.** They're never fewer than the fewest of any row that contributes. Only
   tested: that they follow the formula above, and when they're `inf`.
 - **The meaning of °C.** The formula is worked out with the zero added to each value in °C under

@@ -7,6 +7,7 @@ import formula/rounding { Allowance }
 import units/numeral { is_normal }
 import units/unit { Unit }
 import ./coefficients
+import ./decimals { decimal_of, is_nearest_with, nearest_with }
 import ./freedom { effective_freedom }
 import ./precision
 import ./sheet { Celsius, Coverage, Mistake, Percent, Quantity, Sheet, Source }
@@ -19,11 +20,12 @@ pub const listed_digits = 6
 const default_coverage: Coverage = 2.0
 
 // One source of the named input. `sensitivity` is in base units, and `contribution` is in the
-// output's unit.
+// budget's unit.
 pub data Row { name: Text, source: Source, sensitivity: F64, contribution: F64 }
 
-// The numbers are in the output's unit. Each uncertainty is rounded as
-// it's listed before the next is worked out from it, so that the page can be checked by hand.
+// The numbers are in the output's unit without its power of ten, so that no prefix can change a
+// digit. Each uncertainty is rounded as it's listed before the next is worked out from it, so that
+// the page can be checked by hand.
 pub type Budget {
   pub readonly celsius: Celsius,
   pub readonly rows: List<Row>,
@@ -37,7 +39,7 @@ pub type Budget {
   pub readonly expanded: F64,
 }
   claim as_listed(hypotenuse(@rows)) == @combined
-  claim as_listed(@coverage * @combined) == @expanded
+  claim identical(expand(@combined, @coverage), some(@expanded))
   claim if @freedom is some(effective) {
     any row in @rows {
       row.contribution != 0.0 and row.source.freedom is some(own) and own.value() <= effective
@@ -64,9 +66,9 @@ spec fn named_sources(entries: [MapEntry<Text, Quantity>]) -> [(Text, Source)] {
   entries.flat_map(entry => entry.value.sources.map(source => (entry.key, source)))
 }
 
-// The row's contribution is |sensitivity| × uncertainty, as a step in the output's unit.
+// The row's contribution is |sensitivity| × uncertainty, as a step in the budget's unit.
 spec fn Row.is_from(self, sheet: Sheet) -> Bool {
-  sheet.model.unit.step_from_base(@sensitivity.abs() * @source.uncertainty) is some(exact)
+  sheet.model.unit.unprefixed_step(@sensitivity.abs() * @source.uncertainty) is some(exact)
     and as_listed(exact) == @contribution
 }
 
@@ -80,7 +82,7 @@ spec fn Budget.is_worked_out(self, sheet: Sheet, celsius: Celsius) -> Bool {
   @celsius == celsius
     and coefficients.dimensions_agree(sheet, evaluation)
     and evaluation.value() returns base_value
-    and unit.step_from_base(if celsius is :absolute { base_value - unit.zero } else { base_value })
+    and unit.unprefixed_step(if celsius is :absolute { base_value - unit.zero } else { base_value })
       == @value
     and every row in @rows { row.has_slope_in(evaluation) }
 }
@@ -276,8 +278,8 @@ fn evaluate(sheet: Sheet, celsius: Celsius) -> Evaluation {
 
 fn value_in(unit: Unit, base_value: F64, celsius: Celsius) -> F64? {
   match celsius {
-    :absolute => unit.reading_from_base(base_value)
-    :plain => unit.step_from_base(base_value)
+    :absolute => unit.unprefixed_reading(base_value)
+    :plain => unit.unprefixed_step(base_value)
   }
 }
 
@@ -306,10 +308,26 @@ fn rows_for(sheet: Sheet, evaluation: Evaluation, name: Text, sources: [Source])
 }
 
 fn contribution_in(unit: Unit, sensitivity: F64, uncertainty: F64) -> F64? {
-  as_listed(try unit.step_from_base(try product(sensitivity.abs(), uncertainty)))
+  as_listed(try unit.unprefixed_step(try product(sensitivity.abs(), uncertainty)))
 }
 
-fn expand(combined: F64, coverage: Coverage) -> F64? { as_listed(try product(coverage, combined)) }
+// Multiplies the two numbers as they're printed, so that a half is exactly a half.
+fn expand(combined: F64, coverage: Coverage) -> F64? {
+  claim if result is some(listed) {
+    combined.decimal_digits() is some(left)
+      and coverage.decimal_digits() is some(right)
+      and any nearest_with returned rounded {
+        is_nearest_with(6, rounded, left.0 * right.0, left.1 + right.1)
+          and identical(listed, F64.from_decimal(rounded.0, rounded.1))
+      }
+  }
+
+  (uncertainty, factor) = (decimal_of(combined), decimal_of(coverage))
+  (digits, power) =
+    nearest_with(listed_digits, i128(uncertainty.0) * factor.0, uncertainty.1 + factor.1)
+  expanded = F64.from_decimal(digits, power)
+  if digits == 0 or is_normal(expanded) { expanded } else { none }
+}
 
 // Returns none if the product overflows or underflows, so that it isn't listed as zero.
 fn product(left: F64, right: F64) -> F64? {

@@ -18,10 +18,11 @@ test "the end gauge of the GUM's example H.1" {
     "input dtheta = 0 K ± 0.029 °C",
     "coverage 2.92",
   ])
-  expect budget.value.is_near(50_000_838.0, 1e-6)
-  expect budget.rows.map(row => row.contribution) == [25.0, 9.7, 0.0, 0.0, 2.90004, 16.6752]
-  expect budget.combined == 31.7106  // The GUM rounds these to 32 nm and 93 nm.
-  expect budget.expanded == 92.595
+  expect budget.value.is_near(50_000_838e-9, 1e-15)
+  expect budget.rows.map(row => row.contribution)
+    == [25e-9, 9.7e-9, 0.0, 0.0, 2.90004e-9, 16.6752e-9]
+  expect budget.combined == 31.7106e-9  // The GUM rounds these to 32 nm and 93 nm.
+  expect budget.expanded == 92.595e-9
   expect budget.dominant() == ["ls"]
 }
 
@@ -36,7 +37,7 @@ test "the end gauge with a deviation in °C has to say that it's plain" {
     "input dtheta = 0 K ± 0.029 K",
   ]
   expect complaint(lines).starts_with("the budget depends on what °C means for theta, so")
-  expect budget_of(lines + ["celsius plain"]).combined == 31.7106
+  expect budget_of(lines + ["celsius plain"]).combined == 31.7106e-9
 }
 
 test "an input that appears twice is one input" {

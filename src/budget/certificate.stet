@@ -1,9 +1,8 @@
 // Rounds the result as a certificate states it.
 import big { Integer }
-import scan
-import units/numeral { Numeral }
+import units/unit { Unit }
 import ./calculation { Budget }
-import ./decimals { decimal_of, is_nearest_with, nearest_with }
+import ./decimals { decimal_of, is_nearest_with, nearest_with, plain_decimal, read_decimal }
 import ./precision
 import ./report { last_listed_place }
 import ./sheet { DigitCount, DigitsLine, Mistake }
@@ -12,16 +11,21 @@ import ./sheet { DigitCount, DigitsLine, Mistake }
 // sixth can't add a whole step.
 const trusted_digits = 4
 
-// Both amounts are counts of ten to the `place`, so they end at the same decimal place.
+// Both amounts are counts of ten to the `place` in the budget's unit, so they end at the same
+// decimal place.
 pub type Statement {
   pub readonly value: Integer,
   pub readonly expanded: Int,
   pub readonly place: Int,
 }
 
-// `printed_value` is the number that the page would have without the line.
-pub fn Statement.new(request: DigitsLine, budget: Budget, printed_value: Str) -> Statement
-    fails Mistake {
+// `printed_value` is the number that the page would have without the line, in the budget's unit.
+pub fn Statement.new(
+  request: DigitsLine,
+  budget: Budget,
+  printed_value: Str,
+  output: Unit,
+) -> Statement fails Mistake {
   claim if succeeds {
     budget.expanded.decimal_digits() is some((digits, power))
       and any nearest_with returned trimmed {
@@ -59,8 +63,8 @@ pub fn Statement.new(request: DigitsLine, budget: Budget, printed_value: Str) ->
   stated = Statement { value: nearest_at(place, read_decimal(printed_value)), expanded, place }
   if not stays_within_uncertainty(stated.distance_from(budget.value), budget) {
     advice = if request.count == 1 { "try `digits 2`, or leave out" } else { "leave out" }
-    message = "rounding the value to {stated.value_text()} could move it by more than its combined "
-      + "standard uncertainty: {advice} this line"
+    message = "rounding the value to {stated.value_text(output)} could move it by more than its "
+      + "combined standard uncertainty: {advice} this line"
     fail Mistake { line: request.line, message }
   }
 
@@ -134,13 +138,12 @@ spec fn is_nearest(count: Int, place: Int, digits: Int, power: Int) -> Bool {
   -step < 2 * (if digits < 0 { -excess } else { excess }) <= step
 }
 
-pub fn Statement.value_text(self) -> Text { plain_decimal(@value, @place) }
+pub fn Statement.value_text(self, output: Unit) -> Text {
+  plain_decimal(@value, @place - output.power_of_ten)
+}
 
-pub fn Statement.expanded_text(self) -> Text { plain_decimal(Integer.from_int(@expanded), @place) }
-
-fn read_decimal(printed: Str) -> (Integer, Int) {
-  var input = scan.new(printed)
-  (Numeral.read(edit input) catch _ { panic("a printed number can be read") }).parts()
+pub fn Statement.expanded_text(self, output: Unit) -> Text {
+  plain_decimal(Integer.from_int(@expanded), @place - output.power_of_ten)
 }
 
 // Rounds up to exactly `count` digits. They're dropped one at a time, so that a carry, as from 996
@@ -173,21 +176,4 @@ fn nearest_at(place: Int, number: (Integer, Int)) -> Integer {
   ten = Integer.from_int(10)
   digits.mul(ten.pow(max(power - place, 0))).div_rounded(ten.pow(max(place - power, 0)), :half_up)
     else panic("a power of ten isn't 0")
-}
-
-// Writes a count of ten to the `place`, down to that place or to the units, with no exponent.
-fn plain_decimal(count: Integer, place: Int) -> Text {
-  claim if place >= 0 {
-    not result.has('.')
-  } else {
-    result.size > -place and result[result.size + place - 1] == '.'
-  }
-
-  if place >= 0 {
-    return if count.is_zero() { "0" } else { count.decimal() + "0".repeat(place) }
-  }
-
-  digits = count.magnitude.decimal().pad_start(1 - place, '0')
-  point = digits.size + place
-  "{if count.negative { "-" } else { "" }}{digits[..point]}.{digits[point..]}"
 }

@@ -6,7 +6,7 @@ import units/unit { Unit }
 import ./calculation { listed_digits }
 import ./sheet { Celsius, Sheet }
 
-// Bounds the part that comes from floats. `value` and the result are in the output's unit.
+// Bounds the part that comes from floats. `value` and the result are in the budget's unit.
 pub fn float_error(sheet: Sheet, celsius: Celsius, evaluation: Evaluation, value: F64) -> F64 {
   in_formula = drift.value_error(evaluation, name => {
     quantity = sheet.quantity(name)
@@ -15,7 +15,7 @@ pub fn float_error(sheet: Sheet, celsius: Celsius, evaluation: Evaluation, value
 
   unit = sheet.model.unit
   base_value = evaluation.values[evaluation.values.size - 1]
-  converted = unit.bound_from_base(in_formula + conversion_error(unit, base_value, celsius))
+  converted = unit.unprefixed_bound(in_formula + conversion_error(unit, base_value, celsius))
 
   // Even with all of a float's digits, the value is rounded as it's written in decimal.
   converted + step_rounding * value.abs()

@@ -7,6 +7,7 @@ import units/dimension { Dimension, dimensionless }
 import units/symbols { coherent_unit }
 import ./calculation { Budget, Row, listed_digits, to_digits }
 import ./certificate { Statement }
+import ./decimals { shifted_text }
 import ./sheet { Celsius, Mistake, Model, Quantity, Sheet, kind_name }
 
 // Any decimal with this many digits survives being held in a float.
@@ -60,13 +61,13 @@ spec fn is_line_for(line: [Text], sheet: Sheet, row: Row) -> Bool {
   line.size == (if sheet.is_basic() { 7 } else { 10 })
     and line[0] == row.name
     and line[if sheet.is_basic() { 1 } else { 2 }] == sheet.quantities.get(row.name)?.written
-    and line[line.size - 2] == amount(row.contribution, sheet.model.written_unit)
+    and line[line.size - 2] == output_amount(row.contribution, sheet.model)
 }
 
 fn cells_of(sheet: Sheet, budget: Budget, row: Row) -> [Text; 10] {
   claim result[0] == row.name
     and result[2] == sheet.quantities.get(row.name)?.written
-    and result[8] == amount(row.contribution, sheet.model.written_unit)
+    and result[8] == output_amount(row.contribution, sheet.model)
 
   (model, quantity) = (sheet.model, sheet.quantity(row.name))
   dimension = quantity.unit.dimension
@@ -79,7 +80,7 @@ fn cells_of(sheet: Sheet, budget: Budget, row: Row) -> [Text; 10] {
     kind_name(row.source.kind),
     if row.source.freedom is some(freedom) { freedom.decimal() } else { "inf" },
     amount(row.sensitivity, sensitivity_unit(model.unit.dimension, dimension)),
-    amount(row.contribution, model.written_unit),
+    output_amount(row.contribution, model),
     if budget.share(row) is some(share) { "{(100.0 * share).to_fixed(1)} %" } else { "-" },
   ]
 }
@@ -105,7 +106,7 @@ fn summary(sheet: Sheet, budget: Budget) -> Text {
           == (if sheet.is_basic() { 4 } else { 5 })
             + (if budget.probability is none { 0 } else { 1 })
         and lines[0].last() == amounts.0
-        and lines[1].last() == amount(budget.combined, sheet.model.written_unit)
+        and lines[1].last() == output_amount(budget.combined, sheet.model)
         and (sheet.is_basic() or lines[2].last() == effective_text(budget))
         and lines[lines.size - 2].last() == amounts.1
     }
@@ -115,7 +116,7 @@ fn summary(sheet: Sheet, budget: Budget) -> Text {
   (value, expanded) = result_amounts(sheet, budget)
   var rows: List<List<Text>> = [
     ["Value of {model.output}", value],
-    ["Combined standard uncertainty", amount(budget.combined, model.written_unit)],
+    ["Combined standard uncertainty", output_amount(budget.combined, model)],
   ]
   if not sheet.is_basic() {
     rows.push(["Effective degrees of freedom", effective_text(budget)])
@@ -157,31 +158,39 @@ fn notes(sheet: Sheet, celsius: Celsius) -> Text {
 
 // Returns the amounts for the value and the expanded uncertainty.
 fn result_amounts(sheet: Sheet, budget: Budget) -> (Text, Text) {
-  spec written = sheet.model.written_unit
+  spec output = sheet.model
   claim if sheet.digits is none or budget.expanded == 0.0 {
-    succeeds and result == (value_amount(budget, written), amount(budget.expanded, written))
+    succeeds and result == (value_amount(budget, output), output_amount(budget.expanded, output))
   } else if succeeds {
     sheet.digits is some(asked)
-      and Statement(asked, budget, value_amount(budget, no_unit)) returns statement
-      and result.0 == with_unit(statement.value_text(), written)
-      and result.1 == with_unit(statement.expanded_text(), written)
+      and Statement(asked, budget, unprefixed_value(budget), output.unit) returns statement
+      and result.0 == with_unit(statement.value_text(output.unit), output.written_unit)
+      and result.1 == with_unit(statement.expanded_text(output.unit), output.written_unit)
   }
 
-  unit = sheet.model.written_unit
+  model = sheet.model
   if sheet.digits is some(request) and budget.expanded != 0.0 {
-    stated = Statement(request, budget, value_amount(budget, no_unit))
-    return (with_unit(stated.value_text(), unit), with_unit(stated.expanded_text(), unit))
+    stated = Statement(request, budget, unprefixed_value(budget), model.unit)
+    return (
+      with_unit(stated.value_text(model.unit), model.written_unit),
+      with_unit(stated.expanded_text(model.unit), model.written_unit),
+    )
   }
 
-  (value_amount(budget, unit), amount(budget.expanded, unit))
+  (value_amount(budget, model), output_amount(budget.expanded, model))
 }
 
-fn value_amount(budget: Budget, unit: Str) -> Text {
+fn value_amount(budget: Budget, model: Model) -> Text {
   spec rounded = value_figure(budget.value, budget.combined)
-  claim result == amount(rounded.number, unit, rounded.digits)
+  claim result == output_amount(rounded.number, model, rounded.digits)
 
   figure = value_figure(budget.value, budget.combined)
-  amount(figure.number, unit, figure.digits)
+  output_amount(figure.number, model, figure.digits)
+}
+
+fn unprefixed_value(budget: Budget) -> Text {
+  figure = value_figure(budget.value, budget.combined)
+  shifted_text(figure.number, figure.digits, 0)
 }
 
 // A number, and the most significant digits to write it with.
@@ -269,6 +278,11 @@ fn base_value(quantity: Quantity, celsius: Celsius) -> Text {
 fn amount(number: F64, unit: Str, digits: Int = listed_digits) -> Text {
   text = if number == 0.0 { "0" } else { printf.format_double(number, 'g', digits) }  // Never -0.
   with_unit(text, unit)
+}
+
+// Writes one of the budget's numbers in the output's unit.
+fn output_amount(number: F64, model: Model, digits: Int = listed_digits) -> Text {
+  with_unit(shifted_text(number, digits, -Int(model.unit.power_of_ten)), model.written_unit)
 }
 
 const no_unit = "1"

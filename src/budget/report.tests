@@ -365,7 +365,9 @@ test "an auditor gets the printed totals from the printed contributions" (
 
   combined = number_in(cells(report, "Combined")[1])
   expect combined == to_six_digits(squares.sqrt())
-  expect number_in(cells(report, "Expanded")[1]) == to_six_digits(2.5 * combined)
+
+  // The product has eight digits at most, so this nudge only settles a half.
+  expect number_in(cells(report, "Expanded")[1]) == to_six_digits(2.5 * combined * (1.0 + 1e-12))
 }
 
 type Role = input | exact_input | unused_input | constant
@@ -649,4 +651,8 @@ test "the expanded uncertainty is exactly k times the printed combined one, and 
   step = 10.pow("{exact}".size - 6)
   expect figure_in(cells(report, "Expanded")[1])
     == figure_in("{(exact + step / 2) / step * step}e{place - 2}")
+}
+
+test "a result that a multiplication would get wrong is exact" {
+  expect cells(report_on(["model y [mV] = x", "input x = 0.0041 V ± 0 V"]), "Value")[1] == "4.1 mV"
 }

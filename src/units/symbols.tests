@@ -57,8 +57,8 @@ test "a result in a prefixed unit has the digits that it has in the base unit" (
   places: i8,
   prefix: Prefix,
 ) {
-  expect known("{prefix.symbol}V").reading_from_base(F64.from_decimal(digits, places))
-    == F64.from_decimal(digits, places - prefix.power_of_ten)
+  expect known("{prefix.symbol}V").unprefixed_reading(F64.from_decimal(digits, places))
+    == F64.from_decimal(digits, places)
 }
 
 test "each base unit has its own place in a dimension" {
@@ -75,7 +75,6 @@ test "conversions that a multiplication would get wrong are exact" {
   expect in_base("9", "mV") == 0.009
   expect in_base("1.1", "mV") == 0.0011
   expect in_base("429.228004229872991234567", "THz") == 429228004229872.991234567
-  expect known("mV").reading_from_base(0.0041) == 4.1
 }
 
 test "the kilogram is the base unit, and the gram takes the prefix" {
@@ -89,8 +88,8 @@ test "a temperature has a zero, and a step doesn't" {
   expect celsius.reading_to_base(numeral("20")) == 293.15
   expect celsius.reading_to_base(numeral("0")) == 273.15
   expect celsius.step_to_base(numeral("0.5")) == 0.5
-  expect celsius.reading_from_base(293.15) == 20.0
-  expect celsius.step_from_base(0.5) == 0.5
+  expect celsius.unprefixed_reading(293.15) == 20.0
+  expect celsius.unprefixed_step(0.5) == 0.5
 }
 
 test "the units outside the SI have their sizes" {
@@ -104,7 +103,7 @@ test "the units outside the SI have their sizes" {
   expect in_base("180", "deg") == pi
   expect in_base("10800", "arcmin") == pi
   expect (in_base("648000", "arcsec") else 0.0).is_near(pi, 1e-15)
-  expect known("h").step_from_base(1800.0) == 0.5
+  expect known("h").unprefixed_step(1800.0) == 0.5
 }
 
 test "a symbol that isn't a unit is refused" {
@@ -115,7 +114,7 @@ test "a conversion that leaves the floats has no answer" {
   expect in_base("1e300", "QV") is none
   expect in_base("1e-300", "qV") is none
   expect in_base("1e308", "h") is none
-  expect known("qV").step_from_base(1e300) is none
+  expect known("qV").unprefixed_step(1e300) is none
 }
 
 test "a dimension is named by its derived unit if it has one" {

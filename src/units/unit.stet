@@ -85,12 +85,6 @@ pub fn Unit.reading_to_base(self, reading: Numeral) -> F64? {
   (try @step_to_base(reading)) + @zero
 }
 
-pub fn Unit.reading_from_base(self, value: F64) -> F64? {
-  claim identical(result, @step_from_base(value - @zero))
-
-  @step_from_base(value - @zero)
-}
-
 // Converts a difference of two readings, such as an uncertainty, which the scale's zero drops out
 // of.
 pub fn Unit.step_to_base(self, step: Numeral) -> F64? {
@@ -110,22 +104,27 @@ pub fn Unit.step_to_base(self, step: Numeral) -> F64? {
   if is_normal(value) { value } else { none }
 }
 
-pub fn Unit.step_from_base(self, value: F64) -> F64? {
+// Converts from base units to this unit without its power of ten, so to V for mV, or to 1 for %.
+// That power is left until the number is written, since a float that had it would round
+// differently.
+pub fn Unit.unprefixed_step(self, value: F64) -> F64? {
   claim if value == 0.0 { result == 0.0 }
-  claim if value != 0.0 and result is some(step) {
-    Numeral.of(value / @factor) is some(digits) and digits.to_float(-@power_of_ten) == step
-  }
+  claim if value != 0.0 and result is some(step) { step == value / @factor }
 
   if value == 0.0 { return 0.0 }
-  scaled = value / @factor
-  if is_normal(scaled) { (try Numeral.of(scaled)).to_float(-Int(@power_of_ten)) } else { none }
+  step = value / @factor
+  is_in_range = is_normal(step) and Numeral.of(step)?.to_float(-Int(@power_of_ten)) is not none
+  if is_in_range { step } else { none }
+}
+
+pub fn Unit.unprefixed_reading(self, value: F64) -> F64? {
+  claim identical(result, @unprefixed_step(value - @zero))
+
+  @unprefixed_step(value - @zero)
 }
 
 // Converts a bound on a step. One that a float can't hold becomes 0 or an infinity.
-pub fn Unit.bound_from_base(self, bound: F64) -> F64 {
-  (digits, exponent) = (bound / @factor).decimal_digits() else return F64.infinity()
-  F64.from_decimal(digits, exponent - @power_of_ten)
-}
+pub fn Unit.unprefixed_bound(self, bound: F64) -> F64 { bound / @factor }
 
 // Writing 1.1 mV for 1.1e-3 V, or for 1.1e3 µV, gives the very same float, or none for both.
 pub proof fn only_the_total_power_matters(unit: Unit, number: Numeral, power: i32, moved: Numeral) {
@@ -141,5 +140,5 @@ pub proof fn only_the_total_power_matters(unit: Unit, number: Numeral, power: i3
 pub proof fn steps_ignore_the_zero(unit: Unit, step: Numeral, value: F64) {
   spec unshifted = Unit { ..unit, zero: 0.0 }
   claim identical(unit.step_to_base(step), unshifted.step_to_base(step))
-  claim identical(unit.step_from_base(value), unshifted.step_from_base(value))
+  claim identical(unit.unprefixed_step(value), unshifted.unprefixed_step(value))
 }
