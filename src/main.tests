@@ -408,6 +408,56 @@ test "an optical frequency gets no value that's 30 uncertainties out" with scena
   })
 }
 
+test "an optical frequency gets no uncertainty that rounding has shrunk or hidden" with scenarios {
+  shrunk = """
+    model d [Hz] = x + g * (f - f0)
+    input x = 1 Hz ± 0.1 mHz
+    input g = 0 ± 0.01
+    input f = 429228004229873.09 Hz ± 0.01 Hz
+    constant f0 = 429228004229873 Hz
+    """
+  hidden = """
+    model d [Hz] = g * (f - f0)
+    input g = 1 ± 0.01
+    constant f = 429228004229873.02 Hz
+    constant f0 = 429228004229873 Hz
+    """
+  with_tool(() => {
+    expect run_command("", input: each(shrunk, hidden)) == refusal(
+      1,
+      "the sheet needs more digits than the program holds, since rounding could move the combined "
+        + "standard uncertainty by more than 0.1 %: budget the offset from a nominal value instead",
+    )
+  })
+}
+
+test "half a hertz in 10 MHz has a budget" with scenarios {
+  input = """
+    model d [Hz] = g * (f - f0)
+    input g = 1 ± 0.008
+    input f = 10000000.5 Hz ± 3 mHz
+    constant f0 = 10 MHz
+    coverage 1
+    """
+  expected = """
+    Model: d = g * (f - f0)
+    Constant: f0 = 10 MHz = 10000000 1/s
+
+    Input  Reading        Value           Std uncertainty  Sensitivity  Contribution   Share
+    g      1              1               0.008            0.5 1/s      0.004 Hz      64.0 %
+    f      10000000.5 Hz  10000000.5 1/s  0.003 1/s        1 (1/s)·s    0.003 Hz      36.0 %
+
+    Value of d                     0.5 Hz
+    Combined standard uncertainty  0.005 Hz
+    Expanded uncertainty (k = 1)   0.005 Hz
+    Dominant input                 g
+
+    """
+  with_tool(() => {
+    expect run_command("", input: input) == CommandResult { stdout: expected }
+  })
+}
+
 test "a sheet that can't be read says why" with scenarios {
   with_tool(() => {
     expect run_command("", input: "\ninput V = 1 mv ± 1 V")

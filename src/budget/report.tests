@@ -656,3 +656,16 @@ test "the expanded uncertainty is exactly k times the printed combined one, and 
 test "a result that a multiplication would get wrong is exact" {
   expect cells(report_on(["model y [mV] = x", "input x = 0.0041 V ± 0 V"]), "Value")[1] == "4.1 mV"
 }
+
+// Rin's coefficient is -1e-24 V/Ω on paper.
+test "a coefficient may have wrong digits if they can't move the uncertainty" {
+  report = report_on([
+    "model V [V] = Vm * (Rin + Rs) / Rin",
+    "input Vm = 10 V ± 1 µV",
+    "input Rin = 100 GΩ ± 10 GΩ",
+    "input Rs = 1 mΩ ± 0.1 mΩ",
+  ])
+  expect cells(report, "Rin")[4] == "-9.9476e-25 V/Ω"
+  expect cells(report, "Combined")[1] == "1e-06 V"
+  expect not report.contains("Note")
+}
