@@ -1,4 +1,5 @@
-// Compares the printed value with the value on paper, which is worked out in exact fractions.
+// Compares the printed value and uncertainty with those on paper, which are worked out in exact
+// fractions.
 import big { Integer }
 import ./calculation { Budget }
 import ./report
@@ -23,6 +24,8 @@ fn decimal(text: Str) -> Fraction {
 fn Fraction.times(self, other: Fraction) -> Fraction {
   Fraction { above: @above.mul(other.above), below: @below.mul(other.below) }
 }
+
+fn Fraction.squared(self) -> Fraction { @times(self) }
 
 fn Fraction.plus(self, other: Fraction) -> Fraction {
   above = @above.mul(other.below).add(other.above.mul(@below))
@@ -89,6 +92,15 @@ table Detour | text: Str {
   negated    | "(-(-_))"
 }
 
+fn Detour.has_value_at(self, value: Fraction) -> Bool {
+  match self {
+    :root | :power => value.above.sign() * value.below.sign() >= 0
+    :decades => value.above.sign() * value.below.sign() > 0
+    :sine | :cosine => value.is_within(whole(1))
+    else => true
+  }
+}
+
 type Drawn =
   | gap(Number, Digit)
   | number(Number)
@@ -133,14 +145,7 @@ fn Drawn.on_paper(self) -> Fraction? {
     :square(inner) => inner.on_paper().map(value => value.times(value))
     :detour(detour, inner) => {
       value = try inner.on_paper()
-      has_value = match detour {
-        :root | :power => value.above.sign() * value.below.sign() >= 0
-        :decades => value.above.sign() * value.below.sign() > 0
-        :sine | :cosine => value.is_within(whole(1))
-        else => true
-      }
-
-      if has_value { value } else { none }
+      if detour.has_value_at(value) { value } else { none }
     }
   }
 }
@@ -191,5 +196,122 @@ test "nor is one whose rounding hides" {
   expect_no_value_beyond_its_uncertainty(
     ["model y [1] = z + {formula}", "input z = 0 ± #"],
     decimal(on_paper),
+  )
+}
+
+// A formula in the input x.
+type Varying =
+  | x
+  | fixed(Drawn)
+  | sum(Varying, Varying)
+  | difference(Varying, Varying)
+  | product(Varying, Varying)
+  | quotient(Varying, Varying)
+  | square(Varying)
+  | detour(Detour, Varying)
+
+fn Varying.text(self, edit lines: List<Text>) -> Text {
+  match self {
+    :x => "x"
+    :fixed(drawn) => drawn.text(edit lines)
+    :sum(left, right) => "({left.text(edit lines)} + {right.text(edit lines)})"
+    :difference(left, right) => "({left.text(edit lines)} - {right.text(edit lines)})"
+    :product(left, right) => "({left.text(edit lines)} * {right.text(edit lines)})"
+    :quotient(left, right) => "({left.text(edit lines)} / {right.text(edit lines)})"
+    :square(inner) => "({inner.text(edit lines)}^2)"
+    :detour(detour, inner) => detour.text.replace("_", inner.text(edit lines))
+  }
+}
+
+// Returns the value and the derivative.
+fn Varying.on_paper(self, x: Fraction) -> (Fraction, Fraction)? {
+  match self {
+    :x => (x, whole(1))
+    :fixed(drawn) => (try drawn.on_paper(), whole(0))
+    :sum(left, right) => {
+      ((u, du), (v, dv)) = (try left.on_paper(x), try right.on_paper(x))
+      (u.plus(v), du.plus(dv))
+    }
+    :difference(left, right) => {
+      ((u, du), (v, dv)) = (try left.on_paper(x), try right.on_paper(x))
+      (u.minus(v), du.minus(dv))
+    }
+    :product(left, right) => {
+      ((u, du), (v, dv)) = (try left.on_paper(x), try right.on_paper(x))
+      (u.times(v), du.times(v).plus(u.times(dv)))
+    }
+    :quotient(left, right) => {
+      ((u, du), (v, dv)) = (try left.on_paper(x), try right.on_paper(x))
+      over_v = try v.inverse()
+      (u.times(over_v), du.minus(u.times(over_v).times(dv)).times(over_v))
+    }
+    :square(inner) => {
+      (u, du) = try inner.on_paper(x)
+      (u.times(u), whole(2).times(u).times(du))
+    }
+    :detour(detour, inner) => {
+      (u, du) = try inner.on_paper(x)
+      if detour.has_value_at(u) { (u, du) } else { none }
+    }
+  }
+}
+
+// Tries the sheet with each size of uncertainty in place of its `#`. The input that has it has a
+// coefficient of 1, and `other` is the sheet's other contribution on paper.
+fn expect_the_uncertainty_on_paper(lines: [Text], other: Fraction) {
+  for size in ["0", "1e-30", "1e-10", "1e10", "1e20", "1e25", "1e30", "1e40"] {
+    parsed = sheet.parse(lines.join("\n").replace("#", size))
+    page = report.render(parsed, Budget(parsed)) catch _ { continue }
+    found = printed(page, "Combined").squared()
+    variance = other.squared().plus(decimal(size).squared())
+    expect variance.times(decimal("0.999").squared()).is_within(found)
+    expect found.is_within(variance.times(decimal("1.001").squared()))
+  }
+}
+
+// x is so uncertain that the value's rounding seldom refuses the sheet first.
+test "no formula's printed uncertainty is more than 0.1 % from the one on paper" (
+  formula: Varying,
+  factor: Drawn,
+  reading: Number,
+) {
+  whole_formula = each(formula, Varying.product(:x, :fixed(factor)))
+  var lines: List<Text> = ["input z = 0 ± #", "input x = {reading.text()} ± 1e30"]
+  model = "model y [1] = z + {whole_formula.text(edit lines)}"
+  (_, slope) = whole_formula.on_paper(decimal(reading.text())) else return
+  expect_the_uncertainty_on_paper(lines + [model], slope.times(decimal("1e30")))
+}
+
+test "nor is one whose coefficient is lost on the way" {
+  (formula, reading, slope) = each(
+    ("x * (1e17 + 3 - 1e17)", "0", "3"),
+    ("x * 1e17 + 3 * x - x * 1e17", "0", "3"),
+    ("x * exp(-400 * ln(10)) * 1e200 * 1e200", "1", "1"),
+    ("x * exp(-400 * ln(10))", "1", "1e-400"),
+    ("x * exp(-400 * ln(10)) + x - x", "0", "1e-400"),
+    ("(1 + x * 1e-200 * 1e-200) * 1e200", "0", "1e-200"),
+    ("(x - 1)^2", "1.00000000000000001", "2e-17"),
+    ("x^1.00000000000000001", "0", "0"),
+    ("x * (1 - cos(1e-9))", "1", "5e-19"),
+    ("1e300 * (atan(x) - pi / 2)", "1e200", "1e-100"),
+  )
+  expect_the_uncertainty_on_paper(
+    ["model y [1] = z + {formula}", "input z = 0 ± #", "input x = {reading} ± 1e30"],
+    decimal(slope).times(decimal("1e30")),
+  )
+}
+
+type Millions = Int where 1 <= it <= 1000
+
+test "nor is one in a unit whose own size is rounded" (power: Millions) {
+  unit = "((arcmin^2 / (° * arcsec))^{power * 1_000_000})^{each(1, 100, 100_000)}"
+  (output, reading, amount) = each(
+    (unit, "0 (1)", "1 (1)"),
+    ("(1)", "0 (1)", "1 {unit}"),
+    ("(1)", "1 {unit}", "1 of reading"),
+  )
+  expect_the_uncertainty_on_paper(
+    ["model y [{output}] = z + x", "input z = 0 ± #", "input x = {reading} ± {amount}"],
+    whole(1),
   )
 }
