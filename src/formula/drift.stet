@@ -1,4 +1,4 @@
-// Bounds how far rounding may have moved a formula's value from its value on paper.
+// Bounds how far rounding may have moved each step of a formula from its value on paper.
 //
 // Each step is rounded as it is for finding poles. But that estimate falls short once a step has
 // lost all its digits, as in a product of two differences that both cancel, and this mustn't.
@@ -10,9 +10,9 @@ import ./poles { is_on_pole }
 import ./rounding { step_rounding }
 import ./syntax { Formula }
 
-// `variable_error` bounds the rounding in a variable's value. Returns an infinity if there's no
-// bound.
-pub fn value_error(evaluation: Evaluation, variable_error: fn(Str) -> F64) -> F64 {
+// `variable_error` bounds the rounding in a variable's value. If any step has no bound, they're
+// all infinite.
+pub fn step_errors(evaluation: Evaluation, variable_error: fn(Str) -> F64) -> List<F64> {
   (formula, values) = (evaluation.formula, evaluation.values)
   var errors = List<F64>()
   for at, step in formula.steps {
@@ -43,11 +43,14 @@ pub fn value_error(evaluation: Evaluation, variable_error: fn(Str) -> F64) -> F6
       })
     }
 
-    if not error.is_finite() or is_on_pole(step.operation, values, errors) { return F64.infinity() }
+    if not error.is_finite() or is_on_pole(step.operation, values, errors) {
+      return List.filled(values.size, F64.infinity())
+    }
+
     errors.push(error)
   }
 
-  errors[errors.size - 1]
+  errors
 }
 
 // A longer number may only have been rounded to a whole one, as 429228004229873.02 is.
