@@ -1,16 +1,7 @@
 # Notes
 
 ## Open questions
-1. Should a `digits` line be let off rule 10? Its rounding can move the value by more than the combined
-   uncertainty. With `digits 1`, 1.249 V ± 0.046 V has an expanded uncertainty of 0.1 V, and would be stated
-   as 1.2 V, which is 0.049 V out. The ticket doesn't name rule 10, so such a sheet is refused. Unless the sheet
-   is near the limit of a float's digits, that takes `digits 1` and a k above 1.8, or `digits 2` and a k
-   above 19.8.
-2. Should it be let off rule 7? With a k below 0.0001, the expanded uncertainty can end past the combined
-   one's sixth digit, and the value would have to as well. Such a sheet is refused too.
-3. Is it right to state 2.5 ± 0.5 as 3 ± 1? That's exactly on rule 10's limit, so it's allowed. But floats
-   can't tell it from 2.49999999999999999, which is just past the limit and is allowed too. The other choice
-   is to refuse both.
+There are none.
 
 ## Rules that must always hold
 1. Multiplying two quantities adds their exponents, and dividing subtracts them.
@@ -19,7 +10,8 @@
 3. A prefixed unit converts by exactly its power of ten, so writing 1.1 mV for 0.0011 V never changes
    a budget. The output's prefix never changes a digit, and only moves the decimal point.
 4. Each sensitivity coefficient is the model's derivative at the readings. Where there is none, no
-   budget is printed. The one exception is that a term below 1e-308 on the way may become 0.
+   budget is printed. Rounding may give it wrong digits, and a term below 1e-308 on the way may become 0,
+   but only as far as rule 16 allows.
 5. The combined uncertainty is the square root of the sum of the squared contributions in the table,
    and no input is left out of the table. Each source of uncertainty has exactly one row.
 6. Under either `celsius` line, the 273.15 never enters an input's standard uncertainty.
@@ -36,6 +28,7 @@
 14. A `digits` line never makes the expanded uncertainty smaller by more than 0.05 %.
 15. With a `digits` line, the value and the expanded uncertainty end at the same decimal place, unless
     that uncertainty is 0.
+16. The printed combined uncertainty is within 0.1 % of the one on paper, so it's 0 only if that is.
 
 ## Other rules
 - A coefficient is checked against the unit that the model declares for its output, since a wrong
@@ -85,12 +78,17 @@
 - The chain rule has to hold at each step, so `sqrt(x^4)` at 0 is refused, as `sqrt(x^2)` is.
 - A step that's within its rounding of a pole or a corner is taken to be on it, and is refused.
   Examples are `tan` at 90°, and `1 / (a - b - c)` or `sqrt(a - b - c)` at 10.3, 10.1 and 0.2. Rounding is
-  taken as about a part in 10^15 of each number on the way.
+  taken as about a part in 10^15 of each number on the way. A corner only counts if an input leads to it, so
+  that root isn't refused for being on it if a, b and c are constants. Its rounding counts for rules 10 and 16.
 - For rule 10, each step's rounding is taken at its worst, so a sheet may be refused though its roundings
   happen to cancel. A whole number of up to 15 digits in the formula is exact, but a constant never is,
   unless it's 0. A term that became 0 below 1e-308 counts as rounding, so `x + exp(-800) * 1e300` is
-  refused if x is known to 1e-30. This refusal comes after every other, but those for a `digits` line's
-  rounding.
+  refused if x is known to 1e-30. This refusal comes after every other, but rule 16's and then those for a
+  `digits` line's rounding.
+- Rule 16 takes rounding at its worst too, so `g * (a + b - c)` at 0.1, 0.2 and 0.3 is refused if only g is
+  uncertain. But here a reading or a constant is exact if it's a whole number below 10^15 in base units, with no
+  273.15 added and no unit such as h or °. So are a whole number that plain arithmetic makes of exact ones,
+  cos(0), and a product with an exact 0.
 - Under a `digits` line, rule 10 lets the value move by exactly the combined uncertainty, so 2.5 ± 0.5 is
   stated as 3 ± 1. A value that's within its floats' rounding of that limit is taken to be on it, if that
   rounding is at most 5 millionths of the uncertainty. More rounding than that is taken at its worst.
@@ -102,9 +100,9 @@
 - `J/kg*K` is refused as ambiguous. `m/s/s` is `m/s^2`.
 - Numbers are 64-bit floats. A reading, a product, a quotient, a power, a coefficient or a contribution
   that isn't zero and is outside about 1e-308 to 1e308 is refused. A term on the way may instead become
-  0, even if a later step scales it back up, as in `x * exp(-800) * 1e300`. So `1 - exp(-x)` is refused
-  from about 708 to 745, and has a coefficient of 0 above that. If x is the only input, rule 10 refuses it
-  sooner, from about 34 at ± 1.
+  0, even if a later step scales it back up, as in `x + exp(-800) * 1e300`. So `1 - exp(-x)` is refused
+  from about 708 to 745, and has a coefficient of 0 above that. If x is the only input, rules 10 and 16 refuse
+  it from about 34 up, at ± 1.
 - The totals have to be in that range without the output's power of ten, so in V if it's in kV. The value and
   the contributions have to be in it both with and without.
 - A unit is refused if its size is outside that range, apart from its power of ten, as `h^90` is.

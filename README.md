@@ -56,6 +56,13 @@ Adding 273.15 to a value in °C costs about 1e-12 K. 10 MHz known to a part in 1
 429228004229873 Hz + 0.13 Hz ± 0.001 Hz doesn't. For that, budget the offset from a nominal value: make the
 0.13 Hz the output, and leave the large number out of the sheet.
 
+It also refuses a sheet, with the same advice, if rounding could move the combined uncertainty by more than
+0.1 %, or could hide one where 0 would be printed. That takes a coefficient that matters, and that comes from
+a difference below a few parts in 10^12, as g's does in `g * (f - f0)`. **A coefficient may still have wrong
+digits if they can't move the combined uncertainty that far,** and so may its contribution. In
+`Vm * (Rin + Rs) / Rin` at 10 V ± 1 µV, 100 GΩ ± 10 GΩ and 1 mΩ ± 0.1 mΩ, Rin's is printed as -9.9476e-25 V/Ω, and
+is -1e-24 V/Ω on paper.
+
 With alpha in ppm where it should be ppm/K, the run stops:
 
 ```
@@ -190,9 +197,7 @@ The proofs cover the work between reading a sheet and writing its page. These ga
 - **Writing is only tested.** That covers converting to the output's unit, rounding to six digits, writing
   numbers, units and messages, and putting the page together.
 - **That the coefficients are the derivatives is only tested,** against ones worked out by hand and against
-  finite differences. Nothing checks their rounding. If the formula subtracts nearly equal numbers, or adds
-  ones of very different sizes, a coefficient can have wrong digits. The uncertainty can then be too small, or
-  even 0, with no warning (see REVIEWS.md). A term below 1e-308 may be lost too (see NOTES.md).
+  finite differences. Their rounding is only checked for what it does to the combined uncertainty.
 - **That a sound sheet gets a budget is only tested.** The proofs about a budget would still hold if more
   sheets were refused. The end gauge in the GUM's example H.1 comes out at 32 nm, as it does there.
 
@@ -247,6 +252,8 @@ It's proved that no budget skips these checks.
 - No step of the formula, and no coefficient, is infinite or NaN.
 - The program's bound on the value's rounding is no more than the combined uncertainty, unless that is 0.
   Only tested, against exact fractions: that the rounding really is within that bound.
+- The combined uncertainty is within 0.1 % of both of the program's bounds on the one on paper, so it's 0 only if
+  they are. Only tested, against exact fractions: that the one on paper really is within those bounds.
 - A `digits` line doesn't take the value past the combined uncertainty's sixth digit, or move it by more than
   that uncertainty, as far as floats can tell (see NOTES.md). Only tested, on sheets of a few digits: that
   this check refuses just the sheets that it has to.

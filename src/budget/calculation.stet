@@ -9,7 +9,7 @@ import units/unit { Unit }
 import ./coefficients
 import ./decimals { decimal_of, is_nearest_with, nearest_with }
 import ./freedom { effective_freedom }
-import ./precision
+import ./precision { Bounds }
 import ./sheet { Celsius, Coverage, Mistake, Percent, Quantity, Sheet, Source }
 import ./student
 import ./temperatures
@@ -33,6 +33,7 @@ pub type Budget {
   pub readonly float_error: F64,  // How far the floats' rounding may have moved the value.
   pub readonly value_error: F64,  // The same, once it's printed with no `digits` line.
   pub readonly combined: F64,
+  combined_on_paper: Bounds,
   pub readonly freedom: Int?,  // The effective degrees of freedom, or none if they're infinite.
   pub readonly probability: Percent?,  // This is none unless it set the coverage factor.
   pub readonly coverage: Coverage,
@@ -117,6 +118,12 @@ pub fn Budget.new(sheet: Sheet, chosen: Coverage? = none) -> Budget fails Mistak
     result.combined == 0.0 or result.value_error <= result.combined
   }
 
+  claim if succeeds {
+    0.999 * result.combined_on_paper.most
+      <= result.combined
+      <= 1.001 * result.combined_on_paper.least
+  }
+
   // No budget takes a value in °C for a negative number of kelvins.
   claim if succeeds and result.celsius is :absolute {
     every _, quantity in sheet.quantities {
@@ -141,15 +148,26 @@ pub fn Budget.new(sheet: Sheet, chosen: Coverage? = none) -> Budget fails Mistak
   absolute
 }
 
-// Works out a budget, and fails if rounding could move its value by more than its uncertainty.
+// Works out a budget, and fails if rounding could spoil its value or its uncertainty.
 fn printable(sheet: Sheet, celsius: Celsius, chosen: Coverage?) -> Budget fails Mistake {
   budget = work_out(sheet, celsius, chosen)
-  if budget.combined == 0.0 or budget.value_error <= budget.combined { return budget }
+  if not (budget.combined == 0.0 or budget.value_error <= budget.combined) {
+    fail needs_digits("{sheet.model.output} by more than its combined standard uncertainty")
+  }
 
+  // A printed 0 only passes if it can't be anything else on paper.
+  on_paper = budget.combined_on_paper
+  if not (0.999 * on_paper.most <= budget.combined <= 1.001 * on_paper.least) {
+    fail needs_digits("the combined standard uncertainty by more than 0.1 %")
+  }
+
+  budget
+}
+
+fn needs_digits(movement: Str) -> Mistake {
   message = "the sheet needs more digits than the program holds, since rounding could move "
-    + "{sheet.model.output} by more than its combined standard uncertainty: "
-    + "budget the offset from a nominal value instead"
-  fail Mistake { message }
+    + "{movement}: budget the offset from a nominal value instead"
+  Mistake { message }
 }
 
 // Returns whether the two budgets have the same result and the same coefficients, rounding apart.
@@ -230,6 +248,7 @@ fn work_out(sheet: Sheet, celsius: Celsius, chosen: Coverage?) -> Budget fails M
   expanded = expand(combined, coverage) else fail out_of_range("the expanded uncertainty")
   float_error = precision.float_error(sheet, celsius, evaluation, value)
   value_error = float_error + precision.listing_error(combined)
+  sensitivities = precision.sensitivities(sheet, celsius, evaluation)
   Budget {
     celsius,
     rows,
@@ -237,6 +256,7 @@ fn work_out(sheet: Sheet, celsius: Celsius, chosen: Coverage?) -> Budget fails M
     float_error,
     value_error,
     combined,
+    combined_on_paper: precision.combined_bounds(sheet, sensitivities),
     freedom,
     probability,
     coverage,

@@ -298,8 +298,20 @@ test "a sheet is asked to choose if only plain °C has the digits" {
   expect complaint(lines).starts_with("the budget depends on what °C means")
 }
 
-// The coefficient is 0 on paper and as an absolute temperature, and is rounding as a plain one.
+// These temperatures are large as plain ones, and small as absolute ones.
 test "rounding in the way that isn't printed refuses no sheet" {
+  lines: List<Text> = [
+    "model y [K] = (a + b) / 2 - c",
+    "input a = -273.1 °C ± 1.4e-12 K",
+    "constant b = -273.0 °C",
+    "constant c = -273.05 °C",
+  ]
+  expect needs_more_digits(lines + ["celsius plain"])
+  expect budget_of(lines).combined == 7e-13
+}
+
+// The coefficient is 0 as an absolute temperature, and is rounding as a plain one.
+test "an uncertainty of 0 is refused if rounding could have hidden another" {
   lines: List<Text> = [
     "model y [K] = gain * ((a + b) / 2 - c)",
     "input gain = 1 ± 0.1",
@@ -308,7 +320,48 @@ test "rounding in the way that isn't printed refuses no sheet" {
     "constant c = 0.15 °C",
   ]
   expect needs_more_digits(lines + ["celsius plain"])
-  expect budget_of(lines).combined == 0.0
+  expect needs_more_digits(lines)
+}
+
+test "an uncertainty of 0 is printed if nothing can be hidden" {
+  (formula, x, c) = each(
+    ("cos(2 * x)", "0 ° ± 1 °", "0"),
+    ("x * (1 - cos(c))", "1.5 ± 1", "0 °"),
+    ("x * c", "1.5 ± 1", "0"),
+    ("x - x + c", "1.5 ± 1", "0.1"),
+    ("(x - 1)^2", "100 % ± 1 %", "0"),
+    ("x * (c - 429228004229873)", "1 ± 1", "429228004229873"),
+    ("x * (c - 0.1)", "1 ± 0", "0.1"),
+    ("c^2", "1 ± 1", "0.1"),
+  )
+  expect budget_of(["model y [1] = {formula}", "input x = {x}", "constant c = {c}"]).combined == 0.0
+}
+
+test "a reading that's only whole as a float isn't exact" {
+  (model, reading) = each(
+    ("(x - 1)^2", "1.00000000000000001"),
+    ("(x - 1e15)^2", "1000000000000000.01"),
+    ("(x - 1)^2", "57.29577951308232 °"),
+  )
+  expect needs_more_digits(["model y [1] = {model}", "input x = {reading} ± 1 of reading"])
+}
+
+test "an offset has a budget until its rounding could be 0.1 % of the uncertainty" {
+  lines: List<Text> = ["model d [Hz] = g * (f - f0)", "input g = 1 ± 0.1", "constant f0 = 10 MHz"]
+  expect budget_of(lines + ["input f = 10000000.00002 Hz ± 0.01 µHz"]).combined.is_near(2e-6, 2e-9)
+  expect needs_more_digits(lines + ["input f = 10000000.0000005 Hz ± 0.01 µHz"])
+  expect budget_of(lines + ["input f = 10000000.0000005 Hz ± 1 µHz"]).combined
+    .is_near(1.00125e-6, 1e-9)
+}
+
+test "a root on its corner keeps its budget if it has only constants" {
+  expect budget_of([
+    "model y [1] = x + sqrt(a - b - c)",
+    "input x = 1 ± 1e-6",
+    "constant a = 10.3",
+    "constant b = 10.1",
+    "constant c = 0.2",
+  ]).combined == 1e-6
 }
 
 test "the tangent of a right angle has no budget" {
@@ -364,7 +417,7 @@ type Balance = difference | product | ratio | temperatures | sine | cosine
 
 // Returns a term and its inputs. It's exactly 0 on paper, unless a reading is `off` in its last
 // digit.
-fn Balance.term(self, a: Int, b: Int, off: Int) -> (Text, List<Text>) {
+fn Balance.term(self, a: Int, b: Int, off: Int, share: Str) -> (Text, List<Text>) {
   (term, readings): (Text, [Text; 3]) = match self {
     :difference => ("(a - b - c)", ["{a + b + off}e-3", "{a}e-3", "{b}e-3"])
     :product => ("(a * b - c)", ["{a}e-2", "{b}e-1", "{a * b + off}e-3"])
@@ -376,7 +429,7 @@ fn Balance.term(self, a: Int, b: Int, off: Int) -> (Text, List<Text>) {
 
   var lines = List<Text>()
   for index, name in ["a", "b", "c"] {
-    lines.push("input {name} = {readings[index]} ± 1e-6 of reading")
+    lines.push("input {name} = {readings[index]} ± {share} of reading")
   }
 
   (term, lines)
@@ -391,7 +444,10 @@ test "readings on a pole or a corner get no budget, and those a digit away get o
   b: Count,
 ) {
   off = each(-1, 0, 1)
-  (term, inputs) = balance.term(a, b, off)
+
+  // Here 1 - _^2 may be within 1e-14 of 1, which leaves too few digits for an uncertainty.
+  is_cramped = off != 0 and singular is :arcsine | :arccosine and balance is :ratio | :temperatures
+  (term, inputs) = balance.term(a, b, off, if is_cramped { "0" } else { "1e-6" })
   model = "model y [1] = {singular.text.replace("_", term)}"
   found = complaint(inputs + [model, "input w = 0 ± 1", "celsius absolute"])
   if off != 0 {
@@ -445,6 +501,22 @@ data Reading { hundredths: i16, is_celsius: Bool }
 
 // With a zero, in hundredths of a kelvin, the sheet is converted by hand and has no °C left.
 fn drawn_sheet(terms: Terms, readings: [Reading; 3], output: Str, zero: Int? = none) -> List<Text> {
+  // If each coefficient is 0, there's no telling an uncertainty of 0 from one that's rounded away.
+  is_flat = [0, 27_315].any(added => {
+    rows = budget_of(sheet_with("0 K", terms, readings, "K", added)).rows
+    rows[1..].all(row => row.sensitivity.abs() < 1e-7)
+  })
+
+  sheet_with(if is_flat { "0 K" } else { "0.1 K" }, terms, readings, output, zero)
+}
+
+fn sheet_with(
+  uncertainty: Str,
+  terms: Terms,
+  readings: [Reading; 3],
+  output: Str,
+  zero: Int?,
+) -> List<Text> {
   var lines: List<Text> = [
     "model y [{output}] = {terms.map(term => term.text).join(" + ")}",
     "constant step = 1 K",
@@ -458,7 +530,7 @@ fn drawn_sheet(terms: Terms, readings: [Reading; 3], output: Str, zero: Int? = n
       (true, some(added)) => "{reading.hundredths + added}e-2 K"
     }
 
-    lines.push("input {name} = {written} ± 0.1 K")
+    lines.push("input {name} = {written} ± {uncertainty}")
   }
 
   lines

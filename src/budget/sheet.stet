@@ -64,6 +64,12 @@ pub fn Quantity.value(self, celsius: Celsius) -> F64 {
   }
 }
 
+// Whether the value is known to be a whole number on paper, and not only as a float.
+pub fn Quantity.is_whole(self, celsius: Celsius) -> Bool {
+  is_decimal = @unit.factor_terms == 0.0 and (celsius is :plain or @unit.zero == 0.0)
+  is_decimal and @reading.number.is_whole(@unit.power_of_ten)
+}
+
 // The quantities are in the sheet's order, and include each variable of the formula.
 pub type Sheet {
   pub readonly model: Model,
@@ -387,8 +393,9 @@ fn constant_at(reading: Measure, written: Str, line: Int) -> Quantity? {
   }
 }
 
-// Reads "2 µV" or "5 ppm of reading", and returns it in base units.
-fn read_uncertainty(edit input: scan.Scanner, reading: Measure) -> F64 {
+// Reads "2 µV" or "5 ppm of reading", and returns it in base units. `factor_terms` is raised to its
+// unit's.
+fn read_uncertainty(edit input: scan.Scanner, reading: Measure, edit factor_terms: F64) -> F64 {
   claim if succeeds { not (result < 0.0) }
   claim if succeeds {
     any standard_uncertainty(measured, _, _) returned converted {
@@ -398,6 +405,7 @@ fn read_uncertainty(edit input: scan.Scanner, reading: Measure) -> F64 {
 
   start = next_offset(edit input)
   stated = read_measure(edit input)
+  factor_terms = max(factor_terms, stated.unit().factor_terms)
   is_relative = input.eat_keyword("of", letters)
   if is_relative and not input.eat_keyword("reading", letters) {
     fail input.error("expected `of reading`")

@@ -40,7 +40,8 @@ pub type Source {
   terms: List<F64>,
   pub readonly kind: Kind,
   pub readonly freedom: Freedom?,
-  pub readonly uncertainty: F64,  // This is the standard uncertainty.
+  pub readonly uncertainty: F64,   // This is the standard uncertainty.
+  pub readonly factor_terms: F64,  // The most that any term's unit has.
 }
   claim @uncertainty == @terms.sum() / divisor(@kind)
   claim @uncertainty == 0.0 or is_normal(@uncertainty)
@@ -54,7 +55,7 @@ fn Source.is_basic(self) -> Bool {
 // Reads "± 8 ppm of reading + 2 µV, rectangular", or with a label, "resolution 0.01 mV".
 fn read_source(edit input: scan.Scanner, reading: Measure, label: Text?) -> Source {
   claim if succeeds {
-    any read_terms(_, measured) returned terms {
+    any read_terms(_, measured, _) returned terms {
       identical(measured, reading) and identical(result.terms, terms)
     }
   }
@@ -71,7 +72,8 @@ fn read_source(edit input: scan.Scanner, reading: Measure, label: Text?) -> Sour
   }
 
   start = next_offset(edit input)
-  terms = read_terms(edit input, reading)
+  var factor_terms = 0.0
+  terms = read_terms(edit input, reading, edit factor_terms)
   kind: Kind = if is_resolution { :resolution } else { read_kind(edit input) }
   amount = terms.sum()
   proof sum_is_not_negative(terms)
@@ -81,7 +83,7 @@ fn read_source(edit input: scan.Scanner, reading: Measure, label: Text?) -> Sour
     fail input.error_at(start, UncertaintyError.out_of_range.message)
   }
 
-  Source { label, terms, kind, freedom: read_freedom(edit input), uncertainty }
+  Source { label, terms, kind, freedom: read_freedom(edit input), uncertainty, factor_terms }
 }
 
 proof fn sum_is_not_negative(terms: [F64]) {
@@ -92,14 +94,14 @@ proof fn sum_is_not_negative(terms: [F64]) {
   if terms.size > 0 { sum_is_not_negative(terms[..terms.size - 1]) }
 }
 
-fn read_terms(edit input: scan.Scanner, reading: Measure) -> List<F64> {
+fn read_terms(edit input: scan.Scanner, reading: Measure, edit factor_terms: F64) -> List<F64> {
   claim if succeeds {
     every term in result { not (term < 0.0) }
   }
 
   claim if succeeds {
     every term in result {
-      any read_uncertainty(_, measured) returned converted {
+      any read_uncertainty(_, measured, _) returned converted {
         identical(measured, reading) and identical(term, converted)
       }
     }
@@ -107,7 +109,7 @@ fn read_terms(edit input: scan.Scanner, reading: Measure) -> List<F64> {
 
   var terms = List<F64>()
   loop {
-    terms.push(read_uncertainty(edit input, reading))
+    terms.push(read_uncertainty(edit input, reading, edit factor_terms))
     if not input.eat_token("+") { return terms }
   }
 }
@@ -194,7 +196,7 @@ fn mean_source(uncertainty: F64, count: Size) -> Source {
   require count >= 2
 
   freedom = Nat.from_u64(u64(count - 1))
-  Source { label: none, terms: [uncertainty], kind: :mean, freedom, uncertainty }
+  Source { label: none, terms: [uncertainty], kind: :mean, freedom, uncertainty, factor_terms: 0.0 }
 }
 
 fn read_repeats(edit input: scan.Scanner) -> List<Numeral> {

@@ -58,6 +58,14 @@ pub fn Numeral.parts(self) -> (Integer, Int) {
 
 pub fn Numeral.is_zero(self) -> Bool { not @mantissa.bytes.any(byte => byte is '1'..='9') }
 
+// Whether this number times ten to the `power` is a whole number.
+pub fn Numeral.is_whole(self, power: Int) -> Bool {
+  (before, after) = @mantissa.cut('.')
+  fraction = after else ""
+  last = "{before}{fraction}".bytes.find_last_where(byte => byte is '1'..='9') else return true
+  last < before.size + @exponent + power
+}
+
 // This goes by the digits, since the float for 0.99999999999999999 is 1.
 pub fn Numeral.is_below_one(self) -> Bool {
   (whole, power) = @parts()

@@ -23,3 +23,11 @@ test "a number that a float can't hold doesn't become zero or infinite" {
 test "a float survives as a numeral" (number: F64) {
   if number == 0.0 or is_normal(number) { expect Numeral.of(number)?.to_float() == number }
 }
+
+test "a number is whole if no digit but 0 is past its point" {
+  (text, least_power) =
+    each(("7", 0), ("-1200", -2), ("+1.50", 1), (".025e1", 2), ("1.00000000000000001", 17))
+  var input = scan.new(text)
+  number = Numeral.read(edit input)
+  expect number.is_whole(least_power) and not number.is_whole(least_power - 1)
+}
