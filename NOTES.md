@@ -88,7 +88,8 @@ There are none.
 - Rule 16 takes rounding at its worst too, so `g * (a + b - c)` at 0.1, 0.2 and 0.3 is refused if only g is
   uncertain. But here a reading or a constant is exact if it's a whole number below 10^15 in base units, with no
   273.15 added and no unit such as h or °. So are a whole number that plain arithmetic makes of exact ones,
-  cos(0), and a product with an exact 0.
+  cos(0), a product with an exact 0, and `T - T0` or `T / T0` if the two are the same number in the same unit,
+  prefixes apart.
 - Under a `digits` line, rule 10 lets the value move by exactly the combined uncertainty, so 2.5 ± 0.5 is
   stated as 3 ± 1. A value that's within its floats' rounding of that limit is taken to be on it, if that
   rounding is at most 5 millionths of the uncertainty. More rounding than that is taken at its worst.

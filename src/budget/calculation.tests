@@ -337,6 +337,22 @@ test "an uncertainty of 0 is printed if nothing can be hidden" {
   expect budget_of(["model y [1] = {formula}", "input x = {x}", "constant c = {c}"]).combined == 0.0
 }
 
+test "a crystal at its turnover has a budget, but one that's only there as a float has none" {
+  (turnover, same, other) = each(
+    ("25 °C", "+25.0 °C", "25.00000000000000001 °C"),
+    ("298.15 K", "298150 mK", "298.15000000000000001 K"),
+    ("0 °C", "-0.0 °C", "1e-20 °C"),
+  )
+  lines: List<Text> = [
+    "model y [ppm] = -k * (T - T0)^2",
+    "input k = 0.034 ppm/K^2 ± 0.006 ppm/K^2",
+    "constant T0 = {turnover}",
+    "celsius absolute",
+  ]
+  expect budget_of(lines + ["input T = {same} ± 1 K"]).combined == 0.0
+  expect needs_more_digits(lines + ["input T = {other} ± 1 K"])
+}
+
 test "a reading that's only whole as a float isn't exact" {
   (model, reading) = each(
     ("(x - 1)^2", "1.00000000000000001"),

@@ -30,7 +30,12 @@ pub fn sensitivities(
   evaluation: Evaluation,
 ) -> Map<Text, Interval> {
   errors = step_errors(sheet, celsius, evaluation)
-  slopes.on_paper(evaluation, errors, name => sheet.quantity(name).is_whole(celsius))
+  slopes.on_paper(
+    evaluation,
+    errors,
+    name => sheet.quantity(name).is_whole(celsius),
+    (first, second) => sheet.quantity(first).is_equal_to(sheet.quantity(second)),
+  )
 }
 
 pub data Bounds { least: F64, most: F64 }

@@ -70,6 +70,15 @@ pub fn Quantity.is_whole(self, celsius: Celsius) -> Bool {
   is_decimal and @reading.number.is_whole(@unit.power_of_ten)
 }
 
+// Whether the two values are known to be equal on paper. Their floats settle the sign and the power
+// of ten. Two units' sizes may only have been rounded alike, if they have several terms.
+pub fn Quantity.is_equal_to(self, other: Quantity) -> Bool {
+  @plain_value == other.plain_value
+    and @reading.number.significant_digits() == other.reading.number.significant_digits()
+    and (@unit.factor, @unit.zero) == (other.unit.factor, other.unit.zero)
+    and max(@unit.factor_terms, other.unit.factor_terms) <= 1.0
+}
+
 // The quantities are in the sheet's order, and include each variable of the formula.
 pub type Sheet {
   pub readonly model: Model,

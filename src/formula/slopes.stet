@@ -8,21 +8,25 @@ import ./interval { Interval, one, unbounded, zero }
 import ./rounding { step_rounding }
 import ./syntax { Function, Operation }
 
-// `errors` bounds the rounding in each step's value. `is_whole` says whether a variable's value is
-// a whole number on paper. A variable that the formula lacks has no entry.
+// `errors` bounds the rounding in each step's value. `is_whole` and `are_equal` say what's known of
+// the variables on paper. A variable that the formula lacks has no entry.
 pub fn on_paper(
   evaluation: Evaluation,
   errors: [F64],
   is_whole: fn(Str) -> Bool,
+  are_equal: fn(Str, Str) -> Bool,
 ) -> Map<Text, Interval> {
   steps = evaluation.formula.steps
   var operands = List<Operand>()
   for at, step in steps {
     value = evaluation.values[at]
-    is_exact = if step.operation is :variable(name) {
-      is_whole(name) and is_small_whole(value)
-    } else {
-      has_no_rounding(step.operation, value, operands)
+    is_exact = match step.operation {
+      :variable(name) => is_whole(name) and is_small_whole(value)
+      :binary(:subtract | :divide, left, right)
+        if steps[left].operation is :variable(first)
+          and steps[right].operation is :variable(second)
+          and are_equal(first, second) => true
+      else => has_no_rounding(step.operation, value, operands)
     }
 
     operands.push(Operand { value, error: if is_exact { 0.0 } else { errors[at] } })

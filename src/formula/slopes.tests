@@ -7,7 +7,12 @@ fn slope_of(text: Str, x: F64, y: F64, error: F64 = 0.0) -> Interval {
     if name == "x" { error + step_rounding * x.abs() } else { step_rounding * y.abs() }
   })
 
-  on_paper(evaluation, errors, name => name == "y" or error == 0.0).get("x") else zero
+  on_paper(
+    evaluation,
+    errors,
+    name => name == "y" or error == 0.0,
+    (first, second) => first == second,
+  ).get("x") else zero
 }
 
 fn evaluated(text: Str, x: F64, y: F64) -> Evaluation {
@@ -55,6 +60,8 @@ test "a derivative that's 0 with no rounding is just that" {
     "x + x - 2 * x",
     "0 * y * (x + y)",
     "0^(x + y)",
+    "x * (y - y)",
+    "x * ln(y / y)",
   )
   expect slope_of(text, 0.0, 2.5).is_zero()
 }

@@ -58,6 +58,10 @@ pub fn Numeral.parts(self) -> (Integer, Int) {
 
 pub fn Numeral.is_zero(self) -> Bool { not @mantissa.bytes.any(byte => byte is '1'..='9') }
 
+const padding = ascii_set("+-0")
+
+pub fn Numeral.significant_digits(self) -> Text { @mantissa.replace(".", "").trim_chars(padding) }
+
 // Whether this number times ten to the `power` is a whole number.
 pub fn Numeral.is_whole(self, power: Int) -> Bool {
   (before, after) = @mantissa.cut('.')
