@@ -458,6 +458,38 @@ test "half a hertz in 10 MHz has a budget" with scenarios {
   })
 }
 
+test "an uncertain angle that adds nothing is pointed out" with scenarios {
+  input = """
+    model L [mm] = L0 * cos(a) * cos(b)
+    input L0 = 100 mm ± 1 µm
+    input a = 0° ± 1°
+    input b = 0° ± 0°
+    input t = 20 °C ± 0.1 K
+    """
+  expected = """
+    Model: L = L0 * cos(a) * cos(b)
+
+    Input  Reading  Value     Std uncertainty  Sensitivity  Contribution    Share
+    L0     100 mm   0.1 m     1e-06 m          1 m/m        0.001 mm      100.0 %
+    a      0°       0         0.0174533        0 m          0 mm            0.0 %
+    b      0°       0         0                0 m          0 mm            0.0 %
+    t      20 °C    293.15 K  0.1 K            0 m/K        0 mm            0.0 %
+
+    Value of L                     100 mm
+    Combined standard uncertainty  0.001 mm
+    Expanded uncertainty (k = 2)   0.002 mm
+    Dominant input                 L0
+
+    Note: the model doesn't use t.
+    Note: 0 °C is 273.15 K for t. Write a temperature difference in K.
+    Note: the sensitivity is 0 for a. Any higher-order effect is left out.
+
+    """
+  with_tool(() => {
+    expect run_command("", input: input) == CommandResult { stdout: expected }
+  })
+}
+
 test "a sheet that can't be read says why" with scenarios {
   with_tool(() => {
     expect run_command("", input: "\ninput V = 1 mv ± 1 V")

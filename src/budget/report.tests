@@ -513,6 +513,8 @@ test "the GUM's end gauge has 16 degrees of freedom, and k = 2.92" {
     Expanded uncertainty (k = 2.92)  92.4346 nm
     Dominant input                   ls
 
+    Note: the sensitivity is 0 for alpha, theta. Any higher-order effect is left out.
+
     """
 }
 
