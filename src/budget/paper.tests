@@ -315,3 +315,17 @@ test "nor is one in a unit whose own size is rounded" (power: Millions) {
     whole(1),
   )
 }
+
+test "no input whose coefficient is 0 on paper goes unmentioned" (
+  formula: Varying,
+  reading: Number,
+) {
+  // Subtracting a detour of the formula from it leaves 0 on paper, and rounding in floats.
+  whole_formula = each(formula, Varying.difference(formula, :detour(:tangent, formula)))
+  var lines: List<Text> = ["input z = 0 ± 1e60", "input x = {reading.text()} ± 1"]
+  model = "model y [1] = z + 0 * x + {whole_formula.text(edit lines)}"
+  (_, slope) = whole_formula.on_paper(decimal(reading.text())) else return
+  parsed = sheet.parse((lines + [model]).join("\n"))
+  page = report.render(parsed, Budget(parsed)) catch _ { return }
+  if slope.above.is_zero() { expect page.contains("Note: the sensitivity is 0 for x.") }
+}

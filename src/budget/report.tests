@@ -671,3 +671,49 @@ test "a coefficient may have wrong digits if they can't move the uncertainty" {
   expect cells(report, "Combined")[1] == "1e-06 V"
   expect not report.contains("Note")
 }
+
+// A term in the input `_`, at a reading. An unused input has no term.
+table Effect | term: Str               | reading: Str | is_flat: Bool {
+  linear     | "_"                     | "0"          | false
+  faint      | "1e-200 * _"            | "1"          | false
+  tilted     | "cos(_)"                | "1e-9"       | false
+  upright    | "cos(_)"                | "0 °"        | true
+  crest      | "sin(_)"                | "90 °"       | true
+  squared    | "_^2"                   | "0"          | true
+  canceled   | "_ - _"                 | "1.5"        | true
+  balanced   | "_ * (0.1 + 0.2 - 0.3)" | "1.5"        | true
+  lost       | "_ * 1e-200 * 1e-200"   | "0"          | true
+  unused     | "0"                     | "1"          | false
+}
+
+type Effects = List<(Effect, [Bool; 2])> where it.size <= 8
+
+// Each input has two sources, which may be 0. The table's order isn't the alphabet's or the
+// formula's.
+test "the last note names just the uncertain inputs that drop out, once each and in order" (
+  effects: Effects,
+) {
+  var lines: List<Text> = ["input z = 1 ± 1", "constant c = 1"], formula = "z + 0 * c"
+  var expected = List<Text>()
+  for index, (effect, are_uncertain) in effects {
+    name = "x{9 - index}"
+    formula = "{effect.term.replace("_", name)} + {formula}"
+    lines.push("input {name} = {effect.reading}")
+    for at, is_uncertain in are_uncertain {
+      amount =
+        "{if is_uncertain { 1 } else { 0 }}{if effect.reading.ends_with("°") { " °" } else { "" }}"
+      lines.push("source {name} s{at} ± {amount}")
+    }
+
+    if effect.is_flat and are_uncertain.has(true) { expected.push(name) }
+  }
+
+  report = report_on(lines + ["model y [1] = {formula}"])
+  names = expected.join(", ")
+  note = "Note: the sensitivity is 0 for {names}. Any higher-order effect is left out.\n"
+  expect if expected.is_empty() {
+    not report.contains("sensitivity is")
+  } else {
+    report.ends_with(note)
+  }
+}
