@@ -94,7 +94,8 @@ There are none.
   stated as 3 ± 1. A value that's within its floats' rounding of that limit is taken to be on it, if that
   rounding is at most 5 millionths of the uncertainty. More rounding than that is taken at its worst.
 - Rule 10 goes by the uncertainty that would be printed, even if it's 0 on paper. So `sin(x)` at 90° ± 1°,
-  with no other input, has one of 1e-18, and is refused. `cos(x)` at 0° has exactly 0, and has a budget.
+  with no other input, has one of 1e-18, and is refused. `cos(x)` at 0° has exactly 0, and has a budget
+  with a note.
 - With no `celsius` line, the absolute way is the one that's printed, so only it needs the digits.
 - A line, and so a comment, ends at any of Unicode's line breaks, including a lone CR. A tab is read
   and printed as a space.

@@ -44,6 +44,14 @@ the combined variance. Sources are taken as uncorrelated, and propagation is to 
 value is rounded at the place of the combined uncertainty's sixth significant digit, and is 0 if nothing
 is left. Beside an uncertainty of 0, it has up to 15 digits. A `digits` line rounds it for a certificate.
 
+To first order, an input whose coefficient is 0 adds nothing, though a = 0° ± 1° does shorten `L0 * cos(a)`. So
+the page's last note names each input that the formula uses, that has some uncertainty, and whose coefficient is
+0, or so near that rounding can't tell:
+
+```
+Note: the sensitivity is 0 for a. Any higher-order effect is left out.
+```
+
 Uncertainties are listed to six significant digits. The expanded one is exactly k times the printed combined
 one, with a half in its sixth digit going up. Changing the output's unit by a power of ten, as from V to mV or
 from % to ppm, only moves the decimal point.
@@ -263,6 +271,7 @@ It's proved that no budget skips these checks.
 - There's no budget on a pole or a corner, such as `tan` at 90°, even if the floats land just beside it.
 - A `coverage` line's factor is refused below 1, and from 50 up.
 - Each `celsius` line gives the result and coefficients of the same sheet converted to K by hand.
+- Which inputs the note on a sensitivity of 0 names.
 - The shares, the dominant input, the table's other columns, the order of its rows, and which sheets get the
   shorter page.
 

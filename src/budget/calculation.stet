@@ -3,6 +3,7 @@ pub module
 
 import printf
 import formula/evaluation { Evaluation, Undefined }
+import formula/interval { Interval }
 import formula/rounding { Allowance }
 import units/numeral { is_normal }
 import units/unit { Unit }
@@ -29,6 +30,8 @@ pub data Row { name: Text, source: Source, sensitivity: F64, contribution: F64 }
 pub type Budget {
   pub readonly celsius: Celsius,
   pub readonly rows: List<Row>,
+  // This has just the quantities that the formula uses.
+  sensitivities_on_paper: Map<Text, Interval>,
   pub readonly value: F64,
   pub readonly float_error: F64,  // How far the floats' rounding may have moved the value.
   pub readonly value_error: F64,  // The same, once it's printed with no `digits` line.
@@ -252,6 +255,7 @@ fn work_out(sheet: Sheet, celsius: Celsius, chosen: Coverage?) -> Budget fails M
   Budget {
     celsius,
     rows,
+    sensitivities_on_paper: sensitivities,
     value,
     float_error,
     value_error,
@@ -397,4 +401,19 @@ pub fn Budget.dominant(self) -> List<Text> {
 
   largest = totals.max_by(total => total.1) else panic("a sheet has an input")
   totals.filter(total => total.1 == largest.1 and total.1 > 0.0).map(total => "{total.0}")
+}
+
+// Returns the uncertain inputs that the formula uses, but whose coefficients are 0, or so near that
+// rounding can't tell.
+pub fn Budget.insensitive(self) -> List<Text> {
+  var names = List<Text>()
+  for row in @rows {
+    on_paper = @sensitivities_on_paper.get(row.name) else continue
+    if row.source.uncertainty != 0.0 and (row.sensitivity == 0.0 or on_paper.has_zero()) {
+      names.push(row.name)
+    }
+  }
+
+  names.dedup()  // An input's rows are together.
+  names
 }

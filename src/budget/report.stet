@@ -19,7 +19,7 @@ pub fn render(sheet: Sheet, budget: Budget) -> Text fails Mistake {
     heading(sheet, budget.celsius),
     input_table(sheet, budget),
     summary(sheet, budget),
-    notes(sheet, budget.celsius),
+    notes(sheet, budget),
   ]
   sections.filter(section => not section.is_empty()).join("\n")
 }
@@ -136,8 +136,8 @@ fn effective_text(budget: Budget) -> Text {
   if budget.freedom is some(freedom) { "{freedom}" } else { "inf" }
 }
 
-// These point out two slips that no check of dimensions can see.
-fn notes(sheet: Sheet, celsius: Celsius) -> Text {
+// These point out slips that no check of dimensions can see.
+fn notes(sheet: Sheet, budget: Budget) -> Text {
   var text = ""
   used = sheet.model.formula.variables()
   for name, _ in sheet.quantities {
@@ -146,11 +146,16 @@ fn notes(sheet: Sheet, celsius: Celsius) -> Text {
 
   temperatures = sheet.names_in_celsius().join(", ")
   if not temperatures.is_empty() {
-    text.add(match celsius {
+    text.add(match budget.celsius {
       :absolute =>
         "Note: 0 °C is 273.15 K for {temperatures}. Write a temperature difference in K.\n"
       :plain => "Note: 0 °C is taken as 0 K for {temperatures}.\n"
     })
+  }
+
+  insensitive = budget.insensitive().join(", ")
+  if not insensitive.is_empty() {
+    text.add("Note: the sensitivity is 0 for {insensitive}. Any higher-order effect is left out.\n")
   }
 
   text

@@ -7,6 +7,8 @@ pub module
 // near 1, so that no product overflows or underflows.
 pub type Interval { middle: F64, radius: F64, power: Int }
 
+pub Interval is Equal
+
 pub const zero: Interval = Interval { middle: 0.0, radius: 0.0, power: 0 }
 pub const one: Interval = Interval { middle: 0.5, radius: 0.0, power: 1 }
 pub const unbounded: Interval = Interval { middle: 0.0, radius: F64.infinity(), power: 0 }
