@@ -38,6 +38,24 @@ expect_text out 'Expanded uncertainty (k = 2)   0.00060 V'
 sed 's/3 uV/10 pV/' wide | expect_exit 1 "$PROGRAM"
 expect_text err 'needs more digits'
 
+# 10,000 angles at 0 all drop out, and one note names them.
+awk 'BEGIN {
+  printf "model y [ppm] = x"
+  for (i = 1; i <= 10000; i++) printf " * cos(a%d)", i
+  print "\ninput x = 1 +- 0.001"
+  for (i = 1; i <= 10000; i++) print "input a" i " = 0 deg +- 1 deg"
+}' | expect_exit 0 "$PROGRAM"
+expect_text out 'Combined standard uncertainty  1000 ppm'
+[ "$(tail -n 1 out | tr ' ' '\n' | grep -c '^a[0-9]')" = 10000 ]
+
+# g's coefficient is 10,000 tenths less 1,000, which is nothing but rounding.
+awk 'BEGIN {
+  printf "model y [1] = z + g * (-1000"
+  for (i = 1; i <= 10000; i++) printf " + 0.1"
+  print ")\ninput z = 0 +- 1e-10\ninput g = 0 +- 1"
+}' | expect_exit 1 "$PROGRAM"
+expect_text err 'more than 0.1 %'
+
 # The mean of 5,000 temperatures, less a reference, gathers rounding at each step. The zero of °C
 # drops out of it only if the mean is a true one.
 mean_error() {
