@@ -215,7 +215,9 @@ fn work_out(sheet: Sheet, celsius: Celsius, chosen: Coverage?) -> Budget fails M
     result.lists_sources_of(sheet) and result.is_worked_out(sheet, celsius)
   }
 
+  claim if succeeds { result.has_coverage_of(sheet, chosen) }
   claim if succeeds { coefficients.check_dimensions(sheet: sheet) returned _ }
+  claim if succeeds and celsius is :absolute { temperatures.check_absolute_zero(sheet) returns _ }
   claim if succeeds and celsius is :absolute { temperatures.check_scales(sheet) returns _ }
 
   // This comes first, since such a reading may be why a step has no value.

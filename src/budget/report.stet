@@ -194,6 +194,9 @@ fn value_amount(budget: Budget, model: Model) -> Text {
 }
 
 fn unprefixed_value(budget: Budget) -> Text {
+  spec rounded = value_figure(budget.value, budget.combined)
+  claim result == shifted_text(rounded.number, rounded.digits, 0)
+
   figure = value_figure(budget.value, budget.combined)
   shifted_text(figure.number, figure.digits, 0)
 }
