@@ -79,7 +79,8 @@ There are none.
 - A step that's within its rounding of a pole or a corner is taken to be on it, and is refused.
   Examples are `tan` at 90°, and `1 / (a - b - c)` or `sqrt(a - b - c)` at 10.3, 10.1 and 0.2. Rounding is
   taken as about a part in 10^15 of each number on the way. A corner only counts if an input leads to it, so
-  that root isn't refused for being on it if a, b and c are constants. Its rounding counts for rules 10 and 16.
+  that root keeps its budget if a, b and c are constants, unless rounding takes it below 0. Its rounding still
+  counts for rules 10 and 16.
 - For rule 10, each step's rounding is taken at its worst, so a sheet may be refused though its roundings
   happen to cancel. A whole number of up to 15 digits in the formula is exact, but a constant never is,
   unless it's 0. A term that became 0 below 1e-308 counts as rounding, so `x + exp(-800) * 1e300` is

@@ -65,8 +65,8 @@ Adding 273.15 to a value in °C costs about 1e-12 K. 10 MHz known to a part in 1
 0.13 Hz the output, and leave the large number out of the sheet.
 
 It also refuses a sheet, with the same advice, if rounding could move the combined uncertainty by more than
-0.1 %, or could hide one where 0 would be printed. That takes a coefficient that matters, and that comes from
-a difference below a few parts in 10^12, as g's does in `g * (f - f0)`. **A coefficient may still have wrong
+0.1 %, or could hide one where 0 would be printed. That happens if a coefficient that matters comes from a
+difference below a few parts in 10^12, as g's may in `g * (f - f0)`. **A coefficient may still have wrong
 digits if they can't move the combined uncertainty that far,** and so may its contribution. In
 `Vm * (Rin + Rs) / Rin` at 10 V ± 1 µV, 100 GΩ ± 10 GΩ and 1 mΩ ± 0.1 mΩ, Rin's is printed as -9.9476e-25 V/Ω, and
 is -1e-24 V/Ω on paper.

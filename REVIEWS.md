@@ -1,5 +1,8 @@
 # Reviews
 
+Each review describes the commit that it names. Bugs 1 to 3 have been dealt with since, as have item 8, item 3's
+`coverage 0.95` and item 4. The owner chose to keep item 1's refusals.
+
 ## 2027-01-07, at 5424fe4
 
 ### What was tried
