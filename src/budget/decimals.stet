@@ -12,7 +12,8 @@ pub fn decimal_of(number: F64) -> (Int, Int) {
 
 pub fn read_decimal(printed: Str) -> (Integer, Int) {
   var input = scan.new(printed)
-  (Numeral.read(edit input) catch _ { panic("a printed number can be read") }).parts()
+  figure = (Numeral.read(edit input) catch _ { panic("a printed number can be read") }).figure()
+  (figure.digits, figure.place)
 }
 
 pub type Precision = Int where 1 <= it <= 6

@@ -1,6 +1,7 @@
 // Works out the effective degrees of freedom, (Σc²)² / Σ(c⁴/dof), by Welch and Satterthwaite's
 // formula. It's done in whole numbers, so no power overflows and only the answer is rounded.
 import big { Nat }
+import units/figure { Figure }
 import ./calculation { Row, listed_digits }
 import ./sheet { Freedom }
 
@@ -17,7 +18,7 @@ pub fn effective_freedom(rows: [Row]) -> Int? {
   }
 
   if rows.all(row => row.source.freedom is none) { return none }
-  place = try rows.map(row => digits_of(row.contribution).1).min()
+  place = try rows.map(row => Figure.of(row.contribution).place).min()
   var squares = Nat.zero(), weighted = Fraction { above: Nat.zero(), below: Nat.from_u64(1) }
   spec var fewest = 0  // This stays 0 until a row with finite degrees of freedom contributes.
   for row in rows {
@@ -26,7 +27,7 @@ pub fn effective_freedom(rows: [Row]) -> Int? {
     invariant if fewest == 0 { weighted.above.value() == 0 } else { has_contributor(rows, fewest) }
 
     if row.contribution == 0.0 { continue }
-    square = in_units_of(place, row.contribution).pow(2)
+    square = Figure.of(row.contribution).in_units_of(place).magnitude.pow(2)
     proof more_squares(fewest, squares.value(), square.value(), weighted)
     if row.source.freedom is some(freedom) {
       spec before = weighted
@@ -87,16 +88,6 @@ proof fn same_fraction(freedom: Int, squares: Int, above: Int, below: Int, other
   require freedom * above <= squares * squares * below
 
   claim is_at_least(freedom, squares, other)
-}
-
-fn digits_of(contribution: F64) -> (Int, Int) {
-  contribution.decimal_digits() else panic("a contribution is finite")
-}
-
-// Returns a contribution as it's printed, as a count of a power of ten.
-fn in_units_of(place: Int, contribution: F64) -> Nat {
-  (digits, exponent) = digits_of(contribution)
-  Nat.from_u64(u64(digits)).mul(Nat.from_u64(10).pow(exponent - place))
 }
 
 data Fraction { above: Nat, below: Nat }

@@ -1,6 +1,7 @@
 // Averages repeated readings. It's done in whole numbers, since the scatter of readings that agree
 // to twelve digits would be lost in their floats' rounding.
 import big { Integer }
+import units/figure { Figure }
 import units/numeral { Numeral }
 
 // `uncertainty` is s/√n.
@@ -18,48 +19,42 @@ const root_places = 50
 pub fn average(readings: [Numeral]) -> Average? {
   require readings.size >= 2
 
-  Sums { values, squares, place } = sums_of(readings)
+  Sums { values, squares } = sums_of(readings)
   count = Integer.from_int(readings.size)
-  mean = quotient(shifted(values, mean_places), count)
+  mean = quotient(values, count, mean_places)
 
   // s²/n is (nΣx² - (Σx)²) / (n²(n - 1)).
-  scatter = count.mul(squares).sub(values.mul(values))
-  variance = quotient(shifted(scatter, 2 * root_places), count.mul(count).mul(count.sub_int(1)))
-  Average {
-    mean: try Numeral.from_parts(mean, place - mean_places),
-    uncertainty: try Numeral.from_parts(
-      variance.magnitude.sqrt().to_integer(),
-      place - root_places,
-    ),
-  }
+  scatter = Figure(readings.size, 0).times(squares).minus(values.times(values))
+  variance = quotient(scatter, count.mul(count).mul(count.sub_int(1)), 2 * root_places)
+
+  // A square's place is even.
+  root = Figure { digits: variance.digits.magnitude.sqrt().to_integer(), place: variance.place / 2 }
+  Average { mean: try Numeral.from_figure(mean), uncertainty: try Numeral.from_figure(root) }
 }
 
-// Σx and Σx², with each x as a count of ten to the `place`.
-data Sums { values: Integer, squares: Integer, place: Int }
+// Σx and Σx².
+data Sums { values: Figure, squares: Figure }
 
 fn sums_of(readings: [Numeral]) -> Sums {
   // The coarsest come first, so that one long reading doesn't lengthen all the others. A 0 adds
   // nothing, and may be written with any power.
-  var parts = readings.filter(reading => not reading.is_zero()).map(reading => reading.parts())
-  parts.sort_by_int(part => -part.1)
+  var figures = readings.filter(reading => not reading.is_zero()).map(reading => reading.figure())
+  figures.sort_by_int(figure => -figure.place)
 
-  zero = Integer.from_int(0)
-  var sums = Sums { values: zero, squares: zero, place: parts.first()?.1 else 0 }
-  for (whole, place) in parts {
-    sums = Sums {
-      values: shifted(sums.values, sums.place - place).add(whole),
-      squares: shifted(sums.squares, 2 * (sums.place - place)).add(whole.mul(whole)),
-      place,
-    }
+  coarsest = figures.first()?.place else 0
+  var sums = Sums { values: Figure(0, coarsest), squares: Figure(0, 2 * coarsest) }
+  for figure in figures {
+    sums.values = sums.values.plus(figure)
+    sums.squares = sums.squares.plus(figure.times(figure))
   }
 
   sums
 }
 
-fn shifted(number: Integer, places: Size) -> Integer {
-  number.mul(Integer.from_int(10).pow(places))
-}
-
-fn quotient(above: Integer, below: Integer) -> Integer {
-  (above.div_rem_truncated(below) else panic("there are two readings or more")).quotient
+// Divides, and cuts the quotient off after this many further places.
+fn quotient(above: Figure, below: Integer, places: Size) -> Figure {
+  place = above.place - places
+  division =
+    above.in_units_of(place).div_rem_truncated(below) else panic("there are two readings or more")
+  Figure { digits: division.quotient, place }
 }

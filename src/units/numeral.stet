@@ -5,10 +5,12 @@ pub module
 
 import big { Integer }
 import scan
+import ./figure { Figure }
 
 const digits = ascii_set("0123456789")
 
-// The number `mantissa` times ten to the `exponent`. The mantissa may have a sign and a point.
+// A number as it's typed, which is `mantissa` times ten to the `exponent`. The mantissa may have a
+// sign and a point. To calculate with it or round it, take its Figure.
 pub type Numeral { pub readonly mantissa: Text, pub readonly exponent: i32 }
 
 // Reads a number such as -1.5e3. The e of "5eV" is left for the unit.
@@ -42,18 +44,17 @@ pub fn Numeral.of(number: F64) -> Numeral? {
   Numeral { mantissa: "{mantissa}", exponent: i32(exponent) }
 }
 
-// Returns a whole number times a power of ten, or none if the power is out of range.
-pub fn Numeral.from_parts(whole: Integer, power: Int) -> Numeral? {
-  Numeral { mantissa: whole.decimal(), exponent: try i32.of(power) }
+// Returns none if the figure's place is out of range.
+pub fn Numeral.from_figure(figure: Figure) -> Numeral? {
+  Numeral { mantissa: figure.digits.decimal(), exponent: try i32.of(figure.place) }
 }
 
-// Returns the number exactly, as a whole number and the power of ten to multiply it by.
-pub fn Numeral.parts(self) -> (Integer, Int) {
+pub fn Numeral.figure(self) -> Figure {
   (before, after) = @mantissa.cut('.')
   fraction = after else ""
   whole = Integer.parse_decimal("{before}{fraction}", @mantissa.size)
     else panic("a mantissa is a sign, digits and a point")
-  (whole, @exponent - fraction.size)
+  Figure { digits: whole, place: @exponent - fraction.size }
 }
 
 pub fn Numeral.is_zero(self) -> Bool { not @mantissa.bytes.any(byte => byte is '1'..='9') }
@@ -72,8 +73,8 @@ pub fn Numeral.is_whole(self, power: Int) -> Bool {
 
 // This goes by the digits, since the float for 0.99999999999999999 is 1.
 pub fn Numeral.is_below_one(self) -> Bool {
-  (whole, power) = @parts()
-  whole.sign() <= 0 or whole.decimal().size + power <= 0
+  figure = @figure()
+  figure.digits.sign() <= 0 or figure.digits.decimal().size + figure.place <= 0
 }
 
 // Returns the float nearest to this number times ten to the `power`, or none if that's too large or
