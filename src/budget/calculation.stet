@@ -5,10 +5,10 @@ import printf
 import formula/evaluation { Evaluation, Undefined }
 import formula/interval { Interval }
 import formula/rounding { Allowance }
+import units/figure { Figure, is_nearest_with }
 import units/numeral { is_normal }
 import units/unit { Unit }
 import ./coefficients
-import ./decimals { decimal_of, is_nearest_with, nearest_with }
 import ./freedom { effective_freedom }
 import ./precision { Bounds }
 import ./sheet { Celsius, Coverage, Mistake, Percent, Quantity, Sheet, Source }
@@ -340,19 +340,15 @@ fn contribution_in(unit: Unit, sensitivity: F64, uncertainty: F64) -> F64? {
 // Multiplies the two numbers as they're printed, so that a half is exactly a half.
 fn expand(combined: F64, coverage: Coverage) -> F64? {
   claim if result is some(listed) {
-    combined.decimal_digits() is some(left)
-      and coverage.decimal_digits() is some(right)
-      and any nearest_with returned rounded {
-        is_nearest_with(6, rounded, left.0 * right.0, left.1 + right.1)
-          and identical(listed, F64.from_decimal(rounded.0, rounded.1))
-      }
+    any Figure.rounded_to returned rounded {
+      is_nearest_with(6, rounded, Figure.of(combined).times(Figure.of(coverage)))
+        and identical(some(listed), rounded.to_float())
+    }
   }
 
-  (uncertainty, factor) = (decimal_of(combined), decimal_of(coverage))
-  (digits, power) =
-    nearest_with(listed_digits, i128(uncertainty.0) * factor.0, uncertainty.1 + factor.1)
-  expanded = F64.from_decimal(digits, power)
-  if digits == 0 or is_normal(expanded) { expanded } else { none }
+  rounded = Figure.of(combined).times(Figure.of(coverage)).rounded_to(listed_digits)
+  expanded = try rounded.to_float()
+  if rounded.digits.is_zero() or is_normal(expanded) { expanded } else { none }
 }
 
 // Returns none if the product overflows or underflows, so that it isn't listed as zero.

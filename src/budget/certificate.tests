@@ -121,7 +121,7 @@ test "a drawn result is stated as a search finds it, or refused if that's too fa
   reading: i16,
   mantissa: Mantissa,
   power: Power,
-  count: DigitCount,
+  count: sheet.DigitCount,
 ) {
   factor = each(1, 2, 3, 13, 64)
   (value, combined) = (Int(reading) * 10.pow(power - 1), mantissa * 10.pow(power))

@@ -1,6 +1,8 @@
-// Holds a decimal number exactly, which a float can't: the one that's printed as 0.235 is just
-// below the half.
+// Holds and rounds a decimal number exactly, which a float can't: the one that's printed as 0.235
+// is just below the half.
 pub module
+
+part figure_lemmas
 
 import big { Integer }
 
@@ -20,6 +22,22 @@ pub fn Figure.of(number: F64) -> Figure {
 
   (digits, place) = number.decimal_digits() else panic("a budget's numbers are finite")
   Figure(digits, place)
+}
+
+// Returns the nearest float, or none if the number is too large for one.
+pub fn Figure.to_float(self) -> F64? {
+  claim identical(result, "{@digits.decimal()}e{@place}".to_float())
+
+  "{@digits.decimal()}e{@place}".to_float()
+}
+
+pub fn Figure.digit_count(self) -> Int {
+  spec size = @digits.magnitude.value()
+  claim result >= 1 and size < big.power(10, result)
+  claim if size == 0 { result == 1 } else { size >= big.power(10, result - 1) }
+
+  proof decimal_size(size)
+  @digits.magnitude.decimal().size
 }
 
 pub fn Figure.plus(self, other: Figure) -> Figure {
@@ -45,6 +63,103 @@ pub fn Figure.in_units_of(self, place: Int) -> Integer {
   claim result.value() == @digits.value() * big.power(10, @place - place)
 
   if place == @place { @digits } else { @digits.mul(ten_to(@place - place)) }
+}
+
+// Rounds to the nearest that ends at this place. A half goes away from zero.
+pub fn Figure.rounded_at(self, place: Int) -> Figure {
+  claim result.place == place and is_nearest(result, self)
+
+  @ending_at(place, :half_up)
+}
+
+// Whether `rounded` is the nearest to `number` that ends at its place, or the further from zero of
+// two that are as near.
+pub spec fn is_nearest(rounded: Figure, number: Figure) -> Bool {
+  step = big.power(10, rounded.place - number.place)
+  excess = rounded.digits.value() * step
+    - number.digits.value() * big.power(10, number.place - rounded.place)
+  -step < 2 * (if number.digits.value() < 0 { -excess } else { excess }) <= step
+}
+
+// Rounds to the nearest at significant digit `count`, unless there are fewer. A half goes up.
+pub fn Figure.rounded_to(self, count: Int) -> Figure {
+  require count >= 1, not @digits.negative
+
+  claim is_nearest_with(count, result, self)
+
+  dropped = max(@digit_count() - count, 0)
+  proof powers_around(@digit_count(), count)
+  @rounded_at(@place + dropped)
+}
+
+// Whether `rounded` ends at the number's digit `count`, or at its last if it has fewer, and is the
+// nearest that does, or the higher of two.
+pub spec fn is_nearest_with(count: Int, rounded: Figure, number: Figure) -> Bool {
+  (digits, step) = (number.digits.value(), big.power(10, rounded.place - number.place))
+  rounded.place >= number.place
+    and digits < step * big.power(10, count)
+    and (rounded.place == number.place or digits >= step * big.power(10, count - 1))
+    and -step < 2 * (rounded.digits.value() * step - digits) <= step
+}
+
+// Rounds up to exactly `count` digits.
+pub fn Figure.rounded_up_to(self, count: Int) -> Figure {
+  require count >= 1, not @digits.negative, not @digits.is_zero()
+
+  claim is_rounded_up(result, self, count)
+
+  rounded = @ending_at(@place + @digit_count() - count, :up)
+  proof has_count_digits(self, @digit_count(), rounded, count)
+  if rounded.digits.compare(ten_to(count)) < 0 { return rounded }
+
+  // A carry, as from 996 to 1000, has left a 0 too many.
+  carried = Figure { digits: ten_to(count - 1), place: rounded.place + 1 }
+  proof carry_is_rounded_up(self, rounded, carried, count)
+  carried
+}
+
+// Whether `rounded` is the least number with `count` digits that's no less than `number`.
+pub spec fn is_rounded_up(rounded: Figure, number: Figure, count: Int) -> Bool {
+  (digits, place) = (rounded.digits.value(), rounded.place)
+  (lowest, highest) = (big.power(10, count - 1), big.power(10, count) - 1)
+  previous = if digits == lowest {
+    Exact { digits: highest, place: place - 1 }
+  } else {
+    Exact { digits: digits - 1, place }
+  }
+
+  lowest <= digits <= highest
+    and not is_below(rounded.exact(), number.exact())
+    and is_below(previous, number.exact())
+}
+
+// A figure as a claim sees it, so that the claim can name one that the code never makes.
+pub spec data Exact { digits: Int, place: Int }
+
+pub spec fn Figure.exact(self) -> Exact { Exact { digits: @digits.value(), place: @place } }
+
+pub spec fn Exact.times(self, factor: Int) -> Exact { Exact { ..self, digits: factor * @digits } }
+
+// A negative power of ten is 1 in a claim, so only the coarser side is scaled.
+pub spec fn is_below(left: Exact, right: Exact) -> Bool {
+  left.digits * big.power(10, left.place - right.place)
+    < right.digits * big.power(10, right.place - left.place)
+}
+
+fn Figure.ending_at(self, place: Int, rounding: Round) -> Figure {
+  claim result.place == place
+  claim if rounding is :half_up { is_nearest(result, self) }
+  claim if rounding is :up and not @digits.negative { is_ceiling(result, self) }
+
+  if place <= @place { return Figure { digits: @in_units_of(place), place } }
+  digits = @digits.div_rounded(ten_to(place - @place), rounding) else panic("it isn't 0")
+  Figure { digits, place }
+}
+
+// Whether `rounded` is the least number that ends at its place, and is no less than `number`.
+spec fn is_ceiling(rounded: Figure, number: Figure) -> Bool {
+  previous = Exact { digits: rounded.digits.value() - 1, place: rounded.place }
+  not is_below(rounded.exact(), number.exact()) and is_below(previous, number.exact())
 }
 
 fn ten_to(power: Size) -> Integer { Integer.from_int(10).pow(power) }
