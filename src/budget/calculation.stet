@@ -1,7 +1,6 @@
 // Works out a sheet's budget.
 pub module
 
-import printf
 import formula/evaluation { Evaluation, Undefined }
 import formula/interval { Interval }
 import formula/rounding { Allowance }
@@ -10,13 +9,11 @@ import units/numeral { is_normal }
 import units/unit { Unit }
 import ./coefficients
 import ./freedom { effective_freedom }
+import ./listing { as_listed, listed_digits, listing_error }
 import ./precision { Bounds }
 import ./sheet { Celsius, Coverage, Mistake, Percent, Quantity, Sheet, Source }
 import ./student
 import ./temperatures
-
-// The significant digits to which uncertainties are listed.
-pub const listed_digits = 6
 
 const default_coverage: Coverage = 2.0
 
@@ -252,7 +249,7 @@ fn work_out(sheet: Sheet, celsius: Celsius, chosen: Coverage?) -> Budget fails M
   (probability, coverage) = coverage_for(sheet, chosen, freedom)
   expanded = expand(combined, coverage) else fail out_of_range("the expanded uncertainty")
   float_error = precision.float_error(sheet, celsius, evaluation, value)
-  value_error = float_error + precision.listing_error(combined)
+  value_error = float_error + listing_error(combined)
   sensitivities = precision.sensitivities(sheet, celsius, evaluation)
   Budget {
     celsius,
@@ -363,15 +360,6 @@ fn root_sum_of_squares(rows: [Row]) -> F64 {
   var total = 0.0
   for row in rows { total = total.hypot(row.contribution) }
   total
-}
-
-fn as_listed(number: F64) -> F64? { to_digits(number, listed_digits) }
-
-// Rounds to a count of significant digits. Returns none if the number isn't finite.
-internal fn to_digits(number: F64, count: Int) -> F64? {
-  require count > 0
-
-  printf.format_double(number, 'e', count - 1).to_float()
 }
 
 fn out_of_range(what: Str) -> Mistake {

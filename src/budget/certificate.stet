@@ -3,9 +3,7 @@ import big
 import units/figure { Figure, compare_at, is_below, is_nearest, is_nearest_with, is_rounded_up }
 import units/unit { Unit }
 import ./calculation { Budget }
-import ./decimals { plain_decimal, read_decimal }
-import ./precision
-import ./report { last_listed_place }
+import ./listing { last_listed_place, listing_error, value_figure }
 import ./sheet { DigitsLine, Mistake }
 
 // Only this many digits of the expanded uncertainty are rounded up, so that the rounding in its
@@ -16,13 +14,8 @@ const trusted_digits = 4
 pub type Statement { pub readonly value: Figure, pub readonly expanded: Figure }
   claim @value.place == @expanded.place
 
-// `printed_value` is the number that the page would have without the line, in the budget's unit.
-pub fn Statement.new(
-  request: DigitsLine,
-  budget: Budget,
-  printed_value: Str,
-  output: Unit,
-) -> Statement fails Mistake {
+// Each amount starts from the number that the page would have without the line.
+pub fn Statement.new(request: DigitsLine, budget: Budget, output: Unit) -> Statement fails Mistake {
   claim if succeeds {
     any Figure.rounded_to returned trimmed {
       is_nearest_with(4, trimmed, Figure.of(budget.expanded))
@@ -38,7 +31,10 @@ pub fn Statement.new(
     )
   }
 
-  claim if succeeds { is_nearest(result.value, read_decimal(printed_value)) }
+  claim if succeeds {
+    is_nearest(result.value, value_figure(budget.value, budget.combined))
+  }
+
   claim if succeeds { result.value.place >= last_listed_place(budget.combined) }
   claim if succeeds {
     stays_within_uncertainty(result.distance_from(budget.value), budget)
@@ -54,10 +50,12 @@ pub fn Statement.new(
     fail Mistake { line: request.line, message }
   }
 
-  stated = Statement { value: read_decimal(printed_value).rounded_at(expanded.place), expanded }
+  value = value_figure(budget.value, budget.combined).rounded_at(expanded.place)
+  stated = Statement { value, expanded }
   if not stays_within_uncertainty(stated.distance_from(budget.value), budget) {
     advice = if request.count == 1 { "try `digits 2`, or leave out" } else { "leave out" }
-    message = "rounding the value to {stated.value_text(output)} could move it by more than its "
+    written = output.prefixed(value).plain_text()
+    message = "rounding the value to {written} could move it by more than its "
       + "combined standard uncertainty: {advice} this line"
     fail Mistake { line: request.line, message }
   }
@@ -69,7 +67,7 @@ pub fn Statement.new(
 // the value on paper. It may be exactly that far, as 3 is from 2.5 ± 0.5, so floats' rounding
 // that's too small to list doesn't count against it.
 fn stays_within_uncertainty(distance: F64, budget: Budget) -> Bool {
-  if budget.float_error <= precision.listing_error(budget.combined) {
+  if budget.float_error <= listing_error(budget.combined) {
     distance - budget.float_error <= budget.combined
   } else {
     distance + budget.float_error <= budget.combined
@@ -96,12 +94,4 @@ proof fn loses_little(stated: Figure, trusted: Figure, listed: Figure) {
   big.exponents_add(10, trusted.place - listed.place, listed.place - finest)
   prove 10_000 * trusted.digits.value() * big.power(10, trusted.place - listed.place)
     >= 9995 * listed.digits.value()
-}
-
-pub fn Statement.value_text(self, output: Unit) -> Text {
-  plain_decimal(@value.digits, @value.place - output.power_of_ten)
-}
-
-pub fn Statement.expanded_text(self, output: Unit) -> Text {
-  plain_decimal(@expanded.digits, @expanded.place - output.power_of_ten)
 }

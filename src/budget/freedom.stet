@@ -2,7 +2,8 @@
 // formula. It's done in whole numbers, so no power overflows and only the answer is rounded.
 import big { Nat }
 import units/figure { Figure }
-import ./calculation { Row, listed_digits }
+import ./calculation { Row }
+import ./listing { listed_digits }
 import ./sheet { Freedom }
 
 // From here up, the effective degrees of freedom count as infinite.

@@ -1,4 +1,5 @@
-import ./calculation { Budget, to_digits }
+import printf
+import ./calculation { Budget }
 
 // Each source is what follows the ± on its line.
 fn freedom_of(sources: [Text]) -> Int? {
@@ -63,7 +64,8 @@ test "they match the formula in floats, and lie between the fewest and the sum" 
     return
   }
 
-  expected = (to_digits(squares * squares / weighted, 6) else panic("it's finite")).floor()
+  to_six_digits = printf.format_double(squares * squares / weighted, 'e', 5)
+  expected = (to_six_digits.to_float() else panic("it's finite")).floor()
   expect found.map(count => F64(count)) == if expected < 1e6 { some(expected) } else { none }
   if found is some(count) { expect fewest <= F64(count) <= total }
 }

@@ -6,7 +6,6 @@ import formula/interval { Interval }
 import formula/rounding { step_rounding }
 import formula/slopes
 import units/unit { Unit }
-import ./calculation { listed_digits }
 import ./sheet { Celsius, Sheet }
 
 // Bounds the part that comes from floats. `value` and the result are in the budget's unit.
@@ -19,9 +18,6 @@ pub fn float_error(sheet: Sheet, celsius: Celsius, evaluation: Evaluation, value
   // Even with all of a float's digits, the value is rounded as it's written in decimal.
   in_unit + step_rounding * value.abs()
 }
-
-// Bounds the part that comes from printing the value to the uncertainty's last listed place.
-pub fn listing_error(combined: F64) -> F64 { F64.from_decimal(5, -listed_digits) * combined }
 
 // Returns an interval around the sensitivity coefficient of each quantity that the formula uses.
 pub fn sensitivities(

@@ -1,17 +1,14 @@
 // Lays out a budget as text.
 pub module
 
-import printf
 import unicode
 import units/dimension { Dimension, dimensionless }
+import units/figure { Figure }
 import units/symbols { coherent_unit }
-import ./calculation { Budget, Row, listed_digits, to_digits }
+import ./calculation { Budget, Row }
 import ./certificate { Statement }
-import ./decimals { shifted_text }
+import ./listing { faithful_figure, listed_digits, listed_figure, value_figure }
 import ./sheet { Celsius, Mistake, Model, Quantity, Sheet, kind_name }
-
-// Any decimal with this many digits survives being held in a float.
-const faithful_digits = 15
 
 // Fails if the result can't be rounded as the sheet's `digits` line asks.
 pub fn render(sheet: Sheet, budget: Budget) -> Text fails Mistake {
@@ -61,13 +58,13 @@ spec fn is_line_for(line: [Text], sheet: Sheet, row: Row) -> Bool {
   line.size == (if sheet.is_basic() { 7 } else { 10 })
     and line[0] == row.name
     and line[if sheet.is_basic() { 1 } else { 2 }] == sheet.quantities.get(row.name)?.written
-    and line[line.size - 2] == output_amount(row.contribution, sheet.model)
+    and line[line.size - 2] == output_amount(listed_figure(row.contribution), sheet.model)
 }
 
 fn cells_of(sheet: Sheet, budget: Budget, row: Row) -> [Text; 10] {
   claim result[0] == row.name
     and result[2] == sheet.quantities.get(row.name)?.written
-    and result[8] == output_amount(row.contribution, sheet.model)
+    and result[8] == output_amount(listed_figure(row.contribution), sheet.model)
 
   (model, quantity) = (sheet.model, sheet.quantity(row.name))
   dimension = quantity.unit.dimension
@@ -76,11 +73,11 @@ fn cells_of(sheet: Sheet, budget: Budget, row: Row) -> [Text; 10] {
     row.source.label else "-",
     quantity.written,
     base_value(quantity, budget.celsius),
-    amount(row.source.uncertainty, coherent_unit(dimension)),
+    amount(listed_figure(row.source.uncertainty), coherent_unit(dimension)),
     kind_name(row.source.kind),
     if row.source.freedom is some(freedom) { freedom.decimal() } else { "inf" },
-    amount(row.sensitivity, sensitivity_unit(model.unit.dimension, dimension)),
-    output_amount(row.contribution, model),
+    amount(listed_figure(row.sensitivity), sensitivity_unit(model.unit.dimension, dimension)),
+    output_amount(listed_figure(row.contribution), model),
     if budget.share(row) is some(share) { "{(100.0 * share).to_fixed(1)} %" } else { "-" },
   ]
 }
@@ -106,7 +103,7 @@ fn summary(sheet: Sheet, budget: Budget) -> Text {
           == (if sheet.is_basic() { 4 } else { 5 })
             + (if budget.probability is none { 0 } else { 1 })
         and lines[0].last() == amounts.0
-        and lines[1].last() == output_amount(budget.combined, sheet.model)
+        and lines[1].last() == output_amount(listed_figure(budget.combined), sheet.model)
         and (sheet.is_basic() or lines[2].last() == effective_text(budget))
         and lines[lines.size - 2].last() == amounts.1
     }
@@ -116,7 +113,7 @@ fn summary(sheet: Sheet, budget: Budget) -> Text {
   (value, expanded) = result_amounts(sheet, budget)
   var rows: List<List<Text>> = [
     ["Value of {model.output}", value],
-    ["Combined standard uncertainty", output_amount(budget.combined, model)],
+    ["Combined standard uncertainty", output_amount(listed_figure(budget.combined), model)],
   ]
   if not sheet.is_basic() {
     rows.push(["Effective degrees of freedom", effective_text(budget)])
@@ -165,102 +162,24 @@ fn notes(sheet: Sheet, budget: Budget) -> Text {
 fn result_amounts(sheet: Sheet, budget: Budget) -> (Text, Text) {
   spec output = sheet.model
   claim if sheet.digits is none or budget.expanded == 0.0 {
-    succeeds and result == (value_amount(budget, output), output_amount(budget.expanded, output))
+    succeeds
+      and result.0 == output_amount(value_figure(budget.value, budget.combined), output)
+      and result.1 == output_amount(listed_figure(budget.expanded), output)
   } else if succeeds {
     sheet.digits is some(asked)
-      and Statement(asked, budget, unprefixed_value(budget), output.unit) returns statement
-      and result.0 == with_unit(statement.value_text(output.unit), output.written_unit)
-      and result.1 == with_unit(statement.expanded_text(output.unit), output.written_unit)
+      and Statement(asked, budget, output.unit) returns statement
+      and result.0 == stated_amount(statement.value, output)
+      and result.1 == stated_amount(statement.expanded, output)
   }
 
   model = sheet.model
   if sheet.digits is some(request) and budget.expanded != 0.0 {
-    stated = Statement(request, budget, unprefixed_value(budget), model.unit)
-    return (
-      with_unit(stated.value_text(model.unit), model.written_unit),
-      with_unit(stated.expanded_text(model.unit), model.written_unit),
-    )
+    stated = Statement(request, budget, model.unit)
+    return (stated_amount(stated.value, model), stated_amount(stated.expanded, model))
   }
 
-  (value_amount(budget, model), output_amount(budget.expanded, model))
-}
-
-fn value_amount(budget: Budget, model: Model) -> Text {
-  spec rounded = value_figure(budget.value, budget.combined)
-  claim result == output_amount(rounded.number, model, rounded.digits)
-
-  figure = value_figure(budget.value, budget.combined)
-  output_amount(figure.number, model, figure.digits)
-}
-
-fn unprefixed_value(budget: Budget) -> Text {
-  spec rounded = value_figure(budget.value, budget.combined)
-  claim result == shifted_text(rounded.number, rounded.digits, 0)
-
-  figure = value_figure(budget.value, budget.combined)
-  shifted_text(figure.number, figure.digits, 0)
-}
-
-// A number, and the most significant digits to write it with.
-data Figure { number: F64, digits: Int = listed_digits }
-
-// The value is shown down to the last listed place of its uncertainty, if a float has that many
-// digits, and never past it.
-fn value_figure(value: F64, combined: F64) -> Figure {
-  claim if combined == 0.0 or value == 0.0 {
-    identical(result.number, value) and result.digits == 15
-  } else {
-    result.stops_at(digits_of(combined).first_place - 5, value)
-  }
-
-  if combined == 0.0 or value == 0.0 { return Figure { number: value, digits: faithful_digits } }
-  last_place = last_listed_place(combined)
-  held = digits_of(value)
-  wanted = held.first_place - last_place + 1
-  if wanted >= listed_digits {
-    return Figure { number: value, digits: min(wanted, max(faithful_digits, held.count)) }
-  }
-
-  // Rounding comes first, since `amount` would write 120 to two digits as 1.2e+02.
-  if wanted > 0 {
-    rounded = to_digits(value, wanted) else panic("a value below its uncertainty stays finite")
-    return Figure { number: rounded }
-  }
-
-  rounds_up = value.abs() >= F64.from_decimal(5, last_place - 1)
-  Figure { number: if rounds_up { F64.from_decimal(1, last_place).copysign(value) } else { 0.0 } }
-}
-
-internal fn last_listed_place(uncertainty: F64) -> Int {
-  digits_of(uncertainty).first_place - listed_digits + 1
-}
-
-// Whether this is the value with no digit below a power of ten, and all those that it has above.
-spec fn Figure.stops_at(self, place: Int, value: F64) -> Bool {
-  held = digits_of(value)
-  room = held.first_place - place + 1
-  if room <= 0 {
-    @number == 0.0 or identical(@number, F64.from_decimal(1, place).copysign(value))
-  } else if identical(@number, value) and @digits <= room {
-    @digits >= min(room, held.count)
-  } else {
-    identical(some(@number), to_digits(value, room)) and room <= @digits <= 15
-  }
-}
-
-// How many digits a number has, and the power of ten of the first.
-data Digits { count: Int, first_place: Int }
-
-// This doesn't use `log10`, which is a whole number for floats just below a power of ten too.
-fn digits_of(number: F64) -> Digits {
-  claim number.decimal_digits() is some((digits, exponent))
-    and result.count >= 1
-    and (digits == 0 or 10.power(result.count - 1) <= digits.abs() < 10.power(result.count))
-    and result.first_place == exponent + result.count - 1
-
-  (digits, exponent) = number.decimal_digits() else panic("a budget's numbers are finite")
-  count = "{digits.abs()}".size
-  Digits { count, first_place: exponent + count - 1 }
+  value = value_figure(budget.value, budget.combined)
+  (output_amount(value, model), output_amount(listed_figure(budget.expanded), model))
 }
 
 // Spells the unit as the output's over the input's, since Ω/K says more than its base units do.
@@ -280,21 +199,32 @@ fn grouped(unit: Str) -> Text {
 }
 
 fn base_value(quantity: Quantity, celsius: Celsius) -> Text {
-  amount(quantity.value(celsius), coherent_unit(quantity.unit.dimension), faithful_digits)
+  amount(faithful_figure(quantity.value(celsius)), coherent_unit(quantity.unit.dimension))
 }
 
-fn amount(number: F64, unit: Str, digits: Int = listed_digits) -> Text {
-  text = if number == 0.0 { "0" } else { printf.format_double(number, 'g', digits) }  // Never -0.
-  with_unit(text, unit)
+fn amount(number: Figure, unit: Str) -> Text { with_unit(number.general_text(listed_digits), unit) }
+
+// Writes a number in the output's unit, given it without that unit's power of ten.
+fn output_amount(unprefixed: Figure, model: Model) -> Text {
+  claim any Figure.general_text(written, _) returned number {
+    model.unit.is_prefixed(written, unprefixed) and result == with_unit(number, model.written_unit)
+  }
+
+  amount(model.unit.prefixed(unprefixed), model.written_unit)
 }
 
-// Writes one of the budget's numbers in the output's unit.
-fn output_amount(number: F64, model: Model, digits: Int = listed_digits) -> Text {
-  with_unit(shifted_text(number, digits, -Int(model.unit.power_of_ten)), model.written_unit)
+// The same, but as a certificate states it, with its trailing zeros and no exponent.
+fn stated_amount(unprefixed: Figure, model: Model) -> Text {
+  claim any Figure.plain_text(written) returned number {
+    model.unit.is_prefixed(written, unprefixed) and result == with_unit(number, model.written_unit)
+  }
+
+  with_unit(model.unit.prefixed(unprefixed).plain_text(), model.written_unit)
 }
 
 const no_unit = "1"
 
-fn with_unit(number: Str, unit: Str) -> Text {
-  if unit == no_unit { "{number}" } else { "{number} {unit}" }
+fn with_unit(take number: Text, unit: Str) -> Text {
+  if unit != no_unit { number.add(" {unit}") }
+  number
 }

@@ -1,3 +1,4 @@
+import printf
 import scan
 import units/notation
 import units/symbols { Prefix }

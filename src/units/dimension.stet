@@ -126,8 +126,9 @@ pub fn Dimension.in_base_units(self) -> Text {
   var above = List<Text>(), below = List<Text>()
   for base, symbol in base_units {
     exponent = Int(@exponents[base])
+    if exponent == 0 { continue }
     factor = if exponent.abs() == 1 { "{symbol}" } else { "{symbol}^{exponent.abs()}" }
-    if exponent > 0 { above.push(factor) } else if exponent < 0 { below.push(factor) }
+    if exponent > 0 { above.push(factor) } else { below.push(factor) }
   }
 
   numerator = if above.is_empty() { "1" } else { above.join("·") }

@@ -1,10 +1,14 @@
-// Holds and rounds a decimal number exactly, which a float can't: the one that's printed as 0.235
-// is just below the half.
+// Holds, rounds and writes a decimal number exactly. A float won't do, since the one that's printed
+// as 0.235 is just below the half.
 pub module
 
 part figure_lemmas
 
 import big { Integer }
+import printf
+
+// Any decimal with this many digits survives being held in a float.
+pub const faithful_digits = 15
 
 // The number `digits` times ten to the `place`. It keeps its trailing zeros, so 1.20 has three
 // digits.
@@ -24,6 +28,34 @@ pub fn Figure.of(number: F64) -> Figure {
   Figure(digits, place)
 }
 
+// Rounds a finite float's binary value to `count` digits, as C's printf does. Only 0 has fewer.
+pub fn Figure.nearest_to(number: F64, count: Int) -> Figure {
+  require 1 <= count <= 17
+
+  // It's much quicker to round the float's shortest digits. That gives the same answer, unless
+  // they're just one too many, and so may be a half, or the float can't hold `count` of them.
+  (shortest, place) = number.decimal_digits() else panic("a budget's numbers are finite")
+  if shortest == 0 { return Figure(0, 0) }
+  excess = shortest.abs().ilog10() + 1 - count
+  if excess == 1 or count > faithful_digits or number.abs() < F64.smallest_normal() {
+    return nearest_by_printf(number, count)
+  }
+
+  if excess <= 0 { return Figure(shortest * 10.pow(-excess), place + excess) }
+  step = 10.pow(excess)
+  digits = (shortest + shortest.sign() * step / 2) / step
+  if digits.abs() == 10.pow(count) { return Figure(digits / 10, place + excess + 1) }
+  Figure(digits, place + excess)
+}
+
+fn nearest_by_printf(number: F64, count: Int) -> Figure {
+  scientific = printf.format_double(number, 'e', count - 1)
+  (mantissa, exponent) = scientific.cut('e')
+  (some(digits), some(power)) = (mantissa.replace(".", "").to_int(), exponent?.to_int())
+    else panic("a finite float is printed as digits and a power")
+  Figure(digits, power - count + 1)
+}
+
 // Returns the nearest float, or none if the number is too large for one.
 pub fn Figure.to_float(self) -> F64? {
   claim identical(result, "{@digits.decimal()}e{@place}".to_float())
@@ -38,6 +70,14 @@ pub fn Figure.digit_count(self) -> Int {
 
   proof decimal_size(size)
   @digits.magnitude.decimal().size
+}
+
+// Returns the power of ten of the first digit. `log10` wouldn't do, since it's a whole number for
+// floats just below a power of ten too.
+pub fn Figure.first_place(self) -> Int {
+  claim result == @place + @digit_count() - 1
+
+  @place + @digit_count() - 1
 }
 
 pub fn Figure.plus(self, other: Figure) -> Figure {
@@ -63,6 +103,55 @@ pub fn Figure.in_units_of(self, place: Int) -> Integer {
   claim result.value() == @digits.value() * big.power(10, @place - place)
 
   if place == @place { @digits } else { @digits.mul(ten_to(@place - place)) }
+}
+
+// Writes the number down to its place or to the units, with no exponent.
+pub fn Figure.plain_text(self) -> Text {
+  claim if @place >= 0 {
+    not result.has('.')
+  } else {
+    result.size > -@place and result[result.size + @place - 1] == '.'
+  }
+
+  if @digits.is_zero() and @place >= 0 { return "0" }
+  with_point(@digits.negative, @digits.magnitude.decimal(), @place)
+}
+
+// Writes the number as C's %g does, with no trailing zeros. The precision is the count of its
+// digits, or `least_precision` if that's more, so that 120 needn't be written as 1.2e+02.
+pub fn Figure.general_text(self, least_precision: Int) -> Text {
+  written = @digits.magnitude.decimal()
+  last = written.bytes.find_last_where(digit => digit != '0') else return "0"
+  significant = written[..last + 1]
+  first = @place + written.size - 1
+  if -4 <= first < max(written.size, least_precision) {
+    return with_point(@digits.negative, significant, first - significant.size + 1)
+  }
+
+  var text = with_point(@digits.negative, significant, 1 - significant.size)
+  text.add(if first < 0 { "e-" } else { "e+" })
+  text.add_padded(first.abs(), 2)
+  text
+}
+
+// This builds just one Text, since a large table writes several numbers in each row.
+fn with_point(is_negative: Bool, digits: Str, place: Int) -> Text {
+  var text = ""
+  text.reserve(digits.size + 8)
+  if is_negative { text.push('-') }
+  point = digits.size + place
+  if place >= 0 {
+    text.add(digits)
+    for _ in 0..place { text.push('0') }
+  } else if point > 0 {
+    text.add("{digits[..point]}.{digits[point..]}")
+  } else {
+    text.add("0.")
+    for _ in point..0 { text.push('0') }
+    text.add(digits)
+  }
+
+  text
 }
 
 // Rounds to the nearest that ends at this place. A half goes away from zero.

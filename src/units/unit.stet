@@ -2,6 +2,7 @@
 pub module
 
 import ./dimension { Dimension, DimensionError, dimensionless, fits }
+import ./figure { Figure }
 import ./numeral { Numeral, is_normal }
 
 // A reading of x in this unit is x · 10^power_of_ten · factor + zero in base units.
@@ -125,6 +126,19 @@ pub fn Unit.unprefixed_reading(self, value: F64) -> F64? {
 
 // Converts a bound on a step. One that a float can't hold becomes 0 or an infinity.
 pub fn Unit.unprefixed_bound(self, bound: F64) -> F64 { bound / @factor }
+
+// Finishes the conversion from base units, for a number that's been rounded for writing.
+pub fn Unit.prefixed(self, unprefixed: Figure) -> Figure {
+  claim @is_prefixed(result, unprefixed)
+
+  Figure { digits: unprefixed.digits, place: unprefixed.place - @power_of_ten }
+}
+
+// Whether `written` in this unit is exactly `unprefixed` in the unit without its power of ten, and
+// has the very same digits.
+pub spec fn Unit.is_prefixed(self, written: Figure, unprefixed: Figure) -> Bool {
+  written.digits == unprefixed.digits and written.place + @power_of_ten == unprefixed.place
+}
 
 // Writing 1.1 mV for 1.1e-3 V, or for 1.1e3 µV, gives the very same float, or none for both.
 pub proof fn only_the_total_power_matters(unit: Unit, number: Numeral, power: i32, moved: Numeral) {
