@@ -1,9 +1,9 @@
 // Works out a sheet's budget.
 pub module
 
+import formula/allowance { Allowance }
 import formula/evaluation { Evaluation, Undefined }
 import formula/interval { Interval }
-import formula/rounding { Allowance }
 import units/figure { Figure, is_nearest_with }
 import units/numeral { is_normal }
 import units/unit { Unit }

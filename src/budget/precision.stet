@@ -26,7 +26,7 @@ pub fn sensitivities(
   evaluation: Evaluation,
 ) -> Map<Text, Interval> {
   errors = step_errors(sheet, celsius, evaluation)
-  slopes.on_paper(
+  slopes.derivative_intervals(
     evaluation,
     errors,
     name => sheet.quantity(name).is_whole(celsius),
@@ -60,7 +60,7 @@ fn converted(number: F64, factor_terms: F64) -> Interval {
 }
 
 fn step_errors(sheet: Sheet, celsius: Celsius, evaluation: Evaluation) -> List<F64> {
-  drift.step_errors(evaluation, name => {
+  drift.drift_bounds(evaluation, name => {
     quantity = sheet.quantity(name)
     conversion_error(quantity.unit, quantity.value(celsius), celsius)
   })

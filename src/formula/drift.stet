@@ -1,18 +1,16 @@
 // Bounds how far rounding may have moved each step of a formula from its value on paper.
-//
-// Each step is rounded as it is for finding poles. But that estimate falls short once a step has
-// lost all its digits, as in a product of two differences that both cancel, and this mustn't.
+// rounding.stet says how this differs from the other passes.
 pub module
 
 import math { pi }
 import ./evaluation { Evaluation, call, operate }
 import ./poles { is_on_pole }
-import ./rounding { step_rounding }
+import ./rounding { furthest, is_small_whole, step_rounding }
 import ./syntax { Formula }
 
 // `variable_error` bounds the rounding in a variable's value. If any step has no bound, they're
 // all infinite.
-pub fn step_errors(evaluation: Evaluation, variable_error: fn(Str) -> F64) -> List<F64> {
+pub fn drift_bounds(evaluation: Evaluation, variable_error: fn(Str) -> F64) -> List<F64> {
   (formula, values) = (evaluation.formula, evaluation.values)
   var errors = List<F64>()
   for at, step in formula.steps {
@@ -21,7 +19,7 @@ pub fn step_errors(evaluation: Evaluation, variable_error: fn(Str) -> F64) -> Li
     // Floats get no finer below their range, so exp(-800) is a 0 that isn't exact.
     own = step_rounding * max(value.abs(), F64.smallest_normal())
     error = match step.operation {
-      :number(number) => if is_exact(formula, at, number) { 0.0 } else { own }
+      :number(number) => if is_typed_exactly(formula, at, number) { 0.0 } else { own }
       :variable(name) => variable_error(name)
       :negate(operand) => errors[operand]
 
@@ -54,22 +52,7 @@ pub fn step_errors(evaluation: Evaluation, variable_error: fn(Str) -> F64) -> Li
 }
 
 // A longer number may only have been rounded to a whole one, as 429228004229873.02 is.
-fn is_exact(formula: Formula, at: Size, number: F64) -> Bool {
+fn is_typed_exactly(formula: Formula, at: Size, number: F64) -> Bool {
   digits = formula.quote(at).bytes.count(byte => byte.is_digit())
-  number == number.round() and number < 1e15 and digits <= 15
-}
-
-// Returns the greatest distance that an operand gives within its error. `edge` is where the step
-// turns or its domain ends, and an operand with no result doesn't count.
-fn furthest(operand: F64, error: F64, edge: F64, distance_at: fn(F64) -> F64) -> F64 {
-  var greatest = 0.0
-  for moved in [operand - error, operand, operand + error] {
-    greatest = greatest.max_ignoring_nan(distance_at(moved))
-  }
-
-  if (edge - operand).abs() < error {
-    greatest.max_ignoring_nan(distance_at(edge))
-  } else {
-    greatest
-  }
+  is_small_whole(number) and digits <= 15
 }

@@ -2,7 +2,7 @@
 pub module
 
 import extra/dual { Dual, Elementary }
-import ./poles { is_on_corner, is_on_pole, rounding_errors }
+import ./poles { is_on_corner, is_on_pole, pole_margins }
 import ./syntax { Formula, Function, Operation, Operator }
 
 // A formula with the value of each of its steps. Where a step has none, that's a NaN or an
@@ -11,7 +11,7 @@ pub type Evaluation {
   pub readonly formula: Formula,
   pub readonly values: List<F64>,
   variables: Map<Text, F64>,
-  errors: List<F64>,  // How far rounding may have moved each value.
+  margins: List<F64>,  // How near a pole or a corner each value may be.
   first_pole: Size?,
 }
 
@@ -49,9 +49,9 @@ pub fn Evaluation.new(
     })
   }
 
-  errors = rounding_errors(formula, values, offsets)
-  first_pole = formula.steps.find_where(step => is_on_pole(step.operation, values, errors))
-  Evaluation { formula, values, variables, errors, first_pole }
+  margins = pole_margins(formula, values, offsets)
+  first_pole = formula.steps.find_where(step => is_on_pole(step.operation, values, margins))
+  Evaluation { formula, values, variables, margins, first_pole }
 }
 
 // Whether each step has the value that these variables give it.
@@ -120,7 +120,7 @@ pub fn Evaluation.derivative(self, variable: Str) -> F64 fails Undefined | TooSm
 
 fn Evaluation.has_corner_at(self, step: Size, earlier: [Sloped?]) -> Bool {
   operation = @formula.steps[step].operation
-  is_on_corner(operation, @values, @errors, operand => earlier[operand] is not none)
+  is_on_corner(operation, @values, @margins, operand => earlier[operand] is not none)
 }
 
 fn Evaluation.differentiate(

@@ -1,117 +1,43 @@
-// Tells a real difference between two evaluations of a formula from one that's only rounding.
+// Has what's shared by the four passes that follow the floats' rounding through a formula. Each
+// serves a different rule, and would break it if it counted rounding as another does.
 //
-// No fixed tolerance can, since a result that should be zero is nothing but rounding, while a real
-// difference can be a part in 10^12. So each step's rounding is followed through the formula.
+// - `poles.pole_margins` says how near a pole or a corner a step may be before it's taken to be on
+//   it. A wider margin refuses a sheet whatever its uncertainty, so this is an estimate and not a
+//   bound. It moves one operand at a time, and takes any whole number in the formula as exact.
+// - `drift.drift_bounds` keeps the value within its uncertainty of the one on paper, so it must
+//   never fall short. It moves both operands at once, and counts what's lost below a float's range.
+//   Only a whole number that's typed with up to 15 digits is exact.
+// - `slopes.derivative_intervals` keeps the combined uncertainty within 0.1 % of the one on paper.
+//   It starts from the drift's bounds. But an uncertainty of 0 passes only if it has no rounding at
+//   all, so this also finds the readings and the steps that are exact. The value's rule doesn't
+//   need those, since it lets an uncertainty of 0 through.
+// - `allowance.separating_errors` says whether two evaluations differ by more than rounding, as
+//   those for the two meanings of °C may. It mustn't excuse a real difference, so it's first order,
+//   and counts nothing for a step that's the same in both, however far that is from paper.
+//
+// The intervals are there to check the dual numbers, so those two share no rule of differentiation.
 pub module
-
-import extra/dual { Dual }
-import ./evaluation { Evaluation, call, operate }
-import ./syntax { Operation }
 
 // The part of its result by which one step may be out, which is a few units in the last place.
 pub const step_rounding: F64 = 4.0 * F64.epsilon()
 
-// How far rounding alone can set apart two evaluations' values, and each of their derivatives.
-pub type Allowance { value: F64 = 0.0, derivatives: Map<Text, F64> = Map() }
+internal fn is_whole(number: F64) -> Bool { number == number.round() }
 
-pub fn Allowance.new(first: Evaluation, second: Evaluation) -> Allowance {
-  require first.formula == second.formula
+// Any larger float may only have been rounded to a whole number.
+internal fn is_small_whole(number: F64) -> Bool { is_whole(number) and number.abs() < 1e15 }
 
-  var allowance = Allowance {}
-  allowance.add(first, second)
-  allowance.add(second, first)
-  allowance
-}
-
-pub fn Allowance.covers_value(self, gap: F64) -> Bool { covers(@value, gap) }
-
-pub fn Allowance.covers_derivative(self, variable: Str, gap: F64) -> Bool {
-  covers(@derivatives.get(variable) else 0.0, gap)
-}
-
-// A bound that has overflowed says nothing, so it excuses nothing.
-fn covers(bound: F64, gap: F64) -> Bool { gap == 0.0 or (bound.is_finite() and gap.abs() <= bound) }
-
-// A number, and a first-order bound on how far rounding has moved it.
-data Rounded { number: F64, error: F64 }
-
-fn Rounded.times(self, other: Rounded) -> Rounded {
-  number = @number * other.number
-  carried = @error * other.number.abs() + other.error * @number.abs()
-  Rounded { number, error: carried + step_rounding * number.abs() }
-}
-
-// Adds the rounding in one of the two evaluations.
-fn Allowance.add(edit self, own: Evaluation, other: Evaluation) {
-  steps = own.formula.steps
-  errors = value_errors(own, other)
-  @value += errors[steps.size - 1]
-
-  // This is the formula's derivative with respect to each step. A variable's is the sum of these
-  // over the places where it appears.
-  var slopes = List.filled(steps.size, Rounded { number: 1.0, error: 0.0 })
-  for at, step in reverse steps {
-    if step.operation is :variable(name) {
-      @derivatives.get_or_insert(name, 0.0) += slopes[at].error
-    }
-
-    local = local_derivatives(own, at)
-    for side, operand in operands(step.operation) {
-      error = carried_error(local.d[side].d, step.operation, errors)
-      slopes[operand] = slopes[at].times(Rounded { number: local.d[side].v, error })
-    }
-  }
-}
-
-// Bounds the rounding in each step's value. A step that's the same in both evaluations can't set
-// them apart, so its rounding isn't counted, and can't hide a real difference in a smaller term.
-fn value_errors(own: Evaluation, other: Evaluation) -> List<F64> {
-  var errors = List<F64>()
-  for at, step in own.formula.steps {
-    errors.push(
-      if own.values[at] == other.values[at] {
-        0.0
-      } else {
-        carried_error(local_derivatives(own, at).v.d, step.operation, errors)
-          + step_rounding * own.values[at].abs()
-      }
-    )
+// Returns the greatest distance that an operand gives if it's out by up to `error`. A slope
+// wouldn't do, since that of x^2 at 0 is 0, and that of sqrt is infinite. `edge` is where the step
+// turns or its domain ends, if that's to be tried too. An operand with no result doesn't count.
+internal fn furthest(operand: F64, error: F64, edge: F64?, distance_at: fn(F64) -> F64) -> F64 {
+  var greatest = 0.0
+  for moved in [operand - error, operand, operand + error] {
+    greatest = greatest.max_ignoring_nan(distance_at(moved))
   }
 
-  errors
-}
-
-// Returns how far the operands' errors move a number that has these slopes along them.
-fn carried_error(slopes: [F64; 2], operation: Operation, errors: [F64]) -> F64 {
-  var total = 0.0
-  for side, operand in operands(operation) {
-    // An operand with no error may have an infinite slope, as in sqrt(0).
-    if errors[operand] != 0.0 { total += slopes[side].abs() * errors[operand] }
-  }
-
-  total
-}
-
-fn operands(operation: Operation) -> List<Size> {
-  match operation {
-    :number(_) | :variable(_) => []
-    :negate(operand) | :call(_, operand) => [operand]
-    :binary(_, left, right) => [left, right]
-  }
-}
-
-// Returns a step's first and second derivatives with respect to its operands, if it has any.
-fn local_derivatives(evaluation: Evaluation, at: Size) -> Dual<Dual<F64, 2>, 2> {
-  operation = evaluation.formula.steps[at].operation
-  var point = [0.0, 0.0]
-  for side, operand in operands(operation) { point[side] = evaluation.values[operand] }
-  [left, right] = Dual.variables(Dual.variables(point))
-  match operation {
-    :number(_) | :variable(_) => left
-    :negate(_) => -left
-    :call(function, _) => call(function, left)
-    // Only a positive base has a derivative along the exponent, which `operate` leaves out.
-    :binary(:power, _, _) if point[0] > 0.0 => call(:exp, right * call(:ln, left))
-    :binary(operator, _, _) => operate(operator, left, right)
+  if edge is some(point) and (point - operand).abs() < error {
+    greatest.max_ignoring_nan(distance_at(point))
+  } else {
+    greatest
   }
 }

@@ -1,36 +1,23 @@
 // Finds an interval around each of a formula's derivatives on paper. It follows the chain rule down
 // from the last step, so one pass serves every variable, and it shares no rounding with the dual
-// numbers that it's there to check.
+// numbers that it's there to check. rounding.stet says how it differs from the other passes.
 pub module
 
 import ./evaluation { Evaluation, call }
 import ./interval { Interval, one, unbounded, zero }
-import ./rounding { step_rounding }
+import ./rounding { is_small_whole, step_rounding }
 import ./syntax { Function, Operation }
 
-// `errors` bounds the rounding in each step's value. `is_whole` and `are_equal` say what's known of
+// `drift` bounds the rounding in each step's value. `is_whole` and `are_equal` say what's known of
 // the variables on paper. A variable that the formula lacks has no entry.
-pub fn on_paper(
+pub fn derivative_intervals(
   evaluation: Evaluation,
-  errors: [F64],
+  drift: [F64],
   is_whole: fn(Str) -> Bool,
   are_equal: fn(Str, Str) -> Bool,
 ) -> Map<Text, Interval> {
   steps = evaluation.formula.steps
-  var operands = List<Operand>()
-  for at, step in steps {
-    value = evaluation.values[at]
-    is_exact = match step.operation {
-      :variable(name) => is_whole(name) and is_small_whole(value)
-      :binary(:subtract | :divide, left, right)
-        if steps[left].operation is :variable(first)
-          and steps[right].operation is :variable(second)
-          and are_equal(first, second) => true
-      else => has_no_rounding(step.operation, value, operands)
-    }
-
-    operands.push(Operand { value, error: if is_exact { 0.0 } else { errors[at] } })
-  }
+  operands = operands_of(evaluation, drift, is_whole, are_equal)
 
   // These are the formula's derivatives with respect to each step.
   var slopes = List.filled(steps.size, one), totals = Map<Text, Interval>()
@@ -68,7 +55,31 @@ fn Operand.interval(self) -> Interval { Interval(@value, @error) }
 
 fn Operand.is_zero(self) -> Bool { @value == 0.0 and @error == 0.0 }
 
-fn is_small_whole(value: F64) -> Bool { value == value.round() and value.abs() < 1e15 }
+// Gives each step its drift, or none at all if it's known to be exact.
+fn operands_of(
+  evaluation: Evaluation,
+  drift: [F64],
+  is_whole: fn(Str) -> Bool,
+  are_equal: fn(Str, Str) -> Bool,
+) -> List<Operand> {
+  steps = evaluation.formula.steps
+  var operands = List<Operand>()
+  for at, step in steps {
+    value = evaluation.values[at]
+    is_exact = match step.operation {
+      :variable(name) => is_whole(name) and is_small_whole(value)
+      :binary(:subtract | :divide, left, right)
+        if steps[left].operation is :variable(first)
+          and steps[right].operation is :variable(second)
+          and are_equal(first, second) => true
+      else => has_no_rounding(step.operation, value, operands)
+    }
+
+    operands.push(Operand { value, error: if is_exact { 0.0 } else { drift[at] } })
+  }
+
+  operands
+}
 
 // Whether a step takes exact whole numbers to another, or a true 0 to 0. Without this, the 0 of
 // cos(2 * x) or 1 - cos(x) at 0 would pass for rounding.

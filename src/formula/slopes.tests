@@ -3,11 +3,11 @@ import ./drift
 // y has no rounding if it's whole, and x may be out by `error`.
 fn slope_of(text: Str, x: F64, y: F64, error: F64 = 0.0) -> Interval {
   evaluation = evaluated(text, x, y)
-  errors = drift.step_errors(evaluation, name => {
+  errors = drift.drift_bounds(evaluation, name => {
     if name == "x" { error + step_rounding * x.abs() } else { step_rounding * y.abs() }
   })
 
-  on_paper(
+  derivative_intervals(
     evaluation,
     errors,
     name => name == "y" or error == 0.0,
