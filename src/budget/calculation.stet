@@ -3,14 +3,13 @@ pub module
 
 import formula/allowance { Allowance }
 import formula/evaluation { Evaluation, Undefined }
-import formula/interval { Interval }
 import units/figure { Figure, is_nearest_with }
 import units/numeral { is_normal }
 import units/unit { Unit }
 import ./coefficients
 import ./freedom { effective_freedom }
 import ./listing { as_listed, listed_digits, listing_error }
-import ./precision { Bounds }
+import ./precision { Precision }
 import ./sheet { Celsius, Coverage, Mistake, Percent, Quantity, Sheet, Source }
 import ./student
 import ./temperatures
@@ -18,7 +17,7 @@ import ./temperatures
 const default_coverage: Coverage = 2.0
 
 // One source of the named input. `sensitivity` is in base units, and `contribution` is in the
-// budget's unit.
+// output's unit without its power of ten.
 pub data Row { name: Text, source: Source, sensitivity: F64, contribution: F64 }
 
 // The numbers are in the output's unit without its power of ten, so that no prefix can change a
@@ -27,17 +26,13 @@ pub data Row { name: Text, source: Source, sensitivity: F64, contribution: F64 }
 pub type Budget {
   pub readonly celsius: Celsius,
   pub readonly rows: List<Row>,
-  // This has just the quantities that the formula uses.
-  sensitivities_on_paper: Map<Text, Interval>,
   pub readonly value: F64,
-  pub readonly float_error: F64,  // How far the floats' rounding may have moved the value.
-  pub readonly value_error: F64,  // The same, once it's printed with no `digits` line.
   pub readonly combined: F64,
-  combined_on_paper: Bounds,
   pub readonly freedom: Int?,  // The effective degrees of freedom, or none if they're infinite.
   pub readonly probability: Percent?,  // This is none unless it set the coverage factor.
   pub readonly coverage: Coverage,
   pub readonly expanded: F64,
+  internal readonly precision: Precision,
 }
   claim as_listed(hypotenuse(@rows)) == @combined
   claim identical(expand(@combined, @coverage), some(@expanded))
@@ -67,7 +62,7 @@ spec fn named_sources(entries: [MapEntry<Text, Quantity>]) -> [(Text, Source)] {
   entries.flat_map(entry => entry.value.sources.map(source => (entry.key, source)))
 }
 
-// The row's contribution is |sensitivity| × uncertainty, as a step in the budget's unit.
+// The row's contribution is |sensitivity| × uncertainty, converted as a step and then rounded.
 spec fn Row.is_from(self, sheet: Sheet) -> Bool {
   sheet.model.unit.unprefixed_step(@sensitivity.abs() * @source.uncertainty) is some(exact)
     and as_listed(exact) == @contribution
@@ -115,13 +110,14 @@ pub fn Budget.new(sheet: Sheet, chosen: Coverage? = none) -> Budget fails Mistak
   }
 
   claim if succeeds {
-    result.combined == 0.0 or result.value_error <= result.combined
+    result.combined == 0.0
+      or result.precision.float_error + listing_error(result.combined) <= result.combined
   }
 
   claim if succeeds {
-    0.999 * result.combined_on_paper.most
+    0.999 * result.precision.combined_on_paper.most
       <= result.combined
-      <= 1.001 * result.combined_on_paper.least
+      <= 1.001 * result.precision.combined_on_paper.least
   }
 
   // No budget takes a value in °C for a negative number of kelvins.
@@ -151,23 +147,8 @@ pub fn Budget.new(sheet: Sheet, chosen: Coverage? = none) -> Budget fails Mistak
 // Works out a budget, and fails if rounding could spoil its value or its uncertainty.
 fn printable(sheet: Sheet, celsius: Celsius, chosen: Coverage?) -> Budget fails Mistake {
   budget = work_out(sheet, celsius, chosen)
-  if not (budget.combined == 0.0 or budget.value_error <= budget.combined) {
-    fail needs_digits("{sheet.model.output} by more than its combined standard uncertainty")
-  }
-
-  // A printed 0 only passes if it can't be anything else on paper.
-  on_paper = budget.combined_on_paper
-  if not (0.999 * on_paper.most <= budget.combined <= 1.001 * on_paper.least) {
-    fail needs_digits("the combined standard uncertainty by more than 0.1 %")
-  }
-
+  budget.precision.check_digits(sheet.model.output, budget.combined)
   budget
-}
-
-fn needs_digits(movement: Str) -> Mistake {
-  message = "the sheet needs more digits than the program holds, since rounding could move "
-    + "{movement}: budget the offset from a nominal value instead"
-  Mistake { message }
 }
 
 // Returns whether the two budgets have the same result and the same coefficients, rounding apart.
@@ -248,23 +229,8 @@ fn work_out(sheet: Sheet, celsius: Celsius, chosen: Coverage?) -> Budget fails M
   freedom = effective_freedom(rows)
   (probability, coverage) = coverage_for(sheet, chosen, freedom)
   expanded = expand(combined, coverage) else fail out_of_range("the expanded uncertainty")
-  float_error = precision.float_error(sheet, celsius, evaluation, value)
-  value_error = float_error + listing_error(combined)
-  sensitivities = precision.sensitivities(sheet, celsius, evaluation)
-  Budget {
-    celsius,
-    rows,
-    sensitivities_on_paper: sensitivities,
-    value,
-    float_error,
-    value_error,
-    combined,
-    combined_on_paper: precision.combined_bounds(sheet, sensitivities),
-    freedom,
-    probability,
-    coverage,
-    expanded,
-  }
+  precision = Precision(sheet, celsius, evaluation, value)
+  Budget { celsius, rows, value, combined, freedom, probability, coverage, expanded, precision }
 }
 
 fn coverage_for(sheet: Sheet, chosen: Coverage?, freedom: Int?) -> (Percent?, Coverage) {
@@ -394,8 +360,7 @@ pub fn Budget.dominant(self) -> List<Text> {
 pub fn Budget.insensitive(self) -> List<Text> {
   var names = List<Text>()
   for row in @rows {
-    on_paper = @sensitivities_on_paper.get(row.name) else continue
-    if row.source.uncertainty != 0.0 and (row.sensitivity == 0.0 or on_paper.has_zero()) {
+    if row.source.uncertainty != 0.0 and @precision.may_be_zero(row.name, row.sensitivity) {
       names.push(row.name)
     }
   }

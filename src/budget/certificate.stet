@@ -10,7 +10,7 @@ import ./sheet { DigitsLine, Mistake }
 // sixth can't add a whole step.
 const trusted_digits = 4
 
-// Both amounts are in the budget's unit.
+// Both amounts are in the output's unit without its power of ten.
 pub type Statement { pub readonly value: Figure, pub readonly expanded: Figure }
   claim @value.place == @expanded.place
 
@@ -67,10 +67,11 @@ pub fn Statement.new(request: DigitsLine, budget: Budget, output: Unit) -> State
 // the value on paper. It may be exactly that far, as 3 is from 2.5 ± 0.5, so floats' rounding
 // that's too small to list doesn't count against it.
 fn stays_within_uncertainty(distance: F64, budget: Budget) -> Bool {
-  if budget.float_error <= listing_error(budget.combined) {
-    distance - budget.float_error <= budget.combined
+  float_error = budget.precision.float_error
+  if float_error <= listing_error(budget.combined) {
+    distance - float_error <= budget.combined
   } else {
-    distance + budget.float_error <= budget.combined
+    distance + float_error <= budget.combined
   }
 }
 
