@@ -6,7 +6,7 @@ import formula/evaluation { Evaluation, Undefined }
 import units/figure { Figure, is_nearest_with }
 import units/numeral { is_normal }
 import units/unit { Unit }
-import ./coefficients
+import ./coefficient_dimensions
 import ./freedom { effective_freedom }
 import ./listing { as_listed, listed_digits, listing_error }
 import ./precision { Precision }
@@ -76,7 +76,7 @@ spec fn Budget.is_worked_out(self, sheet: Sheet, celsius: Celsius) -> Bool {
   unit = sheet.model.unit
   evaluation = evaluate(sheet, celsius)
   @celsius == celsius
-    and coefficients.dimensions_agree(sheet, evaluation)
+    and coefficient_dimensions.dimensions_agree(sheet, evaluation)
     and evaluation.value() returns base_value
     and unit.unprefixed_step(if celsius is :absolute { base_value - unit.zero } else { base_value })
       == @value
@@ -103,7 +103,10 @@ pub fn Budget.new(sheet: Sheet, chosen: Coverage? = none) -> Budget fails Mistak
   claim if succeeds { result.lists_sources_of(sheet) }
   claim if succeeds { result.is_worked_out(sheet, sheet.celsius else :absolute) }
   claim if succeeds { result.has_coverage_of(sheet, chosen) }
-  claim if succeeds { coefficients.check_dimensions(sheet: sheet) returned _ }
+  claim if succeeds {
+    coefficient_dimensions.check_dimensions(sheet: sheet) returned _
+  }
+
   claim if succeeds and sheet.celsius is some(celsius) { result.celsius == celsius }
   claim if succeeds and sheet.celsius is none and sheet.has_celsius() {
     are_alike(sheet: sheet) returned true
@@ -194,7 +197,10 @@ fn work_out(sheet: Sheet, celsius: Celsius, chosen: Coverage?) -> Budget fails M
   }
 
   claim if succeeds { result.has_coverage_of(sheet, chosen) }
-  claim if succeeds { coefficients.check_dimensions(sheet: sheet) returned _ }
+  claim if succeeds {
+    coefficient_dimensions.check_dimensions(sheet: sheet) returned _
+  }
+
   claim if succeeds and celsius is :absolute { temperatures.check_absolute_zero(sheet) returns _ }
   claim if succeeds and celsius is :absolute { temperatures.check_scales(sheet) returns _ }
 
@@ -208,7 +214,7 @@ fn work_out(sheet: Sheet, celsius: Celsius, chosen: Coverage?) -> Budget fails M
     fail Mistake { line: model.line, message }
   }
 
-  coefficients.check_dimensions(sheet, evaluation)
+  coefficient_dimensions.check_dimensions(sheet, evaluation)
   if celsius is :absolute { temperatures.check_scales(sheet) }
 
   var rows = List<Row>()
