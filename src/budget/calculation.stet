@@ -2,23 +2,20 @@
 pub module
 
 import formula/allowance { Allowance }
-import formula/evaluation { Evaluation, Undefined }
 import units/figure { Figure, is_nearest_with }
 import units/numeral { is_normal }
 import units/unit { Unit }
+import ./checks { checked_evaluation }
 import ./coefficient_dimensions
+import ./contributions { Row, have_slopes_in, lists_sources_of, rows_of }
 import ./freedom { effective_freedom }
 import ./listing { as_listed, listed_digits, listing_error }
 import ./precision { Precision }
-import ./sheet { Celsius, Coverage, Mistake, Percent, Quantity, Sheet, Source }
+import ./sheet { Celsius, Coverage, Mistake, Percent, Sheet, out_of_range }
 import ./student
 import ./temperatures
 
 const default_coverage: Coverage = 2.0
-
-// One source of the named input. `sensitivity` is in base units, and `contribution` is in the
-// output's unit without its power of ten.
-pub data Row { name: Text, source: Source, sensitivity: F64, contribution: F64 }
 
 // The numbers are in the output's unit without its power of ten, so that no prefix can change a
 // digit. Each uncertainty is rounded as it's listed before the next is worked out from it, so that
@@ -48,43 +45,19 @@ spec fn hypotenuse(rows: [Row]) -> F64 {
   hypotenuse(rows[..rows.size - 1]).hypot(last.contribution)
 }
 
-// Each source of each input has one row, in the sheet's order, and nothing else has.
-spec fn Budget.lists_sources_of(self, sheet: Sheet) -> Bool {
-  opaque
-
-  identical(listed_sources(@rows), named_sources(sheet.quantities.entry_list()))
-    and every row in @rows { row.is_from(sheet) }
-}
-
-spec fn listed_sources(rows: [Row]) -> [(Text, Source)] { rows.map(row => (row.name, row.source)) }
-
-spec fn named_sources(entries: [MapEntry<Text, Quantity>]) -> [(Text, Source)] {
-  entries.flat_map(entry => entry.value.sources.map(source => (entry.key, source)))
-}
-
-// The row's contribution is |sensitivity| × uncertainty, converted as a step and then rounded.
-spec fn Row.is_from(self, sheet: Sheet) -> Bool {
-  sheet.model.unit.unprefixed_step(@sensitivity.abs() * @source.uncertainty) is some(exact)
-    and as_listed(exact) == @contribution
-}
-
 // The value and the coefficients are the formula's under this meaning of °C, and the dimensions
 // agree.
 spec fn Budget.is_worked_out(self, sheet: Sheet, celsius: Celsius) -> Bool {
   opaque
 
   unit = sheet.model.unit
-  evaluation = evaluate(sheet, celsius)
+  evaluation = sheet.evaluate(celsius)
   @celsius == celsius
     and coefficient_dimensions.dimensions_agree(sheet, evaluation)
     and evaluation.value() returns base_value
     and unit.unprefixed_step(if celsius is :absolute { base_value - unit.zero } else { base_value })
       == @value
-    and every row in @rows { row.has_slope_in(evaluation) }
-}
-
-spec fn Row.has_slope_in(self, evaluation: Evaluation) -> Bool {
-  evaluation.derivative(@name) returns slope and identical(@sensitivity, slope)
+    and have_slopes_in(@rows, evaluation)
 }
 
 spec fn Budget.has_coverage_of(self, sheet: Sheet, chosen: Coverage?) -> Bool {
@@ -100,7 +73,7 @@ spec fn Budget.has_coverage_of(self, sheet: Sheet, chosen: Coverage?) -> Bool {
 // `chosen` is a coverage factor that overrides the sheet's. A sheet that doesn't say what °C means
 // has a budget only if that makes no difference.
 pub fn Budget.new(sheet: Sheet, chosen: Coverage? = none) -> Budget fails Mistake {
-  claim if succeeds { result.lists_sources_of(sheet) }
+  claim if succeeds { lists_sources_of(result.rows, sheet) }
   claim if succeeds { result.is_worked_out(sheet, sheet.celsius else :absolute) }
   claim if succeeds { result.has_coverage_of(sheet, chosen) }
   claim if succeeds {
@@ -156,10 +129,10 @@ fn printable(sheet: Sheet, celsius: Celsius, chosen: Coverage?) -> Budget fails 
 
 // Returns whether the two budgets have the same result and the same coefficients, rounding apart.
 fn are_alike(sheet: Sheet, absolute: Budget, plain: Budget) -> Bool {
-  proved require absolute.lists_sources_of(sheet) and absolute.is_worked_out(sheet, :absolute)
-  proved require plain.lists_sources_of(sheet) and plain.is_worked_out(sheet, :plain)
+  proved require lists_sources_of(absolute.rows, sheet) and absolute.is_worked_out(sheet, :absolute)
+  proved require lists_sources_of(plain.rows, sheet) and plain.is_worked_out(sheet, :plain)
 
-  spec ways = (evaluate(sheet, :absolute), evaluate(sheet, :plain))
+  spec ways = (sheet.evaluate(:absolute), sheet.evaluate(:plain))
   claim if Allowance(ways.0, ways.1) returns allowed {
     result
       == (allowed.covers_value(ways.0.value() - sheet.model.unit.zero - ways.1.value())
@@ -168,7 +141,7 @@ fn are_alike(sheet: Sheet, absolute: Budget, plain: Budget) -> Bool {
         })
   }
 
-  (first, second) = (evaluate(sheet, :absolute), evaluate(sheet, :plain))
+  (first, second) = (sheet.evaluate(:absolute), sheet.evaluate(:plain))
 
   // allow(slow-guard): It is one pass over the formula, and the allowance takes several anyway.
   allowance = Allowance(first, second)
@@ -193,7 +166,7 @@ fn celsius_not_chosen(sheet: Sheet) -> Mistake {
 
 fn work_out(sheet: Sheet, celsius: Celsius, chosen: Coverage?) -> Budget fails Mistake {
   claim if succeeds {
-    result.lists_sources_of(sheet) and result.is_worked_out(sheet, celsius)
+    lists_sources_of(result.rows, sheet) and result.is_worked_out(sheet, celsius)
   }
 
   claim if succeeds { result.has_coverage_of(sheet, chosen) }
@@ -204,32 +177,9 @@ fn work_out(sheet: Sheet, celsius: Celsius, chosen: Coverage?) -> Budget fails M
   claim if succeeds and celsius is :absolute { temperatures.check_absolute_zero(sheet) returns _ }
   claim if succeeds and celsius is :absolute { temperatures.check_scales(sheet) returns _ }
 
-  // This comes first, since such a reading may be why a step has no value.
-  if celsius is :absolute { temperatures.check_absolute_zero(sheet) }
-
+  (evaluation, base_value) = checked_evaluation(sheet, celsius)
+  rows = rows_of(sheet, evaluation)
   model = sheet.model
-  evaluation = evaluate(sheet, celsius)
-  base_value = evaluation.value() catch undefined {
-    message = "{model.formula.quote(undefined.step)} is undefined or out of range at these readings"
-    fail Mistake { line: model.line, message }
-  }
-
-  coefficient_dimensions.check_dimensions(sheet, evaluation)
-  if celsius is :absolute { temperatures.check_scales(sheet) }
-
-  var rows = List<Row>()
-  for name, quantity in sheet.quantities {
-    invariant identical(
-      listed_sources(rows) + named_sources(_rest.entry_list()),
-      named_sources(sheet.quantities.entry_list()),
-    )
-    invariant every row in rows { row.is_from(sheet) and row.has_slope_in(evaluation) }
-
-    if quantity.is_input {
-      rows.append(rows_for(sheet, evaluation, name, quantity.sources))
-    }
-  }
-
   value = value_in(model.unit, base_value, celsius) else fail out_of_range(model.output)
   combined = as_listed(root_sum_of_squares(rows)) else fail out_of_range("the combined uncertainty")
   freedom = effective_freedom(rows)
@@ -251,59 +201,11 @@ fn coverage_for(sheet: Sheet, chosen: Coverage?, freedom: Int?) -> (Percent?, Co
   }
 }
 
-fn evaluate(sheet: Sheet, celsius: Celsius) -> Evaluation {
-  claim identical(result.formula, sheet.model.formula)
-  claim every at, step in sheet.model.formula.steps {
-    if step.operation is :variable(name) {
-      sheet.quantities.get(name) is some(quantity)
-        and identical(result.values.get(at), some(quantity.value(celsius)))
-    }
-  }
-
-  values = Map.of_pairs(sheet.quantities.map((name, quantity) => (name, quantity.value(celsius))))
-  zeros = Map.of_pairs(
-    sheet.quantities.map(
-      (name, quantity) => (name, quantity.value(celsius) - quantity.value(:plain))
-    )
-  )
-
-  // allow(slow-guard): It is one pass over the formula, and each input takes another anyway.
-  Evaluation(sheet.model.formula, values, zeros)
-}
-
 fn value_in(unit: Unit, base_value: F64, celsius: Celsius) -> F64? {
   match celsius {
     :absolute => unit.unprefixed_reading(base_value)
     :plain => unit.unprefixed_step(base_value)
   }
-}
-
-fn rows_for(sheet: Sheet, evaluation: Evaluation, name: Text, sources: [Source]) -> List<Row> {
-  claim if succeeds {
-    identical(listed_sources(result), sources.map(source => (name, source)))
-      and every row in result { row.is_from(sheet) and row.has_slope_in(evaluation) }
-  }
-
-  model = sheet.model
-  sensitivity = evaluation.derivative(name) catch failure {
-    Undefined(undefined) = failure else fail out_of_range("the sensitivity coefficient of {name}")
-    message = "{name} has no sensitivity coefficient, since {model.formula.quote(undefined.step)} "
-      + "has no finite derivative at these readings"
-    fail Mistake { line: model.line, message }
-  }
-
-  var rows = List<Row>()
-  for source in sources {
-    contribution = contribution_in(model.unit, sensitivity, source.uncertainty)
-      else fail out_of_range("the contribution of {name}")
-    rows.push(Row { name, source, sensitivity, contribution })
-  }
-
-  rows
-}
-
-fn contribution_in(unit: Unit, sensitivity: F64, uncertainty: F64) -> F64? {
-  as_listed(try unit.unprefixed_step(try product(sensitivity.abs(), uncertainty)))
 }
 
 // Multiplies the two numbers as they're printed, so that a half is exactly a half.
@@ -320,11 +222,6 @@ fn expand(combined: F64, coverage: Coverage) -> F64? {
   if rounded.digits.is_zero() or is_normal(expanded) { expanded } else { none }
 }
 
-// Returns none if the product overflows or underflows, so that it isn't listed as zero.
-fn product(left: F64, right: F64) -> F64? {
-  if left == 0.0 or right == 0.0 or is_normal(left * right) { left * right } else { none }
-}
-
 // `hypot` never forms a square, which could overflow or underflow.
 fn root_sum_of_squares(rows: [Row]) -> F64 {
   claim identical(result, hypotenuse(rows))
@@ -332,10 +229,6 @@ fn root_sum_of_squares(rows: [Row]) -> F64 {
   var total = 0.0
   for row in rows { total = total.hypot(row.contribution) }
   total
-}
-
-fn out_of_range(what: Str) -> Mistake {
-  Mistake { message: "{what} is too large or too small to work out" }
 }
 
 // Returns a row's part of the combined variance, from 0 to 1, or none if nothing is uncertain.

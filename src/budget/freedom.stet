@@ -2,7 +2,7 @@
 // formula. It's done in whole numbers, so no power overflows and only the answer is rounded.
 import big { Nat }
 import units/figure { Figure }
-import ./calculation { Row }
+import ./contributions { Row }
 import ./listing { listed_digits }
 import ./sheet { Freedom }
 

@@ -5,8 +5,9 @@ import unicode
 import units/dimension { Dimension, dimensionless }
 import units/figure { Figure }
 import units/symbols { coherent_unit }
-import ./calculation { Budget, Row }
+import ./calculation { Budget }
 import ./certificate { Statement }
+import ./contributions { Row }
 import ./listing { faithful_figure, listed_digits, listed_figure, value_figure }
 import ./sheet { Celsius, Mistake, Model, Quantity, Sheet, kind_name }
 

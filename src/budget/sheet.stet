@@ -6,6 +6,7 @@ part sources
 
 import big { Nat }
 import scan
+import formula/evaluation { Evaluation }
 import formula/syntax { Formula }
 import units/dimension { dimensionless }
 import units/notation
@@ -102,6 +103,25 @@ pub fn Sheet.quantity(self, variable: Str) -> read Quantity {
   @quantities.get(variable) else panic("a sheet has each of its variables and inputs")
 }
 
+// Works out each step of the formula at the readings.
+pub fn Sheet.evaluate(self, celsius: Celsius) -> Evaluation {
+  claim identical(result.formula, @model.formula)
+  claim every at, step in @model.formula.steps {
+    if step.operation is :variable(name) {
+      @quantities.get(name) is some(quantity)
+        and identical(result.values.get(at), some(quantity.value(celsius)))
+    }
+  }
+
+  values = Map.of_pairs(@quantities.map((name, quantity) => (name, quantity.value(celsius))))
+  zeros = Map.of_pairs(
+    @quantities.map((name, quantity) => (name, quantity.value(celsius) - quantity.value(:plain)))
+  )
+
+  // allow(slow-guard): It is one pass over the formula, and each input takes another anyway.
+  Evaluation(@model.formula, values, zeros)
+}
+
 pub spec fn Sheet.has_celsius(self) -> Bool {
   @model.unit.zero != 0.0 or any _, quantity in @quantities { quantity.unit.zero != 0.0 }
 }
@@ -130,6 +150,10 @@ pub fn Sheet.names_in_celsius(self) -> List<Text> {
 
 // A reason why a sheet has no budget.
 pub data Mistake { line: Int? = none, column: Int? = none, message: Text }
+
+internal fn out_of_range(what: Str) -> Mistake {
+  Mistake { message: "{what} is too large or too small to work out" }
+}
 
 const letters = ascii_set("abcdefghijklmnopqrstuvwxyz")
 
