@@ -1,7 +1,6 @@
 // Works out a sheet's budget.
 pub module
 
-import formula/allowance { Allowance }
 import units/figure { Figure, is_nearest_with }
 import units/numeral { is_normal }
 import units/unit { Unit }
@@ -82,7 +81,7 @@ pub fn Budget.new(sheet: Sheet, chosen: Coverage? = none) -> Budget fails Mistak
 
   claim if succeeds and sheet.celsius is some(celsius) { result.celsius == celsius }
   claim if succeeds and sheet.celsius is none and sheet.has_celsius() {
-    are_alike(sheet: sheet) returned true
+    temperatures.are_alike(sheet: sheet) returned true
   }
 
   claim if succeeds {
@@ -105,19 +104,15 @@ pub fn Budget.new(sheet: Sheet, chosen: Coverage? = none) -> Budget fails Mistak
     }
   }
 
-  if sheet.celsius is some(celsius) { return printable(sheet, celsius, chosen) }
-  if sheet.names_in_celsius().is_empty() { return printable(sheet, :absolute, chosen) }
-
-  absolute = printable(sheet, :absolute, chosen) catch mistake {
-    // A mistake that neither line would mend, such as one in the dimensions, comes first.
-    _ = printable(sheet, :plain, chosen) catch _ { fail mistake }
-    fail celsius_not_chosen(sheet)
-  }
-
-  // This one's value is only compared, so it needn't be fit to print.
-  plain = work_out(sheet, :plain, chosen) catch _ { fail celsius_not_chosen(sheet) }
-  if not are_alike(sheet, absolute, plain) { fail celsius_not_chosen(sheet) }
-  absolute
+  temperatures.choose_meaning(
+    sheet,
+    celsius => printable(sheet, celsius, chosen),
+    absolute => {
+      // This one is only compared, so it needn't be fit to print.
+      plain = work_out(sheet, :plain, chosen)
+      temperatures.are_alike(sheet, absolute.rows, plain.rows)
+    },
+  )
 }
 
 // Works out a budget, and fails if rounding could spoil its value or its uncertainty.
@@ -125,43 +120,6 @@ fn printable(sheet: Sheet, celsius: Celsius, chosen: Coverage?) -> Budget fails 
   budget = work_out(sheet, celsius, chosen)
   budget.precision.check_digits(sheet.model.output, budget.combined)
   budget
-}
-
-// Returns whether the two budgets have the same result and the same coefficients, rounding apart.
-fn are_alike(sheet: Sheet, absolute: Budget, plain: Budget) -> Bool {
-  proved require lists_sources_of(absolute.rows, sheet) and absolute.is_worked_out(sheet, :absolute)
-  proved require lists_sources_of(plain.rows, sheet) and plain.is_worked_out(sheet, :plain)
-
-  spec ways = (sheet.evaluate(:absolute), sheet.evaluate(:plain))
-  claim if Allowance(ways.0, ways.1) returns allowed {
-    result
-      == (allowed.covers_value(ways.0.value() - sheet.model.unit.zero - ways.1.value())
-        and every at, row in absolute.rows {
-          allowed.covers_derivative(row.name, row.sensitivity - plain.rows[at].sensitivity)
-        })
-  }
-
-  (first, second) = (sheet.evaluate(:absolute), sheet.evaluate(:plain))
-
-  // allow(slow-guard): It is one pass over the formula, and the allowance takes several anyway.
-  allowance = Allowance(first, second)
-  for index, row in absolute.rows {
-    gap = row.sensitivity - plain.rows[index].sensitivity
-    if not allowance.covers_derivative(row.name, gap) { return false }
-  }
-
-  // The results are compared in base units, as the allowance is.
-  last = first.values.size - 1
-  allowance.covers_value(first.values[last] - sheet.model.unit.zero - second.values[last])
-}
-
-fn celsius_not_chosen(sheet: Sheet) -> Mistake {
-  names = sheet.names_in_celsius().join(", ")
-  message =
-    "the budget depends on what °C means for {names}, so add one of these lines to the sheet:\n"
-      + "  celsius absolute  # 0 °C is 273.15 K, as in a gas law\n"
-      + "  celsius plain     # 0 °C is taken as 0 K, as in an error, a deviation or a Pt100's formula"
-  Mistake { message }
 }
 
 fn work_out(sheet: Sheet, celsius: Celsius, chosen: Coverage?) -> Budget fails Mistake {

@@ -1,6 +1,74 @@
-// Catches a value in °C that can't be a temperature: one that's below absolute zero, or a
-// difference, which would be wrong by 273.15 K.
-import ./sheet { Mistake, Sheet }
+// Chooses what °C means, and catches a value in °C that can't be a temperature: one that's below
+// absolute zero, or a difference, which would be wrong by 273.15 K.
+import formula/allowance { Allowance }
+import ./contributions { Row, have_slopes_in, lists_sources_of }
+import ./sheet { Celsius, Mistake, Sheet }
+
+// Returns the budget under the meaning of °C that the sheet chose. If it chose none, that's the
+// absolute one, and only if the choice makes no difference.
+pub fn choose_meaning<B>(
+  sheet: Sheet,
+  budget_under: fn(Celsius) -> B fails Mistake,
+  is_alike_when_plain: fn(B) -> Bool fails Mistake,
+) -> B fails Mistake {
+  if sheet.celsius is some(celsius) { return budget_under(celsius) }
+  if sheet.names_in_celsius().is_empty() { return budget_under(:absolute) }
+
+  absolute = budget_under(:absolute) catch mistake {
+    // A mistake that neither line would mend, such as one in the dimensions, comes first.
+    _ = budget_under(:plain) catch _ { fail mistake }
+    fail not_chosen(sheet)
+  }
+
+  is_alike = is_alike_when_plain(absolute) catch _ { false }
+  if not is_alike { fail not_chosen(sheet) }
+  absolute
+}
+
+// Returns whether the two meanings give the same result, and their rows the same coefficients,
+// rounding apart.
+pub fn are_alike(sheet: Sheet, absolute: [Row], plain: [Row]) -> Bool {
+  proved require are_rows_under(sheet, :absolute, absolute), are_rows_under(sheet, :plain, plain)
+
+  spec ways = (sheet.evaluate(:absolute), sheet.evaluate(:plain))
+  claim if Allowance(ways.0, ways.1) returns allowed {
+    result
+      == (allowed.covers_value(ways.0.value() - sheet.model.unit.zero - ways.1.value())
+        and every at, row in absolute {
+          allowed.covers_derivative(row.name, row.sensitivity - plain[at].sensitivity)
+        })
+  }
+
+  (first, second) = (sheet.evaluate(:absolute), sheet.evaluate(:plain))
+
+  // allow(slow-guard): It is one pass over the formula, and the allowance takes several anyway.
+  allowance = Allowance(first, second)
+  for index, row in absolute {
+    gap = row.sensitivity - plain[index].sensitivity
+    if not allowance.covers_derivative(row.name, gap) { return false }
+  }
+
+  // The results are compared in base units, as the allowance is.
+  last = first.values.size - 1
+  allowance.covers_value(first.values[last] - sheet.model.unit.zero - second.values[last])
+}
+
+// Whether the formula has a value under this meaning, and these are its rows.
+pub spec fn are_rows_under(sheet: Sheet, celsius: Celsius, rows: [Row]) -> Bool {
+  evaluation = sheet.evaluate(celsius)
+  evaluation.value() returns _
+    and lists_sources_of(rows, sheet)
+    and have_slopes_in(rows, evaluation)
+}
+
+fn not_chosen(sheet: Sheet) -> Mistake {
+  names = sheet.names_in_celsius().join(", ")
+  message =
+    "the budget depends on what °C means for {names}, so add one of these lines to the sheet:\n"
+      + "  celsius absolute  # 0 °C is 273.15 K, as in a gas law\n"
+      + "  celsius plain     # 0 °C is taken as 0 K, as in an error, a deviation or a Pt100's formula"
+  Mistake { message }
+}
 
 // A value in K isn't checked, since it may be a difference.
 pub fn check_absolute_zero(sheet: Sheet) fails Mistake {
