@@ -1,8 +1,8 @@
-// Reads the metrologist's sheet, which has the model and the readings, and converts it to base
-// units.
+// Reads the metrologist's sheet, line by line. quantities.stet reads the readings on those lines,
+// and sources.stet their uncertainties.
 pub module
 
-part sources
+part quantities, sources
 
 import big { Nat }
 import scan
@@ -34,51 +34,6 @@ pub data Model { output: Text, unit: Unit, written_unit: Text, formula: Formula,
 
 // Whether 0 °C is 273.15 K, or is taken as 0 K.
 pub type Celsius = absolute | plain
-
-// The numbers are in base units. A constant has no sources. The two values differ only for a
-// quantity in °C, and are private so that nothing can use one without saying which.
-pub type Quantity {
-  pub readonly written: Text,
-  pub readonly unit: Unit,
-  absolute_value: F64,
-  plain_value: F64,
-  reading: Measure,
-  pub readonly absolute_repeats: List<F64>,  // A mean's readings, with the unit's zero added.
-  pub readonly is_input: Bool,
-  pub readonly sources: List<Source>,
-  pub readonly line: Int,
-}
-  claim @plain_value.is_finite()
-  claim @is_input or @sources.is_empty()
-  claim identical(@unit, @reading.unit()) and @reading.size() == @plain_value
-  claim identical(@absolute_value, @plain_value + @unit.zero)
-
-pub fn Quantity.value(self, celsius: Celsius) -> F64 {
-  claim identical(
-    result,
-    if celsius is :absolute { @plain_value + @unit.zero } else { @plain_value },
-  )
-
-  match celsius {
-    :absolute => @absolute_value
-    :plain => @plain_value
-  }
-}
-
-// Whether the value is known to be a whole number on paper, and not only as a float.
-pub fn Quantity.is_whole(self, celsius: Celsius) -> Bool {
-  is_decimal = @unit.factor_terms == 0.0 and (celsius is :plain or @unit.zero == 0.0)
-  is_decimal and @reading.number.is_whole(@unit.power_of_ten)
-}
-
-// Whether the two values are known to be equal on paper. Their floats settle the sign and the power
-// of ten. Two units' sizes may only have been rounded alike, if they have several terms.
-pub fn Quantity.is_equal_to(self, other: Quantity) -> Bool {
-  @plain_value == other.plain_value
-    and @reading.number.significant_digits() == other.reading.number.significant_digits()
-    and (@unit.factor, @unit.zero) == (other.unit.factor, other.unit.zero)
-    and max(@unit.factor_terms, other.unit.factor_terms) <= 1.0
-}
 
 // The quantities are in the sheet's order, and include each variable of the formula.
 pub type Sheet {
@@ -235,7 +190,7 @@ fn Draft.read_line(edit self, edit input: scan.Scanner, line: Int) {
       fail input.error_at(start, "there's already a coverage factor")
     }
 
-    @coverage = read_request(edit input)
+    @coverage = read_coverage(edit input)
   } else if input.eat_keyword("celsius", letters) {
     if @celsius is not none {
       fail input.error_at(start, "there's already a `celsius` line")
@@ -355,176 +310,8 @@ fn read_model(edit input: scan.Scanner, output: Str, line: Int) -> Model {
   Model { output, unit: output_unit, written_unit, formula: parsed, line }
 }
 
-// A number, and the unit that follows it if there is one. `bare_ratio` is that unit again if it's
-// written as just %, ppm or ppb, since a Unit can't tell ppm from µV/V.
-type Measure { number: Numeral, written_unit: Unit? = none, bare_ratio: Unit? = none }
-
-fn Measure.unit(self) -> Unit { @written_unit else unit.one }
-
-const around_symbol = ascii_set("() ")
-
-fn read_measure(edit input: scan.Scanner) -> Measure {
-  number = Numeral.read(edit input)
-  read_unit_of(edit input, number)
-}
-
-fn read_unit_of(edit input: scan.Scanner, number: Numeral) -> Measure {
-  var ahead = copy input
-  if not notation.is_next(input) or ahead.eat_keyword("of", letters) { return Measure { number } }
-
-  start = input.offset()
-  written_unit = notation.read_unit(edit input)
-  bare_ratio = symbols.ratio(input.text_since(start).trim_chars(around_symbol))
-  Measure { number, written_unit, bare_ratio }
-}
-
-// A measure's size in base units, with no 273.15 in it even if it's in °C.
-spec fn Measure.size(self) -> F64? { Unit { ..@unit(), zero: 0.0 }.step_to_base(@number) }
-
-// Reads "1.5 mV ± 2 µV", or a mean. The uncertainty may be left to `source` lines.
-fn read_input(edit input: scan.Scanner, line: Int) -> Quantity {
-  claim if succeeds {
-    result.is_input and every read_source(_, reading, _) returned source {
-      identical(reading, result.reading) and identical(result.sources, [source])
-    }
-  }
-
-  if input.eat_keyword("mean", letters) { return read_mean(edit input, line) }
-  var quantity = read_constant(edit input, line)
-  quantity.is_input = true
-  if input.skip_to_token() is not none {
-    source = read_source(edit input, quantity.reading, none)
-    quantity.sources.push(source)
-  }
-
-  quantity
-}
-
-// Reads "1.5 mV".
-fn read_constant(edit input: scan.Scanner, line: Int) -> Quantity {
-  claim if succeeds {
-    not result.is_input and any read_measure returned reading { identical(result.reading, reading) }
-  }
-
-  start = next_offset(edit input)
-  reading = read_measure(edit input)
-  constant_at(reading, input.text_since(start).trim(), line)
-    else fail input.error_at(start, "this reading is out of range")
-}
-
-fn constant_at(reading: Measure, written: Str, line: Int) -> Quantity? {
-  Quantity {
-    written,
-    unit: reading.unit(),
-    absolute_value: try reading.unit().reading_to_base(reading.number),
-    plain_value: try reading.unit().step_to_base(reading.number),
-    reading,
-    absolute_repeats: [],
-    is_input: false,
-    sources: [],
-    line,
-  }
-}
-
-// Reads "2 µV" or "5 ppm of reading", and returns it in base units. `factor_terms` is raised to its
-// unit's.
-fn read_uncertainty(edit input: scan.Scanner, reading: Measure, edit factor_terms: F64) -> F64 {
-  claim if succeeds { not (result < 0.0) }
-  claim if succeeds {
-    any standard_uncertainty(measured, _, _) returned converted {
-      identical(measured, reading) and identical(result, converted)
-    }
-  }
-
-  start = next_offset(edit input)
-  stated = read_measure(edit input)
-  factor_terms = max(factor_terms, stated.unit().factor_terms)
-  is_relative = input.eat_keyword("of", letters)
-  if is_relative and not input.eat_keyword("reading", letters) {
-    fail input.error("expected `of reading`")
-  }
-
-  if unit_mismatch(reading, stated, is_relative) is some(message) {
-    fail input.error_at(start, message)
-  }
-
-  standard_uncertainty(reading, stated, is_relative) catch problem {
-    fail input.error_at(start, problem.message)
-  }
-}
-
-table UncertaintyError | message: Str {
-  out_of_range         | "this uncertainty is out of range"
-  negative             | "an uncertainty can't be negative"
-}
-
-fn standard_uncertainty(reading: Measure, stated: Measure, is_relative: Bool) -> F64
-    fails UncertaintyError {
-  proved require stated.unit().dimension
-    == if is_relative { dimensionless } else { reading.unit().dimension }
-  proved require is_relative or stated.bare_ratio is none or stated.bare_ratio == reading.bare_ratio
-
-  claim if not is_relative {
-    succeeds == (stated.size() is some(amount) and not (amount < 0.0))
-  }
-
-  claim if succeeds and not is_relative { stated.size() == result }
-  claim if succeeds and is_relative {
-    stated.size() is some(share)
-      and reading.size() is some(shown)
-      and identical(result, share * shown.abs())
-  }
-
-  amount = stated.unit().step_to_base(stated.number) else fail UncertaintyError.out_of_range
-  if amount < 0.0 { fail UncertaintyError.negative }
-  if is_relative {
-    share_of(reading, amount) else fail UncertaintyError.out_of_range
-  } else {
-    amount
-  }
-}
-
-fn unit_mismatch(reading: Measure, stated: Measure, is_relative: Bool) -> Text? {
-  dimension = stated.unit().dimension
-  if is_relative {
-    if dimension == dimensionless { return none }
-    return "a share of the reading is in % or ppm, and not in {symbols.coherent_unit(dimension)}"
-  }
-
-  // A data sheet's "2 mV/V ± 0.05 %" means a share of the reading, and not ± 0.5 mV/V.
-  may_be_share = stated.bare_ratio is not none and stated.bare_ratio != reading.bare_ratio
-  hint = if may_be_share {
-    " (for a relative uncertainty, add `of reading`, or else use the reading's own unit)"
-  } else if stated.written_unit is not none and dimension == dimensionless {
-    " (for a relative uncertainty, add `of reading`)"
-  } else {
-    ""
-  }
-
-  // "50 ± 2 %" could mean 50 % ± 2 %, 50 ± 1 or 50 ± 0.02.
-  if (reading.written_unit is none) != (stated.written_unit is none) {
-    return "give a unit to both the reading and its uncertainty, or to neither{hint}"
-  }
-
-  if dimension == reading.unit().dimension {
-    if not may_be_share { return none }
-    return "a bare %, ppm or ppb is ambiguous beside a reading in another unit{hint}"
-  }
-
-  expected = symbols.coherent_unit(reading.unit().dimension)
-  "the uncertainty has dimension {symbols.coherent_unit(dimension)}, but the reading has dimension {expected}{hint}"
-}
-
-// A relative uncertainty is a share of what the instrument shows, so 1 % of 20 °C is 0.2 K.
-fn share_of(reading: Measure, share: F64) -> F64? {
-  claim if result is some(part) and not (share < 0.0) { not (part < 0.0) }
-
-  shown = (try reading.unit().step_to_base(reading.number)).abs()
-  if shown == 0.0 or share == 0.0 or is_normal(share * shown) { share * shown } else { none }
-}
-
 // Reads "2" or "95 %".
-fn read_request(edit input: scan.Scanner) -> Request {
+fn read_coverage(edit input: scan.Scanner) -> Request {
   start = next_offset(edit input)
   var ahead = copy input
   number = Numeral.read(edit ahead).to_float()
@@ -553,15 +340,6 @@ fn read_line_factor(edit input: scan.Scanner) -> LineFactor {
 }
 
 const not_a_factor = "the coverage factor must be a finite number above zero"
-
-fn read_coverage(edit input: scan.Scanner) -> Coverage {
-  start = next_offset(edit input)
-  if Numeral.read(edit input).to_float() is some(number) and Coverage.of(number) is some(factor) {
-    return factor
-  }
-
-  fail input.error_at(start, not_a_factor)
-}
 
 fn read_celsius(edit input: scan.Scanner) -> Celsius {
   start = next_offset(edit input)

@@ -114,6 +114,103 @@ fn read_terms(edit input: scan.Scanner, reading: Measure, edit factor_terms: F64
   }
 }
 
+// Reads "2 µV" or "5 ppm of reading", and returns it in base units. `factor_terms` is raised to its
+// unit's.
+fn read_uncertainty(edit input: scan.Scanner, reading: Measure, edit factor_terms: F64) -> F64 {
+  claim if succeeds { not (result < 0.0) }
+  claim if succeeds {
+    any standard_uncertainty(measured, _, _) returned converted {
+      identical(measured, reading) and identical(result, converted)
+    }
+  }
+
+  start = next_offset(edit input)
+  stated = read_measure(edit input)
+  factor_terms = max(factor_terms, stated.unit().factor_terms)
+  is_relative = input.eat_keyword("of", letters)
+  if is_relative and not input.eat_keyword("reading", letters) {
+    fail input.error("expected `of reading`")
+  }
+
+  if unit_mismatch(reading, stated, is_relative) is some(message) {
+    fail input.error_at(start, message)
+  }
+
+  standard_uncertainty(reading, stated, is_relative) catch problem {
+    fail input.error_at(start, problem.message)
+  }
+}
+
+table UncertaintyError | message: Str {
+  out_of_range         | "this uncertainty is out of range"
+  negative             | "an uncertainty can't be negative"
+}
+
+fn standard_uncertainty(reading: Measure, stated: Measure, is_relative: Bool) -> F64
+    fails UncertaintyError {
+  proved require stated.unit().dimension
+    == if is_relative { dimensionless } else { reading.unit().dimension }
+  proved require is_relative or stated.bare_ratio is none or stated.bare_ratio == reading.bare_ratio
+
+  claim if not is_relative {
+    succeeds == (stated.size() is some(amount) and not (amount < 0.0))
+  }
+
+  claim if succeeds and not is_relative { stated.size() == result }
+  claim if succeeds and is_relative {
+    stated.size() is some(share)
+      and reading.size() is some(shown)
+      and identical(result, share * shown.abs())
+  }
+
+  amount = stated.unit().step_to_base(stated.number) else fail UncertaintyError.out_of_range
+  if amount < 0.0 { fail UncertaintyError.negative }
+  if is_relative {
+    share_of(reading, amount) else fail UncertaintyError.out_of_range
+  } else {
+    amount
+  }
+}
+
+fn unit_mismatch(reading: Measure, stated: Measure, is_relative: Bool) -> Text? {
+  dimension = stated.unit().dimension
+  if is_relative {
+    if dimension == dimensionless { return none }
+    return "a share of the reading is in % or ppm, and not in {symbols.coherent_unit(dimension)}"
+  }
+
+  // A data sheet's "2 mV/V ± 0.05 %" means a share of the reading, and not ± 0.5 mV/V.
+  may_be_share = stated.bare_ratio is not none and stated.bare_ratio != reading.bare_ratio
+  hint = if may_be_share {
+    " (for a relative uncertainty, add `of reading`, or else use the reading's own unit)"
+  } else if stated.written_unit is not none and dimension == dimensionless {
+    " (for a relative uncertainty, add `of reading`)"
+  } else {
+    ""
+  }
+
+  // "50 ± 2 %" could mean 50 % ± 2 %, 50 ± 1 or 50 ± 0.02.
+  if (reading.written_unit is none) != (stated.written_unit is none) {
+    return "give a unit to both the reading and its uncertainty, or to neither{hint}"
+  }
+
+  if dimension == reading.unit().dimension {
+    if not may_be_share { return none }
+    return "a bare %, ppm or ppb is ambiguous beside a reading in another unit{hint}"
+  }
+
+  expected = symbols.coherent_unit(reading.unit().dimension)
+  "the uncertainty has dimension {symbols.coherent_unit(dimension)}, but the reading has dimension {expected}{hint}"
+}
+
+// A relative uncertainty is a share of what the instrument shows, so 1 % of 20 °C is 0.2 K.
+fn share_of(reading: Measure, share: F64) -> F64? {
+  claim if result is some(part) and not (share < 0.0) { not (part < 0.0) }
+
+  shown = (try reading.unit().step_to_base(reading.number)).abs()
+  if shown == 0.0 or share == 0.0 or is_normal(share * shown) { share * shown } else { none }
+}
+
 // Reads ", k = 2" or ", rectangular", if there's one.
 fn read_kind(edit input: scan.Scanner) -> Kind {
   var ahead = copy input
@@ -121,7 +218,7 @@ fn read_kind(edit input: scan.Scanner) -> Kind {
   input = ahead
   if input.eat_keyword("k", letters) {
     input.expect_token("=")
-    return :expanded(read_coverage(edit input))
+    return :expanded(read_source_factor(edit input))
   }
 
   for kind in [Kind.rectangular, :triangular, :u_shaped] {
@@ -129,6 +226,15 @@ fn read_kind(edit input: scan.Scanner) -> Kind {
   }
 
   fail input.error("expected `k =`, `rectangular`, `triangular`, `u-shaped` or `dof =`")
+}
+
+fn read_source_factor(edit input: scan.Scanner) -> Coverage {
+  start = next_offset(edit input)
+  if Numeral.read(edit input).to_float() is some(number) and Coverage.of(number) is some(factor) {
+    return factor
+  }
+
+  fail input.error_at(start, not_a_factor)
 }
 
 const after_count = ascii_set(" ,")
@@ -147,72 +253,10 @@ fn read_freedom(edit input: scan.Scanner) -> Freedom? {
   fail input.error_at(start, "the degrees of freedom must be a whole number from 1, in digits")
 }
 
-// Reads the "(1.1 1.3) mV" of a mean, which gives both an input's reading and its first source.
-fn read_mean(edit input: scan.Scanner, line: Int) -> Quantity {
-  // Each reading is kept for the rule on absolute zero, and n of them give n - 1 degrees of
-  // freedom.
-  claim if succeeds {
-    any read_repeats returned typed {
-      result.absolute_repeats.size == typed.size
-        and (every at, reading in typed {
-          identical(result.unit.reading_to_base(reading), some(result.absolute_repeats[at]))
-        })
-        and result.sources.size == 1
-        and result.sources[0].freedom is some(freedom)
-        and freedom.value() == typed.size - 1
-    }
-  }
-
-  start = next_offset(edit input)
-  readings = read_repeats(edit input)
-  first = read_unit_of(edit input, readings[0])
-  if input.skip_to_token() is not none {
-    fail input.error(
-      "expected the end of the line, since a mean's other sources go on `source` lines"
-    )
-  }
-
-  var absolute_repeats = List<F64>()
-  for index, reading in readings {
-    absolute_repeats.push(
-      first.unit().reading_to_base(reading)
-        else fail input.error_at(start, "reading {index + 1} is out of range")
-    )
-  }
-
-  if repeats.average(readings) is some(average)
-      and constant_at(Measure { ..first, number: average.mean }, "mean of {readings.size}", line)
-        is some(quantity)
-      and first.unit().step_to_base(average.uncertainty) is some(scatter) {
-    source = mean_source(scatter, readings.size)
-    return Quantity { ..quantity, absolute_repeats, is_input: true, sources: [source] }
-  }
-
-  fail input.error_at(start, "this mean or its uncertainty is out of range")
-}
-
 fn mean_source(uncertainty: F64, count: Size) -> Source {
   require uncertainty == 0.0 or (uncertainty > 0.0 and is_normal(uncertainty))
   require count >= 2
 
   freedom = Nat.from_u64(u64(count - 1))
   Source { label: none, terms: [uncertainty], kind: :mean, freedom, uncertainty, factor_terms: 0.0 }
-}
-
-fn read_repeats(edit input: scan.Scanner) -> List<Numeral> {
-  start = next_offset(edit input)
-  input.expect_token("(")
-  var readings = List<Numeral>()
-  while not input.eat_token(")") {
-    readings.push(Numeral.read(edit input))
-
-    // Without a space, "1.2.3" and "1-2" would each be two readings.
-    if input.peek() is not some(' ' | ')') { fail input.error("expected a space or `)`") }
-  }
-
-  if readings.size < 2 {
-    fail input.error_at(start, "a mean needs two readings or more")
-  }
-
-  readings
 }
