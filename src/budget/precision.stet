@@ -81,7 +81,8 @@ fn combined_bounds(sheet: Sheet, sensitivities: Map<Text, Interval>) -> Bounds {
   for name, sensitivity in sensitivities {
     quantity = sheet.quantity(name)
     for source in quantity.sources {
-      uncertainty = converted(source.uncertainty, quantity.unit.factor_terms + source.factor_terms)
+      uncertainty =
+        converted(source.uncertainty, quantity.unit.factor_terms + source.factor_terms())
       contribution = sensitivity.times(uncertainty).over(unit_size)
       bounds.least = bounds.least.hypot(contribution.least())
       bounds.most = bounds.most.hypot(contribution.most())

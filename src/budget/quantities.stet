@@ -55,8 +55,7 @@ fn read_input(edit input: scan.Scanner, line: Int) -> Quantity {
   }
 
   if input.eat_keyword("mean", letters) { return read_mean(edit input, line) }
-  var quantity = read_constant(edit input, line)
-  quantity.is_input = true
+  var quantity = read_quantity(edit input, line, is_input: true)
   if input.skip_to_token() is not none {
     source = read_source(edit input, quantity.reading, none)
     quantity.sources.push(source)
@@ -67,17 +66,26 @@ fn read_input(edit input: scan.Scanner, line: Int) -> Quantity {
 
 // Reads "1.5 mV".
 fn read_constant(edit input: scan.Scanner, line: Int) -> Quantity {
+  claim if succeeds { not result.is_input }
+
+  read_quantity(edit input, line, is_input: false)
+}
+
+// Reads a lone reading. The quantity has no sources yet.
+fn read_quantity(edit input: scan.Scanner, line: Int, is_input: Bool) -> Quantity {
   claim if succeeds {
-    not result.is_input and any read_measure returned reading { identical(result.reading, reading) }
+    result.is_input == is_input
+      and result.sources.is_empty()
+      and any read_measure returned reading { identical(result.reading, reading) }
   }
 
   start = next_offset(edit input)
   reading = read_measure(edit input)
-  constant_at(reading, input.text_since(start).trim(), line)
+  quantity_at(reading, input.text_since(start).trim(), line, is_input)
     else fail input.error_at(start, "this reading is out of range")
 }
 
-fn constant_at(reading: Measure, written: Str, line: Int) -> Quantity? {
+fn quantity_at(reading: Measure, written: Str, line: Int, is_input: Bool) -> Quantity? {
   Quantity {
     written,
     unit: reading.unit(),
@@ -85,7 +93,7 @@ fn constant_at(reading: Measure, written: Str, line: Int) -> Quantity? {
     plain_value: try reading.unit().step_to_base(reading.number),
     reading,
     absolute_repeats: [],
-    is_input: false,
+    is_input,
     sources: [],
     line,
   }
@@ -124,12 +132,13 @@ fn read_mean(edit input: scan.Scanner, line: Int) -> Quantity {
     )
   }
 
+  written = "mean of {readings.size}"
   if repeats.average(readings) is some(average)
-      and constant_at(Measure { ..first, number: average.mean }, "mean of {readings.size}", line)
+      and quantity_at(Measure { ..first, number: average.mean }, written, line, is_input: true)
         is some(quantity)
       and first.unit().step_to_base(average.uncertainty) is some(scatter) {
     source = mean_source(scatter, readings.size)
-    return Quantity { ..quantity, absolute_repeats, is_input: true, sources: [source] }
+    return Quantity { ..quantity, absolute_repeats, sources: [source] }
   }
 
   fail input.error_at(start, "this mean or its uncertainty is out of range")

@@ -167,7 +167,7 @@ fn Draft.read_line(edit self, edit input: scan.Scanner, line: Int) {
     }
   }
 
-  claim if succeeds and not (read_input called) {
+  claim if succeeds {
     every read_constant returned found {
       any name, added in @quantities { not (old @quantities).has(name) and identical(added, found) }
     }

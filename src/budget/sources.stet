@@ -37,16 +37,41 @@ pub type Freedom = Nat where not it.is_zero()
 // One independent source of an input's uncertainty. The numbers are in base units.
 pub type Source {
   pub readonly label: Text?,  // The source on an input's own line has none.
-  terms: List<F64>,
+  terms: List<Term>,
   pub readonly kind: Kind,
   pub readonly freedom: Freedom?,
-  pub readonly uncertainty: F64,   // This is the standard uncertainty.
-  pub readonly factor_terms: F64,  // The most that any term's unit has.
+  pub readonly uncertainty: F64,  // This is the standard uncertainty.
 }
-  claim @uncertainty == @terms.sum() / divisor(@kind)
+  claim @uncertainty == sum_of(@terms) / divisor(@kind)
   claim @uncertainty == 0.0 or is_normal(@uncertainty)
   claim not (@uncertainty < 0.0)
-  claim every term in @terms { not (term < 0.0) }
+
+// One of the amounts that a source adds up. `factor_terms` is that of the unit it was written in.
+type Term { amount: F64, factor_terms: F64 }
+  claim not (@amount < 0.0)
+
+fn sum_of(terms: [Term]) -> F64 {
+  spec amounts = terms.map(term => term.amount)
+  claim identical(result, amounts.sum()) and not (result < 0.0)
+
+  proof sum_is_not_negative(amounts)
+  terms.map(term => term.amount).sum()
+}
+
+proof fn sum_is_not_negative(amounts: [F64]) {
+  require every amount in amounts { not (amount < 0.0) }
+
+  claim not (amounts.sum() < 0.0)
+
+  if amounts.size > 0 { sum_is_not_negative(amounts[..amounts.size - 1]) }
+}
+
+// Returns the most `factor_terms` that any term's unit has.
+pub fn Source.factor_terms(self) -> F64 {
+  var most = 0.0
+  for term in @terms { most = max(most, term.factor_terms) }
+  most
+}
 
 fn Source.is_basic(self) -> Bool {
   @label is none and @terms.size == 1 and @kind is :standard and @freedom is none
@@ -55,7 +80,7 @@ fn Source.is_basic(self) -> Bool {
 // Reads "± 8 ppm of reading + 2 µV, rectangular", or with a label, "resolution 0.01 mV".
 fn read_source(edit input: scan.Scanner, reading: Measure, label: Text?) -> Source {
   claim if succeeds {
-    any read_terms(_, measured, _) returned terms {
+    any read_terms(_, measured) returned terms {
       identical(measured, reading) and identical(result.terms, terms)
     }
   }
@@ -72,61 +97,44 @@ fn read_source(edit input: scan.Scanner, reading: Measure, label: Text?) -> Sour
   }
 
   start = next_offset(edit input)
-  var factor_terms = 0.0
-  terms = read_terms(edit input, reading, edit factor_terms)
+  terms = read_terms(edit input, reading)
   kind: Kind = if is_resolution { :resolution } else { read_kind(edit input) }
-  amount = terms.sum()
-  proof sum_is_not_negative(terms)
+  amount = sum_of(terms)
   prove divisor(kind) > 0.0
   uncertainty = amount / divisor(kind)
   if amount != 0.0 and not is_normal(uncertainty) {
     fail input.error_at(start, UncertaintyError.out_of_range.message)
   }
 
-  Source { label, terms, kind, freedom: read_freedom(edit input), uncertainty, factor_terms }
+  Source { label, terms, kind, freedom: read_freedom(edit input), uncertainty }
 }
 
-proof fn sum_is_not_negative(terms: [F64]) {
-  require every term in terms { not (term < 0.0) }
-
-  claim not (terms.sum() < 0.0)
-
-  if terms.size > 0 { sum_is_not_negative(terms[..terms.size - 1]) }
-}
-
-fn read_terms(edit input: scan.Scanner, reading: Measure, edit factor_terms: F64) -> List<F64> {
-  claim if succeeds {
-    every term in result { not (term < 0.0) }
-  }
-
+fn read_terms(edit input: scan.Scanner, reading: Measure) -> List<Term> {
   claim if succeeds {
     every term in result {
-      any read_uncertainty(_, measured, _) returned converted {
+      any read_term(_, measured) returned converted {
         identical(measured, reading) and identical(term, converted)
       }
     }
   }
 
-  var terms = List<F64>()
+  var terms = List<Term>()
   loop {
-    terms.push(read_uncertainty(edit input, reading, edit factor_terms))
+    terms.push(read_term(edit input, reading))
     if not input.eat_token("+") { return terms }
   }
 }
 
-// Reads "2 µV" or "5 ppm of reading", and returns it in base units. `factor_terms` is raised to its
-// unit's.
-fn read_uncertainty(edit input: scan.Scanner, reading: Measure, edit factor_terms: F64) -> F64 {
-  claim if succeeds { not (result < 0.0) }
+// Reads "2 µV" or "5 ppm of reading".
+fn read_term(edit input: scan.Scanner, reading: Measure) -> Term {
   claim if succeeds {
-    any standard_uncertainty(measured, _, _) returned converted {
-      identical(measured, reading) and identical(result, converted)
+    any term_amount(measured, _, _) returned converted {
+      identical(measured, reading) and identical(result.amount, converted)
     }
   }
 
   start = next_offset(edit input)
   stated = read_measure(edit input)
-  factor_terms = max(factor_terms, stated.unit().factor_terms)
   is_relative = input.eat_keyword("of", letters)
   if is_relative and not input.eat_keyword("reading", letters) {
     fail input.error("expected `of reading`")
@@ -136,9 +144,11 @@ fn read_uncertainty(edit input: scan.Scanner, reading: Measure, edit factor_term
     fail input.error_at(start, message)
   }
 
-  standard_uncertainty(reading, stated, is_relative) catch problem {
+  amount = term_amount(reading, stated, is_relative) catch problem {
     fail input.error_at(start, problem.message)
   }
+
+  Term { amount, factor_terms: stated.unit().factor_terms }
 }
 
 table UncertaintyError | message: Str {
@@ -146,8 +156,8 @@ table UncertaintyError | message: Str {
   negative             | "an uncertainty can't be negative"
 }
 
-fn standard_uncertainty(reading: Measure, stated: Measure, is_relative: Bool) -> F64
-    fails UncertaintyError {
+// Returns a term in base units, before its kind's divisor.
+fn term_amount(reading: Measure, stated: Measure, is_relative: Bool) -> F64 fails UncertaintyError {
   proved require stated.unit().dimension
     == if is_relative { dimensionless } else { reading.unit().dimension }
   proved require is_relative or stated.bare_ratio is none or stated.bare_ratio == reading.bare_ratio
@@ -258,5 +268,6 @@ fn mean_source(uncertainty: F64, count: Size) -> Source {
   require count >= 2
 
   freedom = Nat.from_u64(u64(count - 1))
-  Source { label: none, terms: [uncertainty], kind: :mean, freedom, uncertainty, factor_terms: 0.0 }
+  scatter = Term { amount: uncertainty, factor_terms: 0.0 }
+  Source { label: none, terms: [scatter], kind: :mean, freedom, uncertainty }
 }
