@@ -127,6 +127,7 @@ fn work_out(sheet: Sheet, celsius: Celsius, chosen: Coverage?) -> Budget fails M
     lists_sources_of(result.rows, sheet) and result.is_worked_out(sheet, celsius)
   }
 
+  claim if succeeds { temperatures.are_rows_under(sheet, celsius, result.rows) }
   claim if succeeds { result.has_coverage_of(sheet, chosen) }
   claim if succeeds {
     coefficient_dimensions.check_dimensions(sheet: sheet) returned _

@@ -55,6 +55,8 @@ pub fn are_alike(sheet: Sheet, absolute: [Row], plain: [Row]) -> Bool {
 
 // Whether the formula has a value under this meaning, and these are its rows.
 pub spec fn are_rows_under(sheet: Sheet, celsius: Celsius, rows: [Row]) -> Bool {
+  opaque
+
   evaluation = sheet.evaluate(celsius)
   evaluation.value() returns _
     and lists_sources_of(rows, sheet)

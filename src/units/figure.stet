@@ -75,7 +75,9 @@ pub fn Figure.digit_count(self) -> Int {
 // Returns the power of ten of the first digit. `log10` wouldn't do, since it's a whole number for
 // floats just below a power of ten too.
 pub fn Figure.first_place(self) -> Int {
-  claim result == @place + @digit_count() - 1
+  spec size = @digits.magnitude.value()
+  claim result >= @place and size < big.power(10, result - @place + 1)
+  claim if size == 0 { result == @place } else { size >= big.power(10, result - @place) }
 
   @place + @digit_count() - 1
 }
@@ -136,6 +138,12 @@ pub fn Figure.general_text(self, least_precision: Int) -> Text {
 
 // This builds just one Text, since a large table writes several numbers in each row.
 fn with_point(is_negative: Bool, digits: Str, place: Int) -> Text {
+  claim if place >= 0 {
+    digits.has('.') or not result.has('.')
+  } else {
+    result.size > -place and result[result.size + place - 1] == '.'
+  }
+
   var text = ""
   text.reserve(digits.size + 8)
   if is_negative { text.push('-') }
@@ -146,9 +154,7 @@ fn with_point(is_negative: Bool, digits: Str, place: Int) -> Text {
   } else if point > 0 {
     text.add("{digits[..point]}.{digits[point..]}")
   } else {
-    text.add("0.")
-    for _ in point..0 { text.push('0') }
-    text.add(digits)
+    text.add("0.{"0".repeat(-point)}{digits}")
   }
 
   text
