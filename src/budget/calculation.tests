@@ -1,11 +1,5 @@
 import units/symbols { Prefix }
-
-fn budget_of(lines: [Text]) -> Budget { Budget(sheet.parse(lines.join("\n"))) }
-
-fn complaint(lines: [Text]) -> Text {
-  _ = budget_of(lines) catch mistake { return mistake.message }
-  "none"
-}
+import ./helpers { budget_of, complaint }
 
 test "the end gauge of the GUM's example H.1" {
   budget = budget_of([

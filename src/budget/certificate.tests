@@ -1,15 +1,9 @@
-import ./report
+import ./helpers { cells, report_on }
 
 // Returns the amounts under the table for the value and the expanded uncertainty.
 fn amounts(lines: Str, factor: F64 = 2.0) -> (Text, Text) {
-  parsed = sheet.parse("model y [1] = x\n{lines}")
-  page = report.render(parsed, Budget(parsed, factor))
-  (amount_after("Value of", page), amount_after("Expanded", page))
-}
-
-fn amount_after(label: Str, page: Str) -> Text {
-  line = page.lines().first_where(line => line.starts_with(label)) else panic("no line has {label}")
-  line.cut_last(' ').1 else panic("{line} has an amount")
+  page = report_on(["model y [1] = x", lines], factor)
+  (cells(page, "Value of")[1], cells(page, "Expanded")[1])
 }
 
 fn stated(measurement: Str, count: Int, factor: F64 = 1.0) -> Text {

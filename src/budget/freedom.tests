@@ -1,11 +1,11 @@
 import printf
-import ./calculation { Budget }
+import ./helpers { budget_of }
 
 // Each source is what follows the ± on its line.
 fn freedom_of(sources: [Text]) -> Int? {
   var text = "model y [1] = x\ninput x = 0"
   for index, source in sources { text.add("\nsource x s{index} ± {source}") }
-  Budget(sheet.parse(text)).freedom
+  budget_of([text]).freedom
 }
 
 test "a lone source has its own degrees of freedom, at any size" {

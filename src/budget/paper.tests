@@ -2,6 +2,7 @@
 // fractions.
 import big { Integer }
 import ./calculation { Budget }
+import ./helpers { cells }
 import ./report
 import ./sheet
 
@@ -45,10 +46,7 @@ fn Fraction.is_within(self, limit: Fraction) -> Bool {
 }
 
 // Returns the number on the summary's line that begins with a label.
-fn printed(page: Str, label: Str) -> Fraction {
-  line = page.lines().first_where(line => line.starts_with(label)) else panic("no line has {label}")
-  decimal((line.cut_text("  ").1 else panic("{line} has a number")).trim().cut(' ').0)
-}
+fn printed(page: Str, label: Str) -> Fraction { decimal(cells(page, label)[1].cut(' ').0) }
 
 // Tries the sheet with each size of uncertainty in place of its `#`, down to where it's refused.
 fn expect_no_value_beyond_its_uncertainty(lines: [Text], on_paper: Fraction) {

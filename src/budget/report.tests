@@ -2,22 +2,7 @@ import printf
 import scan
 import units/notation
 import units/symbols { Prefix }
-
-fn report_on(lines: [Text]) -> Text {
-  parsed = sheet.parse(lines.join("\n"))
-  render(parsed, Budget(parsed))
-}
-
-// Returns the cells of the line that begins with a label.
-fn cells(report: Str, label: Str) -> List<Text> {
-  line =
-    report.lines().first_where(line => line.starts_with(label)) else panic("no line has {label}")
-  line.split_text("  ").filter(cell => not cell.is_blank()).map(cell => "{cell.trim()}")
-}
-
-fn number_in(cell: Str) -> F64 {
-  cell.cut(' ').0.to_float() else panic("{cell} isn't an amount")
-}
+import ./helpers { cells, figure_in, number_in, places_in, report_on }
 
 fn to_six_digits(number: F64) -> F64 { number_in(printf.format_double(number, 'e', 5)) }
 
@@ -404,17 +389,6 @@ test "the table has one line for each input, in the sheet's order, and no other"
   expect table_text.lines().map(line => "{line.cut(' ').0}") == expected
 }
 
-// Returns the powers of ten of an amount's first and last digits that aren't 0, from its text.
-fn places_in(cell: Str) -> (Int, Int) {
-  (mantissa, power) = cell.cut(' ').0.trim_prefix("-").cut('e')
-  (whole, fraction) = mantissa.cut('.')
-  digits = "{whole}{fraction else ""}"
-  top = whole.size - 1 + ((power else "0").to_int() else panic("{cell} has no exponent"))
-  first = digits.bytes.find_where(digit => digit != '0') else panic("{cell} is 0")
-  last = digits.bytes.find_last_where(digit => digit != '0') else panic("{cell} is 0")
-  (top - first, top - last)
-}
-
 test "the printed value stops at the printed uncertainty's sixth digit, in any unit" (
   entries: Entries,
 ) {
@@ -582,14 +556,6 @@ test "a half in the value goes the same way in V and in mV" {
   inputs: List<Text> = ["input a = 4.860425 V ± 0.00043 V", "input g = 3.891 ± 0.0009"]
   expect cells(report_on(inputs + ["model y [V] = a * g"]), "Value")[1] == "18.91191368 V"
   expect cells(report_on(inputs + ["model y [mV] = a * g"]), "Value")[1] == "18911.91368 mV"
-}
-
-// Returns an amount's sign and digits, and the power of ten of the first once its point is moved.
-fn figure_in(cell: Str, shift: Int = 0) -> (Text, Int) {
-  number = cell.cut(' ').0
-  if number_in(number) == 0.0 { return ("0", 0) }
-  digits = number.cut('e').0.replace(".", "").trim_prefix("-").trim_chars("0")
-  ("{if number.starts_with("-") { "-" } else { "" }}{digits}", places_in(cell).0 + shift)
 }
 
 // Returns each number on the page that's in the output's unit or comes from one that is, with its
