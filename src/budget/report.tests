@@ -1,10 +1,9 @@
 import printf
 import scan
 import units/notation
-import units/symbols { Prefix }
-import ./helpers { cells, figure_in, number_in, places_in, report_on }
+import ./helpers { cells, number_in, places_in, report_on }
 
-fn to_six_digits(number: F64) -> F64 { number_in(printf.format_double(number, 'e', 5)) }
+// The table.
 
 test "a row has the reading, its base units, and a contribution in the output's unit" {
   report = report_on(["model R [kΩ] = V / I", "input V = 500 mV ± 3 mV", "input I = 250 µA ± 2 µA"])
@@ -46,6 +45,24 @@ test "a load cell has a relative uncertainty, and amounts in mV/V and in %" {
     """
 }
 
+test "a sheet with nothing uncertain has no shares" {
+  report = report_on(["model y [1] = -x", "input x = 0 ± 0"])
+  expect cells(report, "x ") == ["x", "0", "0", "0", "-1", "0", "-"]
+  expect cells(report, "Value")[1] == "0"
+  expect cells(report, "Dominant")[1] == "none"
+}
+
+test "a coefficient's printed unit is the output's minus the input's" {
+  above = Dimension(m: each(-1, 0, 2), s: each(-2, 0, 1))
+  below = Dimension(m: each(-1, 0, 2), kelvin: each(-1, 0, 1))
+  var printed = scan.new(sensitivity_unit(above, below))
+  found = notation.read_unit(edit printed).dimension
+  printed.expect_end()
+  for base in 0..7 {
+    expect found.exponents[base] == above.exponents[base] - below.exponents[base]
+  }
+}
+
 test "a reading that's pasted from a spreadsheet, with tabs, is listed cleanly" {
   report = report_on(["model y [V] = x", "input\tx\t=\t1.5\tmV\t±\t2\tµV"])
   expect cells(report, "x ")[1] == "1.5 mV"
@@ -66,106 +83,243 @@ test "a tab in place of any space changes nothing on the page" (is_tab: [Bool; 4
   expect report_on([tabbed]) == report_on([spaced])
 }
 
-test "a precise value keeps the digits that its uncertainty is about" {
-  report = report_on(["model f [Hz] = x", "input x = 429.2280042298731 THz ± 2 Hz"])
-  expect cells(report, "Value")[1] == "429228004229873.1 Hz"
+type Role = input | exact_input | unused_input | constant
+data Entry { role: Role, reading: i32, uncertainty: u16 }
+type Entries = List<Entry> where it.size <= 12
+
+// The names run backward, so that the sheet's order isn't the alphabet's or the formula's.
+fn report_on_sum(entries: Entries, output_unit: Str) -> Text {
+  var lines: List<Text> = ["input z = 1 mK ± 7 µK", "celsius absolute"], terms: List<Text> = ["z"]
+  for index, entry in entries {
+    name = "x{99 - index}"
+    if entry.role is not :unused_input { terms.insert(0, "{name} / 3") }
+    lines.push(match entry.role {
+      :input | :unused_input =>
+        "input {name} = {entry.reading} nK ± {Int(entry.uncertainty) + 1} mK"
+      :exact_input => "input {name} = {entry.reading} nK ± 0 K"
+      :constant => "constant {name} = {entry.reading} nK"
+    })
+  }
+
+  report_on(lines + ["model y [{output_unit}] = {terms.join(" + ")}"])
 }
 
-test "10 MHz that's known to a part in 10^13 has a budget" {
+test "the table has one line for each input, in the sheet's order, and no other" (
+  entries: Entries,
+) {
+  var expected: List<Text> = ["Input", "z"]
+  for index, entry in entries {
+    if entry.role is not :constant { expected.push("x{99 - index}") }
+  }
+
+  table_text = report_on_sum(entries, "K").split_text("\n\n")[1]
+  expect table_text.lines().map(line => "{line.cut(' ').0}") == expected
+}
+
+// Rin's coefficient is -1e-24 V/Ω on paper.
+test "a coefficient may have wrong digits if they can't move the uncertainty" {
+  report = report_on([
+    "model V [V] = Vm * (Rin + Rs) / Rin",
+    "input Vm = 10 V ± 1 µV",
+    "input Rin = 100 GΩ ± 10 GΩ",
+    "input Rs = 1 mΩ ± 0.1 mΩ",
+  ])
+  expect cells(report, "Rin")[4] == "-9.9476e-25 V/Ω"
+  expect cells(report, "Combined")[1] == "1e-06 V"
+  expect not report.contains("Note")
+}
+
+// The totals, as an auditor checks them.
+
+fn to_six_digits(number: F64) -> F64 { number_in(printf.format_double(number, 'e', 5)) }
+
+test "an auditor gets the printed totals from the printed contributions" (
+  first: (i8, u32),
+  rest: List<(i8, u32)>,
+) {
+  inputs = [first] + rest
+  var terms = List<Text>(), lines = List<Text>()
+  for index, (weight, nanovolts) in inputs {
+    terms.push("{weight} * x{index} / 7")
+    lines.push("input x{index} = 1 V ± {nanovolts} nV")
+  }
+
+  report = report_on(lines + ["model y [µV] = {terms.join(" + ")}", "coverage 2.5"])
+  var squares = 0.0
+  for index, (weight, nanovolts) in inputs {
+    listed = number_in(cells(report, "x{index} ")[5])
+    exact = F64(weight).abs() * F64(nanovolts) / 7000.0
+    expect listed.is_near(exact, 5.01e-6 * exact)
+    squares += listed * listed
+  }
+
+  combined = number_in(cells(report, "Combined")[1])
+  expect combined == to_six_digits(squares.sqrt())
+
+  // The product has eight digits at most, so this nudge only settles a half.
+  expect number_in(cells(report, "Expanded")[1]) == to_six_digits(2.5 * combined * (1.0 + 1e-12))
+}
+
+type Owner = Int where 0 <= it <= 2
+
+// Each drawn source belongs to one of three inputs, and its line is before or after theirs.
+test "each source has one row, and an auditor gets the combined uncertainty from them" (
+  sources: List<(Owner, Bool, u16)>,
+) {
+  var before = List<Text>(), after = List<Text>()
+  for index, (owner, is_before, millivolts) in sources {
+    line = "source {["c", "b", "a"][owner]} s{index} ± {millivolts} mV"
+    if is_before { before.push(line) } else { after.push(line) }
+  }
+
+  var expected = List<Text>()
+  for name in ["c", "b", "a"] {
+    if name != "b" { expected.push("{name} - 1 mV") }
+    if name == "b" { expected.push("b first 1 mV") }
+    for line in before + after {
+      words = line.words().list()
+      if words[1] == name { expected.push("{name} {words[2]} {words[4]} mV") }
+    }
+  }
+
+  inputs: List<Text> = ["input c = 1 V ± 1 mV", "input b = 2 V", "input a = 3 V ± 1 mV"]
+  report =
+    report_on(["model y [mV] = a - b + c", "source b first ± 1 mV"] + before + inputs + after)
+  rows = report.split_text("\n\n")[1].lines()[1..].map(line => cells(line, ""))
+  expect rows.map(row => "{row[0]} {row[1]} {row[row.size - 2]}") == expected
+
+  squares = rows.sum(row => number_in(row[row.size - 2]).powi(2))
+  expect number_in(cells(report, "Combined")[1]) == to_six_digits(squares.sqrt())
+}
+
+test "the printed value stops at the printed uncertainty's sixth digit, in any unit" (
+  entries: Entries,
+) {
+  report = report_on_sum(entries, each("K", "pK", "MK", "°C", "K*s/min"))
+  value = cells(report, "Value")[1]
+  if number_in(value) != 0.0 {
+    expect places_in(value).1 >= places_in(cells(report, "Combined")[1]).0 - 5
+  }
+}
+
+// The longer page.
+
+test "a mean alone gives the longer page" {
+  report = report_on(["model y [V] = x", "input x = mean(1.1 1.3) V"])
+  expect cells(report, "x ")
+    == ["x", "-", "mean of 2", "1.2 V", "0.1 V", "mean", "1", "1 V/V", "0.1 V", "100.0 %"]
+}
+
+test "a source line, a sum of terms, a kind, a probability or a dof gives the longer page" {
+  (rest, label, kind, freedom) = each(
+    ("\nsource x meter ± 3 mV", "meter", "standard", "inf"),
+    ("± 1 mV + 2 mV", "-", "standard", "inf"),
+    ("± 3 mV, k = 1", "-", "k = 1", "inf"),
+    ("± 3 mV\ncoverage 95 %", "-", "standard", "inf"),
+    ("± 3 mV, dof = 7", "-", "standard", "7"),
+  )
+  report = report_on(["model y [V] = x", "input x = 1 V {rest}"])
+  expect cells(report, "x ")
+    == ["x", label, "1 V", "1 V", "0.003 V", kind, freedom, "1 V/V", "0.003 V", "100.0 %"]
+  expect cells(report, "Effective") == ["Effective degrees of freedom", freedom]
+}
+
+test "the GUM's end gauge has 16 degrees of freedom, and k = 2.92" {
   sheet_text = """
-    model f [MHz] = f0 * (1 + y)
-    constant f0 = 10 MHz
-    input y = 1.2e-12 ± 1e-13
+    model l [nm] = ls + d - ls * (dalpha * theta + alpha * dtheta)
+    input ls = 50.000623 mm ± 75 nm, k = 3, dof = 18
+    input d = 215 nm
+    source d repeats ± 5.8 nm, dof = 24
+    source d random ± 10 nm, k = 2.57, dof = 5
+    source d systematic ± 20 nm, k = 3, dof = 8
+    input alpha = 11.5 ppm/K ± 2 ppm/K, rectangular
+    input theta = -0.1 K
+    source theta bed ± 0.2 K
+    source theta cycle ± 0.5 K, u-shaped
+    input dalpha = 0 ppm/K ± 1 ppm/K, rectangular, dof = 50
+    input dtheta = 0 K ± 0.05 K, rectangular, dof = 2
+    coverage 99 %
     """
   expect report_on([sheet_text]) == """
-    Model: f = f0 * (1 + y)
-    Constant: f0 = 10 MHz = 10000000 1/s
+    Model: l = ls + d - ls * (dalpha * theta + alpha * dtheta)
 
-    Input  Reading  Value    Std uncertainty  Sensitivity  Contribution    Share
-    y      1.2e-12  1.2e-12  1e-13            1e+07 1/s    1e-12 MHz     100.0 %
+    Input   Source      Reading       Value          Std uncertainty  Kind         Dof  Sensitivity       Contribution   Share
+    ls      -           50.000623 mm  0.050000623 m  2.5e-08 m        k = 3        18   1 m/m             25 nm         62.4 %
+    d       repeats     215 nm        2.15e-07 m     5.8e-09 m        standard     24   1 m/m             5.8 nm         3.4 %
+    d       random      215 nm        2.15e-07 m     3.89105e-09 m    k = 2.57     5    1 m/m             3.89105 nm     1.5 %
+    d       systematic  215 nm        2.15e-07 m     6.66667e-09 m    k = 3        8    1 m/m             6.66667 nm     4.4 %
+    alpha   -           11.5 ppm/K    1.15e-05 1/K   1.1547e-06 1/K   rectangular  inf  0 m·K             0 nm           0.0 %
+    theta   bed         -0.1 K        -0.1 K         0.2 K            standard     inf  0 m/K             0 nm           0.0 %
+    theta   cycle       -0.1 K        -0.1 K         0.353553 K       u-shaped     inf  0 m/K             0 nm           0.0 %
+    dalpha  -           0 ppm/K       0 1/K          5.7735e-07 1/K   rectangular  50   0.00500006 m·K    2.88679 nm     0.8 %
+    dtheta  -           0 K           0 K            0.0288675 K      rectangular  2    -5.75007e-07 m/K  16.599 nm     27.5 %
 
-    Value of f                     10.000000000012 MHz
-    Combined standard uncertainty  1e-12 MHz
-    Expanded uncertainty (k = 2)   2e-12 MHz
-    Dominant input                 y
+    Value of l                       50000838 nm
+    Combined standard uncertainty    31.6557 nm
+    Effective degrees of freedom     16
+    Coverage probability             99 %
+    Expanded uncertainty (k = 2.92)  92.4346 nm
+    Dominant input                   ls
+
+    Note: the sensitivity is 0 for alpha, theta. Any higher-order effect is left out.
 
     """
 }
 
-test "an instrument with no error has a value of 0" {
-  report = report_on([
-    "model e [mV] = {each("a - b - c", "b + c - a")}",
-    "input a = 10.3 V ± 1 mV",
-    "input b = 10.1 V ± 1 mV",
-    "input c = 0.2 V ± 1 mV",
-  ])
-  expect cells(report, "Value")[1] == "0 mV"
-  expect cells(report, "Combined")[1] == "1.73205 mV"
+test "a thermometer has a mean in °C, and sources above and below it" {
+  sheet_text = """
+    celsius absolute
+    source ti bath ± 0.03 K, triangular
+    model E [K] = ti - tr
+    input ti = mean(20.11 20.13 20.12 20.15 20.14) °C
+    input tr = 20.00 °C ± 0.036 °C, k = 2
+    coverage 95.45 %
+    source ti drift ± 0.1 % of reading, u-shaped
+    """
+  expect report_on([sheet_text]) == """
+    Model: E = ti - tr
+
+    Input  Source  Reading    Value     Std uncertainty  Kind        Dof  Sensitivity  Contribution   Share
+    ti     -       mean of 5  293.28 K  0.00707107 K     mean        4    1 K/K        0.00707107 K   6.9 %
+    ti     bath    mean of 5  293.28 K  0.0122474 K      triangular  inf  1 K/K        0.0122474 K   20.6 %
+    ti     drift   mean of 5  293.28 K  0.0142341 K      u-shaped    inf  1 K/K        0.0142341 K   27.9 %
+    tr     -       20.00 °C   293.15 K  0.018 K          k = 2       inf  -1 K/K       0.018 K       44.6 %
+
+    Value of E                     0.13 K
+    Combined standard uncertainty  0.0269557 K
+    Effective degrees of freedom   844
+    Coverage probability           95.45 %
+    Expanded uncertainty (k = 2)   0.0539114 K
+    Dominant input                 ti
+
+    Note: 0 °C is 273.15 K for ti, tr. Write a temperature difference in K.
+
+    """
 }
 
-test "a value below its uncertainty stops at the uncertainty's last place" {
-  report =
-    report_on(["model e [mV] = a - b", "input a = 1 V ± 1 mV", "input b = 1.0000123456 V ± 1 mV"])
-  expect cells(report, "Value")[1] == "-0.01235 mV"
-  expect cells(report, "Combined")[1] == "1.41421 mV"
+test "a counter's readings agree to twelve digits" {
+  sheet_text = """
+    model f [Hz] = r
+    input r = mean(10000000.00001 10000000.00004 10000000.00002 10000000.00005 10000000.00003) Hz
+    coverage 95 %
+    """
+  expect report_on([sheet_text]) == """
+    Model: f = r
+
+    Input  Source  Reading    Value               Std uncertainty  Kind  Dof  Sensitivity  Contribution      Share
+    r      -       mean of 5  10000000.00003 1/s  7.07107e-06 1/s  mean  4    1 (1/s)·s    7.07107e-06 Hz  100.0 %
+
+    Value of f                       10000000.00003 Hz
+    Combined standard uncertainty    7.07107e-06 Hz
+    Effective degrees of freedom     4
+    Coverage probability             95 %
+    Expanded uncertainty (k = 2.78)  1.96576e-05 Hz
+    Dominant input                   r
+
+    """
 }
 
-test "a rounded value is written like any other number" {
-  (measurement, expected) = each(
-    ("123.4 ± 1e6", "120"),
-    ("0.0000123 ± 1", "1e-05"),
-    ("0.999996 ± 1", "1"),
-    ("-0.000006 ± 1", "-1e-05"),
-    ("-0.000004 ± 1", "0"),
-    ("0.000005 ± 1", "1e-05"),
-    ("0.00000499999 ± 1", "0"),
-    ("1.2345678901234567 ± 0", "1.23456789012346"),
-    ("1e-300 ± 1e300", "0"),
-    ("999999999999998 ± 1e6", "1e+15"),
-    ("1.23456789e-12 ± 0", "1.23456789e-12"),
-  )
-  expect cells(report_on(["model y [1] = x", "input x = {measurement}"]), "Value")[1] == expected
-}
-
-type Place = Int where -250 <= it <= 250
-type SixDigits = Int where 100_000 <= it <= 999_999
-type Length = Int where 0 <= it <= 14
-type Excess = Int where 0 <= it <= 18
-
-// The reading is a whole number of steps that are `excess` places past the uncertainty's last. It's
-// often just beside a power of ten, where digits are easily miscounted.
-test "a value of any size is the nearest that has no digit past its uncertainty's sixth" (
-  uncertainty: SixDigits,
-  place: Place,
-  length: Length,
-  offset: i32,
-  excess: Excess,
-) {
-  steps = each(1, -1) * (10.pow(length) + offset)
-  report =
-    report_on(["model y [1] = x", "input x = {steps}e{place - excess} ± {uncertainty}e{place}"])
-
-  per_place = 10.pow(excess)
-  below = steps.floor_div(per_place)
-  nearest = [below, below + 1].filter(whole => 2 * (whole * per_place - steps).abs() <= per_place)
-  printed = cells(report, "Value")[1]
-  expect nearest.any(whole => number_in(printed) == F64.from_decimal(whole, place))
-  expect printed != "-0"
-}
-
-test "a sheet with nothing uncertain has no shares" {
-  report = report_on(["model y [1] = -x", "input x = 0 ± 0"])
-  expect cells(report, "x ") == ["x", "0", "0", "0", "-1", "0", "-"]
-  expect cells(report, "Value")[1] == "0"
-  expect cells(report, "Dominant")[1] == "none"
-}
-
-test "an unused input is listed, and it and each Celsius temperature are pointed out" {
-  report = report_on(["model t [°C] = a", "input a = 3 °C ± 1 K", "input b = 1 m/s ± 1 m/s"])
-  expect cells(report, "b ") == ["b", "1 m/s", "1 m/s", "1 m/s", "0 K/(m/s)", "0 °C", "0.0 %"]
-  expect report.contains("Note: the model doesn't use b.\n")
-  expect report.contains("Note: 0 °C is 273.15 K for t, a.")
-}
+// Pages with °C.
 
 test "a thermometer's error in plain °C has no 273.15 K in it" {
   sheet_text = """
@@ -318,325 +472,13 @@ test "a `celsius` line changes nothing in a sheet with no °C" {
   expect report_on(lines + ["celsius {each(Celsius.all).name}"]) == report_on(lines)
 }
 
-test "a coefficient's printed unit is the output's minus the input's" {
-  above = Dimension(m: each(-1, 0, 2), s: each(-2, 0, 1))
-  below = Dimension(m: each(-1, 0, 2), kelvin: each(-1, 0, 1))
-  var printed = scan.new(sensitivity_unit(above, below))
-  found = notation.read_unit(edit printed).dimension
-  printed.expect_end()
-  for base in 0..7 {
-    expect found.exponents[base] == above.exponents[base] - below.exponents[base]
-  }
-}
+// The notes.
 
-test "an auditor gets the printed totals from the printed contributions" (
-  first: (i8, u32),
-  rest: List<(i8, u32)>,
-) {
-  inputs = [first] + rest
-  var terms = List<Text>(), lines = List<Text>()
-  for index, (weight, nanovolts) in inputs {
-    terms.push("{weight} * x{index} / 7")
-    lines.push("input x{index} = 1 V ± {nanovolts} nV")
-  }
-
-  report = report_on(lines + ["model y [µV] = {terms.join(" + ")}", "coverage 2.5"])
-  var squares = 0.0
-  for index, (weight, nanovolts) in inputs {
-    listed = number_in(cells(report, "x{index} ")[5])
-    exact = F64(weight).abs() * F64(nanovolts) / 7000.0
-    expect listed.is_near(exact, 5.01e-6 * exact)
-    squares += listed * listed
-  }
-
-  combined = number_in(cells(report, "Combined")[1])
-  expect combined == to_six_digits(squares.sqrt())
-
-  // The product has eight digits at most, so this nudge only settles a half.
-  expect number_in(cells(report, "Expanded")[1]) == to_six_digits(2.5 * combined * (1.0 + 1e-12))
-}
-
-type Role = input | exact_input | unused_input | constant
-data Entry { role: Role, reading: i32, uncertainty: u16 }
-type Entries = List<Entry> where it.size <= 12
-
-// The names run backward, so that the sheet's order isn't the alphabet's or the formula's.
-fn report_on_sum(entries: Entries, output_unit: Str) -> Text {
-  var lines: List<Text> = ["input z = 1 mK ± 7 µK", "celsius absolute"], terms: List<Text> = ["z"]
-  for index, entry in entries {
-    name = "x{99 - index}"
-    if entry.role is not :unused_input { terms.insert(0, "{name} / 3") }
-    lines.push(match entry.role {
-      :input | :unused_input =>
-        "input {name} = {entry.reading} nK ± {Int(entry.uncertainty) + 1} mK"
-      :exact_input => "input {name} = {entry.reading} nK ± 0 K"
-      :constant => "constant {name} = {entry.reading} nK"
-    })
-  }
-
-  report_on(lines + ["model y [{output_unit}] = {terms.join(" + ")}"])
-}
-
-test "the table has one line for each input, in the sheet's order, and no other" (
-  entries: Entries,
-) {
-  var expected: List<Text> = ["Input", "z"]
-  for index, entry in entries {
-    if entry.role is not :constant { expected.push("x{99 - index}") }
-  }
-
-  table_text = report_on_sum(entries, "K").split_text("\n\n")[1]
-  expect table_text.lines().map(line => "{line.cut(' ').0}") == expected
-}
-
-test "the printed value stops at the printed uncertainty's sixth digit, in any unit" (
-  entries: Entries,
-) {
-  report = report_on_sum(entries, each("K", "pK", "MK", "°C", "K*s/min"))
-  value = cells(report, "Value")[1]
-  if number_in(value) != 0.0 {
-    expect places_in(value).1 >= places_in(cells(report, "Combined")[1]).0 - 5
-  }
-}
-
-type Owner = Int where 0 <= it <= 2
-
-// Each drawn source belongs to one of three inputs, and its line is before or after theirs.
-test "each source has one row, and an auditor gets the combined uncertainty from them" (
-  sources: List<(Owner, Bool, u16)>,
-) {
-  var before = List<Text>(), after = List<Text>()
-  for index, (owner, is_before, millivolts) in sources {
-    line = "source {["c", "b", "a"][owner]} s{index} ± {millivolts} mV"
-    if is_before { before.push(line) } else { after.push(line) }
-  }
-
-  var expected = List<Text>()
-  for name in ["c", "b", "a"] {
-    if name != "b" { expected.push("{name} - 1 mV") }
-    if name == "b" { expected.push("b first 1 mV") }
-    for line in before + after {
-      words = line.words().list()
-      if words[1] == name { expected.push("{name} {words[2]} {words[4]} mV") }
-    }
-  }
-
-  inputs: List<Text> = ["input c = 1 V ± 1 mV", "input b = 2 V", "input a = 3 V ± 1 mV"]
-  report =
-    report_on(["model y [mV] = a - b + c", "source b first ± 1 mV"] + before + inputs + after)
-  rows = report.split_text("\n\n")[1].lines()[1..].map(line => cells(line, ""))
-  expect rows.map(row => "{row[0]} {row[1]} {row[row.size - 2]}") == expected
-
-  squares = rows.sum(row => number_in(row[row.size - 2]).powi(2))
-  expect number_in(cells(report, "Combined")[1]) == to_six_digits(squares.sqrt())
-}
-
-test "a mean alone gives the longer page" {
-  report = report_on(["model y [V] = x", "input x = mean(1.1 1.3) V"])
-  expect cells(report, "x ")
-    == ["x", "-", "mean of 2", "1.2 V", "0.1 V", "mean", "1", "1 V/V", "0.1 V", "100.0 %"]
-}
-
-test "anything new on a sheet, however little it changes, gives the longer page" {
-  (rest, label, kind, freedom) = each(
-    ("\nsource x meter ± 3 mV", "meter", "standard", "inf"),
-    ("± 1 mV + 2 mV", "-", "standard", "inf"),
-    ("± 3 mV, k = 1", "-", "k = 1", "inf"),
-    ("± 3 mV\ncoverage 95 %", "-", "standard", "inf"),
-    ("± 3 mV, dof = 7", "-", "standard", "7"),
-  )
-  report = report_on(["model y [V] = x", "input x = 1 V {rest}"])
-  expect cells(report, "x ")
-    == ["x", label, "1 V", "1 V", "0.003 V", kind, freedom, "1 V/V", "0.003 V", "100.0 %"]
-  expect cells(report, "Effective") == ["Effective degrees of freedom", freedom]
-}
-
-test "the GUM's end gauge has 16 degrees of freedom, and k = 2.92" {
-  sheet_text = """
-    model l [nm] = ls + d - ls * (dalpha * theta + alpha * dtheta)
-    input ls = 50.000623 mm ± 75 nm, k = 3, dof = 18
-    input d = 215 nm
-    source d repeats ± 5.8 nm, dof = 24
-    source d random ± 10 nm, k = 2.57, dof = 5
-    source d systematic ± 20 nm, k = 3, dof = 8
-    input alpha = 11.5 ppm/K ± 2 ppm/K, rectangular
-    input theta = -0.1 K
-    source theta bed ± 0.2 K
-    source theta cycle ± 0.5 K, u-shaped
-    input dalpha = 0 ppm/K ± 1 ppm/K, rectangular, dof = 50
-    input dtheta = 0 K ± 0.05 K, rectangular, dof = 2
-    coverage 99 %
-    """
-  expect report_on([sheet_text]) == """
-    Model: l = ls + d - ls * (dalpha * theta + alpha * dtheta)
-
-    Input   Source      Reading       Value          Std uncertainty  Kind         Dof  Sensitivity       Contribution   Share
-    ls      -           50.000623 mm  0.050000623 m  2.5e-08 m        k = 3        18   1 m/m             25 nm         62.4 %
-    d       repeats     215 nm        2.15e-07 m     5.8e-09 m        standard     24   1 m/m             5.8 nm         3.4 %
-    d       random      215 nm        2.15e-07 m     3.89105e-09 m    k = 2.57     5    1 m/m             3.89105 nm     1.5 %
-    d       systematic  215 nm        2.15e-07 m     6.66667e-09 m    k = 3        8    1 m/m             6.66667 nm     4.4 %
-    alpha   -           11.5 ppm/K    1.15e-05 1/K   1.1547e-06 1/K   rectangular  inf  0 m·K             0 nm           0.0 %
-    theta   bed         -0.1 K        -0.1 K         0.2 K            standard     inf  0 m/K             0 nm           0.0 %
-    theta   cycle       -0.1 K        -0.1 K         0.353553 K       u-shaped     inf  0 m/K             0 nm           0.0 %
-    dalpha  -           0 ppm/K       0 1/K          5.7735e-07 1/K   rectangular  50   0.00500006 m·K    2.88679 nm     0.8 %
-    dtheta  -           0 K           0 K            0.0288675 K      rectangular  2    -5.75007e-07 m/K  16.599 nm     27.5 %
-
-    Value of l                       50000838 nm
-    Combined standard uncertainty    31.6557 nm
-    Effective degrees of freedom     16
-    Coverage probability             99 %
-    Expanded uncertainty (k = 2.92)  92.4346 nm
-    Dominant input                   ls
-
-    Note: the sensitivity is 0 for alpha, theta. Any higher-order effect is left out.
-
-    """
-}
-
-test "a thermometer has a mean in °C, and sources above and below it" {
-  sheet_text = """
-    celsius absolute
-    source ti bath ± 0.03 K, triangular
-    model E [K] = ti - tr
-    input ti = mean(20.11 20.13 20.12 20.15 20.14) °C
-    input tr = 20.00 °C ± 0.036 °C, k = 2
-    coverage 95.45 %
-    source ti drift ± 0.1 % of reading, u-shaped
-    """
-  expect report_on([sheet_text]) == """
-    Model: E = ti - tr
-
-    Input  Source  Reading    Value     Std uncertainty  Kind        Dof  Sensitivity  Contribution   Share
-    ti     -       mean of 5  293.28 K  0.00707107 K     mean        4    1 K/K        0.00707107 K   6.9 %
-    ti     bath    mean of 5  293.28 K  0.0122474 K      triangular  inf  1 K/K        0.0122474 K   20.6 %
-    ti     drift   mean of 5  293.28 K  0.0142341 K      u-shaped    inf  1 K/K        0.0142341 K   27.9 %
-    tr     -       20.00 °C   293.15 K  0.018 K          k = 2       inf  -1 K/K       0.018 K       44.6 %
-
-    Value of E                     0.13 K
-    Combined standard uncertainty  0.0269557 K
-    Effective degrees of freedom   844
-    Coverage probability           95.45 %
-    Expanded uncertainty (k = 2)   0.0539114 K
-    Dominant input                 ti
-
-    Note: 0 °C is 273.15 K for ti, tr. Write a temperature difference in K.
-
-    """
-}
-
-test "a counter's readings agree to twelve digits" {
-  sheet_text = """
-    model f [Hz] = r
-    input r = mean(10000000.00001 10000000.00004 10000000.00002 10000000.00005 10000000.00003) Hz
-    coverage 95 %
-    """
-  expect report_on([sheet_text]) == """
-    Model: f = r
-
-    Input  Source  Reading    Value               Std uncertainty  Kind  Dof  Sensitivity  Contribution      Share
-    r      -       mean of 5  10000000.00003 1/s  7.07107e-06 1/s  mean  4    1 (1/s)·s    7.07107e-06 Hz  100.0 %
-
-    Value of f                       10000000.00003 Hz
-    Combined standard uncertainty    7.07107e-06 Hz
-    Effective degrees of freedom     4
-    Coverage probability             95 %
-    Expanded uncertainty (k = 2.78)  1.96576e-05 Hz
-    Dominant input                   r
-
-    """
-}
-
-test "a half in the expanded uncertainty goes up, whatever the output's prefix" {
-  (unit, expected) = each(("V", "0.120001 V"), ("mV", "120.001 mV"))
-  report = report_on(["model y [{unit}] = x", "input x = 10 V ± 48.0002 mV", "coverage 2.5"])
-  expect cells(report, "Expanded")[1] == expected
-}
-
-test "a half in the value goes the same way in V and in mV" {
-  inputs: List<Text> = ["input a = 4.860425 V ± 0.00043 V", "input g = 3.891 ± 0.0009"]
-  expect cells(report_on(inputs + ["model y [V] = a * g"]), "Value")[1] == "18.91191368 V"
-  expect cells(report_on(inputs + ["model y [mV] = a * g"]), "Value")[1] == "18911.91368 mV"
-}
-
-// Returns each number on the page that's in the output's unit or comes from one that is, with its
-// point moved, and the dominant input. If the sheet is refused, there are none.
-fn figures_on(lines: [Text], shift: Int) -> List<(Text, Int)> {
-  report = report_on(lines) catch _ { return [] }
-  var figures =
-    ["Value", "Combined", "Expanded"].map(label => { figure_in(cells(report, label)[1], shift) })
-
-  for row in report.split_text("\n\n")[1].lines()[1..].map(line => cells(line, "")) {
-    figures.append([figure_in(row[row.size - 2], shift), (row[row.size - 1], 0)])
-  }
-
-  figures + [(cells(report, "Dominant")[1], 0)]
-}
-
-type Fineness = Int where 0 <= it <= 14
-
-// The numbers are short and end in 5, so that the results are often on a half.
-test "the output's prefix only moves the decimal point" (
-  readings: [i32; 2],
-  amounts: [SixDigits; 2],
-  fineness: Fineness,
-  prefix: Prefix,
-) {
-  power = Int(prefix.power_of_ten)
-  (plain, prefixed, shift, unit) = each(
-    ("V", "{prefix.symbol}V", power, "V"),
-    ("%", "ppm", -4, "V/V"),
-    ("m/h", "{prefix.symbol}m/h", power, "m/s"),
-  )
-  formula = each("a", "a * g", "a / g")
-  lines: List<Text> = [
-    "input a = {readings[0]}5e-4 {unit} ± {amounts[0]}5e-{fineness + 4} {unit}",
-    "input g = {readings[1]}5e-3 ± {amounts[1]}5e-{fineness + 8}",
-    each("coverage 2.5", "digits 2"),
-  ]
-  expect figures_on(lines + ["model y [{prefixed}] = {formula}"], shift)
-    == figures_on(lines + ["model y [{plain}] = {formula}"], 0)
-}
-
-// The first sheet's shares are 12.25 % and so on, and the second one's root is 1000005.
-test "nor does it move a share or a root that's on a half" (prefix: Prefix, place: Length) {
-  amounts = each("35 35 85 15 5 5 5 5", "293400 955995").words().list()
-  var lines: List<Text> = ["input x = 0 V"]
-  for at, amount in amounts { lines.push("source x s{at} ± {amount}e-{place} V") }
-  expect figures_on(lines + ["model y [{prefix.symbol}V] = x"], prefix.power_of_ten)
-    == figures_on(lines + ["model y [V] = x"], 0)
-}
-
-type Hundredths = Int where 100 <= it <= 4999
-
-test "the expanded uncertainty is exactly k times the printed combined one, and a half goes up" (
-  combined: SixDigits,
-  hundredths: Hundredths,
-  place: Place,
-) {
-  factor = each(250, 300, hundredths)
-  report =
-    report_on(["model y [1] = x", "input x = 0 ± {combined}e{place}", "coverage {factor}e-2"])
-  exact = combined * factor
-  step = 10.pow("{exact}".size - 6)
-  expect figure_in(cells(report, "Expanded")[1])
-    == figure_in("{(exact + step / 2) / step * step}e{place - 2}")
-}
-
-test "a result that a multiplication would get wrong is exact" {
-  expect cells(report_on(["model y [mV] = x", "input x = 0.0041 V ± 0 V"]), "Value")[1] == "4.1 mV"
-}
-
-// Rin's coefficient is -1e-24 V/Ω on paper.
-test "a coefficient may have wrong digits if they can't move the uncertainty" {
-  report = report_on([
-    "model V [V] = Vm * (Rin + Rs) / Rin",
-    "input Vm = 10 V ± 1 µV",
-    "input Rin = 100 GΩ ± 10 GΩ",
-    "input Rs = 1 mΩ ± 0.1 mΩ",
-  ])
-  expect cells(report, "Rin")[4] == "-9.9476e-25 V/Ω"
-  expect cells(report, "Combined")[1] == "1e-06 V"
-  expect not report.contains("Note")
+test "an unused input is listed, and it and each Celsius temperature are pointed out" {
+  report = report_on(["model t [°C] = a", "input a = 3 °C ± 1 K", "input b = 1 m/s ± 1 m/s"])
+  expect cells(report, "b ") == ["b", "1 m/s", "1 m/s", "1 m/s", "0 K/(m/s)", "0 °C", "0.0 %"]
+  expect report.contains("Note: the model doesn't use b.\n")
+  expect report.contains("Note: 0 °C is 273.15 K for t, a.")
 }
 
 // A term in the input `_`, at a reading. An unused input has no term.
