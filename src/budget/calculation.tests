@@ -1,7 +1,7 @@
 import units/symbols { Prefix }
 import ./helpers { budget_of, complaint }
 
-test "the end gauge of the GUM's example H.1" {
+test "the end gauge of the GUM's example H.1 has its budget" {
   budget = budget_of([
     "model l [nm] = ls + d - ls * (dalpha * theta + alpha * dtheta)",
     "input ls = 50.000623 mm ± 25 nm",
@@ -43,7 +43,7 @@ test "swapping an instrument's prefix changes no number" (
     == plain.rows.map(row => (row.sensitivity, row.contribution))
 }
 
-test "there's no budget where the numbers give out" {
+test "there's no budget where a number is undefined or out of a float's range" {
   (formula, measurement, expected) = each(
     ("1 + 1 / x", "0 ± 1", "`1 / x` is undefined or out of range at these readings"),
     (

@@ -63,7 +63,7 @@ test "neither amount has an exponent, even at the ends of a float's range" {
   expect stated("1.234e-307 ± 1e-307", 2) == "{small}12 ± {small}10"
 }
 
-test "beside an expanded uncertainty of 0, the line changes nothing" {
+test "beside an expanded uncertainty of 0, a `digits` line changes nothing" {
   input = "input x = {each("10.00025", "-1.5e-20", "0")} ± 0"
   expect amounts("{input}\ndigits {each(1, 2)}") == amounts(input)
 }
@@ -86,7 +86,7 @@ test "the value may move by its whole combined uncertainty, and no further" {
       + "its combined standard uncertainty: leave out this line"
 }
 
-test "the floats' rounding adds to the line's, if it's large enough to list" {
+test "the floats' rounding adds to a `digits` line's, if it's large enough to list" {
   expect stated("100000000000000.1 ± 0.5", 1, 2.0) == "100000000000000 ± 1"
 
   // This has the same float as a half, which would go up to a number that's 0.501 away.

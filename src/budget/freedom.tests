@@ -14,7 +14,7 @@ test "a lone source has its own degrees of freedom, at any size" {
   expect freedom_of(["{amount}, dof = {freedom}"]) == freedom
 }
 
-test "the result is rounded to six digits, and then down" {
+test "the degrees of freedom are rounded to six digits, and then down" {
   expect freedom_of(["1, dof = 1", "1.000001, dof = 1"]) == 2
   expect freedom_of(["1, dof = 1", "1.00158, dof = 1"]) == 2  // This is 1.99999502.
   expect freedom_of(["1, dof = 1", "1.00159, dof = 1"]) == 1  // This is 1.99999495.
@@ -22,7 +22,7 @@ test "the result is rounded to six digits, and then down" {
   expect freedom_of(["1, dof = 250001", "1, dof = 250000"]) == 500_001
 }
 
-test "they're infinite from a million up, or if no finite row contributes" {
+test "the degrees of freedom are infinite from a million up, or if no finite row contributes" {
   expect freedom_of(["1, dof = {each("1000000", "100000000000000000000")}"]) is none
   expect freedom_of(["1, dof = 499999", "1, dof = 500001"]) is none
   expect freedom_of(["1, dof = 249999", "1"]) == 999_996
@@ -31,7 +31,7 @@ test "they're infinite from a million up, or if no finite row contributes" {
   expect freedom_of(["1e-300, dof = 1", "1e300"]) is none
 }
 
-test "a row that contributes next to nothing takes none away" {
+test "a row that contributes next to nothing takes no degrees of freedom away" {
   expect freedom_of(["{each("0", "1e-300")}, dof = 1", "1e300, dof = 40"]) == 40
 }
 
@@ -41,7 +41,7 @@ type Place = Int where -290 <= it <= 290
 type Degrees = Int where 1 <= it <= 2000
 type Drawn = List<(Digits, Shift, Degrees?)> where 1 <= it.size <= 20
 
-test "they match the formula in floats, and lie between the fewest and the sum" (
+test "the degrees of freedom match the formula in floats, and lie between the fewest and the sum" (
   drawn: Drawn,
   place: Place,
 ) {

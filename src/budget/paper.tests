@@ -48,25 +48,6 @@ fn Fraction.is_within(self, limit: Fraction) -> Bool {
 // Returns the number on the summary's line that begins with a label.
 fn printed(page: Str, label: Str) -> Fraction { decimal(cells(page, label)[1].cut(' ').0) }
 
-// Tries the sheet with each size of uncertainty in place of its `#`, down to where it's refused.
-fn expect_no_value_beyond_its_uncertainty(lines: [Text], on_paper: Fraction) {
-  for power in reverse -40..=40 {
-    text = lines.join("\n").replace("#", "1e{power}")
-    parsed = sheet.parse(text)
-    page = report.render(parsed, Budget(parsed) catch _ { return })
-    expect is_within_uncertainty(page, on_paper)
-
-    // With this factor, a `digits` line may move the value by half of the uncertainty.
-    rounded = sheet.parse("{text}\ndigits 1")
-    stated = report.render(rounded, Budget(rounded, 1.0)) catch _ { continue }
-    expect is_within_uncertainty(stated, on_paper)
-  }
-}
-
-fn is_within_uncertainty(page: Str, on_paper: Fraction) -> Bool {
-  printed(page, "Value of").minus(on_paper).is_within(printed(page, "Combined"))
-}
-
 type Digit = Int where 0 <= it <= 9
 type Zeros = Int where 0 <= it <= 20
 
@@ -99,9 +80,11 @@ fn Detour.has_value_at(self, value: Fraction) -> Bool {
   }
 }
 
+// A formula in the input x. Inside `fixed` there's no x, and each `x_or` is its number.
 type Drawn =
   | gap(Number, Digit)
-  | number(Number)
+  | x_or(Number)
+  | fixed(Drawn)
   | sum(Drawn, Drawn)
   | difference(Drawn, Drawn)
   | product(Drawn, Drawn)
@@ -110,122 +93,40 @@ type Drawn =
   | detour(Detour, Drawn)
 
 // Returns the formula, and adds a line for each of its constants.
-fn Drawn.text(self, edit lines: List<Text>) -> Text {
+fn Drawn.text(self, edit lines: List<Text>, has_x: Bool = true) -> Text {
   match self {
-    :number(number) => if number.is_constant {
+    :x_or(_) if has_x => "x"
+    :x_or(number) => if number.is_constant {
       lines.push("constant c{lines.size} = {number.text()}")
       "c{lines.size - 1}"
     } else {
       number.text()
     }
     :gap(number, last) => gap(number, last).text(edit lines)
-    :sum(left, right) => "({left.text(edit lines)} + {right.text(edit lines)})"
-    :difference(left, right) => "({left.text(edit lines)} - {right.text(edit lines)})"
-    :product(left, right) => "({left.text(edit lines)} * {right.text(edit lines)})"
-    :quotient(left, right) => "({left.text(edit lines)} / {right.text(edit lines)})"
-    :square(inner) => "({inner.text(edit lines)}^2)"
-    :detour(detour, inner) => detour.text.replace("_", inner.text(edit lines))
+    :fixed(inner) => inner.text(edit lines, has_x: false)
+    :sum(left, right) => "({left.text(edit lines, has_x)} + {right.text(edit lines, has_x)})"
+    :difference(left, right) => "({left.text(edit lines, has_x)} - {right.text(edit lines, has_x)})"
+    :product(left, right) => "({left.text(edit lines, has_x)} * {right.text(edit lines, has_x)})"
+    :quotient(left, right) => "({left.text(edit lines, has_x)} / {right.text(edit lines, has_x)})"
+    :square(inner) => "({inner.text(edit lines, has_x)}^2)"
+    :detour(detour, inner) => detour.text.replace("_", inner.text(edit lines, has_x))
   }
 }
 
 fn gap(number: Number, last: Digit) -> Drawn {
-  :difference(:number(number), :number(Number { ..number, last }))
-}
-
-fn Drawn.on_paper(self) -> Fraction? {
-  match self {
-    :number(number) => decimal(number.text())
-    :gap(number, last) => gap(number, last).on_paper()
-    :sum(left, right) => (try left.on_paper()).plus(try right.on_paper())
-    :difference(left, right) => (try left.on_paper()).minus(try right.on_paper())
-    :product(left, right) => (try left.on_paper()).times(try right.on_paper())
-    :quotient(left, right) => (try left.on_paper()).times(try (try right.on_paper()).inverse())
-    :square(inner) => inner.on_paper().map(value => value.times(value))
-    :detour(detour, inner) => {
-      value = try inner.on_paper()
-      if detour.has_value_at(value) { value } else { none }
-    }
-  }
-}
-
-test "no formula's printed value is further from its value on paper than its uncertainty" (
-  formula: Drawn,
-) {
-  (unit, per_base) = each(("1", 1), ("ppb", 1_000_000_000), ("s/h", 3600))
-  var lines: List<Text> = ["input z = 0 ± #"]
-  model = "model y [{unit}] = z + {formula.text(edit lines)}"
-  on_paper = formula.on_paper() else return
-  expect_no_value_beyond_its_uncertainty(lines + [model], on_paper.times(whole(per_base)))
-}
-
-test "nor is a temperature, which passes through 273.15 K" (number: Number) {
-  reading = "{number.text()}e-3"
-  (output, unit, added) = each(("°C", "°C", "0"), ("K", "°C", "273.15"), ("°C", "K", "-273.15"))
-  expect_no_value_beyond_its_uncertainty(
-    ["celsius absolute", "model y [{output}] = t", "input t = {reading} {unit} ± # K"],
-    decimal(reading).plus(decimal(added)),
-  )
-}
-
-type Power = Int where -50 <= it <= 50
-
-// A minute of arc is 1/60 of a degree and 60 seconds, so each of these units is 1 on paper.
-test "nor is a value in a unit whose own size is rounded" (power: Power) {
-  unit = "(arcmin^2 / (° * arcsec))^{power * 1000}"
-  (output, input) = each((unit, "(1)"), ("(1)", unit))
-  expect_no_value_beyond_its_uncertainty(
-    ["model y [{output}] = x", "input x = 1 {input} ± # of reading"],
-    whole(1),
-  )
-}
-
-// In each, a step's slope, or its operands moved one at a time, would show too little rounding.
-test "nor is one whose rounding hides" {
-  (formula, on_paper) = each(
-    ("9007199254740993 - 9007199254740992", "1"),
-    ("429228004229873.02 - 429228004229873", "0.02"),
-    ("(1e17 + 3 - 1e17) * (1e17 + 5 - 1e17)", "15"),
-    ("sqrt(sqrt(sqrt(10.3 - 10.1 - 0.2)))", "0"),
-    ("(10.3 - 10.1 - 0.2)^0.01", "0"),
-    ("sin(2251799813685248 * pi)", "0"),
-    ("(-1)^9007199254740993", "-1"),
-    ("exp(-400 * ln(10)) * 1e200 * 1e200", "1"),
-  )
-  expect_no_value_beyond_its_uncertainty(
-    ["model y [1] = z + {formula}", "input z = 0 ± #"],
-    decimal(on_paper),
-  )
-}
-
-// A formula in the input x.
-type Varying =
-  | x
-  | fixed(Drawn)
-  | sum(Varying, Varying)
-  | difference(Varying, Varying)
-  | product(Varying, Varying)
-  | quotient(Varying, Varying)
-  | square(Varying)
-  | detour(Detour, Varying)
-
-fn Varying.text(self, edit lines: List<Text>) -> Text {
-  match self {
-    :x => "x"
-    :fixed(drawn) => drawn.text(edit lines)
-    :sum(left, right) => "({left.text(edit lines)} + {right.text(edit lines)})"
-    :difference(left, right) => "({left.text(edit lines)} - {right.text(edit lines)})"
-    :product(left, right) => "({left.text(edit lines)} * {right.text(edit lines)})"
-    :quotient(left, right) => "({left.text(edit lines)} / {right.text(edit lines)})"
-    :square(inner) => "({inner.text(edit lines)}^2)"
-    :detour(detour, inner) => detour.text.replace("_", inner.text(edit lines))
-  }
+  :fixed(:difference(:x_or(number), :x_or(Number { ..number, last })))
 }
 
 // Returns the value and the derivative.
-fn Varying.on_paper(self, x: Fraction) -> (Fraction, Fraction)? {
+fn Drawn.on_paper(self, x: Fraction?) -> (Fraction, Fraction)? {
   match self {
-    :x => (x, whole(1))
-    :fixed(drawn) => (try drawn.on_paper(), whole(0))
+    :x_or(number) => if x is some(reading) {
+      (reading, whole(1))
+    } else {
+      (decimal(number.text()), whole(0))
+    }
+    :gap(number, last) => gap(number, last).on_paper(none)
+    :fixed(inner) => ((try inner.on_paper(none)).0, whole(0))
     :sum(left, right) => {
       ((u, du), (v, dv)) = (try left.on_paper(x), try right.on_paper(x))
       (u.plus(v), du.plus(dv))
@@ -254,6 +155,78 @@ fn Varying.on_paper(self, x: Fraction) -> (Fraction, Fraction)? {
   }
 }
 
+// The value.
+
+// Tries the sheet with each size of uncertainty in place of its `#`, down to where it's refused.
+fn expect_no_value_beyond_its_uncertainty(lines: [Text], on_paper: Fraction) {
+  for power in reverse -40..=40 {
+    text = lines.join("\n").replace("#", "1e{power}")
+    parsed = sheet.parse(text)
+    page = report.render(parsed, Budget(parsed) catch _ { return })
+    expect is_within_uncertainty(page, on_paper)
+
+    // With this factor, a `digits` line may move the value by half of the uncertainty.
+    rounded = sheet.parse("{text}\ndigits 1")
+    stated = report.render(rounded, Budget(rounded, 1.0)) catch _ { continue }
+    expect is_within_uncertainty(stated, on_paper)
+  }
+}
+
+fn is_within_uncertainty(page: Str, on_paper: Fraction) -> Bool {
+  printed(page, "Value of").minus(on_paper).is_within(printed(page, "Combined"))
+}
+
+test "no formula's printed value is further from its value on paper than its uncertainty" (
+  formula: Drawn,
+) {
+  (unit, per_base) = each(("1", 1), ("ppb", 1_000_000_000), ("s/h", 3600))
+  var lines: List<Text> = ["input z = 0 ± #"]
+  model = "model y [{unit}] = z + {formula.text(edit lines, has_x: false)}"
+  (on_paper, _) = formula.on_paper(none) else return
+  expect_no_value_beyond_its_uncertainty(lines + [model], on_paper.times(whole(per_base)))
+}
+
+test "a temperature stays within its uncertainty as it passes through 273.15 K" (number: Number) {
+  reading = "{number.text()}e-3"
+  (output, unit, added) = each(("°C", "°C", "0"), ("K", "°C", "273.15"), ("°C", "K", "-273.15"))
+  expect_no_value_beyond_its_uncertainty(
+    ["celsius absolute", "model y [{output}] = t", "input t = {reading} {unit} ± # K"],
+    decimal(reading).plus(decimal(added)),
+  )
+}
+
+type Power = Int where -50 <= it <= 50
+
+// A minute of arc is 1/60 of a degree and 60 seconds, so each of these units is 1 on paper.
+test "a value stays within its uncertainty in a unit whose own size is rounded" (power: Power) {
+  unit = "(arcmin^2 / (° * arcsec))^{power * 1000}"
+  (output, input) = each((unit, "(1)"), ("(1)", unit))
+  expect_no_value_beyond_its_uncertainty(
+    ["model y [{output}] = x", "input x = 1 {input} ± # of reading"],
+    whole(1),
+  )
+}
+
+// In each, a step's slope, or its operands moved one at a time, would show too little rounding.
+test "a value stays within its uncertainty where a slope would understate its rounding" {
+  (formula, on_paper) = each(
+    ("9007199254740993 - 9007199254740992", "1"),
+    ("429228004229873.02 - 429228004229873", "0.02"),
+    ("(1e17 + 3 - 1e17) * (1e17 + 5 - 1e17)", "15"),
+    ("sqrt(sqrt(sqrt(10.3 - 10.1 - 0.2)))", "0"),
+    ("(10.3 - 10.1 - 0.2)^0.01", "0"),
+    ("sin(2251799813685248 * pi)", "0"),
+    ("(-1)^9007199254740993", "-1"),
+    ("exp(-400 * ln(10)) * 1e200 * 1e200", "1"),
+  )
+  expect_no_value_beyond_its_uncertainty(
+    ["model y [1] = z + {formula}", "input z = 0 ± #"],
+    decimal(on_paper),
+  )
+}
+
+// The combined uncertainty.
+
 // Tries the sheet with each size of uncertainty in place of its `#`. The input that has it has a
 // coefficient of 1, and `other` is the sheet's other contribution on paper.
 fn expect_the_uncertainty_on_paper(lines: [Text], other: Fraction) {
@@ -269,18 +242,18 @@ fn expect_the_uncertainty_on_paper(lines: [Text], other: Fraction) {
 
 // x is so uncertain that the value's rounding seldom refuses the sheet first.
 test "no formula's printed uncertainty is more than 0.1 % from the one on paper" (
-  formula: Varying,
+  formula: Drawn,
   factor: Drawn,
   reading: Number,
 ) {
-  whole_formula = each(formula, Varying.product(:x, :fixed(factor)))
+  whole_formula = each(formula, Drawn.product(:x_or(reading), :fixed(factor)))
   var lines: List<Text> = ["input z = 0 ± #", "input x = {reading.text()} ± 1e30"]
   model = "model y [1] = z + {whole_formula.text(edit lines)}"
   (_, slope) = whole_formula.on_paper(decimal(reading.text())) else return
   expect_the_uncertainty_on_paper(lines + [model], slope.times(decimal("1e30")))
 }
 
-test "nor is one whose coefficient is lost on the way" {
+test "an uncertainty stays within 0.1 % even if its coefficient is lost on the way" {
   (formula, reading, slope) = each(
     ("x * (1e17 + 3 - 1e17)", "0", "3"),
     ("x * 1e17 + 3 * x - x * 1e17", "0", "3"),
@@ -301,7 +274,7 @@ test "nor is one whose coefficient is lost on the way" {
 
 type Millions = Int where 1 <= it <= 1000
 
-test "nor is one in a unit whose own size is rounded" (power: Millions) {
+test "an uncertainty stays within 0.1 % in a unit whose own size is rounded" (power: Millions) {
   unit = "((arcmin^2 / (° * arcsec))^{power * 1_000_000})^{each(1, 100, 100_000)}"
   (output, reading, amount) = each(
     (unit, "0 (1)", "1 (1)"),
@@ -314,12 +287,12 @@ test "nor is one in a unit whose own size is rounded" (power: Millions) {
   )
 }
 
-test "no input whose coefficient is 0 on paper goes unmentioned" (
-  formula: Varying,
-  reading: Number,
-) {
+// The note on a sensitivity of 0.
+
+test "no input whose coefficient is 0 on paper goes unmentioned" (formula: Drawn, reading: Number) {
   // Subtracting a detour of the formula from it leaves 0 on paper, and rounding in floats.
-  whole_formula = each(formula, Varying.difference(formula, :detour(:tangent, formula)))
+  nothing = Drawn.difference(formula, :detour(:tangent, formula))
+  whole_formula = each(formula, nothing, Drawn.product(:x_or(reading), :fixed(nothing)))
   var lines: List<Text> = ["input z = 0 ± 1e60", "input x = {reading.text()} ± 1"]
   model = "model y [1] = z + 0 * x + {whole_formula.text(edit lines)}"
   (_, slope) = whole_formula.on_paper(decimal(reading.text())) else return

@@ -19,7 +19,10 @@ fn evaluated(text: Str, x: F64, y: F64) -> Evaluation {
   Evaluation(syntax.parse(text), Map.of_pairs([("x", x), ("y", y)]))
 }
 
-fn Interval.holds(self, number: F64) -> Bool { @plus(rounded(-number, 0.0)).has_zero() }
+// The number is a float's derivative, so it may be out in its last few bits.
+fn Interval.holds(self, number: F64) -> Bool {
+  @plus(Interval(-number, 4.0 * F64.epsilon() * number.abs())).has_zero()
+}
 
 const operations: List<Text> = [
   "x + y", "x - y", "y - x", "x * y", "y * x", "x / y", "y / x", "x^y", "y^x", "x^x", "-x",
@@ -36,7 +39,7 @@ test "each operation's interval is narrow, and holds the derivative" {
   expect found.holds(slope) and found.most() - found.least() <= 1e-13 * slope.abs()
 }
 
-test "it holds the derivative wherever the variable may really be" {
+test "an interval holds the derivative wherever the variable may really be" {
   text = each(operations + Function.all.map(function => "{function.name}(x)") + ["(x^2)^(x + y)"])
   (x, y, error) = (each(points), each(points), each(1e-9, 0.1))
   _ = evaluated(text, x, y).value() catch _ { return }
@@ -48,7 +51,7 @@ test "it holds the derivative wherever the variable may really be" {
   }
 }
 
-test "a derivative that's 0 with no rounding is just that" {
+test "a derivative that's 0 with no rounding has an interval of just 0" {
   text = each(
     "cos(y * x / 7)",
     "x^y",
@@ -66,7 +69,7 @@ test "a derivative that's 0 with no rounding is just that" {
   expect slope_of(text, 0.0, 2.5).is_zero()
 }
 
-test "one that only rounds to 0 isn't" {
+test "a derivative that only rounds to 0 has an interval around 0" {
   text = each("x * (y - 2.5)", "x * exp(-800)", "x * (exp(34) - 583461742527455)", "(x + y - y)^2")
   expect slope_of(text, 0.0, 2.5).has_zero() and not slope_of(text, 0.0, 2.5).is_zero()
 }

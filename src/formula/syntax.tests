@@ -30,7 +30,7 @@ test "operators group as they do in mathematics" {
   expect grouped("sin (a)^2") == "(sin(a) power 2)"
 }
 
-test "numbers and names" {
+test "numbers, pi and names are read in each of their spellings" {
   expect grouped("1.5e-3+.5") == "(0.0015 add 0.5)"
   expect grouped("1.5E+3+2") == "(1500 add 2)"
   expect grouped(each("pi", "π")) == "3.141592653589793"
