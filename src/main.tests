@@ -4,6 +4,7 @@ import server/scenarios { CommandResult, run_command, start_command }
 
 const resistance: [u8] = embed "../examples/resistance.txt"
 const certificates: [u8] = embed "../examples/certificates.txt"
+const readme: [u8] = embed "../README.md"
 
 // The numbers were checked against the model's derivatives, worked out by hand.
 const resistance_budget = """
@@ -72,6 +73,15 @@ test "a sheet comes from a file" { expect run("", "sheet") == page(resistance_bu
 
 test "a sheet comes from standard input if no file is named" {
   expect run(resistance, each("", "-")) == page(resistance_budget)
+}
+
+test "README.md shows each example and its page as they are" {
+  (name, sheet_text, budget) = each(
+    ("resistance", resistance, resistance_budget),
+    ("certificates", certificates, certificates_budget),
+  )
+  path = "examples/{name}.txt"
+  expect readme.contains(concat(["$ cat {path}\n", sheet_text, "$ out/budget {path}\n{budget}```"]))
 }
 
 test "a sheet that can't be read says why" {
