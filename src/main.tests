@@ -216,6 +216,91 @@ test "an uncertain angle that adds nothing is pointed out" {
     """)
 }
 
+// Slips that README.md warns of. Each gets the budget of the sheet as it's written.
+
+test "`0.05 of reading` with no % is 5 %" {
+  sheet_text = """
+    model U [V] = x
+    input x = 4 V ± 0.05 of reading
+    """
+  expect run(sheet_text) == page("""
+    Model: U = x
+
+    Input  Reading  Value  Std uncertainty  Sensitivity  Contribution    Share
+    x      4 V      4 V    0.2 V            1 V/V        0.2 V         100.0 %
+
+    Value of U                     4 V
+    Combined standard uncertainty  0.2 V
+    Expanded uncertainty (k = 2)   0.4 V
+    Dominant input                 x
+
+    """)
+}
+
+test "a label that names a kind leaves its source a standard uncertainty" {
+  sheet_text = """
+    model U [mV] = x
+    input x = 2 V ± 4 mV
+    source x rectangular ± 3 mV
+    """
+  expect run(sheet_text) == page("""
+    Model: U = x
+
+    Input  Source       Reading  Value  Std uncertainty  Kind      Dof  Sensitivity  Contribution   Share
+    x      -            2 V      2 V    0.004 V          standard  inf  1 V/V        4 mV          64.0 %
+    x      rectangular  2 V      2 V    0.003 V          standard  inf  1 V/V        3 mV          36.0 %
+
+    Value of U                     2000 mV
+    Combined standard uncertainty  5 mV
+    Effective degrees of freedom   inf
+    Expanded uncertainty (k = 2)   10 mV
+    Dominant input                 x
+
+    """)
+}
+
+test "a source's `k = 95` is a factor, and not a probability" {
+  sheet_text = """
+    model U [mV] = x
+    input x = 3 V ± 19 mV, k = 95
+    """
+  expect run(sheet_text) == page("""
+    Model: U = x
+
+    Input  Source  Reading  Value  Std uncertainty  Kind    Dof  Sensitivity  Contribution    Share
+    x      -       3 V      3 V    0.0002 V         k = 95  inf  1 V/V        0.2 mV        100.0 %
+
+    Value of U                     3000 mV
+    Combined standard uncertainty  0.2 mV
+    Effective degrees of freedom   inf
+    Expanded uncertainty (k = 2)   0.4 mV
+    Dominant input                 x
+
+    """)
+}
+
+test "equal readings give a mean no uncertainty, so the display's resolution is all of it" {
+  sheet_text = """
+    model U [mV] = x
+    input x = mean(5.01 5.01 5.01) V
+    source x display resolution 10 mV
+    """
+  expect run(sheet_text) == page("""
+    Model: U = x
+
+    Input  Source   Reading    Value   Std uncertainty  Kind        Dof  Sensitivity  Contribution    Share
+    x      -        mean of 3  5.01 V  0 V              mean        2    1 V/V        0 mV            0.0 %
+    x      display  mean of 3  5.01 V  0.00288675 V     resolution  inf  1 V/V        2.88675 mV    100.0 %
+
+    Value of U                     5010 mV
+    Combined standard uncertainty  2.88675 mV
+    Effective degrees of freedom   inf
+    Expanded uncertainty (k = 2)   5.7735 mV
+    Dominant input                 x
+
+    """)
+}
+
 // The coverage factor.
 
 test "the coverage factor can be chosen on the command line" {
